@@ -1,0 +1,86 @@
+import system { FakeDisk }
+
+with Fs, Disk, FileInfo, FileControl = FakeDisk.new()
+
+// Returns each row of a file of orders as its line, part and quantity.
+fn read_orders(text: [u8]) -> List<(Int, Int, Int)> {
+  Fs.files["orders"] = copy text
+  var orders = open<2>(:orders, io.reader("orders")), found = List<(Int, Int, Int)>()
+  while orders.next() is some(row) { found.push((row.line, row.numbers[0], row.numbers[1])) }
+  found
+}
+
+test "rows are read with their line numbers" {
+  expect read_orders("part,quantity\n7,2\n\n003,0") == [(2, 7, 2), (4, 3, 0)]
+  expect read_orders("part,quantity") == []
+  expect read_orders("part,quantity\n9223372036854775807,1\n") == [(2, Int.max_value(), 1)]
+}
+
+test "a spreadsheet's byte-order mark and line endings are accepted" {
+  expect read_orders("\u{feff}part,quantity\r\n7,2\r\n\r\n") == [(2, 7, 2)]
+}
+
+test "the header is required" {
+  text = each("", "7,2\n", "part,stock,lot\n", "part,quantity,due\n")
+  expect read_orders(text) fails BadLine { line: 1, problem: :no_header, .. }
+}
+
+test "anything but whole numbers is refused" {
+  line = each(
+    "7",
+    "7,",
+    ",2",
+    "7,2,",
+    "7,2,1",
+    "7,-2",
+    "+7,2",
+    "7, 2",
+    "7,2.5",
+    "7;2",
+    "7,2\r3",
+    " ",
+    "7,9223372036854775808",
+    "7,18446744073709551617",
+    "7:,2",
+    "7/,2",
+  )
+  after = each("", "\n", "\n1,1".repeat(40))
+  expect read_orders("part,quantity\n1,1\n{line}{after}") fails BadLine {
+    line: 3,
+    problem: :not_numbers,
+    ..,
+  }
+}
+
+test "a line may be as long as the limit and no longer" {
+  longest = "0".repeat(max_line_bytes - 3) + "7,2"
+  expect read_orders("part,quantity\n{longest}\r\n") == [(2, 7, 2)]
+
+  extra = "0".repeat(each(1, 3 * batch_bytes))
+  expect read_orders("part,quantity\n{extra}{longest}\n") fails BadLine {
+    line: 2,
+    problem: :too_long,
+    ..,
+  }
+}
+
+test "a file of many batches is read whole, and its lines are counted" {
+  var text = "part,quantity\n" + "\n".repeat(3 * batch_bytes), expected = List<(Int, Int, Int)>()
+  for part in 0..batch_bytes / 4 {
+    text.add("{part},{part * part}\n")
+    expected.push((3 * batch_bytes + part + 2, part, part * part))
+  }
+
+  expect read_orders(text) == expected
+  expect read_orders("{text}oops\n") fails BadLine { line, .. } and line == text.count("\n") + 1
+}
+
+test "any numbers read back as they were written" (orders: List<(Number, Number, Bool)>) {
+  var text = "part,quantity\n", expected = List<(Int, Int, Int)>()
+  for index, (part, quantity, has_return) in orders {
+    text.add(if has_return { "{part},{quantity}\r\n" } else { "{part},{quantity}\n" })
+    expected.push((index + 2, part, quantity))
+  }
+
+  expect read_orders(text) == expected
+}
