@@ -21,3 +21,12 @@ pub fn BadLine.message(self) -> Text {
     :too_long => "the line is longer than {max_line_bytes} bytes"
   }
 }
+
+// A mistake that shows in a part's total demand, and so belongs to no one line.
+pub type BadTotal = too_large(part: Int)
+
+pub fn BadTotal.message(self) -> Text {
+  match self {
+    :too_large(part) => "more than {Int.max_value()} of part {part} would be needed"
+  }
+}
