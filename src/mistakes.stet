@@ -12,21 +12,40 @@ pub table Input | header: Str {
 // A mistake in one line of an input file.
 pub data BadLine { input: Input, line: Int, problem: Problem }
 
-pub type Problem = no_header | not_numbers | too_long
+pub type Problem =
+  | no_header
+  | not_numbers
+  | too_long
+  | empty_lot
+  | part_out_of_order(part: Int, previous: Int)
+  | misplaced_assembly(assembly: Int)
+  | component_ahead(component: Int, assembly: Int)
 
 pub fn BadLine.message(self) -> Text {
   match @problem {
     :no_header => "expected the header {@input.header}"
     :not_numbers => "expected {@input.header} as whole numbers from 0 to {Int.max_value()}"
     :too_long => "the line is longer than {max_line_bytes} bytes"
+    :empty_lot => "a lot size must be at least 1"
+    :part_out_of_order(part, previous) =>
+      "part {part} comes after part {previous}, but part numbers must rise"
+    :misplaced_assembly(assembly) =>
+      "assembly {assembly} is out of order, or missing from the list of parts"
+    :component_ahead(component, assembly) => if component == assembly {
+      "part {component} is listed as a component of itself"
+    } else {
+      "component {component} is listed ahead of its assembly {assembly}"
+    }
   }
 }
 
 // A mistake that shows in a part's total demand, and so belongs to no one line.
-pub type BadTotal = too_large(part: Int)
+pub type BadTotal = too_large(part: Int) | unknown_part(part: Int)
 
 pub fn BadTotal.message(self) -> Text {
   match self {
     :too_large(part) => "more than {Int.max_value()} of part {part} would be needed"
+    :unknown_part(part) =>
+      "part {part} is needed, but is missing from the list of parts, or out of order there"
   }
 }
