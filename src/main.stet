@@ -2,7 +2,9 @@
 import cli
 import file_changes { Spool }
 import io
+import settings
 import system
+import ./budget { Budget, min_memory_bytes }
 import ./listing { Listing }
 import ./mistakes { BadLine, BadTotal, Input }
 import ./rows
@@ -12,14 +14,36 @@ const list_buffer_bytes = 256 * 1024
 
 // Expands orders through a bill of materials, and prints what to buy. All the files are CSV.
 data Options {
-  parts: cli.File,   // part,stock,lot: in rising order, with assemblies before their components
-  bill: cli.File,    // assembly,component,quantity: in order of assembly
+  parts: cli.File,  // part,stock,lot: in rising order, with assemblies before their components
+  bill: cli.File,  // assembly,component,quantity: in order of assembly
   orders: cli.File,  // part,quantity: in any order
-  temp: cli.File?,   // the folder for temporary files, in place of $TMPDIR or /tmp
+  memory: Memory = Memory { bytes: 256 << 20 },  // for the queue, which spills to disk beyond it
+  temp: cli.File?,  // the folder for temporary files, in place of $TMPDIR or /tmp
 }
 
 Options is cli.Cli {
-  parts as "PARTS", bill as "BILL", orders as "ORDERS", temp as "--temp FOLDER"
+  parts as "PARTS",
+  bill as "BILL",
+  orders as "ORDERS",
+  memory as "-m --memory SIZE",
+  temp as "--temp FOLDER"
+}
+
+type Memory { bytes: Int } where bytes >= min_memory_bytes
+
+Memory is Shown {
+  fn text(self) -> Text {
+    if @bytes % (1 << 20) == 0 { "{@bytes >> 20}M" } else { "{@bytes}" }
+  }
+}
+
+Memory is FromText {
+  misfit = "must be a size of at least 1M, such as 64M or 2G"
+
+  fn read(text: Str) -> Memory? {
+    bytes = try settings.SizeBase.binary.parse_size(text)
+    if bytes >= min_memory_bytes { Memory { bytes } } else { none }
+  }
 }
 
 fn open_inputs(options: Options) -> Inputs {
@@ -30,9 +54,9 @@ fn open_inputs(options: Options) -> Inputs {
   }
 }
 
-fn make_list(edit inputs: Inputs, edit spool: Spool) {
+fn make_list(edit inputs: Inputs, temp: Path, budget: Budget, edit spool: Spool) {
   var listing = Listing.new()
-  sweep.run(edit inputs, requirement => {
+  sweep.run(edit inputs, temp, budget, requirement => {
     listing.add(requirement)
     if listing.text.size >= list_buffer_bytes {
       spool.add(listing.text)
@@ -56,7 +80,7 @@ fn run(options: Options) {
   temp = options.temp?.path() else io.temp_folder()
   var inputs = open_inputs(options)
   file_changes.spool_with(temp, list_buffer_bytes, (edit spool) => {
-    make_list(edit inputs, edit spool)
+    make_list(edit inputs, temp, Budget.of(options.memory.bytes), edit spool)
     publish(edit spool)
   })
 }

@@ -89,3 +89,23 @@ test "a reader that goes away ends the tool with 141" with scenarios {
     expect process.wait_for_exit(1m) == 141
   })
 }
+
+test "more demand than fits in memory goes to the temporary folder" with scenarios {
+  with_tool(() => {
+    write_file("parts", "part,stock,lot\n9000,1,1\n")
+    write_file("bill", "assembly,component,quantity\n")
+    write_file("orders", "part,quantity\n" + "9000,1\n".repeat(50_000))
+    listed = CommandResult { stdout: "part,needed,stock,buy\n9000,50000,1,49999\n" }
+    expect run_command("parts bill orders --memory 1M") == listed
+    expect run_command("parts bill orders --temp x") == listed
+    expect run_command("parts bill orders --temp x --memory 1M")
+      == refusal(2, "x: no such file or folder")
+  })
+}
+
+test "the memory has to be a size, and not a tiny one" with scenarios {
+  with_tool(() => {
+    result = run_command("parts bill orders --memory {each("lots", "1023K", "0")}")
+    expect result.exit_code == 2 and result.stderr.contains("must be a size of at least 1M")
+  })
+}

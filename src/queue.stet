@@ -1,24 +1,39 @@
 // The priority queue that carries demand forward to the parts that the sweep hasn't reached.
 //
-// It remembers the last part that was collected. Callers have to prove that they only collect and
-// post beyond that, so no part is processed twice, and no demand arrives too late.
+// New demand goes to a heap in memory, which is written out as a sorted run whenever it's full. A
+// run comes back through the same heap, one block at a time, just before the sweep could need it.
+//
+// The queue remembers the last part that was collected. Callers have to prove that they only
+// collect and post beyond that, so no part is processed twice, and no demand arrives too late.
+import hint
+import ./budget { Budget }
 import ./demand { Demand, Part }
 import ./lots { Quantity }
 import ./mistakes { BadTotal }
 import ./radix_heap { RadixHeap }
+import ./runs { Run, RunWriter }
 
-pub type Queue { pub readonly last_collected: Int = -1, memory: RadixHeap = RadixHeap.new() }
+pub type Queue {
+  pub readonly last_collected: Int = -1,
+  folder: Path,
+  budget: Budget,
+  memory: RadixHeap = RadixHeap.new(),
+  runs: Heap<Run> = Heap(),
+  buffer: List<u8> = [],
+}
 
-pub fn Queue.new() -> Queue {
+// The runs are kept in `folder`.
+pub fn Queue.new(folder: Path, budget: Budget) -> Queue {
   claim result.last_collected == -1
 
-  Queue {}
+  Queue { folder, budget }
 }
 
 pub inline fn Queue.post(edit self, demand: Demand) {
   proved require demand.part > @last_collected
   claim @last_collected == old @last_collected
 
+  if @memory.size >= @budget.max_entries { @spill() }
   @memory.push(demand)
 }
 
@@ -28,12 +43,40 @@ pub inline fn Queue.collect(edit self, part: Part) -> Quantity {
   claim @last_collected == part
 
   @last_collected = part
-  demand = @memory.pop_through(part) else return 0
+  demand = @pop_through(part) else return 0
   if demand.part < part { fail BadTotal.unknown_part(demand.part) }
   demand.quantity
 }
 
 // Fails if there's demand that was never collected.
 pub fn Queue.finish(edit self) {
-  if @memory.pop_through(Int.max_value()) is some(left) { fail BadTotal.unknown_part(left.part) }
+  if @pop_through(Int.max_value()) is some(left) { fail BadTotal.unknown_part(left.part) }
 }
+
+// Removes the lowest part and returns all of its demand, unless that part is above `limit`.
+inline fn Queue.pop_through(edit self, limit: Part) -> Demand? {
+  while @runs.peek()?.floor is some(floor) and floor <= limit {
+    // Below every run's floor, memory has all the demand. Returning that before reading more keeps
+    // about one block of each run in memory, even if the limit is far ahead.
+    if floor > 0 and @memory.pop_through(floor - 1) is some(demand) { return demand }
+    @read_block()
+  }
+
+  @memory.pop_through(limit)
+}
+
+fn Queue.read_block(edit self) {
+  hint.no_inline()
+  var run = @runs.pop(has_lower_floor) else panic("there's no run to read")
+  run.read_block(edit @buffer, demand => @memory.push(demand))
+  if not run.is_finished() { @runs.push(run, has_lower_floor) }
+}
+
+fn Queue.spill(edit self) {
+  hint.no_inline()
+  var writer = RunWriter.new(@folder, @budget.block_size)
+  @memory.drain(demand => writer.add(demand))
+  @runs.push(writer.finish(), has_lower_floor)
+}
+
+fn has_lower_floor(a: Run, b: Run) -> Bool { a.floor < b.floor }

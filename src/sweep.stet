@@ -1,4 +1,5 @@
 // The sweep: one pass over the parts and the bill, which are both in order of part number.
+import ./budget { Budget }
 import ./demand { Demand, Part }
 import ./lots { LotSize, Quantity, order_quantity }
 import ./mistakes { BadLine, BadTotal }
@@ -18,8 +19,8 @@ pub data Requirement {
 }
 
 // Calls `emit` for each part that's needed, in order. If it fails, what was emitted may be wrong.
-pub fn run<E>(edit inputs: Inputs, emit: fn(Requirement) fails E) {
-  var queue = Queue.new()
+pub fn run<E>(edit inputs: Inputs, temp: Path, budget: Budget, emit: fn(Requirement) fails E) {
+  var queue = Queue.new(temp, budget)
   post_orders(edit inputs.orders, edit queue)
 
   while inputs.parts.next() is some(row) {

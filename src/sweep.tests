@@ -10,7 +10,8 @@ fn open_rows<columns>(input: Input, text: Str) -> Rows<columns> {
   rows.open<columns>(input, io.reader("./{input.name}"))
 }
 
-// Returns each part that's needed, and how many of it are ordered.
+// Returns each part that's needed, and how many of it are ordered. It's tried with and without
+// runs.
 fn expand(parts: Str, bill: Str, orders: Str) -> List<(Int, Int)> {
   var inputs = Inputs {
     parts: open_rows<3>(:parts, parts),
@@ -19,7 +20,13 @@ fn expand(parts: Str, bill: Str, orders: Str) -> List<(Int, Int)> {
   }
 
   var found = List<(Int, Int)>()
-  run(edit inputs, requirement => found.push((requirement.part, requirement.ordered)))
+  budget = Budget { max_entries: each(1, 100), block_size: 20 }
+  run(
+    edit inputs,
+    "/tmp",
+    budget,
+    requirement => found.push((requirement.part, requirement.ordered)),
+  )
   found
 }
 

@@ -1,0 +1,22 @@
+// How the queue divides the memory that it's given.
+import ./demand { Positive }
+import ./runs { BlockSize }
+
+pub const min_memory_bytes = 1 << 20
+const demand_bytes = 16
+
+pub data Budget {
+  max_entries: Positive,  // the queue spills when it has this many in memory
+  block_size: BlockSize,
+}
+
+// Three quarters is for new demand. The rest is for one decoded block of each run, which can take
+// five times its size on disk. That's room for about 190 runs.
+pub fn Budget.of(memory_bytes: Int) -> Budget {
+  require memory_bytes >= min_memory_bytes
+
+  Budget {
+    max_entries: memory_bytes / 4 * 3 / demand_bytes,
+    block_size: min(memory_bytes / 4096, 32 * 1024),
+  }
+}

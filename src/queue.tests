@@ -1,0 +1,63 @@
+import io
+import system { FakeDisk }
+import ./plain_queue { Distance, PlainQueue }
+import ./runs { BlockSize }
+
+with Fs, Disk, FileInfo, FileControl = FakeDisk.new()
+
+type Step = post(Distance, u8) | collect(Distance)
+type FewEntries = Int where 1 <= it <= 6
+type SmallBlock = BlockSize where it <= 30
+
+test "the queue agrees with a plain one, however often it spills" (
+  steps: List<Step>,
+  max_entries: FewEntries,
+  block_size: SmallBlock,
+) {
+  var queue = Queue.new("/tmp", Budget { max_entries, block_size }), plain = PlainQueue {}
+  for step in steps {
+    if queue.last_collected == Int.max_value() { break }
+    next = queue.last_collected + 1
+    match step {
+      :post(distance, quantity) => {
+        demand = Demand { part: distance.after(next), quantity: Int(quantity) + 1 }
+        queue.post(demand)
+        plain.push(demand)
+      }
+      :collect(distance) => {
+        // It stops early at a part that has demand.
+        due = plain.pop_through(distance.after(next))
+        expect queue.collect(due?.part else distance.after(next)) == (due?.quantity else 0)
+      }
+    }
+  }
+
+  while plain.pop_through(Int.max_value()) is some(due) {
+    expect queue.collect(due.part) == due.quantity
+  }
+
+  queue.finish()
+  expect Disk.open_count() == 0
+}
+
+// Returns a queue with one of each part below `parts`, spread evenly over runs of 100 entries.
+fn filled_queue(parts: Int) -> Queue {
+  var queue = Queue.new("/tmp", Budget { max_entries: 100, block_size: 20 })
+  for i in 0..parts { queue.post(Demand { part: i * 101 % parts, quantity: 1 }) }
+  queue
+}
+
+test "only a block or so of each run comes back into memory at once" {
+  var queue = filled_queue(2000)
+  queue.spill()
+  expect queue.runs.size == 20
+  for part in 0..2000 {
+    expect queue.pop_through(Int.max_value()) == Demand { part, quantity: 1 }
+    expect queue.memory.size <= 20 * 3
+  }
+}
+
+test "a full disk is reported" {
+  Fs.free_bytes = 5000
+  expect filled_queue(2000) fails io.Error { reason: :full, .. }
+}
