@@ -13,12 +13,15 @@ import ./mistakes { BadTotal }
 import ./radix_heap { RadixHeap }
 import ./runs { Run, RunWriter }
 
+// A run's tier is the number of merges that went into it, one after another.
+type TieredRun { run: Run, tier: Int }
+
 pub type Queue {
   pub readonly last_collected: Int = -1,
   folder: Path,
   budget: Budget,
   memory: RadixHeap = RadixHeap.new(),
-  runs: Heap<Run> = Heap(),
+  runs: Heap<TieredRun> = Heap(),
   buffer: List<u8> = [],
 }
 
@@ -55,7 +58,7 @@ pub fn Queue.finish(edit self) {
 
 // Removes the lowest part and returns all of its demand, unless that part is above `limit`.
 inline fn Queue.pop_through(edit self, limit: Part) -> Demand? {
-  while @runs.peek()?.floor is some(floor) and floor <= limit {
+  while @runs.peek()?.run.floor is some(floor) and floor <= limit {
     // Below every run's floor, memory has all the demand. Returning that before reading more keeps
     // about one block of each run in memory, even if the limit is far ahead.
     if floor > 0 and @memory.pop_through(floor - 1) is some(demand) { return demand }
@@ -67,16 +70,39 @@ inline fn Queue.pop_through(edit self, limit: Part) -> Demand? {
 
 fn Queue.read_block(edit self) {
   hint.no_inline()
-  var run = @runs.pop(has_lower_floor) else panic("there's no run to read")
-  run.read_block(edit @buffer, demand => @memory.push(demand))
-  if not run.is_finished() { @runs.push(run, has_lower_floor) }
+  var first = @runs.pop(has_lower_floor) else panic("there's no run to read")
+  first.run.read_block(edit @buffer, demand => @memory.push(demand))
+  if not first.run.is_finished() { @runs.push(first, has_lower_floor) }
 }
 
+// Moves the demand in memory to a new run. Whenever a tier has `fan_in` runs, they're merged into
+// one of the next tier, so the open files and the rewrites of an entry both grow only as a
+// logarithm.
 fn Queue.spill(edit self) {
   hint.no_inline()
-  var writer = RunWriter.new(@folder, @budget.block_size)
-  @memory.drain(demand => writer.add(demand))
-  @runs.push(writer.finish(), has_lower_floor)
+  var set_aside = replace(edit @runs, Heap()).into_list(), tier = 0
+  loop {
+    set_aside.push(TieredRun { run: @drain_to_run(), tier })
+    if set_aside.count(each => each.tier == tier) < @budget.fan_in { break }
+    while set_aside.find_where(each => each.tier == tier) is some(index) {
+      @runs.push(set_aside.swap_remove(index), has_lower_floor)
+    }
+
+    tier += 1
+  }
+
+  @runs = Heap.of(set_aside, has_lower_floor)
 }
 
-fn has_lower_floor(a: Run, b: Run) -> Bool { a.floor < b.floor }
+// Merges all that's in memory and in `runs` into one run.
+fn Queue.drain_to_run(edit self) -> Run {
+  var writer = RunWriter.new(@folder, @budget.block_size)
+  while not @runs.is_empty() and @pop_through(Int.max_value()) is some(demand) {
+    writer.add(demand)
+  }
+
+  @memory.drain(demand => writer.add(demand))
+  writer.finish()
+}
+
+fn has_lower_floor(a: TieredRun, b: TieredRun) -> Bool { a.run.floor < b.run.floor }

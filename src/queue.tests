@@ -1,20 +1,22 @@
 import io
 import system { FakeDisk }
 import ./plain_queue { Distance, PlainQueue }
-import ./runs { BlockSize }
+import ./runs { BlockSize, max_entry_bytes }
 
 with Fs, Disk, FileInfo, FileControl = FakeDisk.new()
 
 type Step = post(Distance, u8) | collect(Distance)
 type FewEntries = Int where 1 <= it <= 6
+type SmallFanIn = Int where 2 <= it <= 5
 type SmallBlock = BlockSize where it <= 30
 
-test "the queue agrees with a plain one, however often it spills" (
+test "the queue agrees with a plain one, however often it spills and merges" (
   steps: List<Step>,
   max_entries: FewEntries,
   block_size: SmallBlock,
+  fan_in: SmallFanIn,
 ) {
-  var queue = Queue.new("/tmp", Budget { max_entries, block_size }), plain = PlainQueue {}
+  var queue = Queue.new("/tmp", Budget { max_entries, block_size, fan_in }), plain = PlainQueue {}
   for step in steps {
     if queue.last_collected == Int.max_value() { break }
     next = queue.last_collected + 1
@@ -55,6 +57,18 @@ test "only a block or so of each run comes back into memory at once" {
     expect queue.pop_through(Int.max_value()) == Demand { part, quantity: 1 }
     expect queue.memory.size <= 20 * 3
   }
+}
+
+test "merging keeps few files open, and rewrites an entry once for each tier" {
+  var queue = Queue.new("/tmp", Budget { max_entries: 1, block_size: max_entry_bytes, fan_in: 4 })
+  for i in 0..=256 {
+    queue.post(Demand { part: i * 101 % 257, quantity: 1 })
+    expect Disk.open_count() <= 4 * 3
+  }
+
+  // Each block holds one entry, and 256 runs of one have become one run of tier 4.
+  expect Disk.write_at.calls.sum(call => call.args.data.size) == 256 * 5 * max_entry_bytes
+  for part in 0..=256 { expect queue.collect(part) == 1 }
 }
 
 test "a full disk is reported" {

@@ -14,7 +14,7 @@ import hint
 import io
 import ./demand { Demand, Part }
 
-const max_entry_bytes = 17
+pub const max_entry_bytes = 17
 const write_bytes = 128 * 1024
 
 const byte_masks = [
