@@ -1,4 +1,5 @@
 import io
+import random
 import system { FakeDisk }
 import ./mistakes { Input }
 
@@ -96,4 +97,121 @@ test "quantities are exact up to the largest, and refused beyond it" {
   expect expand("1,0,1", "", "1,{largest} 1,1") fails BadTotal.too_large(1)
   expect expand("1,0,2", "", "1,{largest}") fails BadTotal.too_large(1)
   expect expand("1,0,1 2,0,1", "1,2,2", "1,{largest}") fails BadTotal.too_large(2)
+}
+
+// A factory's parts are known by their positions, and `spacing` turns those into part numbers.
+data Factory { parts: List<Stocked>, bill: List<Link>, orders: List<(Int, Int)>, spacing: Int }
+data Stocked { stock: Int, lot: Int }
+data Link { assembly: Int, component: Int, quantity: Int }
+
+fn random_factory(seed: u64, size: Int) -> Factory {
+  var rng = random.new(seed), bill = List<Link>()
+  for assembly in 0..size / 2 {
+    for _ in 0..rng.below(5) {
+      component = assembly + 1 + rng.below(size - assembly - 1)
+      bill.push(Link { assembly, component, quantity: rng.below(4) })
+    }
+  }
+
+  Factory {
+    parts: List.filled_by(size, _ => Stocked { stock: rng.below(12), lot: 1 + rng.below(8) }),
+    bill,
+    orders: List.filled_by(size / 2, _ => (rng.below(size), rng.below(20))),
+    spacing: 1 + rng.below(1 << rng.below(55)),
+  }
+}
+
+// The model works backward from each part to its assemblies, with no queue and no division.
+fn Factory.needed(self, part: Int) -> Int {
+  var total = @orders.filter(order => order.0 == part).sum(order => order.1)
+  for link in @bill {
+    if link.component == part { total += link.quantity * @ordered(link.assembly) }
+  }
+
+  total
+}
+
+fn Factory.ordered(self, part: Int) -> Int {
+  needed = @needed(part)
+  var quantity = 0
+  while @parts[part].stock + quantity < needed { quantity += @parts[part].lot }
+  quantity
+}
+
+fn Factory.modeled(self) -> List<Requirement> {
+  every_part = List.filled_by(@parts.size, part => Requirement {
+    part: part * @spacing,
+    needed: @needed(part),
+    stock: @parts[part].stock,
+    ordered: @ordered(part),
+    is_assembly: @bill.any(link => link.assembly == part),
+  })
+
+  every_part.filter(requirement => requirement.needed > 0)
+}
+
+fn Factory.inputs(self) -> Inputs {
+  parts = List.filled_by(@parts.size, i => "{i * @spacing},{@parts[i].stock},{@parts[i].lot}")
+  bill = @bill.map(link => "{link.assembly * @spacing},{link.component * @spacing},{link.quantity}")
+  orders = @orders.map(((part, quantity)) => "{part * @spacing},{quantity}")
+  Inputs {
+    parts: open_rows<3>(:parts, parts.join(" ")),
+    bill: open_rows<3>(:bill, bill.join(" ")),
+    orders: open_rows<2>(:orders, orders.join(" ")),
+  }
+}
+
+fn swept(take inputs: Inputs, max_entries: Int) -> List<Requirement> {
+  var found = List<Requirement>()
+  run(edit inputs, "/tmp", Budget { max_entries, block_size: 24, fan_in: 3 }, r => found.push(r))
+  found
+}
+
+type FactorySize = Int where 1 <= it <= 40
+
+test "the sweep agrees with the model, whatever the memory" (seed: u64, size: FactorySize) {
+  factory = random_factory(seed, size)
+  expected = factory.modeled()
+  for max_entries in [1, 4, 1000] { expect swept(factory.inputs(), max_entries) == expected }
+}
+
+test "a disk that fails at any call gives an error, or else the right answer" {
+  factory = random_factory(1, 20)
+  expected = factory.modeled()
+  var failures = 0
+  for call in 0..200 {
+    inputs = factory.inputs()
+    Fs.failing_calls = [call]
+    found = swept(inputs, 4) catch io.Error(_) {
+      failures += 1
+      continue
+    }
+
+    expect found == expected
+    Fs.failing_calls = []
+  }
+
+  expect 20 < failures < 200  // So the faults were met, and went on past the last call.
+}
+
+// Takes the offset and size of each call. One has to start a file, or go on where another stopped.
+fn is_sequential(calls: [(Int, Int)], files: Int) -> Bool {
+  var ends = List.filled(files, 0)
+  for (offset, size) in calls {
+    file = ends.find(offset) else return false
+    ends[file] += size
+  }
+
+  true
+}
+
+test "files are read and written only from front to back" {
+  _ = swept(random_factory(1, 40).inputs(), 2)
+  writes = Disk.write_at.calls.map(call => (call.args.at, call.args.data.size))
+  reads = Disk.read_at_yielding.calls.map(
+    call => (call.args.at, if call.result is :ok(n) { n } else { 0 })
+  )
+  run_files = writes.count(write => write.0 == 0)
+  expect run_files > 10 and reads.size > 2 * run_files
+  expect is_sequential(writes, run_files) and is_sequential(reads, run_files + 3)
 }
