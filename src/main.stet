@@ -17,6 +17,7 @@ data Options {
   parts: cli.File,  // part,stock,lot: in rising order, with assemblies before their components
   bill: cli.File,  // assembly,component,quantity: in order of assembly
   orders: cli.File,  // part,quantity: in any order
+  all: Bool,  // list every part that's needed, with those that are made or in stock
   memory: Memory = Memory { bytes: 256 << 20 },  // for the queue, which spills to disk beyond it
   temp: cli.File?,  // the folder for temporary files, in place of $TMPDIR or /tmp
 }
@@ -25,6 +26,7 @@ Options is cli.Cli {
   parts as "PARTS",
   bill as "BILL",
   orders as "ORDERS",
+  all as "-a --all",
   memory as "-m --memory SIZE",
   temp as "--temp FOLDER"
 }
@@ -54,9 +56,9 @@ fn open_inputs(options: Options) -> Inputs {
   }
 }
 
-fn make_list(edit inputs: Inputs, temp: Path, budget: Budget, edit spool: Spool) {
-  var listing = Listing.new()
-  sweep.run(edit inputs, temp, budget, requirement => {
+fn make_list(edit inputs: Inputs, options: Options, temp: Path, edit spool: Spool) {
+  var listing = Listing.new(if options.all { :every_need } else { :purchases })
+  sweep.run(edit inputs, temp, Budget.of(options.memory.bytes), requirement => {
     listing.add(requirement)
     if listing.text.size >= list_buffer_bytes {
       spool.add(listing.text)
@@ -80,7 +82,7 @@ fn run(options: Options) {
   temp = options.temp?.path() else io.temp_folder()
   var inputs = open_inputs(options)
   file_changes.spool_with(temp, list_buffer_bytes, (edit spool) => {
-    make_list(edit inputs, temp, Budget.of(options.memory.bytes), edit spool)
+    make_list(edit inputs, options, temp, edit spool)
     publish(edit spool)
   })
 }

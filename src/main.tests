@@ -32,6 +32,22 @@ test "it lists the parts that have to be bought" with scenarios {
   })
 }
 
+test "--all adds the parts that are made or in stock" with scenarios {
+  everything = """
+    part,needed,stock,buy,make
+    1,12,2,0,10
+    2,3,0,0,5
+    10,35,4,0,40
+    11,10,50,0,0
+    20,1440,100,1500,0
+    21,180,30,200,0
+
+    """
+  with_tool(() => {
+    expect run_command("parts bill orders --all") == CommandResult { stdout: everything }
+  })
+}
+
 test "a mistake is reported with its place, and nothing is listed" with scenarios {
   with_tool(() => {
     expect run_command("bill parts orders")
