@@ -76,7 +76,7 @@ fn publish(edit spool: Spool) {
 
 // The list is held back until the sweep has succeeded, since a mistake in the last row of the bill
 // can make its first line wrong.
-fn run(options: Options) {
+fn run(options: Options) -> u8 {
   claim before publish(_) { make_list returned _ }
 
   temp = options.temp?.path() else io.temp_folder()
@@ -84,7 +84,16 @@ fn run(options: Options) {
   file_changes.spool_with(temp, list_buffer_bytes, (edit spool) => {
     make_list(edit inputs, options, temp, edit spool)
     publish(edit spool)
-  })
+  }) catch BadLine { problem: :component_ahead(_, _), .. } {
+    // They're all reported, so that mending a giant bill doesn't take a run for each.
+    while sweep.next_component_ahead(edit inputs.bill) is some(bad) {
+      _ = report_line(options, bad)
+    }
+
+    return 1
+  }
+
+  0
 }
 
 fn Options.file(self, input: Input) -> read cli.File {
@@ -99,15 +108,17 @@ fn report(exit_code: u8, message: Str) -> u8 {
   io.report(exit_code, "sweep: {system.unquoted_line(message)}")
 }
 
+fn report_line(options: Options, bad: BadLine) -> u8 {
+  report(1, "{options.file(bad.input)}:{bad.line}: {bad.message()}")
+}
+
 fn main() -> u8 {
   options = cli.read<Options>("sweep") catch e { return cli.report(e) }
   run(options) catch failure {
-    return match failure {
-      BadLine(bad) => report(1, "{options.file(bad.input)}:{bad.line}: {bad.message()}")
+    match failure {
+      BadLine(bad) => report_line(options, bad)
       BadTotal(bad) => report(1, bad.message())
       io.Error(e) => report(2, e.unquoted())
     }
   }
-
-  0
 }

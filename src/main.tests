@@ -69,6 +69,19 @@ test "a mistake is reported with its place, and nothing is listed" with scenario
   })
 }
 
+test "every component that's ahead of its assembly is reported" with scenarios {
+  messages = """
+    sweep: bill:3: component 1 is listed ahead of its assembly 2
+    sweep: bill:5: part 10 is listed as a component of itself
+    sweep: bill:6: component 11 is listed ahead of its assembly 20
+
+    """
+  with_tool(() => {
+    write_file("bill", "assembly,component,quantity\n1,10,2\n2,1,1\n2,10,3\n10,10,1\n20,11,0\n")
+    expect run_command("parts bill orders") == CommandResult { exit_code: 1, stderr: messages }
+  })
+}
+
 test "a long list is printed whole, or else not at all" with scenarios {
   var many_parts = "part,stock,lot\n", many_orders = "part,quantity\n"
   var expected = "part,needed,stock,buy\n"

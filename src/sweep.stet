@@ -78,13 +78,26 @@ inline fn component_demand(row: Row<3>, ordered: Quantity) -> Demand? {
   claim if succeeds { (result?.quantity else 0) == ordered * row.numbers[2] }
   claim if succeeds and result is some(demand) { demand.part == row.numbers[1] }
 
-  [assembly, component, per_assembly] = row.numbers
-  if component <= assembly {
-    fail BadLine { input: :bill, line: row.line, problem: :component_ahead(component, assembly) }
-  }
-
+  [_, component, per_assembly] = row.numbers
+  if component_ahead(row) is some(mistake) { fail mistake }
   quantity = ordered.checked_mul(per_assembly) else fail BadTotal.too_large(component)
   if quantity > 0 { Demand { part: component, quantity } } else { none }
+}
+
+// Reads on through the bill to the next component that's ahead of its assembly. A sweep that stops
+// at one leaves its row unread.
+pub fn next_component_ahead(edit bill: Rows<3>) -> BadLine? {
+  while bill.next() is some(row) {
+    if component_ahead(row) is some(mistake) { return mistake }
+  }
+
+  none
+}
+
+inline fn component_ahead(row: Row<3>) -> BadLine? {
+  [assembly, component, _] = row.numbers
+  if component > assembly { return none }
+  BadLine { input: :bill, line: row.line, problem: :component_ahead(component, assembly) }
 }
 
 fn misplaced_assembly(row: Row<3>) -> BadLine {
