@@ -1,12 +1,12 @@
 // Reads a CSV file of whole numbers from front to back, a batch of rows at a time.
 import hint
 import io
+import ./short_lines { Number }
 import ./mistakes { BadLine, Input, Problem, max_line_bytes }
 
 const batch_bytes = 64 * 1024
 const byte_order_mark: [u8] = [0xef, 0xbb, 0xbf]
 
-pub type Number = Int where it >= 0
 pub data Row<columns> { line: Int, numbers: [Number; columns] }
 
 pub type Rows<columns> {
@@ -75,9 +75,18 @@ fn whole_lines(text: [u8]) -> [u8] {
 // How much text was parsed, and what's wrong with the line after that if it wasn't all.
 data Parsed { bytes: Size, lines: Size, stopped_by: Problem? = none }
 
-fn parse_lines<columns>(text: [u8], first_line: Int, edit rows: List<Row<columns>>) -> Parsed {
+simd fn parse_lines<columns>(text: [u8], first_line: Int, edit rows: List<Row<columns>>) -> Parsed {
   var at = 0, lines = 0
   while at < text.size {
+    // The row is filled in place, since copying numbers that were just stored stalls the processor.
+    rows.push(Row { line: first_line + lines, numbers: [0; columns] })
+    if short_lines.parse(text, at, edit rows[rows.size - 1].numbers) is some(next) {
+      at = next
+      lines += 1
+      continue
+    }
+
+    _ = rows.pop()
     size = text[at..].find_or_end('\n')
     line = without_return(text[at..at + size])
     if line.size > max_line_bytes { return Parsed { bytes: at, lines, stopped_by: :too_long } }

@@ -45,7 +45,7 @@ test "anything but whole numbers is refused" {
     "7/,2",
   )
   after = each("", "\n", "\n1,1".repeat(40))
-  expect read_orders("part,quantity\n1,1\n{line}{after}") fails BadLine {
+  expect read_orders("part,quantity\n1000000000,1000000000\n{line}{after}") fails BadLine {
     line: 3,
     problem: :not_numbers,
     ..,
