@@ -11,12 +11,15 @@ import ./demand { Demand, Part, add_up }
 
 const window_bits = 12
 const window_size = 1 << window_bits
-const digit_bits = 6
+const digit_bits = 8
 const digit_values = 1 << digit_bits
 const bucket_count = (63 - window_bits).ceil_div(digit_bits) * digit_values
 
 // Buckets are made of equal blocks, which are reused, so memory follows the number of entries.
 const block_size = 256
+
+// How many entries ahead to fetch. The processor can't follow so many short lists by itself.
+const prefetch_distance = 8
 
 type Bucket {
   lowest: Part = Int.max_value(),
@@ -52,6 +55,7 @@ pub inline fn RadixHeap.push(edit self, demand: Demand) {
   index = level * digit_values + ((window >> (level * digit_bits)) & (digit_values - 1))
   if @buckets[index].open_block.size % block_size == 0 { @start_block(index) }
   edit bucket = @buckets[index]
+  bucket.open_block.prefetch(bucket.open_block.size + prefetch_distance)
   bucket.open_block.push(demand)
   bucket.lowest = min(bucket.lowest, demand.part)
   @size += 1
@@ -95,13 +99,23 @@ fn RadixHeap.spread_first_bucket(edit self) {
   @used_buckets.remove(index)
   Bucket { lowest, open_block, full_blocks } = replace(edit @buckets[index], Bucket {})
   @window = lowest >> window_bits
-  @spread_block(open_block)
-  for block in take full_blocks { @spread_block(block) }
+  var block = open_block, waiting = full_blocks
+  while waiting.pop() is some(next) {
+    @spread_block(block, next)
+    block = next
+  }
+
+  @spread_block(block, [])
 }
 
-fn RadixHeap.spread_block(edit self, take block: List<Demand>) {
+// It also fetches the block that's `next` into the cache.
+fn RadixHeap.spread_block(edit self, take block: List<Demand>, next: [Demand]) {
   @size -= block.size
-  for demand in block { @push(demand) }
+  for index, demand in block {
+    next.prefetch(index)
+    @push(demand)
+  }
+
   block.clear()
   @spare_blocks.push(block)
 }
