@@ -57,6 +57,8 @@ fn open_inputs(options: Options) -> Inputs {
 }
 
 fn make_list(edit inputs: Inputs, options: Options, temp: Path, edit spool: Spool) {
+  claim if succeeds { sweep.run returned _ }
+
   var listing = Listing.new(if options.all { :every_need } else { :purchases })
   sweep.run(edit inputs, temp, Budget.of(options.memory.bytes), requirement => {
     listing.add(requirement)
@@ -78,6 +80,7 @@ fn publish(edit spool: Spool) {
 // can make its first line wrong.
 fn run(options: Options) -> u8 {
   claim before publish(_) { make_list returned _ }
+  claim never uses Stdout except [publish]
 
   temp = options.temp?.path() else io.temp_folder()
   var inputs = open_inputs(options)
