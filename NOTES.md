@@ -13,5 +13,20 @@
 2. Each order is the smallest whole number of lots that covers the shortage.
 3. A component that's listed ahead of its assembly is reported.
 4. No demand is lost or counted twice, so the list is the same however little memory there is.
-5. A run that fails gives no purchase list, not even part of one.
+5. A sweep that fails gives no purchase list, not even part of one.
 6. Memory doesn't grow with the bill, and every file is read and written from front to back.
+
+## Other rules
+- A number is digits only, from 0 to 2^63 - 1, and a lot size is at least 1. A total or an order
+  beyond that range is reported, and never wraps around.
+- Blank lines, CR LF, a byte-order mark and a missing last line break are accepted. Quotes, spaces
+  and lines of over 1,024 bytes aren't.
+- Repeated orders and repeated rows of the bill add up. A quantity of 0 needs nothing, though its row
+  still makes a part an assembly.
+- A part that's its own component counts as ahead of its assembly, so no cycle gets through.
+- Every component that's ahead of its assembly is reported, even if nothing needs it. Any other
+  mistake ends the run at once, and which of two is found first may depend on `--memory`.
+- Every assembly has to be in the list of parts. A component or an ordered part that isn't there is
+  reported only if some of it is needed, and without a line number.
+- If printing the list fails partway, the exit code isn't 0.
+- Temporary files have no names, so a run that's killed leaves no data behind.

@@ -1,0 +1,3 @@
+part,quantity
+2,3
+1,12
