@@ -5,7 +5,6 @@
 //
 // The queue remembers the last part that was collected. Callers have to prove that they only
 // collect and post beyond that, so no part is processed twice, and no demand arrives too late.
-import hint
 import ./budget { Budget }
 import ./demand { Demand, Part }
 import ./lots { Quantity }
@@ -69,7 +68,6 @@ inline fn Queue.pop_through(edit self, limit: Part) -> Demand? {
 }
 
 fn Queue.read_block(edit self) {
-  hint.no_inline()
   var first = @runs.pop(has_lower_floor) else panic("there's no run to read")
   first.run.read_block(edit @buffer, demand => @memory.push(demand))
   if not first.run.is_finished() { @runs.push(first, has_lower_floor) }
@@ -79,7 +77,6 @@ fn Queue.read_block(edit self) {
 // one of the next tier, so the open files and the rewrites of an entry both grow only as a
 // logarithm.
 fn Queue.spill(edit self) {
-  hint.no_inline()
   var set_aside = replace(edit @runs, Heap()).into_list(), tier = 0
   loop {
     set_aside.push(TieredRun { run: @drain_to_run(), tier })

@@ -6,7 +6,6 @@
 // current one's. When the table is empty, the first bucket is spread over the table and the buckets
 // for lower digits. So an entry moves at most once for each digit, and always to the end of a list,
 // where a binary heap of this size would miss the cache on every pop.
-import hint
 import ./demand { Demand, Part, add_up }
 
 const window_bits = 12
@@ -83,7 +82,6 @@ pub fn RadixHeap.drain<E>(edit self, visit: fn(Demand) fails E) {
 }
 
 fn RadixHeap.start_block(edit self, index: Int) {
-  hint.no_inline()
   var block = @spare_blocks.pop() else List<Demand>()
   block.reserve(block_size)
   edit bucket = @buckets[index]
@@ -94,7 +92,6 @@ fn RadixHeap.start_block(edit self, index: Int) {
 // Moves the window to the lowest part. The other buckets stay right, since the digits that chose
 // them are the same in the new window's number.
 fn RadixHeap.spread_first_bucket(edit self) {
-  hint.no_inline()
   index = @used_buckets.first()
   @used_buckets.remove(index)
   Bucket { lowest, open_block, full_blocks } = replace(edit @buckets[index], Bucket {})

@@ -1,5 +1,4 @@
 // Reads a CSV file of whole numbers from front to back, a batch of rows at a time.
-import hint
 import io
 import ./short_lines { Number }
 import ./mistakes { BadLine, Input, Problem, max_line_bytes }
@@ -50,7 +49,6 @@ pub inline fn Rows.next<columns>(edit self) -> Row<columns>? {
 // The batch is left empty only at the end of the file. It stops short of a bad line, which fails
 // once the rows before it have been used, so mistakes are found in the order of their lines.
 fn Rows.read_batch<columns>(edit self) {
-  hint.no_inline()
   @batch.clear()
   @position = 0
   while @batch.is_empty() and @reader.fill(batch_bytes) > 0 {

@@ -10,7 +10,6 @@
 //
 // With the sizes in front, each number takes one load or store, and no branch.
 import file_changes
-import hint
 import io
 import ./demand { Demand, Part }
 
@@ -65,7 +64,6 @@ pub fn RunWriter.finish(take self) -> Run {
 }
 
 fn RunWriter.start_block(edit self) {
-  hint.no_inline()
   if @blocks.size >= write_bytes { @flush() }
   @at = @blocks.size
   @blocks.grow_by(@block_size, 0)
