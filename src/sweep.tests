@@ -2,6 +2,7 @@ import io
 import random
 import system { FakeDisk }
 import ./mistakes { Input }
+import ./plain_sweep { Files, Outcome, plain_outcome, random_files }
 
 with Fs, Disk, FileInfo, FileControl = FakeDisk.new()
 
@@ -173,6 +174,30 @@ test "the sweep agrees with the model, whatever the memory" (seed: u64, size: Fa
   factory = random_factory(seed, size)
   expected = factory.modeled()
   for max_entries in [1, 4, 1000] { expect swept(factory.inputs(), max_entries) == expected }
+}
+
+fn outcome(files: Files, max_entries: Int) -> Outcome {
+  inputs = Inputs {
+    parts: open_rows<3>(:parts, files.parts),
+    bill: open_rows<3>(:bill, files.bill),
+    orders: open_rows<2>(:orders, files.orders),
+  }
+
+  requirements = swept(inputs, max_entries) catch failure {
+    return match failure {
+      BadLine(bad) => :bad_line(bad)
+      BadTotal(bad) => :bad_total(bad)
+      io.Error(e) => panic("{e}")
+    }
+  }
+
+  :listed(requirements)
+}
+
+test "the sweep gives the plain one's list, or finds the same mistake" (seed: u64, size: u8) {
+  files = random_files(seed, size)
+  expected = plain_outcome(files)
+  for max_entries in [20, 10_000] { expect outcome(files, max_entries) == expected }
 }
 
 test "a disk that fails at any call gives an error, or else the right answer" {

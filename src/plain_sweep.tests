@@ -1,0 +1,149 @@
+// A slow and obvious sweep, with all its input in memory, and a generator of inputs for it. The
+// fast sweep has to give the same list, or find the same mistake.
+import random
+import ./mistakes { BadLine, BadTotal, Input }
+import ./sweep { Requirement }
+
+// The text of each file, after its header.
+pub data Files { parts: Text, bill: Text, orders: Text }
+
+pub type Outcome = listed(List<Requirement>) | bad_line(BadLine) | bad_total(BadTotal)
+
+pub fn plain_outcome(files: Files) -> Outcome {
+  requirements = plain_sweep(files) catch failure {
+    return match failure {
+      BadLine(bad) => :bad_line(bad)
+      BadTotal(bad) => :bad_total(bad)
+    }
+  }
+
+  :listed(requirements)
+}
+
+fn plain_sweep(files: Files) -> List<Requirement> {
+  var wanted = Map<Int, i128>(), found = List<Requirement>(), previous = -1
+  for order in lines_of(:orders, files.orders) {
+    numbers = order.numbers()
+    want(edit wanted, numbers[0], numbers[1])
+  }
+
+  var bill = lines_of(:bill, files.bill).reversed()
+  for line in lines_of(:parts, files.parts) {
+    [part, stock, lot] = line.numbers() else panic("a part has three numbers")
+    if part <= previous { fail line.mistake(:part_out_of_order(part, previous)) }
+    if lot == 0 { fail line.mistake(:empty_lot) }
+    if wanted.keys().min() is some(lowest) and lowest < part { fail BadTotal.unknown_part(lowest) }
+    previous = part
+
+    needed = Int.of(wanted.swap_remove(part) else 0) else fail BadTotal.too_large(part)
+    lots = (i128(max(needed - stock, 0)) + lot - 1) / lot
+    ordered = Int.of(lots * lot) else fail BadTotal.too_large(part)
+    var is_assembly = false
+    while bill.last() is some(row) and row.numbers()[0] <= part {
+      [assembly, component, each] = row.numbers() else panic("a row has three numbers")
+      if assembly < part { fail row.mistake(:misplaced_assembly(assembly)) }
+      if component <= part { fail row.mistake(:component_ahead(component, part)) }
+      quantity = Int.of(i128(ordered) * each) else fail BadTotal.too_large(component)
+      want(edit wanted, component, quantity)
+      is_assembly = true
+      bill.pop()
+    }
+
+    if needed > 0 {
+      found.push(Requirement { part, needed, stock, ordered, is_assembly })
+    }
+  }
+
+  if bill.last() is some(row) { fail row.mistake(:misplaced_assembly(row.numbers()[0])) }
+  if wanted.keys().min() is some(lowest) { fail BadTotal.unknown_part(lowest) }
+  found
+}
+
+fn want(edit wanted: Map<Int, i128>, part: Int, quantity: Int) {
+  if quantity > 0 { wanted.get_or_insert(part, 0) += quantity }
+}
+
+type Line { input: Input, number: Int, text: Text }
+
+fn lines_of(input: Input, text: Str) -> List<Line> {
+  var lines = List<Line>()
+  for index, line in text.split('\n').list() {
+    bare = line.trim_suffix("\r")
+    if not bare.is_empty() { lines.push(Line { input, number: index + 2, text: bare }) }
+  }
+
+  lines
+}
+
+fn Line.mistake(self, problem: mistakes.Problem) -> BadLine {
+  BadLine { input: @input, line: @number, problem }
+}
+
+fn Line.numbers(self) -> List<Int> {
+  if @text.size > 1024 { fail @mistake(:too_long) }
+  numbers = @text.split(',').map(field => field.parse_digits(10) else fail @mistake(:not_numbers))
+  if numbers.size != @input.header.count(",") + 1 { fail @mistake(:not_numbers) }
+  numbers
+}
+
+// Returns files for a factory of `size` parts, which vary in all that a fast path could depend on:
+// the gaps between part numbers, the distance to components, the size of quantities and the layout
+// of lines. About half of them have mistakes.
+pub fn random_files(seed: u64, size: Int) -> Files {
+  var rng = random.new(seed), numbers = List<Int>()
+  var next = pick(edit rng, [0, 10_000_000, (1 << 27) - 70_000, 1 << 40, 1 << 62])
+  gap = pick(edit rng, [1, 5, 300, 20_000, 1 << 22, 1 << 45])
+  leap = pick(edit rng, [0, 1 << 17, 1 << 28, 1 << 50])
+  level = 1 + size / (2 + rng.below(3))
+  for index in 0..size {
+    numbers.push(next)
+    next += 1 + rng.below(gap) + if (index + 1) % level == 0 { leap } else { 0 }
+  }
+
+  most_each = pick(edit rng, [4, 9, 30, 3000])
+  most_ordered = pick(edit rng, [20, 1 << 20])
+  near_in_100 = pick(edit rng, [0, 0, 1, 5])
+  var parts = List<List<Int>>(), bill = List<List<Int>>(), orders = List<List<Int>>()
+  for index, part in numbers {
+    parts.push([part, rng.below(2) * rng.below(40), 1 + rng.below(12)])
+    if rng.below(3) == 0 {
+      orders.push([numbers[rng.below(size)], rng.below(most_ordered)])
+    }
+
+    next_level = (index / level + 1) * level
+    if next_level >= size or rng.below(4) == 0 { continue }
+    for _ in 0..rng.below(7) {
+      is_near = rng.below(100) < near_in_100
+      component = if is_near { index + 1 } else { next_level + rng.below(size - next_level) }
+      bill.push([part, numbers[component], if is_near { 1 } else { rng.below(most_each) }])
+    }
+  }
+
+  Files {
+    parts: text_of(edit rng, parts),
+    bill: text_of(edit rng, bill),
+    orders: text_of(edit rng, orders),
+  }
+}
+
+fn pick(edit rng: random.Rng, choices: [Int]) -> Int { choices[rng.below(choices.size)] }
+
+fn text_of(edit rng: random.Rng, rows: [List<Int>]) -> Text {
+  var lines = rows.map(row => row.map(number => "{number}").join(","))
+  if not rows.is_empty() and rng.below(4) == 0 {
+    at = rng.below(rows.size)
+    var row = copy rows[at]
+    column = rng.below(row.size)
+    row[column] = pick(edit rng, [0, row[0], row[column] + 1, row[column] / 2])
+    match rng.below(6) {
+      0 => { _ = lines.remove(at) }
+      1 => lines.swap(at, rng.below(rows.size))
+      2 => lines[at].add(if rng.below(2) == 0 { "x" } else { "0".repeat(1100) })
+      else => lines[at] = row.map(number => "{number}").join(",")
+    }
+  }
+
+  for _ in 0..pick(edit rng, [0, 0, 1, 9]) { lines.insert(rng.below(lines.size + 1), "") }
+  ending = if rng.below(4) == 0 { "\r\n" } else { "\n" }
+  lines.join(ending) + if rng.below(2) == 0 { ending } else { "" }
+}
