@@ -50,9 +50,9 @@ Memory is FromText {
 
 fn open_inputs(options: Options) -> Inputs {
   Inputs {
-    parts: rows.open<3>(:parts, io.reader(options.parts.path())),
-    bill: rows.open<3>(:bill, io.reader(options.bill.path())),
-    orders: rows.open<2>(:orders, io.reader(options.orders.path())),
+    parts: rows.open<3>(:parts, options.parts.path()),
+    bill: rows.open<3>(:bill, options.bill.path()),
+    orders: rows.open<2>(:orders, options.orders.path()),
   }
 }
 

@@ -1,11 +1,12 @@
 import system { FakeDisk }
+import ./mistakes { max_line_bytes }
 
 with Fs, Disk, FileInfo, FileControl = FakeDisk.new()
 
 // Returns each row of a file of orders as its line, part and quantity.
 fn read_orders(text: [u8]) -> List<(Int, Int, Int)> {
   Fs.files["orders"] = copy text
-  var orders = open<2>(:orders, io.reader("orders")), found = List<(Int, Int, Int)>()
+  var orders = open<2>(:orders, "orders"), found = List<(Int, Int, Int)>()
   while orders.next() is some(row) { found.push((row.line, row.numbers[0], row.numbers[1])) }
   found
 }
@@ -56,7 +57,7 @@ test "a line may be as long as the limit and no longer" {
   longest = "0".repeat(max_line_bytes - 3) + "7,2"
   expect read_orders("part,quantity\n{longest}\r\n") == [(2, 7, 2)]
 
-  extra = "0".repeat(each(1, 3 * batch_bytes))
+  extra = "0".repeat(each(1, 3 * page_bytes))
   expect read_orders("part,quantity\n{extra}{longest}\n") fails BadLine {
     line: 2,
     problem: :too_long,
@@ -64,11 +65,11 @@ test "a line may be as long as the limit and no longer" {
   }
 }
 
-test "a file of many batches is read whole, and its lines are counted" {
-  var text = "part,quantity\n" + "\n".repeat(3 * batch_bytes), expected = List<(Int, Int, Int)>()
-  for part in 0..batch_bytes / 4 {
+test "a file of many pages is read whole, and its lines are counted" {
+  var text = "part,quantity\n" + "\n".repeat(3 * page_bytes), expected = List<(Int, Int, Int)>()
+  for part in 0..page_bytes / 4 {
     text.add("{part},{part * part}\n")
-    expected.push((3 * batch_bytes + part + 2, part, part * part))
+    expected.push((3 * page_bytes + part + 2, part, part * part))
   }
 
   expect read_orders(text) == expected

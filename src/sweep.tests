@@ -9,7 +9,7 @@ with Fs, Disk, FileInfo, FileControl = FakeDisk.new()
 // The rows are separated by spaces.
 fn open_rows<columns>(input: Input, text: Str) -> Rows<columns> {
   Fs.files[input.name] = concat([input.header, "\n", text.replace(" ", "\n")])
-  rows.open<columns>(input, io.reader("./{input.name}"))
+  rows.open<columns>(input, "./{input.name}")
 }
 
 // Returns each part that's needed, and how many of it are ordered. It's tried with and without

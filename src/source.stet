@@ -1,0 +1,80 @@
+// Reads a CSV file from front to back, a page of whole lines at a time.
+import io
+import ./mistakes { BadLine, Input, max_line_bytes }
+
+const byte_order_mark: [u8] = [0xef, 0xbb, 0xbf]
+
+// The parsers load words and vectors that reach this far beyond the lines, on both sides.
+pub const margin = 128
+
+// The lines are `bytes[margin..end]`, and each has its line break.
+pub data Lines { bytes: List<u8> = [], end: Size = margin }
+
+pub type Source {
+  pub readonly input: Input,
+  pub readonly is_finished: Bool = false,
+  file: io.File,
+  stream: io.Reader?,  // none for a regular file, which is read straight into the page
+  offset: Int,
+  size: Int,
+  carried: List<u8>,  // what has been read and isn't in a page yet
+}
+
+// Checks the header, which catches files that were named in the wrong order.
+pub fn open(input: Input, path: Path) -> Source {
+  file = io.open(path)
+  var reader = file.reader()
+  _ = reader.fill(max_line_bytes)
+  (line, rest) = reader.buffered().cut('\n')
+  header = without_return(line.strip_prefix(byte_order_mark) else line)
+  if header != input.header.bytes { fail BadLine { input, line: 1, problem: :no_header } }
+
+  carried = copy (rest else [])
+  reader.skip(reader.buffered().size)
+  (offset, size) = (reader.position(), reader.size() else 0)
+  Source { input, file, stream: if offset <= size { none } else { reader }, offset, size, carried }
+}
+
+// Whether a read may have to wait for another program.
+pub fn Source.is_stream(self) -> Bool { @stream is not none }
+
+// Replaces `lines` with about `page_bytes` of the next ones. There may be none even before the end.
+pub fn Source.read(edit self, page_bytes: Size, edit lines: Lines) {
+  start = margin + @carried.size
+  wanted = if @is_stream() { page_bytes } else { min(page_bytes, @size - @offset) }
+  lines.bytes.grow_to(start + wanted + margin, 0)
+  lines.bytes[margin..start].copy_from(@carried)
+  end = start + @fill(edit lines.bytes[start..start + wanted])
+  @carried.clear()
+
+  // A line that's too long already isn't carried on, so that the parser refuses it.
+  whole = margin + (lines.bytes[margin..end].find_last('\n') else -1) + 1
+  if whole < end and (@is_finished or end - whole > max_line_bytes + "\r".size) {
+    lines.bytes[end] = '\n'
+    lines.end = end + 1
+  } else {
+    @carried.extend(lines.bytes[whole..end])
+    lines.end = whole
+  }
+}
+
+// Returns how many bytes were read. A file ends at the size that it had when it was opened.
+fn Source.fill(edit self, edit into: [u8]) -> Int {
+  if edit @stream is some(reader) {
+    count = min(reader.fill(into.size), into.size)
+    into[..count].copy_from(reader.buffered()[..count])
+    reader.skip(count)
+    @is_finished = count < into.size
+    return count
+  }
+
+  if not into.is_empty() and @file.read_at(@offset, edit into) < into.size {
+    fail @file.error(:busy)
+  }
+
+  @offset += into.size
+  @is_finished = @offset == @size
+  into.size
+}
+
+pub fn without_return(line: [u8]) -> [u8] { line.strip_suffix("\r") else line }
