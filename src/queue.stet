@@ -2,21 +2,16 @@
 //
 // New demand goes to a heap in memory, which is written out as a sorted run whenever it's full. A
 // run comes back through the same heap, one block at a time, just before the sweep could need it.
-//
-// The queue remembers the last part that was collected. Callers have to prove that they only
-// collect and post beyond that, so no part is processed twice, and no demand arrives too late.
 import ./budget { Budget }
 import ./demand { Demand, Part }
-import ./lots { Quantity }
-import ./mistakes { BadTotal }
 import ./radix_heap { RadixHeap }
 import ./runs { Run, RunWriter }
+import ./totals { Totals }
 
 // A run's tier is the number of merges that went into it, one after another.
 type TieredRun { run: Run, tier: Int }
 
 pub type Queue {
-  pub readonly last_collected: Int = -1,
   folder: Path,
   budget: Budget,
   memory: RadixHeap = RadixHeap.new(),
@@ -25,34 +20,18 @@ pub type Queue {
 }
 
 // The runs are kept in `folder`.
-pub fn Queue.new(folder: Path, budget: Budget) -> Queue {
-  claim result.last_collected == -1
-
-  Queue { folder, budget }
-}
+pub fn Queue.new(folder: Path, budget: Budget) -> Queue { Queue { folder, budget } }
 
 pub inline fn Queue.post(edit self, demand: Demand) {
-  proved require demand.part > @last_collected
-  claim @last_collected == old @last_collected
-
   if @memory.size >= @budget.max_entries { @spill() }
   @memory.push(demand)
 }
 
-// Removes and returns all the demand for a part. It fails if a part with demand was passed over.
-pub inline fn Queue.collect(edit self, part: Part) -> Quantity {
-  proved require part > @last_collected
-  claim @last_collected == part
+// Moves all the demand for the span that has just been opened to its totals.
+pub fn Queue.deliver(edit self, edit totals: Totals) {
+  claim totals.last_collected == old totals.last_collected
 
-  @last_collected = part
-  demand = @pop_through(part) else return 0
-  if demand.part < part { fail BadTotal.unknown_part(demand.part) }
-  demand.quantity
-}
-
-// Fails if there's demand that was never collected.
-pub fn Queue.finish(edit self) {
-  if @pop_through(Int.max_value()) is some(left) { fail BadTotal.unknown_part(left.part) }
+  while @pop_through(totals.end) is some(demand) { totals.add(demand) }
 }
 
 // Removes the lowest part and returns all of its demand, unless that part is above `limit`.

@@ -17,9 +17,8 @@ test "the queue agrees with a plain one, however often it spills and merges" (
   fan_in: SmallFanIn,
 ) {
   var queue = Queue.new("/tmp", Budget { max_entries, block_size, fan_in }), plain = PlainQueue {}
+  var next = 0
   for step in steps {
-    if queue.last_collected == Int.max_value() { break }
-    next = queue.last_collected + 1
     match step {
       :post(distance, quantity) => {
         demand = Demand { part: distance.after(next), quantity: Int(quantity) + 1 }
@@ -29,16 +28,17 @@ test "the queue agrees with a plain one, however often it spills and merges" (
       :collect(distance) => {
         // It stops early at a part that has demand.
         due = plain.pop_through(distance.after(next))
-        expect queue.collect(due?.part else distance.after(next)) == (due?.quantity else 0)
+        expect queue.pop_through(distance.after(next)) == due
+        next = (due?.part else distance.after(next)).checked_add(1) else break
       }
     }
   }
 
   while plain.pop_through(Int.max_value()) is some(due) {
-    expect queue.collect(due.part) == due.quantity
+    expect queue.pop_through(due.part) == due
   }
 
-  queue.finish()
+  expect queue.pop_through(Int.max_value()) is none
   expect Disk.open_count() == 0
 }
 
@@ -68,7 +68,9 @@ test "merging keeps few files open, and rewrites an entry once for each tier" {
 
   // Each block holds one entry, and 256 runs of one have become one run of tier 4.
   expect Disk.write_at.calls.sum(call => call.args.data.size) == 256 * 5 * max_entry_bytes
-  for part in 0..=256 { expect queue.collect(part) == 1 }
+  for part in 0..=256 {
+    expect queue.pop_through(part) == Demand { part, quantity: 1 }
+  }
 }
 
 test "a full disk is reported" {

@@ -57,7 +57,7 @@ test "a line may be as long as the limit and no longer" {
   longest = "0".repeat(max_line_bytes - 3) + "7,2"
   expect read_orders("part,quantity\n{longest}\r\n") == [(2, 7, 2)]
 
-  extra = "0".repeat(each(1, 3 * page_bytes))
+  extra = "0".repeat(each(1, 3 * usual_page_bytes))
   expect read_orders("part,quantity\n{extra}{longest}\n") fails BadLine {
     line: 2,
     problem: :too_long,
@@ -66,10 +66,11 @@ test "a line may be as long as the limit and no longer" {
 }
 
 test "a file of many pages is read whole, and its lines are counted" {
-  var text = "part,quantity\n" + "\n".repeat(3 * page_bytes), expected = List<(Int, Int, Int)>()
-  for part in 0..page_bytes / 4 {
+  var text = "part,quantity\n" + "\n".repeat(3 * usual_page_bytes)
+  var expected = List<(Int, Int, Int)>()
+  for part in 0..usual_page_bytes / 4 {
     text.add("{part},{part * part}\n")
-    expected.push((3 * page_bytes + part + 2, part, part * part))
+    expected.push((3 * usual_page_bytes + part + 2, part, part * part))
   }
 
   expect read_orders(text) == expected

@@ -14,10 +14,9 @@ pub type Source {
   pub readonly input: Input,
   pub readonly is_finished: Bool = false,
   file: io.File,
-  stream: io.Reader?,  // none for a regular file, which is read straight into the page
-  offset: Int,
-  size: Int,
-  carried: List<u8>,  // what has been read and isn't in a page yet
+  reader: io.Reader,       // for the header, and for all of a stream
+  offset: Int,             // where a regular file is read next
+  carried: List<u8> = [],  // what has been read and isn't in a page yet
 }
 
 // Checks the header, which catches files that were named in the wrong order.
@@ -29,22 +28,19 @@ pub fn open(input: Input, path: Path) -> Source {
   header = without_return(line.strip_prefix(byte_order_mark) else line)
   if header != input.header.bytes { fail BadLine { input, line: 1, problem: :no_header } }
 
-  carried = copy (rest else [])
-  reader.skip(reader.buffered().size)
-  (offset, size) = (reader.position(), reader.size() else 0)
-  Source { input, file, stream: if offset <= size { none } else { reader }, offset, size, carried }
+  reader.skip(line.size + Int(rest is not none))
+  Source { input, file, offset: reader.position() + reader.buffered().size, reader }
 }
 
 // Whether a read may have to wait for another program.
-pub fn Source.is_stream(self) -> Bool { @stream is not none }
+pub fn Source.is_stream(self) -> Bool { (@reader.size() else 0) < @offset }
 
 // Replaces `lines` with about `page_bytes` of the next ones. There may be none even before the end.
 pub fn Source.read(edit self, page_bytes: Size, edit lines: Lines) {
   start = margin + @carried.size
-  wanted = if @is_stream() { page_bytes } else { min(page_bytes, @size - @offset) }
-  lines.bytes.grow_to(start + wanted + margin, 0)
+  lines.bytes.grow_to(start + page_bytes + margin, 0)
   lines.bytes[margin..start].copy_from(@carried)
-  end = start + @fill(edit lines.bytes[start..start + wanted])
+  end = start + @fill(edit lines.bytes[start..start + page_bytes])
   @carried.clear()
 
   // A line that's too long already isn't carried on, so that the parser refuses it.
@@ -58,23 +54,25 @@ pub fn Source.read(edit self, page_bytes: Size, edit lines: Lines) {
   }
 }
 
-// Returns how many bytes were read. A file ends at the size that it had when it was opened.
+// Returns how many bytes were read. A regular file goes straight into the page, without a copy, and
+// ends at the size that it had when it was opened.
 fn Source.fill(edit self, edit into: [u8]) -> Int {
-  if edit @stream is some(reader) {
-    count = min(reader.fill(into.size), into.size)
-    into[..count].copy_from(reader.buffered()[..count])
-    reader.skip(count)
-    @is_finished = count < into.size
-    return count
+  if @is_stream() { _ = @reader.fill(into.size) }
+  var count = min(@reader.buffered().size, into.size)
+  into[..count].copy_from(@reader.buffered()[..count])
+  @reader.skip(count)
+  if not @is_stream() and @reader.size() is some(size) {
+    more = min(into.size - count, size - @offset)
+    if more > 0 and @file.read_at(@offset, edit into[count..count + more]) < more {
+      fail @file.error(:busy)
+    }
+
+    @offset += more
+    count += more
   }
 
-  if not into.is_empty() and @file.read_at(@offset, edit into) < into.size {
-    fail @file.error(:busy)
-  }
-
-  @offset += into.size
-  @is_finished = @offset == @size
-  into.size
+  @is_finished = count < into.size
+  count
 }
 
 pub fn without_return(line: [u8]) -> [u8] { line.strip_suffix("\r") else line }

@@ -5,6 +5,7 @@ import ./lots { LotSize, Quantity, order_quantity }
 import ./mistakes { BadLine, BadTotal }
 import ./queue { Queue }
 import ./rows { Row, Rows }
+import ./totals { Totals }
 
 pub data Inputs { parts: Rows<3>, bill: Rows<3>, orders: Rows<2> }
 
@@ -20,34 +21,52 @@ pub data Requirement {
 
 // Calls `emit` for each part that's needed, in order. If it fails, what was emitted may be wrong.
 pub fn run<E>(edit inputs: Inputs, temp: Path, budget: Budget, emit: fn(Requirement) fails E) {
-  var queue = Queue.new(temp, budget)
+  var queue = Queue.new(temp, budget), totals = Totals.new()
   post_orders(edit inputs.orders, edit queue)
+  visit_parts(edit inputs, edit queue, edit totals, emit) catch failure {
+    totals.check_passed()
+    fail failure
+  }
 
-  while inputs.parts.next() is some(row) {
+  totals.open_rest()
+  queue.deliver(edit totals)
+  totals.close()
+}
+
+fn visit_parts<E>(
+  edit inputs: Inputs,
+  edit queue: Queue,
+  edit totals: Totals,
+  emit: fn(Requirement) fails E,
+) {
+  while inputs.parts.peek() is some(row) {
     [part, stock, lot_size] = row.numbers
-    previous = queue.last_collected
+    previous = totals.last_collected
     if part <= previous {
       fail BadLine { input: :parts, line: row.line, problem: :part_out_of_order(part, previous) }
     }
 
     lot = LotSize.of(lot_size)
       else fail BadLine { input: :parts, line: row.line, problem: :empty_lot }
-    needed = queue.collect(part)
+    if part > totals.end {
+      totals.open(inputs.parts.upcoming())
+      queue.deliver(edit totals)
+    }
+
+    inputs.parts.advance()
+    needed = totals.collect(part)
     ordered = order_quantity(needed, stock, lot) else fail BadTotal.too_large(part)
-    is_assembly = post_components(edit inputs.bill, part, ordered, edit queue)
+    is_assembly = post_components(edit inputs.bill, part, ordered, edit queue, edit totals)
     if needed > 0 {
       emit(Requirement { part, needed, stock, ordered, is_assembly })
     }
   }
 
   if inputs.bill.peek() is some(row) { fail misplaced_assembly(row) }
-  queue.finish()
 }
 
 // Orders may come in any order, since the queue sorts them.
 fn post_orders(edit orders: Rows<2>, edit queue: Queue) {
-  proved require queue.last_collected == -1
-
   while orders.next() is some(row) {
     [part, quantity] = row.numbers
     if quantity > 0 { queue.post(Demand { part, quantity }) }
@@ -56,18 +75,31 @@ fn post_orders(edit orders: Rows<2>, edit queue: Queue) {
 
 // Reads a part's rows of the bill, and posts what it takes to make `ordered` of it. Returns whether
 // it has any rows.
-fn post_components(edit bill: Rows<3>, part: Part, ordered: Quantity, edit queue: Queue) -> Bool {
-  proved require queue.last_collected == part
+fn post_components(
+  edit bill: Rows<3>,
+  part: Part,
+  ordered: Quantity,
+  edit queue: Queue,
+  edit totals: Totals,
+) -> Bool {
+  proved require totals.last_collected == part
 
   var is_assembly = false
   while bill.peek() is some(row) and row.numbers[0] <= part {
     if row.numbers[0] < part { fail misplaced_assembly(row) }
-    if component_demand(row, ordered) is some(demand) { queue.post(demand) }
+    if component_demand(row, ordered) is some(demand) { post(demand, edit queue, edit totals) }
     bill.advance()
     is_assembly = true
   }
 
   is_assembly
+}
+
+inline fn post(demand: Demand, edit queue: Queue, edit totals: Totals) {
+  proved require demand.part > totals.last_collected
+  claim totals.last_collected == old totals.last_collected
+
+  if demand.part <= totals.end { totals.add(demand) } else { queue.post(demand) }
 }
 
 // Returns the demand that one row of the bill creates, when `ordered` of its assembly are made.

@@ -6,10 +6,10 @@ import ./plain_sweep { Files, Outcome, plain_outcome, random_files }
 
 with Fs, Disk, FileInfo, FileControl = FakeDisk.new()
 
-// The rows are separated by spaces.
+// The rows are separated by spaces. Pages are tiny, so that spans are short and demand has to wait.
 fn open_rows<columns>(input: Input, text: Str) -> Rows<columns> {
   Fs.files[input.name] = concat([input.header, "\n", text.replace(" ", "\n")])
-  rows.open<columns>(input, "./{input.name}")
+  rows.open<columns>(input, "./{input.name}", page_bytes: 30)
 }
 
 // Returns each part that's needed, and how many of it are ordered. It's tried with and without
@@ -200,8 +200,11 @@ test "the sweep gives the plain one's list, or finds the same mistake" (seed: u6
   for max_entries in [20, 10_000] { expect outcome(files, max_entries) == expected }
 }
 
+// Each part has a window of its own, so that orders have to wait in the queue.
+fn spread_factory(size: Int) -> Factory { Factory { ..random_factory(1, size), spacing: 1 << 20 } }
+
 test "a disk that fails at any call gives an error, or else the right answer" {
-  factory = random_factory(1, 20)
+  factory = spread_factory(20)
   expected = factory.modeled()
   var failures = 0
   for call in 0..200 {
@@ -231,7 +234,7 @@ fn is_sequential(calls: [(Int, Int)], files: Int) -> Bool {
 }
 
 test "files are read and written only from front to back" {
-  _ = swept(random_factory(1, 40).inputs(), 2)
+  _ = swept(spread_factory(40).inputs(), 2)
   writes = Disk.write_at.calls.map(call => (call.args.at, call.args.data.size))
   reads = Disk.read_at_yielding.calls.map(
     call => (call.args.at, if call.result is :ok(n) { n } else { 0 })

@@ -1,0 +1,124 @@
+// The total demand for each part of the span that the sweep is in.
+//
+// Where part numbers are close together, a span is one window, and a part's number is its place in
+// the table. Elsewhere it's as many whole windows as there are parts at hand for, and a part is
+// looked up among those.
+//
+// The totals remember the last part that was collected. Callers have to prove that they only
+// collect beyond that, so no part is processed twice.
+import ./demand { Demand, Part, window_end, window_size, window_start }
+import ./lots { Quantity }
+import ./mistakes { BadTotal }
+
+// With fewer parts than this, a window isn't worth a span of its own.
+const dense_parts = 512
+
+pub type Totals {
+  pub readonly last_collected: Int = -1,
+  pub readonly end: Int = -1,  // the span's last part number
+  window: Part? = none,        // the span's first part number, if it's one window
+  listed: List<Int> = [],      // otherwise its parts
+  position: Size = 0,          // of the next of those to be collected
+  sums: List<Int> = List.filled(window_size, 0),
+  lowest_overflow: Part? = none,
+  lowest_unknown: Part? = none,  // of the parts that have demand but no place in the table
+}
+
+pub fn Totals.new() -> Totals { Totals {} }
+
+// Starts the span of the first of `parts`, which is beyond the current one. The rest are those that
+// come next in the list of parts.
+pub fn Totals.open(edit self, parts: [Int]) {
+  claim @last_collected == old @last_collected
+
+  @close()
+  first = window_start(parts[0])
+  if not (parts.get(dense_parts) is some(later) and window_start(later) == first) {
+    var rising = 1
+    while rising < min(parts.size, window_size) and parts[rising - 1] < parts[rising] {
+      rising += 1
+    }
+
+    // The last window is left out, since it may have more parts.
+    next = window_start(parts[rising - 1])
+    if next > first {
+      @listed.extend(parts[..parts[..rising].partition_point(part => part < next)])
+      @end = next - 1
+      return
+    }
+  }
+
+  (@window, @end) = (first, window_end(first))
+}
+
+// Starts a span that has no parts, and covers all the numbers that are left.
+pub fn Totals.open_rest(edit self) {
+  @close()
+  @end = Int.max_value()
+}
+
+// Fails if the span has demand that wasn't collected.
+pub fn Totals.close(edit self) {
+  claim @last_collected == old @last_collected
+
+  @check_through(@end)
+  (@window, @position) = (none, 0)
+  @listed.clear()
+}
+
+// Fails if the sweep has passed over a part that has demand. `collect` leaves that to be found
+// later, so call this before reporting any other mistake.
+pub fn Totals.check_passed(self) { @check_through(@last_collected) }
+
+fn Totals.check_through(self, limit: Int) {
+  if @lowest_unknown is some(part) and part <= limit { fail BadTotal.unknown_part(part) }
+  if @window is some(start) and limit >= start {
+    if first_nonzero(@sums[..=limit - start]) is some(slot) {
+      fail BadTotal.unknown_part(start + slot)
+    }
+  }
+}
+
+simd fn first_nonzero(sums: [Int]) -> Int? {
+  var any = 0
+  for sum in sums { any |= sum }
+  if any == 0 { none } else { sums.find_where(sum => sum != 0) }
+}
+
+// Removes and returns all the demand for the span's next part.
+pub inline fn Totals.collect(edit self, part: Part) -> Quantity {
+  proved require part > @last_collected
+  claim @last_collected == part
+
+  @last_collected = part
+  slot = if @window is some(start) { part - start } else { @position }
+  @position += 1
+  needed = replace(edit @sums[slot], 0)
+  if @lowest_overflow == part { fail BadTotal.too_large(part) }
+  needed
+}
+
+// Adds demand for a part that isn't beyond the span.
+pub inline fn Totals.add(edit self, demand: Demand) {
+  claim @last_collected == old @last_collected
+
+  slot = @slot(demand.part) else {
+    @lowest_unknown = min(@lowest_unknown else demand.part, demand.part)
+    return
+  }
+
+  if @sums[slot].checked_add(demand.quantity) is some(sum) {
+    @sums[slot] = sum
+  } else {
+    @lowest_overflow = min(@lowest_overflow else demand.part, demand.part)
+  }
+}
+
+inline fn Totals.slot(self, part: Part) -> Int? {
+  if @window is some(start) {
+    return if part >= start { part - start } else { none }
+  }
+
+  slot = @listed.partition_point(listed => listed < part)
+  if @listed.get(slot) == part { slot } else { none }
+}
