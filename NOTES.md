@@ -25,7 +25,8 @@
   still makes a part an assembly.
 - A part that's its own component counts as ahead of its assembly, so no cycle gets through.
 - Every component that's ahead of its assembly is reported, even if nothing needs it. Any other
-  mistake ends the run at once, and which of two is found first may depend on `--memory`.
+  mistake ends the run at once. Of two, it's the one that the sweep reaches first, whatever the
+  memory. A total that's too large is reached at its part.
 - Every assembly has to be in the list of parts. A component or an ordered part that isn't there is
   reported only if some of it is needed, and without a line number.
 - If printing the list fails partway, the exit code isn't 0.

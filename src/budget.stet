@@ -1,26 +1,31 @@
 // How the queue divides the memory that it's given.
-import ./demand { Positive }
-import ./runs { BlockSize }
+import ./radix_heap { BlockSize }
 
 pub const min_memory_bytes = 1 << 20
-const demand_bytes = 16
 
-pub type FanIn = Int where it >= 2
+// A longer run would leave memory idle, and a shorter one would mean more runs.
+const max_spill_bytes = 24 << 20
+
+pub type RunCount = Int where it >= 2
 
 pub data Budget {
-  max_entries: Positive,  // the queue spills when it has this many in memory
   block_size: BlockSize,
-  fan_in: FanIn = 64,  // the number of runs that are merged at once
-}
+  full_blocks: Size,         // the queue spills when it has this many in memory,
+  kept_blocks: Size,         // until it has no more than this many
+  max_runs: RunCount = 192,  // runs are merged when this many are open
+} where kept_blocks < full_blocks
 
-// Three quarters is for new demand. The rest is for one decoded block of each run, which can take
-// five times its size on disk. That's room for three full tiers of runs, which hold 200,000 times
-// as much as memory does.
+// Three quarters is for new demand. The rest is for what comes back early from runs, and for
+// sorting. Blocks are small enough that a part-filled one for each bucket doesn't take much.
 pub fn Budget.of(memory_bytes: Int) -> Budget {
   require memory_bytes >= min_memory_bytes
 
+  block_size = 1 << ((memory_bytes >> 16).clamp(32, 512).bit_width() - 1)
+  block_bytes = 8 * block_size + 32
+  full_blocks = min(memory_bytes, 1 << 56) / 4 * 3 / block_bytes
   Budget {
-    max_entries: memory_bytes / 4 * 3 / demand_bytes,
-    block_size: min(memory_bytes / 4096, 32 * 1024),
+    block_size,
+    full_blocks,
+    kept_blocks: max(full_blocks - max_spill_bytes / block_bytes, 0),
   }
 }

@@ -1,5 +1,4 @@
 // The message that the sweep sends forward to a part that it hasn't reached yet.
-import ./mistakes { BadTotal }
 
 pub type Part = Int where it >= 0
 pub type Positive = Int where it >= 1
@@ -14,11 +13,34 @@ pub inline fn window_start(part: Part) -> Part { part & ~(window_size - 1) }
 
 pub inline fn window_end(part: Part) -> Part { part | (window_size - 1) }
 
-// Adds to the quantity that's wanted of a part. A total never wraps around.
-pub inline fn add_up(part: Part, total: Int, more: Positive) -> Positive {
-  require total >= 0
-  claim fails == (total + more > Int.max_value())
-  claim if succeeds { result == total + more }
+// Where the window is known, demand takes one word. Its low bits are the part's slot in the window,
+// and the quantity is above those. A quantity that's too large for that takes two entries, and the
+// top bit marks the one that counts in units of `window_size`.
+pub type Entry = u64
 
-  total.checked_add(more) else fail BadTotal.too_large(part)
+pub const max_entry_quantity = Int.max_value() >> window_bits
+const is_scaled = u64(1) << 63
+
+pub inline fn entry(part: Part, quantity: Int) -> Entry {
+  require 0 <= quantity <= max_entry_quantity
+
+  u64((quantity << window_bits) | (part & (window_size - 1)))
+}
+
+pub inline fn for_each_entry(demand: Demand, visit: fn(Entry)) {
+  if demand.quantity <= max_entry_quantity { return visit(entry(demand.part, demand.quantity)) }
+  (units, rest) = (demand.quantity / window_size, demand.quantity % window_size)
+  visit(entry(demand.part, units) | is_scaled)
+  if rest > 0 { visit(entry(demand.part, rest)) }
+}
+
+pub inline fn slot_of(packed: Entry) -> Int { Int(packed & (window_size - 1)) }
+
+pub inline fn quantity_of(packed: Entry) -> Int {
+  if packed < is_scaled { return Int(packed >> window_bits) }
+  Int(packed & ~is_scaled) & ~(window_size - 1)
+}
+
+pub inline fn unpack(window: Part, packed: Entry) -> Demand {
+  Demand { part: window | slot_of(packed), quantity: quantity_of(packed) }
 }

@@ -123,8 +123,8 @@ test "more demand than fits in memory goes to the temporary folder" with scenari
   with_tool(() => {
     write_file("parts", "part,stock,lot\n9000,1,1\n")
     write_file("bill", "assembly,component,quantity\n")
-    write_file("orders", "part,quantity\n" + "9000,1\n".repeat(50_000))
-    listed = CommandResult { stdout: "part,needed,stock,buy\n9000,50000,1,49999\n" }
+    write_file("orders", "part,quantity\n" + "9000,1\n".repeat(100_000))
+    listed = CommandResult { stdout: "part,needed,stock,buy\n9000,100000,1,99999\n" }
     expect run_command("parts bill orders --memory 1M") == listed
     expect run_command("parts bill orders --temp x") == listed
     expect run_command("parts bill orders --temp x --memory 1M")

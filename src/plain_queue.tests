@@ -1,16 +1,29 @@
 // A slow and obvious queue of demand, for the tests of the fast ones.
-import ./demand { Demand, Part }
+import ./demand { Demand, Part, unpack }
+import ./radix_heap { Bucket, for_each_far_demand }
 
-pub type PlainQueue { pub totals: Map<Int, Int> = Map() }
+pub type PlainQueue { pub totals: Map<Int, i128> = Map() }
 
 pub fn PlainQueue.push(edit self, demand: Demand) {
   @totals.get_or_insert(demand.part, 0) += demand.quantity
 }
 
-pub fn PlainQueue.pop_through(edit self, limit: Part) -> Demand? {
-  part = try @totals.keys().min()
-  if part > limit { return none }
-  Demand { part, quantity: try @totals.swap_remove(part) }
+pub fn PlainQueue.push_bucket(edit self, bucket: Bucket) {
+  for block in bucket.blocks {
+    if bucket.is_near {
+      for packed in block { @push(unpack(bucket.floor, packed)) }
+    } else {
+      for_each_far_demand(block, far => @push(far))
+    }
+  }
+}
+
+// Removes and returns the total for each part up to `limit`.
+pub fn PlainQueue.pop_through(edit self, limit: Part) -> Map<Int, i128> {
+  var popped = copy @totals
+  popped.retain((part, _) => part <= limit)
+  @totals.retain((part, _) => part > limit)
+  popped
 }
 
 // A distance between parts. It's of any magnitude, but has few values, so parts often coincide.

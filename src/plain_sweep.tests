@@ -100,8 +100,8 @@ pub fn random_files(seed: u64, size: Int) -> Files {
     next += 1 + rng.below(gap) + if (index + 1) % level == 0 { leap } else { 0 }
   }
 
-  most_each = pick(edit rng, [4, 9, 30, 3000])
-  most_ordered = pick(edit rng, [20, 1 << 20])
+  most_each = pick(edit rng, [4, 9, 30, 3000, 1 << 33])
+  most_ordered = pick(edit rng, [20, 20, 1 << 20, 1 << 46, Int.max_value()])
   near_in_100 = pick(edit rng, [0, 0, 1, 5])
   var parts = List<List<Int>>(), bill = List<List<Int>>(), orders = List<List<Int>>()
   for index, part in numbers {

@@ -1,76 +1,103 @@
 import io
 import system { FakeDisk }
+import ./budget { RunCount }
+import ./demand { window_size }
 import ./plain_queue { Distance, PlainQueue }
-import ./runs { BlockSize, max_entry_bytes }
 
 with Fs, Disk, FileInfo, FileControl = FakeDisk.new()
 
 type Step = post(Distance, u8) | collect(Distance)
-type FewEntries = Int where 1 <= it <= 6
-type SmallFanIn = Int where 2 <= it <= 5
-type SmallBlock = BlockSize where it <= 30
+type FewBlocks = Int where 1 <= it <= 6
+type FewRuns = RunCount where it <= 5
+
+// Opens a span for the first of `parts`, which rise, and returns the totals of those that it
+// covers.
+fn Queue.collect(edit self, edit totals: Totals, parts: [Int]) -> Map<Int, i128> {
+  totals.open(parts)
+  @deliver(edit totals)
+  var found = Map<Int, i128>()
+  for part in parts.filter(part => part <= totals.end) {
+    needed = totals.collect(part)
+    if needed > 0 { found[part] = needed }
+  }
+
+  found
+}
 
 test "the queue agrees with a plain one, however often it spills and merges" (
   steps: List<Step>,
-  max_entries: FewEntries,
-  block_size: SmallBlock,
-  fan_in: SmallFanIn,
+  full_blocks: FewBlocks,
+  keeps_some: Bool,
+  max_runs: FewRuns,
 ) {
-  var queue = Queue.new("/tmp", Budget { max_entries, block_size, fan_in }), plain = PlainQueue {}
-  var next = 0
+  kept_blocks = if keeps_some { full_blocks / 2 } else { 0 }
+  var queue = Queue.new("/tmp", Budget { block_size: 2, full_blocks, kept_blocks, max_runs })
+  var totals = Totals.new(), plain = PlainQueue {}
   for step in steps {
+    next = totals.end.checked_add(1) else break
     match step {
       :post(distance, quantity) => {
-        demand = Demand { part: distance.after(next), quantity: Int(quantity) + 1 }
-        queue.post(demand)
-        plain.push(demand)
+        added = Demand { part: distance.after(next), quantity: Int(quantity) + 1 }
+        queue.post(added)
+        plain.push(added)
       }
       :collect(distance) => {
-        // It stops early at a part that has demand.
-        due = plain.pop_through(distance.after(next))
-        expect queue.pop_through(distance.after(next)) == due
-        next = (due?.part else distance.after(next)).checked_add(1) else break
+        last = distance.after(next)
+        parts = plain.totals.keys().filter(part => part < last).sorted() + [last]
+        covered = parts.first_items(1 + distance.multiple * 9)
+        all_in_window =
+          plain.totals.keys().filter(part => part / window_size == covered[0] / window_size)
+        found = queue.collect(edit totals, Set.of(covered + all_in_window).keys().sorted())
+        expect found == plain.pop_through(totals.end)
       }
     }
   }
 
-  while plain.pop_through(Int.max_value()) is some(due) {
-    expect queue.pop_through(due.part) == due
+  while not plain.totals.is_empty() {
+    found = queue.collect(edit totals, plain.totals.keys().sorted())
+    expect found == plain.pop_through(totals.end)
   }
 
-  expect queue.pop_through(Int.max_value()) is none
+  totals.open_rest()
+  queue.deliver(edit totals)
+  totals.close()
   expect Disk.open_count() == 0
 }
 
-// Returns a queue with one of each part below `parts`, spread evenly over runs of 100 entries.
-fn filled_queue(parts: Int) -> Queue {
-  var queue = Queue.new("/tmp", Budget { max_entries: 100, block_size: 20 })
-  for i in 0..parts { queue.post(Demand { part: i * 101 % parts, quantity: 1 }) }
+// Returns a queue with one of each of `count` parts, spread evenly over runs of 100.
+fn filled_queue(count: Int) -> Queue {
+  var queue = Queue.new("/tmp", Budget { block_size: 4, full_blocks: 100, kept_blocks: 0 })
+  for i in 0..count {
+    queue.post(Demand { part: i * 101 % count * window_size, quantity: 1 })
+  }
+
   queue
 }
 
 test "only a block or so of each run comes back into memory at once" {
-  var queue = filled_queue(2000)
+  var queue = filled_queue(2000), totals = Totals.new()
   queue.spill()
-  expect queue.runs.size == 20
-  for part in 0..2000 {
-    expect queue.pop_through(Int.max_value()) == Demand { part, quantity: 1 }
-    expect queue.memory.size <= 20 * 3
+  expect Disk.open_count() == 20
+  for index in 0..300 {
+    part = index * window_size
+    expect queue.collect(edit totals, [part]) == Map.of_pairs([(part, i128(1))])
+    expect queue.memory.block_count <= 20 * 3
   }
 }
 
-test "merging keeps few files open, and rewrites an entry once for each tier" {
-  var queue = Queue.new("/tmp", Budget { max_entries: 1, block_size: max_entry_bytes, fan_in: 4 })
+test "merging keeps few files open, and rewrites demand only a few times" {
+  var queue =
+    Queue.new("/tmp", Budget { block_size: 2, full_blocks: 1, kept_blocks: 0, max_runs: 12 })
+  parts = List.filled_by(257, i => i * window_size)
   for i in 0..=256 {
-    queue.post(Demand { part: i * 101 % 257, quantity: 1 })
-    expect Disk.open_count() <= 4 * 3
+    queue.post(Demand { part: parts[i * 101 % 257], quantity: 1 })
+    expect Disk.open_count() < 12
   }
 
-  // Each block holds one entry, and 256 runs of one have become one run of tier 4.
-  expect Disk.write_at.calls.sum(call => call.args.data.size) == 256 * 5 * max_entry_bytes
-  for part in 0..=256 {
-    expect queue.pop_through(part) == Demand { part, quantity: 1 }
-  }
+  // A run of one takes 34 bytes, and in a longer one each takes at most 12.
+  expect Disk.write_at.calls.sum(call => call.args.data.size) <= 256 * (34 + 4 * 12)
+  var totals = Totals.new()
+  expect queue.collect(edit totals, parts + [1 << 40]) == Map.of(parts, part => (part, i128(1)))
 }
 
 test "a full disk is reported" {

@@ -1,124 +1,152 @@
 // The demand that's held in memory, in a radix heap.
 //
 // A sweep never goes back, so demand needn't be ordered until its part is near. Part numbers are
-// divided into windows. Demand in the current window is added up in a table. The rest is appended
-// to a bucket, which is chosen by the highest digit in which its window's number differs from the
-// current one's. When the table is empty, the first bucket is spread over the table and the buckets
-// for lower digits. So an entry moves at most once for each digit, and always to the end of a list,
-// where a binary heap of this size would miss the cache on every pop.
-import ./demand { Demand, Part, add_up }
+// divided into regions of 2,048 windows. Each window of the current region has a near bucket, of
+// packed entries. The rest of the demand is in far buckets, each chosen by the highest digit in
+// which its region's number differs from the current one's. When it's needed, the first far bucket
+// is spread over those for lower digits. So demand moves at most once for each digit, and always to
+// the end of a list, where a binary heap of this size would miss the cache on every pop.
+import ./demand { Demand, Entry, Part, for_each_entry, window_bits, window_end }
 
-const window_bits = 12
-const window_size = 1 << window_bits
+const region_bits = 27
+const near_buckets = 1 << (region_bits - window_bits)
 const digit_bits = 8
 const digit_values = 1 << digit_bits
-const bucket_count = (63 - window_bits).ceil_div(digit_bits) * digit_values
+const far_buckets = (63 - region_bits).ceil_div(digit_bits) * digit_values
 
-// Buckets are made of equal blocks, which are reused, so memory follows the number of entries.
-const block_size = 256
+// How many words ahead to fetch. The processor can't follow so many short lists by itself.
+const prefetch_distance = 16
 
-// How many entries ahead to fetch. The processor can't follow so many short lists by itself.
-const prefetch_distance = 8
+// Buckets are made of equal blocks, which are reused, so memory follows the number of entries. A
+// near bucket's words are entries, and a far one's are parts and quantities in turn.
+pub type Block = List<u64>
+pub type BlockSize = Int where 2 <= it <= 1024 and it.is_power_of_two()
 
-type Bucket {
-  lowest: Part = Int.max_value(),
-  open_block: List<Demand> = [],
-  full_blocks: List<List<Demand>> = [],
-}
+// No part in a bucket is below its floor. A near bucket's is the start of its window.
+pub data Bucket { floor: Part, is_near: Bool, blocks: List<Block> }
 
 pub type RadixHeap {
-  pub readonly size: Int = 0,  // the number of entries in the table and the buckets
-  window: Part = 0,
-  totals: List<Int> = List.filled(window_size, 0),
-  used_totals: IndexSet = IndexSet {},
-  buckets: List<Bucket> = List.filled(bucket_count, Bucket {}),
-  used_buckets: IndexSet = IndexSet {},
-  spare_blocks: List<List<Demand>> = [],
+  pub readonly block_size: BlockSize,
+  pub readonly block_count: Int = 0,  // of those that are in buckets
+  pub spare_blocks: List<Block> = [],
+  region: Part = 0,
+  open_blocks: List<Block> = List.filled(near_buckets + far_buckets, []),
+  full_blocks: List<List<Block>> = List.filled(near_buckets + far_buckets, []),
+  far_floors: List<Part> = List.filled(far_buckets, Int.max_value()),
+  used: IndexSet = IndexSet {},
 }
 
-pub fn RadixHeap.new() -> RadixHeap { RadixHeap {} }
+pub fn RadixHeap.new(block_size: BlockSize) -> RadixHeap { RadixHeap { block_size } }
 
-// The part mustn't be lower than one that has been popped, unless the heap was drained since.
+// The part mustn't be in a window that's before one that has been popped.
 pub inline fn RadixHeap.push(edit self, demand: Demand) {
-  window = demand.part >> window_bits
-  if window < @window { panic("demand was pushed behind the heap's window") }
-  if window == @window {
-    slot = demand.part & (window_size - 1)
-    @size += Int(@totals[slot] == 0)
-    @totals[slot] = add_up(demand.part, @totals[slot], demand.quantity)
-    @used_totals.add(slot)
-    return
+  region = demand.part >> region_bits
+  if region == @region {
+    index = (demand.part >> window_bits) & (near_buckets - 1)
+    return for_each_entry(demand, packed => @block_with_room(index).push(packed))
   }
 
-  level = ((window ^ @window).bit_width() - 1) / digit_bits
-  index = level * digit_values + ((window >> (level * digit_bits)) & (digit_values - 1))
-  if @buckets[index].open_block.size % block_size == 0 { @start_block(index) }
-  edit bucket = @buckets[index]
-  bucket.open_block.prefetch(bucket.open_block.size + prefetch_distance)
-  bucket.open_block.push(demand)
-  bucket.lowest = min(bucket.lowest, demand.part)
-  @size += 1
+  if region < @region { panic("demand was pushed behind the heap's region") }
+  level = ((region ^ @region).bit_width() - 1) / digit_bits
+  far = level * digit_values + ((region >> (level * digit_bits)) & (digit_values - 1))
+  @far_floors[far] = min(@far_floors[far], demand.part)
+  edit block = @block_with_room(near_buckets + far)
+  block.push(u64(demand.part))
+  block.push(u64(demand.quantity))
 }
 
-// Removes the lowest part and returns all of its demand, unless that part is above `limit`.
-pub inline fn RadixHeap.pop_through(edit self, limit: Part) -> Demand? {
-  if @used_totals.is_empty() {
-    if @used_buckets.is_empty() or @buckets[@used_buckets.first()].lowest > limit { return none }
-    @spread_first_bucket()
-  }
-
-  slot = @used_totals.first()
-  part = (@window << window_bits) | slot
-  if part > limit { return none }
-  @used_totals.remove(slot)
-  @size -= 1
-  Demand { part, quantity: replace(edit @totals[slot], 0) }
-}
-
-// Empties the heap in order of part, with one call for each part.
-pub fn RadixHeap.drain<E>(edit self, visit: fn(Demand) fails E) {
-  while @pop_through(Int.max_value()) is some(demand) { visit(demand) }
-  @window = 0
+inline fn RadixHeap.block_with_room(edit self, index: Int) -> edit Block {
+  if @open_blocks[index].size & (@block_size - 1) == 0 { @start_block(index) }
+  @open_blocks[index].prefetch(@open_blocks[index].size + prefetch_distance)
+  @open_blocks[index]
 }
 
 fn RadixHeap.start_block(edit self, index: Int) {
-  var block = @spare_blocks.pop() else List<Demand>()
-  block.reserve(block_size)
-  edit bucket = @buckets[index]
-  previous = replace(edit bucket.open_block, block)
-  if previous.is_empty() { @used_buckets.add(index) } else { bucket.full_blocks.push(previous) }
-}
-
-// Moves the window to the lowest part. The other buckets stay right, since the digits that chose
-// them are the same in the new window's number.
-fn RadixHeap.spread_first_bucket(edit self) {
-  index = @used_buckets.first()
-  @used_buckets.remove(index)
-  Bucket { lowest, open_block, full_blocks } = replace(edit @buckets[index], Bucket {})
-  @window = lowest >> window_bits
-  var block = open_block, waiting = full_blocks
-  while waiting.pop() is some(next) {
-    @spread_block(block, next)
-    block = next
-  }
-
-  @spread_block(block, [])
-}
-
-// It also fetches the block that's `next` into the cache.
-fn RadixHeap.spread_block(edit self, take block: List<Demand>, next: [Demand]) {
-  @size -= block.size
-  for index, demand in block {
-    next.prefetch(index)
-    @push(demand)
-  }
-
+  var block = @spare_blocks.pop() else Block()
   block.clear()
-  @spare_blocks.push(block)
+  block.reserve_exact(@block_size)
+  previous = replace(edit @open_blocks[index], block)
+  if previous.is_empty() { @used.add(index) } else { @full_blocks[index].push(previous) }
+  @block_count += 1
 }
 
-// A set of numbers below 4,096, whose lowest is found in two steps. Each bit of `used_words` says
-// whether that word has any bit set.
+// No part in the heap is below this. It's none if the heap is empty.
+pub fn RadixHeap.floor(self) -> Part? {
+  if @used.is_empty() { none } else { @floor_of(@used.first()) }
+}
+
+// Removes the first bucket, unless all demand is beyond the window that ends at `limit`. A far one
+// is spread instead if it reaches beyond the limit, or has more than `max_far_blocks`.
+pub fn RadixHeap.pop_through(edit self, limit: Int, max_far_blocks: Int) -> Bucket? {
+  while @floor() is some(floor) and floor <= limit {
+    index = @used.first()
+    bucket = @remove(index)
+    if bucket.is_near { return bucket }
+
+    level = (index - near_buckets) / digit_values
+    ceiling = floor | ((1 << (region_bits + level * digit_bits)) - 1)
+    if ceiling <= limit and bucket.blocks.size <= max_far_blocks { return bucket }
+    @spread(bucket)
+  }
+
+  none
+}
+
+// Moves the demand that's needed last to an empty heap, until at most `kept_blocks` are left.
+pub fn RadixHeap.move_last(edit self, kept_blocks: Size, edit other: RadixHeap) {
+  require other.block_count == 0
+
+  other.region = @region
+  while @block_count > kept_blocks {
+    index = @used.last()
+    var bucket = @remove(index)
+    if not bucket.is_near { other.far_floors[index - near_buckets] = bucket.floor }
+    other.block_count += bucket.blocks.size
+    other.used.add(index)
+    other.open_blocks[index] = bucket.blocks.pop() else panic("a bucket has no blocks")
+    other.full_blocks[index] = take bucket.blocks
+  }
+}
+
+inline fn RadixHeap.floor_of(self, index: Int) -> Part {
+  if index >= near_buckets { return @far_floors[index - near_buckets] }
+  (@region << region_bits) | (index << window_bits)
+}
+
+fn RadixHeap.remove(edit self, index: Int) -> Bucket {
+  floor = @floor_of(index)
+  if index >= near_buckets { @far_floors[index - near_buckets] = Int.max_value() }
+  var blocks = @full_blocks[index].take()
+  blocks.push(@open_blocks[index].take())
+  @used.remove(index)
+  @block_count -= blocks.size
+  Bucket { floor, is_near: index < near_buckets, blocks }
+}
+
+// Moves to the region of what was the first bucket. The others stay right, since the digits that
+// chose them are the same in the new region's number.
+fn RadixHeap.spread(edit self, take bucket: Bucket) {
+  @region = bucket.floor >> region_bits
+  while bucket.blocks.pop() is some(block) {
+    if bucket.blocks.last() is some(next) { fetch(next) }
+    for_each_far_demand(block, demand => @push(demand))
+    @spare_blocks.push(block)
+  }
+}
+
+pub inline fn for_each_far_demand(block: [u64], visit: fn(Demand)) {
+  for pair in 0..block.size / 2 {
+    visit(Demand { part: Int(block[2 * pair]), quantity: Int(block[2 * pair + 1]) })
+  }
+}
+
+// Starts to bring a block into the cache.
+pub inline fn fetch(block: [u64]) {
+  for at in 0..block.size by 8 { block.prefetch(at) }
+}
+
+// A set of numbers below 4,096, whose lowest and highest are found in two steps. Each bit of
+// `used_words` says whether that word has any bit set.
 type IndexSet { used_words: u64 = 0, words: [u64; 64] = [0; 64] }
 
 inline fn IndexSet.is_empty(self) -> Bool { @used_words == 0 }
@@ -136,4 +164,9 @@ inline fn IndexSet.remove(edit self, index: Int) {
 inline fn IndexSet.first(self) -> Int {
   word = @used_words.trailing_zeros()
   word * 64 + @words[word].trailing_zeros()
+}
+
+inline fn IndexSet.last(self) -> Int {
+  word = @used_words.bit_width() - 1
+  word * 64 + @words[word].bit_width() - 1
 }

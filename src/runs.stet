@@ -1,110 +1,177 @@
-// A run is demand in order of part, in a temporary file that's written once and read once, both
+// A run is demand sorted by window, in a temporary file that's written once and read once, both
 // from front to back. The file has no name, so it's gone as soon as it's closed or the program is
 // killed.
 //
-// It's a series of blocks of equal size. A block holds whole entries, and then zeros. An entry is:
-//
-//   1 byte        the size of the gap in its low four bits, and that of the quantity in its high four
-//   0 to 8 bytes  the gap from the previous entry's part, or from 0, lowest byte first
-//   1 to 8 bytes  the quantity, lowest byte first
-//
-// With the sizes in front, each number takes one load or store, and no branch.
+// It's a series of segments, each with a header. A dense segment has packed entries for one window.
+// A sparse one has a column of parts, counted from its floor, and then a column of quantities. Each
+// read takes a segment and the next one's header, so no more is read than the sweep is about to
+// use.
 import file_changes
 import io
-import ./demand { Demand, Part }
+import ./demand { Demand, Entry, Part, unpack, window_start }
+import ./packing { Width, reach }
+import ./radix_heap { Block, BlockSize, Bucket, RadixHeap, fetch, for_each_far_demand }
 
-pub const max_entry_bytes = 17
+// The system takes whole multiples of this a little faster than other writes.
 const write_bytes = 128 * 1024
 
-const byte_masks = [
-  u64(0),
-  0xff,
-  0xffff,
-  0xff_ffff,
-  0xffff_ffff,
-  0xff_ffff_ffff,
-  0xffff_ffff_ffff,
-  0xff_ffff_ffff_ffff,
-  0xffff_ffff_ffff_ffff,
-]
+const header_bytes = 16
+const max_dense_entries = 8192
 
-pub type BlockSize = Int where max_entry_bytes <= it <= write_bytes
+// A window with fewer entries than this isn't worth a read of its own.
+const min_dense_entries = 32
+
+// No part in a segment or a later one is in a window before its floor's.
+data Header { floor: Part, count: Int = 0, width: Width = 1, quantity_width: Width? = none }
+
+fn Header.body_bytes(self) -> Int { @count * (@width + (@quantity_width else 0)) }
+
+fn Header.store(self, edit bytes: [u8]) {
+  bytes.store_le64(0, u64(@floor))
+  bytes.store_le32(8, u32(@count))
+  bytes.store_le16(12, u16(@width))
+  bytes.store_le16(14, u16(@quantity_width else 0))
+}
+
+fn Header.load(bytes: [u8]) -> Header {
+  Header {
+    floor: Int(bytes.load_le64(0)),
+    count: bytes.load_le32(8),
+    width: bytes.load_le16(12),
+    quantity_width: Width.of(bytes.load_le16(14)),
+  }
+}
 
 pub type RunWriter {
   file: io.File,
-  block_size: BlockSize,
+  floor: Part,
   written: Int = 0,
-  blocks: List<u8>,  // those that haven't been written, of which the last is being filled
-  at: Size = 0,      // where the next entry goes in `blocks`
-  last_part: Part = 0,
+  buffer: List<u8> = [],
+  at: Size = 0,            // where the next segment goes in the buffer
+  sparse_floor: Part = 0,  // these three are the sparse segment that's being gathered
+  sparse_parts: List<u64> = [],
+  sparse_quantities: List<u64> = [],
 }
 
-pub fn RunWriter.new(folder: Path, block_size: BlockSize) -> RunWriter {
-  RunWriter { file: file_changes.create_unnamed(folder), block_size, blocks: [] }
+// No part that's written may be below `floor`.
+pub fn RunWriter.new(folder: Path, floor: Part) -> RunWriter {
+  RunWriter { file: file_changes.create_unnamed(folder), floor }
 }
 
-pub inline fn RunWriter.add(edit self, demand: Demand) {
-  if demand.part < @last_part { panic("a run was written out of order") }
-  if @at + max_entry_bytes > @blocks.size { @start_block() }
+// Moves the heap's demand to the run, as far as the window that ends at `limit`.
+pub fn RunWriter.drain(edit self, edit heap: RadixHeap, limit: Int) {
+  size = heap.block_size
+  while heap.pop_through(limit, max_far_blocks: 2) is some(bucket) {
+    if bucket.is_near and bucket.blocks[0].size >= min(min_dense_entries, size) {
+      @end_sparse()
+      for blocks in bucket.blocks.chunks(min(max_dense_entries / size, size)) {
+        @add_dense(bucket.floor, blocks)
+      }
+    } else {
+      @add_sparse(bucket)
+      if @sparse_parts.size >= size { @end_sparse() }
+    }
 
-  gap = demand.part - @last_part
-  gap_size = byte_count(gap)
-  quantity_size = byte_count(demand.quantity)
-  edit entry = @blocks[@at..@at + max_entry_bytes]
-  entry[0] = u8(gap_size | (quantity_size << 4))
-  entry.store_le64(1, u64(gap))
-  entry.store_le64(1 + gap_size, u64(demand.quantity))
-  @at += 1 + gap_size + quantity_size
-  @last_part = demand.part
+    heap.spare_blocks.append(take bucket.blocks)
+  }
 }
 
 pub fn RunWriter.finish(take self) -> Run {
-  @flush()
-  Run { file: take @file, size: @written, block_size: @block_size }
+  @end_sparse()
+  @start_segment(Header { floor: Int.max_value() })
+  @file.write_at(@written, @buffer[..@at])
+  Run { file: take @file, size: @written + @at, next: Header { floor: @floor } }
 }
 
-fn RunWriter.start_block(edit self) {
-  if @blocks.size >= write_bytes { @flush() }
-  @at = @blocks.size
-  @blocks.grow_by(@block_size, 0)
+fn RunWriter.add_dense(edit self, window: Part, blocks: [Block]) {
+  var bits = u64(0), count = 0
+  for index, block in blocks {
+    if blocks.get(index + 1) is some(next) { fetch(next) }
+    bits |= packing.union(block)
+    count += block.size
+  }
+
+  width = packing.width_of(bits)
+  @start_segment(Header { floor: window, count, width })
+  for block in blocks { @at = packing.store(block, width, edit @buffer, @at) }
 }
 
-fn RunWriter.flush(edit self) {
-  @file.write_at(@written, @blocks)
-  @written += @blocks.size
-  @blocks.clear()
+fn RunWriter.add_sparse(edit self, bucket: Bucket) {
+  if @sparse_parts.is_empty() { @sparse_floor = window_start(bucket.floor) }
+  for block in bucket.blocks {
+    if bucket.is_near {
+      for packed in block { @add_demand(unpack(bucket.floor, packed)) }
+    } else {
+      for_each_far_demand(block, far => @add_demand(far))
+    }
+  }
 }
 
-inline fn byte_count(number: Int) -> Int { (number.bit_width() + 7) / 8 }
-
-pub type Run {
-  pub readonly floor: Part = 0,  // no entry that's still unread has a lower part
-  file: io.File,
-  size: Int,
-  block_size: BlockSize,
-  offset: Int = 0,
+inline fn RunWriter.add_demand(edit self, added: Demand) {
+  @sparse_parts.push(u64(added.part - @sparse_floor))
+  @sparse_quantities.push(u64(added.quantity))
 }
+
+fn RunWriter.end_sparse(edit self) {
+  if @sparse_parts.is_empty() { return }
+  width = packing.width_of(packing.union(@sparse_parts))
+  quantity_width = packing.width_of(packing.union(@sparse_quantities))
+  @start_segment(Header { floor: @sparse_floor, count: @sparse_parts.size, width, quantity_width })
+  @at = packing.store(@sparse_parts, width, edit @buffer, @at)
+  @at = packing.store(@sparse_quantities, quantity_width, edit @buffer, @at)
+  @sparse_parts.clear()
+  @sparse_quantities.clear()
+}
+
+// Stores the header, and makes room for the body.
+fn RunWriter.start_segment(edit self, header: Header) {
+  if @at >= write_bytes {
+    @file.write_at(@written, @buffer[..write_bytes])
+    @written += write_bytes
+    @at -= write_bytes
+    @buffer.copy_items(write_bytes, 0, @at)
+  }
+
+  @buffer.grow_to(@at + header_bytes + header.body_bytes() + reach, 0)
+  header.store(edit @buffer[@at..])
+  @at += header_bytes
+}
+
+pub type Run { file: io.File, size: Int, offset: Int = 0, next: Header }
+
+// No part that's still unread is in a window before this part's.
+pub fn Run.floor(self) -> Part { @next.floor }
 
 pub fn Run.is_finished(self) -> Bool { @offset == @size }
 
-// Calls `visit` with each entry of the next block. `buffer` is scratch space that all runs share.
-pub fn Run.read_block<E>(edit self, edit buffer: List<u8>, visit: fn(Demand) fails E) {
+// Reads the next segment into `buffer`, which is scratch space that all runs share.
+pub fn Run.read(edit self, edit buffer: List<u8>) -> Segment {
   require not @is_finished()
 
-  buffer.grow_to(@block_size, 0)
-  edit block = buffer[..@block_size]
-  if @file.read_at(@offset, edit block) < block.size { fail @file.error(:changed) }
-  @offset += block.size
+  size = @next.body_bytes() + header_bytes
+  buffer.grow_to(size, 0)
+  if @file.read_at(@offset, edit buffer[..size]) < size { fail @file.error(:changed) }
+  @offset += size
+  Segment { header: replace(edit @next, Header.load(buffer[size - header_bytes..])) }
+}
 
-  var at = 0, part = @floor
-  while at + max_entry_bytes <= block.size and block[at] != 0 {
-    gap_size = Int(block[at] & 15)
-    quantity_size = Int(block[at] >> 4)
-    part += Int(block.load_le64(at + 1) & byte_masks[gap_size])
-    quantity = Int(block.load_le64(at + 1 + gap_size) & byte_masks[quantity_size])
-    visit(Demand { part, quantity })
-    at += 1 + gap_size + quantity_size
-  }
+// Says how to decode the buffer that it was read into.
+pub type Segment { header: Header }
 
-  @floor = part
+pub fn Segment.count(self) -> Int { @header.count }
+
+// Returns the start of a dense segment's window.
+pub fn Segment.window(self) -> Part? {
+  if @header.quantity_width is none { @header.floor } else { none }
+}
+
+pub inline fn Segment.entry(self, buffer: [u8], index: Int) -> Entry {
+  packing.load(buffer, @header.width, index)
+}
+
+pub inline fn Segment.demand(self, buffer: [u8], index: Int) -> Demand {
+  word = @entry(buffer, index)
+  quantity_width = @header.quantity_width else return unpack(@header.floor, word)
+  quantity = packing.load(buffer[@header.count * @header.width..], quantity_width, index)
+  Demand { part: @header.floor + Int(word), quantity: Int(quantity) }
 }

@@ -1,46 +1,61 @@
 import io
 import system { FakeDisk }
+import ./demand { window_size }
+import ./plain_queue { PlainQueue }
 
 with Fs, Disk, FileInfo, FileControl = FakeDisk.new()
 
-type SmallBlock = Int where max_entry_bytes <= it <= 64
-
 fn write_run(demands: [Demand], block_size: BlockSize) -> Run {
-  var writer = RunWriter.new("/tmp", block_size)
-  for demand in demands { writer.add(demand) }
+  var heap = RadixHeap.new(block_size)
+  for added in demands { heap.push(added) }
+  var writer = RunWriter.new("/tmp", heap.floor() else 0)
+  writer.drain(edit heap, Int.max_value())
   writer.finish()
 }
 
-fn read_run(take run: Run) -> List<Demand> {
-  var found = List<Demand>(), buffer = List<u8>()
+// Returns each part's total, and checks that the run is sorted by window.
+fn read_run(take run: Run) -> Map<Int, i128> {
+  var found = PlainQueue {}, buffer = List<u8>(), highest = 0
   while not run.is_finished() {
-    floor = run.floor
-    run.read_block(edit buffer, demand => {
-      expect demand.part >= floor
-      found.push(demand)
-    })
+    floor = window_start(run.floor())
+    expect floor >= window_start(highest)
+    segment = run.read(edit buffer)
+    for index in 0..segment.count() {
+      one = segment.demand(buffer, index)
+      expect one.part >= floor
+      highest = max(highest, one.part)
+      found.push(one)
+    }
   }
 
-  found
+  found.totals
 }
 
-test "a run reads back as it was written" (demands: List<Demand>, block_size: SmallBlock) {
-  sorted = demands.sorted_by(demand => demand.part)
-  expect read_run(write_run(sorted, block_size)) == sorted
+fn totals_of(demands: [Demand]) -> Map<Int, i128> {
+  var plain = PlainQueue {}
+  for added in demands { plain.push(added) }
+  plain.totals
+}
+
+test "a run reads back as it was written" (demands: List<Demand>, block_bits: u8) {
+  expect read_run(write_run(demands, 2 << (block_bits % 6))) == totals_of(demands)
 }
 
 test "numbers of every width read back" {
   edges =
     List.filled_by(63, bits => 1 << bits) + List.filled_by(63, bits => Int.max_value() >> bits)
-  for gap in edges {
-    demands = edges.map(quantity => Demand { part: gap, quantity })
-    expect read_run(write_run(demands, 40)) == demands
+  for edge in edges {
+    dense = List.filled_by(40, part => Demand { part, quantity: edge })
+    sparse = [Demand { part: 0, quantity: edge }, Demand { part: edge, quantity: 1 }]
+    expect read_run(write_run(dense, 32)) == totals_of(dense)
+    expect read_run(write_run(sparse, 32)) == totals_of(sparse)
   }
 }
 
 test "a run that takes several writes reads back" {
-  demands = List.filled_by(write_bytes / 2, i => Demand { part: i * i, quantity: i + 1 })
-  expect read_run(write_run(demands, each(1000, write_bytes))) == demands
+  spacing = each(1, window_size)
+  demands = List.filled_by(write_bytes / 2, i => Demand { part: i * spacing, quantity: i * i + 1 })
+  expect read_run(write_run(demands, each(32, 1024))) == totals_of(demands)
 }
 
 test "a run's file has no name, and is closed once it's read" {
@@ -52,6 +67,6 @@ test "a run's file has no name, and is closed once it's read" {
 
 test "a run that's cut short is an error, and not less demand" {
   run = write_run([Demand { part: 1, quantity: 1 }], 64)
-  run.file.resize(63)
+  run.file.resize(run.size - 1)
   expect read_run(run) fails io.Error { reason: :changed, .. }
 }

@@ -22,7 +22,7 @@ fn expand(parts: Str, bill: Str, orders: Str) -> List<(Int, Int)> {
   }
 
   var found = List<(Int, Int)>()
-  budget = Budget { max_entries: each(1, 100), block_size: 20 }
+  budget = Budget { block_size: 2, full_blocks: each(1, 100), kept_blocks: 0 }
   run(
     edit inputs,
     "/tmp",
@@ -162,9 +162,10 @@ fn Factory.inputs(self) -> Inputs {
   }
 }
 
-fn swept(take inputs: Inputs, max_entries: Int) -> List<Requirement> {
+fn swept(take inputs: Inputs, full_blocks: Int) -> List<Requirement> {
   var found = List<Requirement>()
-  run(edit inputs, "/tmp", Budget { max_entries, block_size: 24, fan_in: 3 }, r => found.push(r))
+  budget = Budget { block_size: 2, full_blocks, kept_blocks: full_blocks / 3, max_runs: 4 }
+  run(edit inputs, "/tmp", budget, requirement => found.push(requirement))
   found
 }
 
@@ -173,17 +174,17 @@ type FactorySize = Int where 1 <= it <= 40
 test "the sweep agrees with the model, whatever the memory" (seed: u64, size: FactorySize) {
   factory = random_factory(seed, size)
   expected = factory.modeled()
-  for max_entries in [1, 4, 1000] { expect swept(factory.inputs(), max_entries) == expected }
+  for full_blocks in [1, 4, 1000] { expect swept(factory.inputs(), full_blocks) == expected }
 }
 
-fn outcome(files: Files, max_entries: Int) -> Outcome {
+fn outcome(files: Files, full_blocks: Int) -> Outcome {
   inputs = Inputs {
     parts: open_rows<3>(:parts, files.parts),
     bill: open_rows<3>(:bill, files.bill),
     orders: open_rows<2>(:orders, files.orders),
   }
 
-  requirements = swept(inputs, max_entries) catch failure {
+  requirements = swept(inputs, full_blocks) catch failure {
     return match failure {
       BadLine(bad) => :bad_line(bad)
       BadTotal(bad) => :bad_total(bad)
@@ -197,7 +198,7 @@ fn outcome(files: Files, max_entries: Int) -> Outcome {
 test "the sweep gives the plain one's list, or finds the same mistake" (seed: u64, size: u8) {
   files = random_files(seed, size)
   expected = plain_outcome(files)
-  for max_entries in [20, 10_000] { expect outcome(files, max_entries) == expected }
+  for full_blocks in [20, 10_000] { expect outcome(files, full_blocks) == expected }
 }
 
 // Each part has a window of its own, so that orders have to wait in the queue.

@@ -6,7 +6,9 @@
 //
 // The totals remember the last part that was collected. Callers have to prove that they only
 // collect beyond that, so no part is processed twice.
-import ./demand { Demand, Part, window_end, window_size, window_start }
+import ./demand {
+  Demand, Entry, Part, quantity_of, slot_of, unpack, window_end, window_size, window_start,
+}
 import ./lots { Quantity }
 import ./mistakes { BadTotal }
 
@@ -107,11 +109,36 @@ pub inline fn Totals.add(edit self, demand: Demand) {
     return
   }
 
-  if @sums[slot].checked_add(demand.quantity) is some(sum) {
-    @sums[slot] = sum
-  } else {
-    @lowest_overflow = min(@lowest_overflow else demand.part, demand.part)
+  if not add_to(edit @sums[slot], demand.quantity) { @note_overflow(demand.part) }
+}
+
+// Adds `count` entries for a window that isn't beyond the span.
+pub inline fn Totals.add_entries(edit self, window: Part, count: Int, entry_at: fn(Int) -> Entry) {
+  claim @last_collected == old @last_collected
+
+  var done = 0
+  if @window == window {
+    edit sums = @sums[..window_size]
+    while done < count {
+      packed = entry_at(done)
+      if not add_to(edit sums[slot_of(packed)], quantity_of(packed)) { break }
+      done += 1
+    }
   }
+
+  for index in done..count { @add(unpack(window, entry_at(index))) }
+}
+
+// Returns false if the sum wouldn't fit.
+inline fn add_to(edit sum: Int, quantity: Int) -> Bool {
+  sum = sum.checked_add(quantity) else return false
+  true
+}
+
+fn Totals.note_overflow(edit self, part: Part) {
+  claim @last_collected == old @last_collected
+
+  @lowest_overflow = min(@lowest_overflow else part, part)
 }
 
 inline fn Totals.slot(self, part: Part) -> Int? {

@@ -1,0 +1,82 @@
+// The runs that still have demand, which are read back side by side as the sweep advances.
+import ./budget { Budget }
+import ./demand { Demand, window_end, window_start }
+import ./radix_heap { RadixHeap }
+import ./runs { Run, RunWriter }
+import ./totals { Totals }
+
+// A merge gathers each window's demand from all its runs, unless it takes more blocks than this.
+const merge_blocks = 64
+
+// A run's tier is the number of merges that went into it, one after another.
+type TieredRun { run: Run, tier: Int }
+
+pub type RunSet { folder: Path, budget: Budget, runs: List<TieredRun> = [], buffer: List<u8> = [] }
+
+// Merged runs are kept in `folder`.
+pub fn RunSet.new(folder: Path, budget: Budget) -> RunSet { RunSet { folder, budget } }
+
+// When too many runs are open, the largest tier is merged into one run of the next. Demand is
+// rewritten about once for each power of `max_runs` in the number of runs.
+pub fn RunSet.add(edit self, take run: Run) {
+  @runs.push(TieredRun { run, tier: 0 })
+  if @runs.size < @budget.max_runs { return }
+
+  tiers = @runs.map(each => each.tier)
+  tier = tiers.max_by(one => tiers.count(other => other == one)) else panic("there are no runs")
+
+  // If no two share a tier, they're all merged.
+  is_shared = tiers.count(other => other == tier) > 1
+  var merged = List<Run>()
+  while @runs.find_where(each => each.tier == tier or not is_shared) is some(index) {
+    merged.push(@runs.swap_remove(index).run)
+  }
+
+  @runs.push(TieredRun { run: @merge(merged), tier: tier + 1 })
+}
+
+// Adds the demand for the span that has just been opened to its totals. A sparse segment may reach
+// beyond the span, and the rest of its demand is passed to `post_again`.
+pub fn RunSet.deliver(edit self, edit totals: Totals, edit post_again: List<Demand>) {
+  claim totals.last_collected == old totals.last_collected
+
+  for edit each in @runs {
+    while not each.run.is_finished() and each.run.floor() <= totals.end {
+      segment = each.run.read(edit @buffer)
+      if segment.window() is some(window) {
+        totals.add_entries(window, segment.count(), index => segment.entry(@buffer, index))
+        continue
+      }
+
+      for index in 0..segment.count() {
+        found = segment.demand(@buffer, index)
+        if found.part <= totals.end { totals.add(found) } else { post_again.push(found) }
+      }
+    }
+  }
+
+  @runs.retain(each => not each.run.is_finished())
+}
+
+// The segments are read in order of floor, and pass through a heap, which gives up a window once no
+// run has more for it.
+fn RunSet.merge(edit self, take runs: List<Run>) -> Run {
+  var waiting = Heap.of(runs, has_lower_floor), heap = RadixHeap.new(@budget.block_size)
+  var writer = RunWriter.new(@folder, waiting.peek()?.floor() else 0)
+  while waiting.pop(has_lower_floor) is some(first) {
+    var run = first
+    is_full = heap.block_count > merge_blocks
+    writer.drain(
+      edit heap,
+      if is_full { window_end(run.floor()) } else { window_start(run.floor()) - 1 },
+    )
+    segment = run.read(edit @buffer)
+    for index in 0..segment.count() { heap.push(segment.demand(@buffer, index)) }
+    if not run.is_finished() { waiting.push(run, has_lower_floor) }
+  }
+
+  writer.drain(edit heap, Int.max_value())
+  writer.finish()
+}
+
+fn has_lower_floor(a: Run, b: Run) -> Bool { a.floor() < b.floor() }
