@@ -1,42 +1,81 @@
 // Writes the purchase list as CSV.
-import ./sweep { Requirement }
+import ./ledger { Batch, Contents }
+import ./lots { Quantity }
 
-pub table Contents | header: Str {
-  purchases        | "part,needed,stock,buy\n"
-  every_need       | "part,needed,stock,buy,make\n"
-}
+// Five numbers of 19 digits with their separators, and a word that's stored past the last.
+const max_line_bytes = 5 * 20 + 8
+const usual_line_bytes = 32
 
-pub type Listing { pub readonly text: List<u8>, contents: Contents }
+const eight_digits = 100_000_000
+const zeros: u64 = 0x3030_3030_3030_3030
 
-pub fn Listing.new(contents: Contents) -> Listing {
-  Listing { text: copy contents.header.bytes, contents }
-}
-
-pub inline fn Listing.add(edit self, requirement: Requirement) {
-  (buy, make) = if requirement.is_assembly {
-    (0, requirement.ordered)
-  } else {
-    (requirement.ordered, 0)
-  }
-
-  if @contents is :purchases and buy == 0 { return }
-
-  @add_field(requirement.part, ',')
-  @add_field(requirement.needed, ',')
-  @add_field(requirement.stock, ',')
-  match @contents {
-    :purchases => @add_field(buy, '\n')
-    :every_need => {
-      @add_field(buy, ',')
-      @add_field(make, '\n')
+pub simd fn lines(batch: Batch, contents: Contents) -> List<u8> {
+  var text = List.filled(batch.rows * usual_line_bytes, u8(0)), size = 0
+  for row in 0..batch.rows {
+    if size + max_line_bytes > text.size { text.grow_by(text.size / 2 + max_line_bytes, 0) }
+    edit line = text[size..size + max_line_bytes]
+    requirement = batch.requirement(row)
+    var at = put_field(edit line, 0, requirement.part)
+    at = put_field(edit line, at, requirement.needed)
+    at = put_field(edit line, at, requirement.stock)
+    if contents is :purchases {
+      at = put_field(edit line, at, requirement.ordered)
+    } else {
+      made = requirement.ordered * Int(requirement.is_assembly)
+      at = put_field(edit line, at, requirement.ordered - made)
+      at = put_field(edit line, at, made)
     }
+
+    line[at - 1] = '\n'
+    size += at
   }
+
+  text.truncate(size)
+  text
 }
 
-// Forgets the text so far, once it has been written out.
-pub fn Listing.clear(edit self) { @text.clear() }
+// Stores a number and a comma, and returns where they end.
+inline fn put_field(edit line: [u8], start: Int, number: Quantity) -> Int {
+  var at = start
+  if number < eight_digits {
+    at = put_leading(edit line, at, number)
+  } else {
+    high = number / eight_digits
+    if high < eight_digits {
+      at = put_leading(edit line, at, high)
+    } else {
+      at = put_leading(edit line, at, high / eight_digits)
+      at = put_eight(edit line, at, high % eight_digits)
+    }
 
-inline fn Listing.add_field(edit self, number: Int, ending: u8) {
-  @text.extend_number(number, 10)
-  @text.push(ending)
+    at = put_eight(edit line, at, number % eight_digits)
+  }
+
+  line[at] = ','
+  at + 1
+}
+
+inline fn put_eight(edit line: [u8], at: Int, number: Int) -> Int {
+  line.store_le64(at, digits_of(number) | zeros)
+  at + 8
+}
+
+// Leaves out leading zeros, but never the last digit.
+inline fn put_leading(edit line: [u8], at: Int, number: Int) -> Int {
+  digits = digits_of(number)
+  skipped = (digits | (1 << 56)).trailing_zeros() / 8
+  line.store_le64(at, (digits | zeros) >> (8 * skipped))
+  at + 8 - skipped
+}
+
+// Returns a number's eight digits in a word, with the first in its lowest byte. It's split into
+// fours, pairs and then digits, and each multiplication divides all the pieces at once.
+inline fn digits_of(number: Int) -> u64 {
+  require 0 <= number < eight_digits
+
+  fours = u64(number / 10_000) | (u64(number % 10_000) << 32)
+  hundreds = ((fours * 10_486) >> 20) & 0x7f_0000_007f
+  pairs = hundreds | ((fours - 100 * hundreds) << 16)
+  tens = ((pairs * 103) >> 10) & 0x000f_000f_000f_000f
+  tens | ((pairs - 10 * tens) << 8)
 }

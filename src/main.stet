@@ -1,16 +1,18 @@
 // sweep PARTS BILL ORDERS
 import cli
-import file_changes { Spool }
+import cores
 import io
 import settings
 import system
 import ./budget { Budget, min_memory_bytes }
-import ./listing { Listing }
+import ./ledger { Batches, Contents, Ledger }
+import ./listing
 import ./mistakes { BadLine, BadTotal, Input }
 import ./rows
 import ./sweep { Inputs }
 
-const list_buffer_bytes = 256 * 1024
+// The usual exit code of a command whose reader has gone away.
+const broken_pipe = 141
 
 // Expands orders through a bill of materials, and prints what to buy. All the files are CSV.
 data Options {
@@ -56,38 +58,35 @@ fn open_inputs(options: Options) -> Inputs {
   }
 }
 
-fn make_list(edit inputs: Inputs, options: Options, temp: Path, edit spool: Spool) {
+fn make_list(edit inputs: Inputs, options: Options) -> Batches {
   claim if succeeds { sweep.run returned _ }
 
-  var listing = Listing.new(if options.all { :every_need } else { :purchases })
-  sweep.run(edit inputs, temp, Budget.of(options.memory.bytes), requirement => {
-    listing.add(requirement)
-    if listing.text.size >= list_buffer_bytes {
-      spool.add(listing.text)
-      listing.clear()
-    }
-  })
-
-  spool.add(listing.text)
+  temp = options.temp?.path() else io.temp_folder()
+  var list = Ledger.new(options.contents(), temp)
+  sweep.run(edit inputs, temp, Budget.of(options.memory.bytes), edit list)
+  list.finish()
 }
 
-fn publish(edit spool: Spool) {
-  var at: Size = 0
-  io.with_stdout(add => while spool.next(edit at) is some(piece) { add(piece) })
+fn publish(take batches: Batches, contents: Contents) {
+  io.write_stdout(contents.header)
+  _ = cores.fold_stream(
+    batches,
+    Batches.next,
+    :in_order,
+    (),
+    batch => listing.lines(batch, contents),
+    (edit _, take lines) => io.write_stdout(lines),
+  )
 }
 
 // The list is held back until the sweep has succeeded, since a mistake in the last row of the bill
 // can make its first line wrong.
 fn run(options: Options) -> u8 {
-  claim before publish(_) { make_list returned _ }
+  claim before publish(_, _) { make_list returned _ }
   claim never uses Stdout except [publish]
 
-  temp = options.temp?.path() else io.temp_folder()
   var inputs = open_inputs(options)
-  file_changes.spool_with(temp, list_buffer_bytes, (edit spool) => {
-    make_list(edit inputs, options, temp, edit spool)
-    publish(edit spool)
-  }) catch BadLine { problem: :component_ahead(_, _), .. } {
+  batches = make_list(edit inputs, options) catch BadLine { problem: :component_ahead(_, _), .. } {
     // They're all reported, so that mending a giant bill doesn't take a run for each.
     while sweep.next_component_ahead(edit inputs.bill) is some(bad) {
       _ = report_line(options, bad)
@@ -96,7 +95,12 @@ fn run(options: Options) -> u8 {
     return 1
   }
 
+  publish(batches, options.contents()) catch io.Error { reason: :closed, .. } { return broken_pipe }
   0
+}
+
+fn Options.contents(self) -> Contents {
+  if @all { :every_need } else { :purchases }
 }
 
 fn Options.file(self, input: Input) -> read cli.File {

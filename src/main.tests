@@ -85,13 +85,13 @@ test "every component that's ahead of its assembly is reported" with scenarios {
 test "a long list is printed whole, or else not at all" with scenarios {
   var many_parts = "part,stock,lot\n", many_orders = "part,quantity\n"
   var expected = "part,needed,stock,buy\n"
-  for part in (1 << 60)..(1 << 60) + 10_000 {
+  for part in (1 << 60)..(1 << 60) + 20_000 {
     many_parts.add("{part},1,1\n")
     many_orders.add("{part},{part}\n")
     expected.add("{part},{part},1,{part - 1}\n")
   }
 
-  expect expected.size > 2 * list_buffer_bytes
+  expect expected.size > 2 * ledger.buffer_bytes
   with_tool(() => {
     write_file("bill", "assembly,component,quantity\n")
     write_file("orders", many_orders)
@@ -100,7 +100,7 @@ test "a long list is printed whole, or else not at all" with scenarios {
 
     write_file("parts", "{many_parts}{1 << 61},0,0\n")
     expect run_command("parts bill orders")
-      == refusal(1, "parts:10002: a lot size must be at least 1")
+      == refusal(1, "parts:20002: a lot size must be at least 1")
   })
 }
 

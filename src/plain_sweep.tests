@@ -1,8 +1,8 @@
 // A slow and obvious sweep, with all its input in memory, and a generator of inputs for it. The
 // fast sweep has to give the same list, or find the same mistake.
 import random
+import ./ledger { Requirement }
 import ./mistakes { BadLine, BadTotal, Input }
-import ./sweep { Requirement }
 
 // The text of each file, after its header.
 pub data Files { parts: Text, bill: Text, orders: Text }

@@ -1,6 +1,7 @@
 // The sweep: one pass over the parts and the bill, which are both in order of part number.
 import ./budget { Budget }
 import ./demand { Demand, Part }
+import ./ledger { Ledger, Requirement }
 import ./lots { LotSize, Quantity, order_quantity }
 import ./mistakes { BadLine, BadTotal }
 import ./queue { Queue }
@@ -9,21 +10,11 @@ import ./totals { Totals }
 
 pub data Inputs { parts: Rows<3>, bill: Rows<3>, orders: Rows<2> }
 
-// What the orders require of one part. `ordered` is how many to make if it's an assembly, and
-// otherwise how many to buy.
-pub data Requirement {
-  part: Part,
-  needed: Quantity,
-  stock: Quantity,
-  ordered: Quantity,
-  is_assembly: Bool,
-}
-
-// Calls `emit` for each part that's needed, in order. If it fails, what was emitted may be wrong.
-pub fn run<E>(edit inputs: Inputs, temp: Path, budget: Budget, emit: fn(Requirement) fails E) {
+// Adds each part's requirement to the ledger, in order. If it fails, those may be wrong.
+pub fn run(edit inputs: Inputs, temp: Path, budget: Budget, edit ledger: Ledger) {
   var queue = Queue.new(temp, budget), totals = Totals.new()
   post_orders(edit inputs.orders, edit queue)
-  visit_parts(edit inputs, edit queue, edit totals, emit) catch failure {
+  visit_parts(edit inputs, edit queue, edit totals, edit ledger) catch failure {
     totals.check_passed()
     fail failure
   }
@@ -33,12 +24,7 @@ pub fn run<E>(edit inputs: Inputs, temp: Path, budget: Budget, emit: fn(Requirem
   totals.close()
 }
 
-fn visit_parts<E>(
-  edit inputs: Inputs,
-  edit queue: Queue,
-  edit totals: Totals,
-  emit: fn(Requirement) fails E,
-) {
+fn visit_parts(edit inputs: Inputs, edit queue: Queue, edit totals: Totals, edit ledger: Ledger) {
   while inputs.parts.peek() is some(row) {
     [part, stock, lot_size] = row.numbers
     previous = totals.last_collected
@@ -57,9 +43,8 @@ fn visit_parts<E>(
     needed = totals.collect(part)
     ordered = order_quantity(needed, stock, lot) else fail BadTotal.too_large(part)
     is_assembly = post_components(edit inputs.bill, part, ordered, edit queue, edit totals)
-    if needed > 0 {
-      emit(Requirement { part, needed, stock, ordered, is_assembly })
-    }
+    _ = ledger.make_room()
+    ledger.add(Requirement { part, needed, stock, ordered, is_assembly })
   }
 
   if inputs.bill.peek() is some(row) { fail misplaced_assembly(row) }

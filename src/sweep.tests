@@ -15,21 +15,13 @@ fn open_rows<columns>(input: Input, text: Str) -> Rows<columns> {
 // Returns each part that's needed, and how many of it are ordered. It's tried with and without
 // runs.
 fn expand(parts: Str, bill: Str, orders: Str) -> List<(Int, Int)> {
-  var inputs = Inputs {
+  inputs = Inputs {
     parts: open_rows<3>(:parts, parts),
     bill: open_rows<3>(:bill, bill),
     orders: open_rows<2>(:orders, orders),
   }
 
-  var found = List<(Int, Int)>()
-  budget = Budget { block_size: 2, full_blocks: each(1, 100), kept_blocks: 0 }
-  run(
-    edit inputs,
-    "/tmp",
-    budget,
-    requirement => found.push((requirement.part, requirement.ordered)),
-  )
-  found
+  swept(inputs, each(1, 100)).map(requirement => (requirement.part, requirement.ordered))
 }
 
 test "stock is subtracted once from a part that's used at several levels" {
@@ -165,7 +157,13 @@ fn Factory.inputs(self) -> Inputs {
 fn swept(take inputs: Inputs, full_blocks: Int) -> List<Requirement> {
   var found = List<Requirement>()
   budget = Budget { block_size: 2, full_blocks, kept_blocks: full_blocks / 3, max_runs: 4 }
-  run(edit inputs, "/tmp", budget, requirement => found.push(requirement))
+  var kept = Ledger.new(:every_need, "/tmp")
+  run(edit inputs, "/tmp", budget, edit kept)
+  var batches = kept.finish()
+  while batches.next() is some(batch) {
+    for row in 0..batch.rows { found.push(batch.requirement(row)) }
+  }
+
   found
 }
 
