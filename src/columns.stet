@@ -23,6 +23,8 @@ pub fn Table.lines_before(self, row: Int) -> Int {
   row + @blanks.partition_point(rows => rows <= row)
 }
 
+pub fn Table.swap_columns(edit self, edit other: Table) { swap(edit @columns, edit other.columns) }
+
 // Replaces the rows with those of `lines`, as far as the first bad line.
 pub fn Table.parse<width>(edit self, lines: Lines) {
   (@size, @stopped_by) = (0, none)

@@ -5,10 +5,10 @@ import io
 import settings
 import system
 import ./budget { Budget, min_memory_bytes }
+import ./cursor
 import ./ledger { Batches, Contents, Ledger }
 import ./listing
 import ./mistakes { BadLine, BadTotal, Input }
-import ./rows
 import ./sweep { Inputs }
 
 // The usual exit code of a command whose reader has gone away.
@@ -52,9 +52,9 @@ Memory is FromText {
 
 fn open_inputs(options: Options) -> Inputs {
   Inputs {
-    parts: rows.open<3>(:parts, options.parts.path()),
-    bill: rows.open<3>(:bill, options.bill.path()),
-    orders: rows.open<2>(:orders, options.orders.path()),
+    parts: cursor.open(:parts, options.parts.path()),
+    bill: cursor.open(:bill, options.bill.path()),
+    orders: cursor.open(:orders, options.orders.path()),
   }
 }
 
@@ -88,10 +88,7 @@ fn run(options: Options) -> u8 {
   var inputs = open_inputs(options)
   batches = make_list(edit inputs, options) catch BadLine { problem: :component_ahead(_, _), .. } {
     // They're all reported, so that mending a giant bill doesn't take a run for each.
-    while sweep.next_component_ahead(edit inputs.bill) is some(bad) {
-      _ = report_line(options, bad)
-    }
-
+    sweep.report_components_ahead(edit inputs.bill, bad => { _ = report_line(options, bad) })
     return 1
   }
 

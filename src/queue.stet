@@ -4,6 +4,7 @@
 // out as a sorted run.
 import ./budget { Budget }
 import ./demand { Demand }
+import ./links { Links }
 import ./radix_heap { Bucket, RadixHeap, fetch, for_each_far_demand }
 import ./run_set { RunSet }
 import ./runs { RunWriter }
@@ -25,6 +26,15 @@ pub fn Queue.new(folder: Path, budget: Budget) -> Queue {
 pub inline fn Queue.post(edit self, demand: Demand) {
   if @memory.block_count >= @budget.full_blocks { @spill() }
   @memory.push(demand)
+}
+
+pub fn Queue.post_links(edit self, edit links: Links) {
+  if @memory.block_count >= @budget.full_blocks { @spill() }
+  push_links(edit links, edit @memory)
+}
+
+simd fn push_links(edit links: Links, edit heap: RadixHeap) {
+  links.post_before(links.groups, demand => heap.push(demand))
 }
 
 // Moves all the demand for the span that has just been opened to its totals.

@@ -1,122 +1,169 @@
 // The sweep: one pass over the parts and the bill, which are both in order of part number.
 import ./budget { Budget }
+import ./cursor { Cursor }
 import ./demand { Demand, Part }
 import ./ledger { Ledger, Requirement }
 import ./lots { LotSize, Quantity, order_quantity }
-import ./mistakes { BadLine, BadTotal }
+import ./mistakes { BadLine, BadTotal, Problem }
 import ./queue { Queue }
-import ./rows { Row, Rows }
 import ./totals { Totals }
+import ./usual_parts
 
-pub data Inputs { parts: Rows<3>, bill: Rows<3>, orders: Rows<2> }
+pub data Inputs { parts: Cursor, bill: Cursor, orders: Cursor }
+
+type Sweep { queue: Queue, totals: Totals = Totals.new() }
 
 // Adds each part's requirement to the ledger, in order. If it fails, those may be wrong.
 pub fn run(edit inputs: Inputs, temp: Path, budget: Budget, edit ledger: Ledger) {
-  var queue = Queue.new(temp, budget), totals = Totals.new()
-  post_orders(edit inputs.orders, edit queue)
-  visit_parts(edit inputs, edit queue, edit totals, edit ledger) catch failure {
-    totals.check_passed()
+  var sweep = Sweep { queue: Queue.new(temp, budget) }
+  sweep.post_orders(edit inputs.orders)
+  sweep.visit_parts(edit inputs.parts, edit inputs.bill, edit ledger) catch failure {
+    sweep.totals.check_passed()
     fail failure
   }
 
-  totals.open_rest()
-  queue.deliver(edit totals)
-  totals.close()
-}
-
-fn visit_parts(edit inputs: Inputs, edit queue: Queue, edit totals: Totals, edit ledger: Ledger) {
-  while inputs.parts.peek() is some(row) {
-    [part, stock, lot_size] = row.numbers
-    previous = totals.last_collected
-    if part <= previous {
-      fail BadLine { input: :parts, line: row.line, problem: :part_out_of_order(part, previous) }
-    }
-
-    lot = LotSize.of(lot_size)
-      else fail BadLine { input: :parts, line: row.line, problem: :empty_lot }
-    if part > totals.end {
-      totals.open(inputs.parts.upcoming())
-      queue.deliver(edit totals)
-    }
-
-    inputs.parts.advance()
-    needed = totals.collect(part)
-    ordered = order_quantity(needed, stock, lot) else fail BadTotal.too_large(part)
-    is_assembly = post_components(edit inputs.bill, part, ordered, edit queue, edit totals)
-    _ = ledger.make_room()
-    ledger.add(Requirement { part, needed, stock, ordered, is_assembly })
-  }
-
-  if inputs.bill.peek() is some(row) { fail misplaced_assembly(row) }
+  sweep.totals.open_rest()
+  sweep.queue.deliver(edit sweep.totals)
+  sweep.totals.close()
 }
 
 // Orders may come in any order, since the queue sorts them.
-fn post_orders(edit orders: Rows<2>, edit queue: Queue) {
-  while orders.next() is some(row) {
-    [part, quantity] = row.numbers
-    if quantity > 0 { queue.post(Demand { part, quantity }) }
+fn Sweep.post_orders(edit self, edit orders: Cursor) {
+  while orders.has_more((edit _) => {}) {
+    rows = orders.page.rows
+    for row in 0..rows.size {
+      (part, quantity) = (rows.columns[0][row], rows.columns[1][row])
+      if quantity > 0 { @queue.post(Demand { part, quantity }) }
+    }
+
+    orders.position = orders.page.rows.size
   }
 }
 
-// Reads a part's rows of the bill, and posts what it takes to make `ordered` of it. Returns whether
-// it has any rows.
-fn post_components(
-  edit bill: Rows<3>,
-  part: Part,
-  ordered: Quantity,
-  edit queue: Queue,
-  edit totals: Totals,
-) -> Bool {
-  proved require totals.last_collected == part
+fn Sweep.visit_parts(edit self, edit parts: Cursor, edit bill: Cursor, edit ledger: Ledger) {
+  while parts.has_more((edit _) => {}) {
+    start = parts.position
+    usual_parts.visit(edit parts, edit bill, edit @totals, edit ledger)
+    if parts.position == start {
+      @visit_part(edit parts, edit bill, edit ledger)
+    } else if not bill.is_over and bill.assembly() < @totals.last_collected {
+      fail misplaced_assembly(bill)
+    }
+  }
 
+  if @has_group(edit bill) { fail misplaced_assembly(bill) }
+}
+
+// This is the plain way to visit a part, which decides about any that the fast path leaves.
+fn Sweep.visit_part(edit self, edit parts: Cursor, edit bill: Cursor, edit ledger: Ledger) {
+  (row, columns) = (parts.position, parts.page.rows.columns)
+  (part, stock, previous) = (columns[0][row], columns[1][row], @totals.last_collected)
+  if part <= previous { fail parts.mistake(row, :part_out_of_order(part, previous)) }
+  lot = LotSize.of(columns[2][row]) else fail parts.mistake(row, :empty_lot)
+  if part > @totals.end { @open_span(columns[0][row..parts.page.rows.size], edit bill) }
+
+  needed = @totals.collect(part)
+  ordered = order_quantity(needed, stock, lot) else fail BadTotal.too_large(part)
   var is_assembly = false
-  while bill.peek() is some(row) and row.numbers[0] <= part {
-    if row.numbers[0] < part { fail misplaced_assembly(row) }
-    if component_demand(row, ordered) is some(demand) { post(demand, edit queue, edit totals) }
-    bill.advance()
+  while @has_group(edit bill) and bill.assembly() <= part {
+    if bill.assembly() < part { fail misplaced_assembly(bill) }
+    @post_group(edit bill, part, ordered)
     is_assembly = true
   }
 
-  is_assembly
+  _ = ledger.make_room()
+  ledger.add(Requirement { part, needed, stock, ordered, is_assembly })
+  parts.position += 1
 }
 
-inline fn post(demand: Demand, edit queue: Queue, edit totals: Totals) {
-  proved require demand.part > totals.last_collected
-  claim totals.last_collected == old totals.last_collected
+fn Sweep.open_span(edit self, parts: [Int], edit bill: Cursor) {
+  claim @totals.last_collected == old @totals.last_collected
 
-  if demand.part <= totals.end { totals.add(demand) } else { queue.post(demand) }
+  @totals.open(parts)
+
+  // The links that have been passed may have demand for the span, and can't wait for their page.
+  edit links = bill.page.links
+  if links.is_packed and links.lowest_component <= @totals.end {
+    links.post_before(bill.position, demand => @queue.post(demand))
+  }
+
+  @queue.deliver(edit @totals)
+}
+
+// Returns false at the end of the bill. A packed page's demand is posted as the sweep leaves it.
+inline fn Sweep.has_group(edit self, edit bill: Cursor) -> Bool {
+  claim @totals.last_collected == old @totals.last_collected
+
+  bill.has_more((edit page) => if page.links.is_packed { @queue.post_links(edit page.links) })
+}
+
+// Posts what it takes to make `ordered` of the part, and moves on to the bill's next group. Where
+// it's safe, the demand is left in its links.
+fn Sweep.post_group(edit self, edit bill: Cursor, part: Part, ordered: Quantity) {
+  proved require @totals.last_collected == part
+  claim @totals.last_collected == part
+
+  (first, end) = bill.page.links.rows_of(bill.position)
+  for row in first..end {
+    (component, per_assembly) = bill.page.link(row)
+    found = component_demand(part, component, per_assembly, ordered) catch Problem(problem) {
+      fail bill.mistake(row, problem)
+    }
+
+    demand = found else continue
+    if not bill.page.links.is_packed {
+      @post(demand)
+    } else if demand.part <= @totals.end {
+      @post(demand)
+      bill.page.links.cancel(row)
+    }
+  }
+
+  bill.page.links.orders[bill.position] = ordered
+  bill.position += 1
+}
+
+inline fn Sweep.post(edit self, demand: Demand) {
+  proved require demand.part > @totals.last_collected
+  claim @totals.last_collected == old @totals.last_collected
+
+  if demand.part <= @totals.end { @totals.add(demand) } else { @queue.post(demand) }
 }
 
 // Returns the demand that one row of the bill creates, when `ordered` of its assembly are made.
-inline fn component_demand(row: Row<3>, ordered: Quantity) -> Demand? {
+inline fn component_demand(
+  assembly: Part,
+  component: Part,
+  per_assembly: Quantity,
+  ordered: Quantity,
+) -> Demand? {
   // A component that isn't after its assembly is reported, even if none of it is needed.
-  claim (fails BadLine(_)) == (row.numbers[1] <= row.numbers[0])
-  claim if fails BadTotal(_) { ordered * row.numbers[2] > Int.max_value() }
-  claim if succeeds { (result?.quantity else 0) == ordered * row.numbers[2] }
-  claim if succeeds and result is some(demand) { demand.part == row.numbers[1] }
+  claim (fails Problem(_)) == (component <= assembly)
+  claim if fails BadTotal(_) { ordered * per_assembly > Int.max_value() }
+  claim if succeeds { (result?.quantity else 0) == ordered * per_assembly }
+  claim if succeeds and result is some(demand) { demand.part == component }
 
-  [_, component, per_assembly] = row.numbers
-  if component_ahead(row) is some(mistake) { fail mistake }
+  if component <= assembly { fail Problem.component_ahead(component, assembly) }
   quantity = ordered.checked_mul(per_assembly) else fail BadTotal.too_large(component)
   if quantity > 0 { Demand { part: component, quantity } } else { none }
 }
 
-// Reads on through the bill to the next component that's ahead of its assembly. A sweep that stops
-// at one leaves its row unread.
-pub fn next_component_ahead(edit bill: Rows<3>) -> BadLine? {
-  while bill.next() is some(row) {
-    if component_ahead(row) is some(mistake) { return mistake }
+// Reads on through the bill, and reports each component that's ahead of its assembly. A sweep that
+// stops at one leaves its group unread.
+pub fn report_components_ahead(edit bill: Cursor, report: fn(BadLine)) {
+  while bill.has_more((edit _) => {}) {
+    (first, end) = bill.page.links.rows_of(bill.position)
+    for row in first..end {
+      (assembly, component) = (bill.assembly(), bill.page.link(row).0)
+      if component <= assembly {
+        report(bill.mistake(row, :component_ahead(component, assembly)))
+      }
+    }
+
+    bill.position += 1
   }
-
-  none
 }
 
-inline fn component_ahead(row: Row<3>) -> BadLine? {
-  [assembly, component, _] = row.numbers
-  if component > assembly { return none }
-  BadLine { input: :bill, line: row.line, problem: :component_ahead(component, assembly) }
-}
-
-fn misplaced_assembly(row: Row<3>) -> BadLine {
-  BadLine { input: :bill, line: row.line, problem: :misplaced_assembly(row.numbers[0]) }
+fn misplaced_assembly(bill: Cursor) -> BadLine {
+  bill.mistake(bill.page.links.starts[bill.position], :misplaced_assembly(bill.assembly()))
 }

@@ -7,18 +7,18 @@ import ./plain_sweep { Files, Outcome, plain_outcome, random_files }
 with Fs, Disk, FileInfo, FileControl = FakeDisk.new()
 
 // The rows are separated by spaces. Pages are tiny, so that spans are short and demand has to wait.
-fn open_rows<columns>(input: Input, text: Str) -> Rows<columns> {
+fn open_rows(input: Input, text: Str, page_bytes: Size = 30) -> Cursor {
   Fs.files[input.name] = concat([input.header, "\n", text.replace(" ", "\n")])
-  rows.open<columns>(input, "./{input.name}", page_bytes: 30)
+  cursor.open(input, "./{input.name}", page_bytes)
 }
 
 // Returns each part that's needed, and how many of it are ordered. It's tried with and without
 // runs.
 fn expand(parts: Str, bill: Str, orders: Str) -> List<(Int, Int)> {
   inputs = Inputs {
-    parts: open_rows<3>(:parts, parts),
-    bill: open_rows<3>(:bill, bill),
-    orders: open_rows<2>(:orders, orders),
+    parts: open_rows(:parts, parts),
+    bill: open_rows(:bill, bill),
+    orders: open_rows(:orders, orders),
   }
 
   swept(inputs, each(1, 100)).map(requirement => (requirement.part, requirement.ordered))
@@ -148,9 +148,9 @@ fn Factory.inputs(self) -> Inputs {
   bill = @bill.map(link => "{link.assembly * @spacing},{link.component * @spacing},{link.quantity}")
   orders = @orders.map(((part, quantity)) => "{part * @spacing},{quantity}")
   Inputs {
-    parts: open_rows<3>(:parts, parts.join(" ")),
-    bill: open_rows<3>(:bill, bill.join(" ")),
-    orders: open_rows<2>(:orders, orders.join(" ")),
+    parts: open_rows(:parts, parts.join(" ")),
+    bill: open_rows(:bill, bill.join(" ")),
+    orders: open_rows(:orders, orders.join(" ")),
   }
 }
 
@@ -175,11 +175,11 @@ test "the sweep agrees with the model, whatever the memory" (seed: u64, size: Fa
   for full_blocks in [1, 4, 1000] { expect swept(factory.inputs(), full_blocks) == expected }
 }
 
-fn outcome(files: Files, full_blocks: Int) -> Outcome {
+fn outcome(files: Files, page_bytes: Size, full_blocks: Int) -> Outcome {
   inputs = Inputs {
-    parts: open_rows<3>(:parts, files.parts),
-    bill: open_rows<3>(:bill, files.bill),
-    orders: open_rows<2>(:orders, files.orders),
+    parts: open_rows(:parts, files.parts, page_bytes),
+    bill: open_rows(:bill, files.bill, page_bytes),
+    orders: open_rows(:orders, files.orders, page_bytes),
   }
 
   requirements = swept(inputs, full_blocks) catch failure {
@@ -196,7 +196,9 @@ fn outcome(files: Files, full_blocks: Int) -> Outcome {
 test "the sweep gives the plain one's list, or finds the same mistake" (seed: u64, size: u8) {
   files = random_files(seed, size)
   expected = plain_outcome(files)
-  for full_blocks in [20, 10_000] { expect outcome(files, full_blocks) == expected }
+  for (page_bytes, full_blocks) in [(30, 5), (400, 20), (10_000, 10_000)] {
+    expect outcome(files, page_bytes, full_blocks) == expected
+  }
 }
 
 // Each part has a window of its own, so that orders have to wait in the queue.

@@ -87,13 +87,25 @@ simd fn first_nonzero(sums: [Int]) -> Int? {
   if any == 0 { none } else { sums.find_where(sum => sum != 0) }
 }
 
+// `collect` can't fail for a part up to this one.
+pub fn Totals.safe_end(self) -> Int {
+  if @lowest_overflow is some(part) { min(part - 1, @end) } else { @end }
+}
+
+// Returns all the demand so far for the span's next part.
+pub inline fn Totals.peek(self, part: Part) -> Quantity { @sums[@next_slot(part)] }
+
+inline fn Totals.next_slot(self, part: Part) -> Int {
+  if @window is some(start) { part - start } else { @position }
+}
+
 // Removes and returns all the demand for the span's next part.
 pub inline fn Totals.collect(edit self, part: Part) -> Quantity {
   proved require part > @last_collected
   claim @last_collected == part
 
   @last_collected = part
-  slot = if @window is some(start) { part - start } else { @position }
+  slot = @next_slot(part)
   @position += 1
   needed = replace(edit @sums[slot], 0)
   if @lowest_overflow == part { fail BadTotal.too_large(part) }

@@ -1,13 +1,21 @@
 import system { FakeDisk }
 import ./mistakes { max_line_bytes }
+import ./short_lines { Number }
 
 with Fs, Disk, FileInfo, FileControl = FakeDisk.new()
+
+const usual_page_bytes = 64 * 1024
 
 // Returns each row of a file of orders as its line, part and quantity.
 fn read_orders(text: [u8]) -> List<(Int, Int, Int)> {
   Fs.files["orders"] = copy text
-  var orders = open<2>(:orders, "orders"), found = List<(Int, Int, Int)>()
-  while orders.next() is some(row) { found.push((row.line, row.numbers[0], row.numbers[1])) }
+  var orders = open(:orders, "orders", usual_page_bytes), found = List<(Int, Int, Int)>()
+  while orders.has_more((edit _) => {}) {
+    (row, columns) = (orders.position, orders.page.rows.columns)
+    found.push((orders.mistake(row, :not_numbers).line, columns[0][row], columns[1][row]))
+    orders.position += 1
+  }
+
   found
 }
 

@@ -1,0 +1,75 @@
+// The sweep's fast path. It visits parts that are in the open span and have no mistakes, and whose
+// rows of the bill only need an order filled in. It stops before any other.
+import ./cursor { Cursor }
+import ./demand { Part }
+import ./ledger { Ledger, Requirement }
+import ./lots { LotSize, Quantity, order_quantity }
+import ./totals { Totals }
+
+pub fn visit(edit parts: Cursor, edit bill: Cursor, edit totals: Totals, edit ledger: Ledger) {
+  room = ledger.make_room()
+  if bill.is_over {
+    visit_components(edit parts, edit totals, edit ledger, room)
+  } else if bill.position < bill.page.size() {
+    visit_with_bill(edit parts, edit bill, edit totals, edit ledger, room)
+  }
+}
+
+simd fn visit_components(edit parts: Cursor, edit totals: Totals, edit ledger: Ledger, room: Int) {
+  visit_through(totals.safe_end(), room, edit parts, edit totals, edit ledger, (_, _) => false)
+}
+
+simd fn visit_with_bill(
+  edit parts: Cursor,
+  edit bill: Cursor,
+  edit totals: Totals,
+  edit ledger: Ledger,
+  room: Int,
+) {
+  edit links = bill.page.links
+  edit orders = links.orders[..links.groups]
+  (assemblies, max_order) = (links.assemblies[..links.groups], links.max_order)
+
+  // The page's last group is always left, since it may go on in the next page.
+  var group: Int = bill.position
+  can_wait = links.is_packed and links.lowest_component > totals.end
+  limit = min(totals.safe_end(), assemblies[if can_wait { assemblies.size - 1 } else { group }] - 1)
+  visit_through(limit, room, edit parts, edit totals, edit ledger, (part, ordered) => {
+    if assemblies[group] < part or ordered > max_order { return none }
+
+    // Which parts are assemblies is hard to predict, so the order is stored anyway.
+    is_assembly = assemblies[group] == part
+    orders[group] = ordered
+    group += Int(is_assembly)
+    is_assembly
+  })
+
+  bill.position = group
+}
+
+// Visits at most `room` parts, up to `limit`. `take_rows` returns whether a part is an assembly, or
+// none to stop before it.
+inline fn visit_through(
+  limit: Int,
+  room: Int,
+  edit parts: Cursor,
+  edit totals: Totals,
+  edit ledger: Ledger,
+  take_rows: fn(Part, Quantity) -> Bool?,
+) {
+  (start, columns) = (parts.position, parts.page.rows.columns)
+  end = min(start + room, parts.page.rows.size)
+  (numbers, stocks, lot_sizes) = (columns[0][..end], columns[1][..end], columns[2][..end])
+  var row: Int = start
+  while row < end {
+    (part, stock) = (numbers[row], stocks[row])
+    if part <= totals.last_collected or part > limit { break }
+    lot = LotSize.of(lot_sizes[row]) else break
+    ordered = order_quantity(totals.peek(part), stock, lot) else break
+    is_assembly = take_rows(part, ordered) else break
+    ledger.add(Requirement { part, needed: totals.collect(part), stock, ordered, is_assembly })
+    row += 1
+  }
+
+  parts.position = row
+}
