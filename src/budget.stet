@@ -1,4 +1,5 @@
-// How the queue divides the memory that it's given.
+// How the sweep divides the memory and the cores that it's given.
+import ./mistakes { Input }
 import ./radix_heap { BlockSize }
 
 pub const min_memory_bytes = 1 << 20
@@ -6,26 +7,42 @@ pub const min_memory_bytes = 1 << 20
 // A longer run would leave memory idle, and a shorter one would mean more runs.
 const max_spill_bytes = 24 << 20
 
+// Reading, sweeping and pushing each take one core at a time, so more would only take memory.
+const max_workers = 6
+
 pub type RunCount = Int where it >= 2
+pub type WorkerCount = Int where 1 <= it <= max_workers
 
 pub data Budget {
   block_size: BlockSize,
   full_blocks: Size,         // the queue spills when it has this many in memory,
-  kept_blocks: Size,         // until it has no more than this many
+  kept_blocks: Size,         // until it has no more than this many,
+  max_blocks: Size,          // and meanwhile it takes more only up to this many
   max_runs: RunCount = 192,  // runs are merged when this many are open
+  bill_page_bytes: Size = 128 * 1024,
+  workers: WorkerCount = 1,
 } where kept_blocks < full_blocks
 
 // Three quarters is for new demand. The rest is for what comes back early from runs, and for
 // sorting. Blocks are small enough that a part-filled one for each bucket doesn't take much.
-pub fn Budget.of(memory_bytes: Int) -> Budget {
-  require memory_bytes >= min_memory_bytes
+pub fn Budget.of(memory_bytes: Int, cores: Int) -> Budget {
+  require memory_bytes >= min_memory_bytes, cores >= 1
 
   block_size = 1 << ((memory_bytes >> 16).clamp(32, 512).bit_width() - 1)
   block_bytes = 8 * block_size + 32
-  full_blocks = min(memory_bytes, 1 << 56) / 4 * 3 / block_bytes
+  max_blocks = min(memory_bytes, 1 << 56) / 4 * 3 / block_bytes
+  spill_blocks = min(max_blocks * 2 / 3, max_spill_bytes / block_bytes)
+  full_blocks = max_blocks - spill_blocks / 2
   Budget {
     block_size,
     full_blocks,
-    kept_blocks: max(full_blocks - max_spill_bytes / block_bytes, 0),
+    kept_blocks: full_blocks - spill_blocks,
+    max_blocks,
+    workers: min(cores, max_workers),
   }
+}
+
+// The other files have shorter lines, and take more room once they're parsed.
+pub fn Budget.page_bytes(self, input: Input) -> Size {
+  if input is :bill { @bill_page_bytes } else { @bill_page_bytes / 2 }
 }

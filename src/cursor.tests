@@ -1,19 +1,35 @@
 import system { FakeDisk }
+import tasks
+import ./board { Board, Shared, Sources }
+import ./budget { Budget }
 import ./mistakes { max_line_bytes }
 import ./short_lines { Number }
+import ./source
 
 with Fs, Disk, FileInfo, FileControl = FakeDisk.new()
 
-const usual_page_bytes = 64 * 1024
+const usual_page_bytes = Budget.of(1 << 20, cores: 1).page_bytes(:orders)
 
 // Returns each row of a file of orders as its line, part and quantity.
 fn read_orders(text: [u8]) -> List<(Int, Int, Int)> {
   Fs.files["orders"] = copy text
-  var orders = open(:orders, "orders", usual_page_bytes), found = List<(Int, Int, Int)>()
-  while orders.has_more((edit _) => {}) {
-    (row, columns) = (orders.position, orders.page.rows.columns)
-    found.push((orders.mistake(row, :not_numbers).line, columns[0][row], columns[1][row]))
-    orders.position += 1
+  Fs.files["parts"] = copy Input.parts.header.bytes
+  Fs.files["bill"] = copy Input.bill.header.bytes
+  sources = Sources {
+    parts: source.open(:parts, "parts"),
+    bill: source.open(:bill, "bill"),
+    orders: source.open(:orders, "orders"),
+  }
+
+  (budget, changed) = (Budget.of(1 << 20, cores: 1), tasks.Notify.new())
+  var worker = Worker.new(0, budget, "/tmp", changed), orders = Cursor.new(:orders)
+  var found = List<(Int, Int, Int)>()
+  with Shared = Board.new(sources, budget, changed) {
+    while orders.has_more(edit worker, used => Shared.recycle_page(used)) {
+      (row, columns) = (orders.position, orders.page.rows.columns)
+      found.push((orders.mistake(row, :not_numbers).line, columns[0][row], columns[1][row]))
+      orders.position += 1
+    }
   }
 
   found

@@ -4,12 +4,13 @@ import cores
 import io
 import settings
 import system
+import ./board { Sources }
 import ./budget { Budget, min_memory_bytes }
-import ./cursor
 import ./ledger { Batches, Contents, Ledger }
 import ./listing
 import ./mistakes { BadLine, BadTotal, Input }
-import ./sweep { Inputs }
+import ./source
+import ./sweep { ComponentsAhead }
 
 // The usual exit code of a command whose reader has gone away.
 const broken_pipe = 141
@@ -50,21 +51,18 @@ Memory is FromText {
   }
 }
 
-fn open_inputs(options: Options) -> Inputs {
-  Inputs {
-    parts: cursor.open(:parts, options.parts.path()),
-    bill: cursor.open(:bill, options.bill.path()),
-    orders: cursor.open(:orders, options.orders.path()),
-  }
-}
-
-fn make_list(edit inputs: Inputs, options: Options) -> Batches {
+fn make_list(options: Options) -> Batches {
   claim if succeeds { sweep.run returned _ }
 
   temp = options.temp?.path() else io.temp_folder()
-  var list = Ledger.new(options.contents(), temp)
-  sweep.run(edit inputs, temp, Budget.of(options.memory.bytes), edit list)
-  list.finish()
+  sources = Sources {
+    parts: source.open(:parts, options.parts.path()),
+    bill: source.open(:bill, options.bill.path()),
+    orders: source.open(:orders, options.orders.path()),
+  }
+
+  budget = Budget.of(options.memory.bytes, cores.count())
+  sweep.run(sources, options.contents(), temp, budget, bad => { _ = report_line(options, bad) })
 }
 
 fn publish(take batches: Batches, contents: Contents) {
@@ -85,13 +83,7 @@ fn run(options: Options) -> u8 {
   claim before publish(_, _) { make_list returned _ }
   claim never uses Stdout except [publish]
 
-  var inputs = open_inputs(options)
-  batches = make_list(edit inputs, options) catch BadLine { problem: :component_ahead(_, _), .. } {
-    // They're all reported, so that mending a giant bill doesn't take a run for each.
-    sweep.report_components_ahead(edit inputs.bill, bad => { _ = report_line(options, bad) })
-    return 1
-  }
-
+  batches = make_list(options) catch ComponentsAhead(_) { return 1 }
   publish(batches, options.contents()) catch io.Error { reason: :closed, .. } { return broken_pipe }
   0
 }

@@ -1,4 +1,5 @@
 // A page is a piece of an input file that has been parsed. Pages are reused, with their buffers.
+import io
 import ./columns { Table }
 import ./links { Links }
 import ./lots { Quantity }
@@ -8,6 +9,9 @@ import ./source { Lines }
 
 pub data Page {
   input: Input,
+  number: Int = 0,  // in its file, from 0
+  is_last: Bool = false,
+  failure: io.Error? = none,  // why it couldn't be read
   rows: Table = Table.new(),  // a packed page of the bill keeps only the numbering of these
   links: Links = Links.new(),
 }

@@ -7,17 +7,31 @@ import ./mistakes { BadLine, BadTotal, Input }
 // The text of each file, after its header.
 pub data Files { parts: Text, bill: Text, orders: Text }
 
-pub type Outcome = listed(List<Requirement>) | bad_line(BadLine) | bad_total(BadTotal)
+pub type Outcome = listed(List<Requirement>) | bad_lines(List<BadLine>) | bad_total(BadTotal)
 
 pub fn plain_outcome(files: Files) -> Outcome {
   requirements = plain_sweep(files) catch failure {
     return match failure {
-      BadLine(bad) => :bad_line(bad)
+      BadLine(bad) => :bad_lines([bad] + mistakes_after(bad, files))
       BadTotal(bad) => :bad_total(bad)
     }
   }
 
   :listed(requirements)
+}
+
+// After a component that's ahead of its assembly, the rest of the bill is searched for more.
+fn mistakes_after(first: BadLine, files: Files) -> List<BadLine> {
+  var found = List<BadLine>()
+  if first.problem is not :component_ahead(_, _) { return found }
+  for row in lines_of(:bill, files.bill).filter(row => row.number > first.line) {
+    numbers = row.numbers() catch bad { return found + [bad] }
+    if numbers[1] <= numbers[0] {
+      found.push(row.mistake(:component_ahead(numbers[1], numbers[0])))
+    }
+  }
+
+  found
 }
 
 fn plain_sweep(files: Files) -> List<Requirement> {

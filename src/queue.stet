@@ -1,54 +1,70 @@
 // The priority queue that carries demand forward to the parts that the sweep hasn't reached.
 //
-// New demand goes to a heap in memory. When that's full, the demand that's needed last is written
-// out as a sorted run.
+// New demand is sent in parcels to a heap in memory, which other workers fill and spill (see
+// intake.stet). The sorted runs come back here, where the sweep reads them.
+import ./board { Shared }
 import ./budget { Budget }
 import ./demand { Demand }
-import ./links { Links }
-import ./radix_heap { Bucket, RadixHeap, fetch, for_each_far_demand }
+import ./intake { Delivery, Parcel }
+import ./page { Page }
+import ./radix_heap { Block, Bucket, fetch, for_each_far_demand }
 import ./run_set { RunSet }
-import ./runs { RunWriter }
+import ./runs { Run }
 import ./totals { Totals }
+import ./workers { Worker }
 
-pub type Queue { folder: Path, budget: Budget, memory: RadixHeap, spilled: RadixHeap, runs: RunSet }
+pub type Queue { parcel_size: Int, runs: RunSet, outbox: List<Demand> = [] }
 
-// The runs are kept in `folder`.
+// Merged runs are kept in `folder`.
 pub fn Queue.new(folder: Path, budget: Budget) -> Queue {
-  Queue {
-    folder,
-    budget,
-    memory: RadixHeap.new(budget.block_size),
-    spilled: RadixHeap.new(budget.block_size),
-    runs: RunSet.new(folder, budget),
-  }
+  Queue { parcel_size: 8 * budget.block_size, runs: RunSet.new(folder, budget) }
 }
 
-pub inline fn Queue.post(edit self, demand: Demand) {
-  if @memory.block_count >= @budget.full_blocks { @spill() }
-  @memory.push(demand)
+// The demand stays in the outbox, so call `send_if_full` from time to time.
+pub inline fn Queue.post(edit self, demand: Demand) { @outbox.push(demand) }
+
+pub inline fn Queue.send_if_full(edit self, edit worker: Worker) {
+  if @outbox.size >= @parcel_size { @send(edit worker) }
 }
 
-pub fn Queue.post_links(edit self, edit links: Links) {
-  if @memory.block_count >= @budget.full_blocks { @spill() }
-  push_links(edit links, edit @memory)
-}
-
-simd fn push_links(edit links: Links, edit heap: RadixHeap) {
-  links.post_before(links.groups, demand => heap.push(demand))
+// Takes a page that the sweep has been through, and posts the demand that's left in its links.
+pub fn Queue.post_page(edit self, take page: Page) {
+  if not page.links.is_packed { return Shared.recycle_page(page) }
+  @add_runs(Shared.post(Parcel { floor: page.links.lowest_component, load: :links(page) }))
 }
 
 // Moves all the demand for the span that has just been opened to its totals.
-pub fn Queue.deliver(edit self, edit totals: Totals) {
+pub fn Queue.deliver(edit self, edit totals: Totals, edit worker: Worker) {
   claim totals.last_collected == old totals.last_collected
 
-  while @memory.pop_through(totals.end, max_far_blocks: Int.max_value()) is some(bucket) {
+  @send(edit worker)
+  Shared.request(totals.end)
+
+  // The runs at hand are read while the rest is on its way. What they have for later spans stays in
+  // the outbox until then.
+  @runs.deliver(edit totals, edit @outbox)
+  Delivery { buckets, runs } = worker.work_until(none, () => Shared.take_delivery())
+  var emptied = List<Block>()
+  for bucket in take buckets {
     add_bucket(bucket, edit totals)
-    @memory.spare_blocks.append(take bucket.blocks)
+    emptied.append(take bucket.blocks)
   }
 
-  var beyond = List<Demand>()
-  @runs.deliver(edit totals, edit beyond)
-  for demand in beyond { @post(demand) }
+  Shared.recycle_blocks(emptied)
+  @add_runs(runs)
+  @runs.deliver(edit totals, edit @outbox)
+}
+
+fn Queue.send(edit self, edit worker: Worker) {
+  floor = @outbox.min_by(demand => demand.part)?.part else return
+  worker.work_until(none, () => if Shared.has_room() { () } else { none })
+  demands = @outbox.take()
+  @outbox.reserve_exact(@parcel_size)
+  @add_runs(Shared.post(Parcel { floor, load: :demands(demands) }))
+}
+
+fn Queue.add_runs(edit self, take runs: List<Run>) {
+  for run in take runs { @runs.add(run) }
 }
 
 fn add_bucket(bucket: Bucket, edit totals: Totals) {
@@ -62,12 +78,4 @@ fn add_bucket(bucket: Bucket, edit totals: Totals) {
       for_each_far_demand(block, demand => totals.add(demand))
     }
   }
-}
-
-fn Queue.spill(edit self) {
-  @memory.move_last(@budget.kept_blocks, edit @spilled)
-  var writer = RunWriter.new(@folder, @spilled.floor() else 0)
-  writer.drain(edit @spilled, Int.max_value())
-  @runs.add(writer.finish())
-  @memory.spare_blocks.append(@spilled.spare_blocks.take())
 }

@@ -53,6 +53,13 @@ pub type RunWriter {
   sparse_quantities: List<u64> = [],
 }
 
+// Empties the heap into a new run.
+pub fn write(edit heap: RadixHeap, folder: Path) -> Run {
+  var writer = RunWriter.new(folder, heap.floor() else 0)
+  writer.drain(edit heap, Int.max_value())
+  writer.finish()
+}
+
 // No part that's written may be below `floor`.
 pub fn RunWriter.new(folder: Path, floor: Part) -> RunWriter {
   RunWriter { file: file_changes.create_unnamed(folder), floor }

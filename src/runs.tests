@@ -8,9 +8,7 @@ with Fs, Disk, FileInfo, FileControl = FakeDisk.new()
 fn write_run(demands: [Demand], block_size: BlockSize) -> Run {
   var heap = RadixHeap.new(block_size)
   for added in demands { heap.push(added) }
-  var writer = RunWriter.new("/tmp", heap.floor() else 0)
-  writer.drain(edit heap, Int.max_value())
-  writer.finish()
+  write(edit heap, "/tmp")
 }
 
 // Returns each part's total, and checks that the run is sorted by window.

@@ -1,47 +1,79 @@
 // The sweep: one pass over the parts and the bill, which are both in order of part number.
+import cores
+import tasks
+import ./board { Board, Shared, Sources }
 import ./budget { Budget }
 import ./cursor { Cursor }
 import ./demand { Demand, Part }
-import ./ledger { Ledger, Requirement }
+import ./ledger { Batches, Contents, Ledger, Requirement }
 import ./lots { LotSize, Quantity, order_quantity }
 import ./mistakes { BadLine, BadTotal, Problem }
 import ./queue { Queue }
 import ./totals { Totals }
 import ./usual_parts
+import ./workers { Worker }
 
-pub data Inputs { parts: Cursor, bill: Cursor, orders: Cursor }
+// The failure of a sweep that has reported components that are ahead of their assemblies.
+pub data ComponentsAhead {}
 
-type Sweep { queue: Queue, totals: Totals = Totals.new() }
+type Sweep { worker: Worker, queue: Queue, totals: Totals = Totals.new() }
 
-// Adds each part's requirement to the ledger, in order. If it fails, those may be wrong.
-pub fn run(edit inputs: Inputs, temp: Path, budget: Budget, edit ledger: Ledger) {
-  var sweep = Sweep { queue: Queue.new(temp, budget) }
-  sweep.post_orders(edit inputs.orders)
-  sweep.visit_parts(edit inputs.parts, edit inputs.bill, edit ledger) catch failure {
-    sweep.totals.check_passed()
-    fail failure
+// Returns the requirements that the list is to have, in order. Every component that's ahead of its
+// assembly is passed to `report`, so that mending a giant bill doesn't take a run for each.
+pub fn run(
+  take sources: Sources,
+  contents: Contents,
+  temp: Path,
+  budget: Budget,
+  report: concurrent fn(BadLine),
+) -> Batches {
+  changed = tasks.Notify.new()
+  with Shared = Board.new(sources, budget, changed) {
+    cores.each(budget.workers, index => {
+      var worker = Worker.new(index, budget, temp, changed)
+      if index > 0 { return worker.help() }
+      var sweep = Sweep { worker, queue: Queue.new(temp, budget) }
+      Shared.stop(sweep.make_list(Ledger.new(contents, temp), report))
+    })
+
+    Shared.take_list() else panic("the sweep left no list")
+  }
+}
+
+fn Sweep.make_list(edit self, take ledger: Ledger, report: concurrent fn(BadLine)) -> Batches {
+  @post_orders()
+  var bill = Cursor.new(:bill)
+  @visit_parts(edit bill, edit ledger) catch failure {
+    @totals.check_passed()
+    if failure is not BadLine { problem: :component_ahead(_, _), .. } { fail failure }
+    @report_components_ahead(edit bill, report)
+    fail ComponentsAhead {}
   }
 
-  sweep.totals.open_rest()
-  sweep.queue.deliver(edit sweep.totals)
-  sweep.totals.close()
+  @totals.open_rest()
+  @queue.deliver(edit @totals, edit @worker)
+  @totals.close()
+  ledger.finish()
 }
 
 // Orders may come in any order, since the queue sorts them.
-fn Sweep.post_orders(edit self, edit orders: Cursor) {
-  while orders.has_more((edit _) => {}) {
+fn Sweep.post_orders(edit self) {
+  var orders = Cursor.new(:orders)
+  while orders.has_more(edit @worker, page => Shared.recycle_page(page)) {
     rows = orders.page.rows
     for row in 0..rows.size {
       (part, quantity) = (rows.columns[0][row], rows.columns[1][row])
       if quantity > 0 { @queue.post(Demand { part, quantity }) }
     }
 
+    @queue.send_if_full(edit @worker)
     orders.position = orders.page.rows.size
   }
 }
 
-fn Sweep.visit_parts(edit self, edit parts: Cursor, edit bill: Cursor, edit ledger: Ledger) {
-  while parts.has_more((edit _) => {}) {
+fn Sweep.visit_parts(edit self, edit bill: Cursor, edit ledger: Ledger) {
+  var parts = Cursor.new(:parts)
+  while parts.has_more(edit @worker, page => Shared.recycle_page(page)) {
     start = parts.position
     usual_parts.visit(edit parts, edit bill, edit @totals, edit ledger)
     if parts.position == start {
@@ -87,14 +119,14 @@ fn Sweep.open_span(edit self, parts: [Int], edit bill: Cursor) {
     links.post_before(bill.position, demand => @queue.post(demand))
   }
 
-  @queue.deliver(edit @totals)
+  @queue.deliver(edit @totals, edit @worker)
 }
 
 // Returns false at the end of the bill. A packed page's demand is posted as the sweep leaves it.
 inline fn Sweep.has_group(edit self, edit bill: Cursor) -> Bool {
   claim @totals.last_collected == old @totals.last_collected
 
-  bill.has_more((edit page) => if page.links.is_packed { @queue.post_links(edit page.links) })
+  bill.has_more(edit @worker, page => @queue.post_page(page))
 }
 
 // Posts what it takes to make `ordered` of the part, and moves on to the bill's next group. Where
@@ -121,6 +153,7 @@ fn Sweep.post_group(edit self, edit bill: Cursor, part: Part, ordered: Quantity)
 
   bill.page.links.orders[bill.position] = ordered
   bill.position += 1
+  @queue.send_if_full(edit @worker)
 }
 
 inline fn Sweep.post(edit self, demand: Demand) {
@@ -150,8 +183,8 @@ inline fn component_demand(
 
 // Reads on through the bill, and reports each component that's ahead of its assembly. A sweep that
 // stops at one leaves its group unread.
-pub fn report_components_ahead(edit bill: Cursor, report: fn(BadLine)) {
-  while bill.has_more((edit _) => {}) {
+fn Sweep.report_components_ahead(edit self, edit bill: Cursor, report: concurrent fn(BadLine)) {
+  while bill.has_more(edit @worker, page => Shared.recycle_page(page)) {
     (first, end) = bill.page.links.rows_of(bill.position)
     for row in first..end {
       (assembly, component) = (bill.assembly(), bill.page.link(row).0)

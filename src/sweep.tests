@@ -1,27 +1,82 @@
 import io
 import random
 import system { FakeDisk }
+import ./budget { WorkerCount }
 import ./mistakes { Input }
+import ./source { Source }
 import ./plain_sweep { Files, Outcome, plain_outcome, random_files }
 
 with Fs, Disk, FileInfo, FileControl = FakeDisk.new()
 
-// The rows are separated by spaces. Pages are tiny, so that spans are short and demand has to wait.
-fn open_rows(input: Input, text: Str, page_bytes: Size = 30) -> Cursor {
+// What a sweep has passed to `report`.
+locked port Reports = ReportLog { add, all }
+type ReportLog { lines: List<BadLine> = [] }
+
+fn ReportLog.add(edit self, bad: BadLine) { @lines.push(bad) }
+
+fn ReportLog.all(self) -> List<BadLine> { @lines }
+
+// The rows are separated by spaces.
+fn open_rows(input: Input, text: Str) -> Source {
   Fs.files[input.name] = concat([input.header, "\n", text.replace(" ", "\n")])
-  cursor.open(input, "./{input.name}", page_bytes)
+  source.open(input, "./{input.name}")
+}
+
+fn open_files(files: Files) -> Sources {
+  Sources {
+    parts: open_rows(:parts, files.parts),
+    bill: open_rows(:bill, files.bill),
+    orders: open_rows(:orders, files.orders),
+  }
+}
+
+// Pages are tiny, so that spans are short and demand has to wait.
+fn small_budget(full_blocks: Size) -> Budget {
+  Budget {
+    block_size: 2,
+    full_blocks,
+    kept_blocks: full_blocks / 3,
+    max_blocks: 2 * full_blocks,
+    max_runs: 4,
+    bill_page_bytes: 40,
+  }
+}
+
+// The failure of `swept` for components that are ahead of their assemblies.
+data Reported { lines: List<BadLine> }
+
+fn swept(take sources: Sources, budget: Budget) -> List<Requirement> {
+  var batches = with Reports = ReportLog {} {
+    run(sources, :every_need, "/tmp", budget, bad => Reports.add(bad)) catch failure {
+      match failure {
+        ComponentsAhead(_) => fail Reported { lines: Reports.all() }
+        BadLine(bad) if not Reports.all().is_empty() => fail Reported {
+          lines: Reports.all() + [bad],
+        }
+        else => fail failure
+      }
+    }
+  }
+
+  var found = List<Requirement>()
+  while batches.next() is some(batch) {
+    for row in 0..batch.rows { found.push(batch.requirement(row)) }
+  }
+
+  found
 }
 
 // Returns each part that's needed, and how many of it are ordered. It's tried with and without
 // runs.
 fn expand(parts: Str, bill: Str, orders: Str) -> List<(Int, Int)> {
-  inputs = Inputs {
-    parts: open_rows(:parts, parts),
-    bill: open_rows(:bill, bill),
-    orders: open_rows(:orders, orders),
+  requirements = swept(
+    open_files(Files { parts, bill, orders }),
+    small_budget(each(1, 100)),
+  ) catch Reported { lines: [only] } {
+    fail only
   }
 
-  swept(inputs, each(1, 100)).map(requirement => (requirement.part, requirement.ordered))
+  requirements.map(requirement => (requirement.part, requirement.ordered))
 }
 
 test "stock is subtracted once from a part that's used at several levels" {
@@ -92,6 +147,12 @@ test "quantities are exact up to the largest, and refused beyond it" {
   expect expand("1,0,1 2,0,1", "1,2,2", "1,{largest}") fails BadTotal.too_large(2)
 }
 
+test "of two mistakes, the one that the sweep reaches first is reported" {
+  orders = "{1 << 40},{Int.max_value()} {1 << 40},1"
+  expect expand("1,0,1 2,0,0 {1 << 40},0,1", "", orders) fails BadLine { problem: :empty_lot, .. }
+  expect expand("1,0,1 3,0,1 4,0,0", "", "2,1") fails BadTotal.unknown_part(2)
+}
+
 // A factory's parts are known by their positions, and `spacing` turns those into part numbers.
 data Factory { parts: List<Stocked>, bill: List<Link>, orders: List<(Int, Int)>, spacing: Int }
 data Stocked { stock: Int, lot: Int }
@@ -143,28 +204,11 @@ fn Factory.modeled(self) -> List<Requirement> {
   every_part.filter(requirement => requirement.needed > 0)
 }
 
-fn Factory.inputs(self) -> Inputs {
+fn Factory.inputs(self) -> Sources {
   parts = List.filled_by(@parts.size, i => "{i * @spacing},{@parts[i].stock},{@parts[i].lot}")
   bill = @bill.map(link => "{link.assembly * @spacing},{link.component * @spacing},{link.quantity}")
   orders = @orders.map(((part, quantity)) => "{part * @spacing},{quantity}")
-  Inputs {
-    parts: open_rows(:parts, parts.join(" ")),
-    bill: open_rows(:bill, bill.join(" ")),
-    orders: open_rows(:orders, orders.join(" ")),
-  }
-}
-
-fn swept(take inputs: Inputs, full_blocks: Int) -> List<Requirement> {
-  var found = List<Requirement>()
-  budget = Budget { block_size: 2, full_blocks, kept_blocks: full_blocks / 3, max_runs: 4 }
-  var kept = Ledger.new(:every_need, "/tmp")
-  run(edit inputs, "/tmp", budget, edit kept)
-  var batches = kept.finish()
-  while batches.next() is some(batch) {
-    for row in 0..batch.rows { found.push(batch.requirement(row)) }
-  }
-
-  found
+  open_files(Files { parts: parts.join(" "), bill: bill.join(" "), orders: orders.join(" ") })
 }
 
 type FactorySize = Int where 1 <= it <= 40
@@ -172,19 +216,16 @@ type FactorySize = Int where 1 <= it <= 40
 test "the sweep agrees with the model, whatever the memory" (seed: u64, size: FactorySize) {
   factory = random_factory(seed, size)
   expected = factory.modeled()
-  for full_blocks in [1, 4, 1000] { expect swept(factory.inputs(), full_blocks) == expected }
+  for full_blocks in [1, 4, 1000] {
+    expect swept(factory.inputs(), small_budget(full_blocks)) == expected
+  }
 }
 
-fn outcome(files: Files, page_bytes: Size, full_blocks: Int) -> Outcome {
-  inputs = Inputs {
-    parts: open_rows(:parts, files.parts, page_bytes),
-    bill: open_rows(:bill, files.bill, page_bytes),
-    orders: open_rows(:orders, files.orders, page_bytes),
-  }
-
-  requirements = swept(inputs, full_blocks) catch failure {
+fn outcome(take sources: Sources, budget: Budget) -> Outcome {
+  requirements = swept(sources, budget) catch failure {
     return match failure {
-      BadLine(bad) => :bad_line(bad)
+      Reported(reported) => :bad_lines(reported.lines)
+      BadLine(bad) => :bad_lines([bad])
       BadTotal(bad) => :bad_total(bad)
       io.Error(e) => panic("{e}")
     }
@@ -193,25 +234,41 @@ fn outcome(files: Files, page_bytes: Size, full_blocks: Int) -> Outcome {
   :listed(requirements)
 }
 
-test "the sweep gives the plain one's list, or finds the same mistake" (seed: u64, size: u8) {
+test "the sweep gives the plain one's list, or finds the same mistake" (
+  seed: u64,
+  size: u8,
+  workers: WorkerCount,
+) {
   files = random_files(seed, size)
   expected = plain_outcome(files)
-  for (page_bytes, full_blocks) in [(30, 5), (400, 20), (10_000, 10_000)] {
-    expect outcome(files, page_bytes, full_blocks) == expected
+  for (bill_page_bytes, full_blocks) in [(30, 5), (400, 20), (10_000, 10_000)] {
+    budget = Budget { ..small_budget(full_blocks), bill_page_bytes, workers }
+    expect outcome(open_files(files), budget) == expected
   }
+}
+
+test "workers may take their turns in any order" (
+  seed: u64,
+  size: FactorySize,
+  workers: WorkerCount,
+) {
+  files = random_files(seed, size)
+  found =
+    simulate(only: [], () => outcome(open_files(files), Budget { ..small_budget(2), workers }))
+  expect found == plain_outcome(files)
 }
 
 // Each part has a window of its own, so that orders have to wait in the queue.
 fn spread_factory(size: Int) -> Factory { Factory { ..random_factory(1, size), spacing: 1 << 20 } }
 
 test "a disk that fails at any call gives an error, or else the right answer" {
-  factory = spread_factory(20)
+  factory = spread_factory(32)
   expected = factory.modeled()
   var failures = 0
   for call in 0..200 {
     inputs = factory.inputs()
     Fs.failing_calls = [call]
-    found = swept(inputs, 4) catch io.Error(_) {
+    found = swept(inputs, small_budget(4)) catch io.Error(_) {
       failures += 1
       continue
     }
@@ -235,7 +292,7 @@ fn is_sequential(calls: [(Int, Int)], files: Int) -> Bool {
 }
 
 test "files are read and written only from front to back" {
-  _ = swept(spread_factory(40).inputs(), 2)
+  _ = swept(spread_factory(80).inputs(), small_budget(2))
   writes = Disk.write_at.calls.map(call => (call.args.at, call.args.data.size))
   reads = Disk.read_at_yielding.calls.map(
     call => (call.args.at, if call.result is :ok(n) { n } else { 0 })

@@ -1,0 +1,141 @@
+// What the workers share, under one lock: the input files, the queue's intake, and so the jobs that
+// are waiting. A job takes what it needs off the board and brings it back, so the lock is only held
+// for a moment.
+import io
+import tasks
+import ./budget { Budget }
+import ./demand { Part }
+import ./feed { Feed }
+import ./intake { Delivery, Intake, Parcel }
+import ./ledger { Batches }
+import ./mistakes { Input }
+import ./page { Page }
+import ./radix_heap { Block, RadixHeap }
+import ./runs { Run }
+import ./source { Source }
+
+// The sweep waits before it adds a list of demand to so many parcels.
+const max_backlog = 16
+
+pub data Sources { parts: Source, bill: Source, orders: Source }
+
+pub type Job = read(Source, Page) | push(RadixHeap, Parcel) | spill(RadixHeap) | stop
+
+pub locked port Shared = Board
+
+pub port type Board {
+  workers: Int,
+  feeds: List<Feed>,  // by input
+  intake: Intake,
+  changed: tasks.Notify,
+  changes: Int = 0,
+  is_stopped: Bool = false,
+  list: Batches? = none,
+}
+
+// `changed` is woken at every change that could give a worker something to do.
+pub fn Board.new(take sources: Sources, budget: Budget, changed: tasks.Notify) -> Board {
+  Sources { parts, bill, orders } = take sources
+  feeds: List<Feed> = [
+    Feed.new(parts, budget.workers + 1),
+    Feed.new(bill, 3 * budget.workers),
+    Feed.new(orders, budget.workers + 1),
+  ]
+
+  Board { workers: budget.workers, feeds, intake: Intake.new(budget), changed }
+}
+
+// Worker 0 is the sweep, which takes a job when it has to wait, perhaps for a page of `awaited`.
+// Worker 1 does the pushing, so that the heap stays in its cache, and the rest write the runs. But
+// a worker may wait long for a stream, so with one of those, every job is open to all.
+pub fn Board.take_job(edit self, worker: Int, awaited: Input?) -> Job? {
+  if @is_stopped { return :stop }
+  is_open = @workers == 1 or @feeds.any(feed => feed.is_stream)
+  if (is_open or worker >= min(2, @workers - 1)) and @intake.start_spill() is some(heap) {
+    return :spill(heap)
+  }
+
+  if (is_open or worker == 1) and @intake.start_push() is some((heap, parcel)) {
+    return :push(heap, parcel)
+  }
+
+  (source, page) = @feeds[Int(try @input_to_read(worker, awaited))].start_read()
+  :read(source, page)
+}
+
+// The sweep never reads ahead in a stream, whose writer might be waiting for it to read another.
+fn Board.input_to_read(self, worker: Int, awaited: Input?) -> Input? {
+  if awaited is some(input) and @feeds[Int(input)].can_read() {
+    if @feeds[Int(input)].lead() == 0 or not @feeds[Int(input)].is_stream { return input }
+  }
+
+  @feeds.first_where(feed => feed.can_read() and not (worker == 0 and feed.is_stream))?.input
+}
+
+pub fn Board.return_source(edit self, take source: Source) {
+  @feeds[Int(source.input)].return_source(source)
+  @announce()
+}
+
+pub fn Board.end_read(edit self, take page: Page) {
+  @feeds[Int(page.input)].add(page)
+  @announce()
+}
+
+pub fn Board.take_page(edit self, input: Input) -> Page? { @feeds[Int(input)].take_next() }
+
+pub fn Board.recycle_page(edit self, take page: Page) {
+  @feeds[Int(page.input)].recycle(page)
+  @announce()
+}
+
+pub fn Board.has_room(self) -> Bool { @intake.backlog() < max_backlog }
+
+// Returns the runs that have been written since the sweep last took any.
+pub fn Board.post(edit self, take parcel: Parcel) -> List<Run> {
+  @intake.add(parcel)
+  @announce()
+  @intake.take_runs()
+}
+
+pub fn Board.end_push(edit self, take heap: RadixHeap, take used: Page?) {
+  @intake.end_push(heap)
+  if take used is some(page) { @feeds[Int(page.input)].recycle(page) }
+  @announce()
+}
+
+pub fn Board.end_spill(edit self, take emptied: RadixHeap, take run: Run) {
+  @intake.end_spill(emptied, run)
+  @announce()
+}
+
+pub fn Board.fail_spill(edit self, take error: io.Error) {
+  @intake.fail_spill(error)
+  @announce()
+}
+
+pub fn Board.spill_failure(self) -> io.Error? { @intake.failure }
+
+pub fn Board.request(edit self, limit: Part) {
+  @intake.request(limit)
+  @announce()
+}
+
+pub fn Board.take_delivery(edit self) -> Delivery? { @intake.take_delivery() }
+
+pub fn Board.recycle_blocks(edit self, take blocks: List<Block>) { @intake.recycle(blocks) }
+
+// Sends the workers home. The sweep leaves its list here if it succeeded.
+pub fn Board.stop(edit self, take list: Batches?) {
+  (@is_stopped, @list) = (true, list)
+  @announce()
+}
+
+pub fn Board.take_list(edit self) -> Batches? { @list.take() }
+
+pub fn Board.change_count(self) -> Int { @changes }
+
+fn Board.announce(edit self) {
+  @changes += 1
+  @changed.wake_all()
+}
