@@ -1,12 +1,13 @@
 // Parses lines of whole numbers into columns.
-import ./even_lines
+import ./digits { lanes }
+import ./even_lines { Layout }
 import ./mistakes { Problem, max_line_bytes }
 import ./short_lines { Number }
 import ./source { Lines, margin, without_return }
+import ./uneven_lines { Ends }
 
-// So many lines are parsed together, which keeps their text in the fastest cache.
-const even_stretch = 256
-const uneven_stretch = 64
+// An even stretch is tried only if this many lines are as long as its first.
+const min_even_lines = 32
 
 // Only the first `size` items of each column are rows. The rest is room to parse into.
 pub type Table {
@@ -29,18 +30,50 @@ pub fn Table.swap_columns(edit self, edit other: Table) { swap(edit @columns, ed
 pub fn Table.parse<width>(edit self, lines: Lines) {
   (@size, @stopped_by) = (0, none)
   @blanks.clear()
-  var at: Int = margin
-  while at < lines.end and @stopped_by is none { at = @parse_stretch<width>(lines, at) }
+  var at: Int = margin, ends = Ends.new()
+  while at < lines.end and @stopped_by is none {
+    at = @add_even_lines<width>(lines, at)
+      else @add_uneven_lines<width>(lines, at, edit ends)
+      else @add_each_line<width>(lines, at)
+  }
 }
 
-// Adds some of the lines from `at`, and returns the start of the next.
-simd fn Table.parse_stretch<width>(edit self, lines: Lines, at: Int) -> Int {
-  for column in 0..width { @columns[column].grow_to(@size + even_stretch, 0) }
-  if @add_even_lines<width>(lines, at) is some(next) { return next }
+// Each of these three adds some of the lines from `at`, and returns the start of the next.
+simd fn Table.add_even_lines<width>(edit self, lines: Lines, at: Int) -> Int? {
+  var first: [Number; width] = [0; width]
+  stride = (try short_lines.parse(lines.bytes, at, edit first)) - at
+  groups = (lines.end - at) / (stride * lanes)
+  if groups * lanes < min_even_lines { return none }
+  text = lines.bytes[at..]
+  for line in 1..=min_even_lines {
+    if text[line * stride - 1] != '\n' { return none }
+  }
 
+  layout = try Layout.of<width>(text, stride)
+  @make_room<width>(groups * lanes)
+  count = layout.convert<width>(text, groups, edit @columns, @size)
+  @size += count
+  if count > 0 { at + count * stride } else { none }
+}
+
+fn Table.add_uneven_lines<width>(edit self, lines: Lines, at: Int, edit ends: Ends) -> Int? {
+  size = 1 + try lines.bytes[at..min(at + uneven_lines.max_bytes, lines.end)].find_last('\n')
+  (count, is_long) = try ends.find<width>(lines.bytes[at..], size)
+  @make_room<width>(count + lanes)
+  view = lines.bytes[at - uneven_lines.max_digits..]
+  for column in 0..width {
+    edit numbers = @columns[column][@size..@size + count.round_up(lanes)]
+    ends.convert<width>(view, column, is_long, edit numbers)
+  }
+
+  @size += count
+  at + size
+}
+
+simd fn Table.add_each_line<width>(edit self, lines: Lines, at: Int) -> Int {
+  @make_room<width>(uneven_lines.max_bytes / 2)
   var next = at, numbers: [Number; width] = [0; width]
-  for _ in 0..uneven_stretch {
-    if next == lines.end or @stopped_by is not none { break }
+  while next < min(at + uneven_lines.max_bytes, lines.end) and @stopped_by is none {
     if short_lines.parse(lines.bytes, next, edit numbers) is some(after) {
       @add(numbers)
       next = after
@@ -50,25 +83,6 @@ simd fn Table.parse_stretch<width>(edit self, lines: Lines, at: Int) -> Int {
   }
 
   next
-}
-
-inline fn Table.add_even_lines<width>(edit self, lines: Lines, at: Int) -> Int? {
-  var first: [Number; width] = [0; width]
-  stride = (try short_lines.parse(lines.bytes, at, edit first)) - at
-  count = even_lines.count(lines.bytes, at, stride, min(at + even_stretch * stride, lines.end))
-  if count == 0 { return none }
-
-  var ends = short_lines.non_digits(lines.bytes[at..at + 64]), start = 0
-  for column in 0..width {
-    end = ends.trailing_zeros()
-    edit numbers = @columns[column][@size..@size + count]
-    even_lines.convert(lines.bytes, at + end, end - start, stride, edit numbers)
-    ends &= ends -% 1
-    start = end + 1
-  }
-
-  @size += count
-  at + count * stride
 }
 
 // This is the plain parser, which decides about any line that the fast ones leave.
@@ -86,6 +100,10 @@ fn Table.add_any_line<width>(edit self, lines: Lines, at: Int) -> Int {
   }
 
   at + size + 1
+}
+
+inline fn Table.make_room<width>(edit self, rows: Int) {
+  for column in 0..width { @columns[column].grow_to(@size + rows, 0) }
 }
 
 inline fn Table.add<width>(edit self, numbers: [Number; width]) {

@@ -1,63 +1,79 @@
-// A fast path for a stretch of lines whose numbers all have the same widths as the first line's.
-// No line has to be searched then, so a whole column is converted with vectors.
+// A fast path for a stretch of lines whose numbers all have the same widths as the first line's, of
+// at most eight digits. No line has to be searched then. One vector holds two lines, which are
+// checked against their layout, and shuffled so that each number has a word of its own.
 import masks
+import ./digits { lanes }
 
-pub const lanes = 8
+const vector_bytes = 64
 
-// Returns how many lines from `at` to `end` are laid out like the first, which is `stride` long.
-// It's a multiple of `lanes`.
-pub inline fn count(bytes: [u8], at: Int, stride: Int, end: Int) -> Int {
-  var matched = at + stride
-  while matched < end {
-    view = bytes[matched..matched + 64]
-    above = bytes[matched - stride..matched - stride + 64]
-    different = masks.bitmask_x64(k => shape(view[k]) != shape(above[k]))
-    if different != 0 {
-      matched += different.trailing_zeros()
-      break
+// For each byte of two lines, the lowest value that it may have and how much higher it may be. For
+// each byte of the words, where it's picked from.
+pub type Layout {
+  pub readonly stride: Int,  // the length of a line
+  lowest: [u8; vector_bytes],
+  range: [u8; vector_bytes],
+  picks: [u8; vector_bytes],
+} where 0 < stride <= vector_bytes / 2
+
+// Returns the layout of a line that's known to be right, unless it's too wide.
+pub inline fn Layout.of<width>(text: [u8], stride: Int) -> Layout? {
+  if stride > vector_bytes / 2 { return none }
+  var lowest = [u8(0); vector_bytes], range = [u8(255); vector_bytes], picks = [u8(0); vector_bytes]
+  var start = 0, column = 0
+  for at in 0..stride {
+    is_digit = text[at].is_digit()
+    for line in 0..2 {
+      lowest[line * stride + at] = if is_digit { '0' } else { text[at] }
+      range[line * stride + at] = if is_digit { 9 } else { 0 }
     }
 
-    matched += 64
+    if is_digit or column == width { continue }
+    if at - start > 8 { return none }
+
+    // A separator is 0 once its lowest value is subtracted, so it serves for leading zeros.
+    for line in 0..2 {
+      for k in 0..8 {
+        picks[16 * column + 8 * line + k] =
+          u8(line * stride + if at - 8 + k < start { at } else { at - 8 + k })
+      }
+    }
+
+    (start, column) = (at + 1, column + 1)
   }
 
-  (min(matched, end) - at) / (stride * lanes) * lanes
+  Layout { stride, lowest, range, picks }
 }
 
-// It's the same for all digits, and different for any two other bytes.
-inline fn shape(byte: u8) -> u8 { max(byte -% '0', 9) }
+// Converts up to `groups` times `lanes` lines into the columns from `first_row`, and returns how
+// many it did. It stops at a group with a line that's laid out differently.
+pub inline fn Layout.convert<width>(
+  self,
+  text: [u8],
+  groups: Int,
+  edit columns: [List<Int>; 3],
+  first_row: Int,
+) -> Int {
+  (stride, lowest, range, picks) = (@stride, @lowest, @range, @picks)
+  for group in 0..groups {
+    view = text[group * lanes * stride..][..(lanes - 2) * stride + vector_bytes]
+    var excess = [u8(0); vector_bytes], pairs = [[u64(0); lanes]; lanes / 2]
+    for pair in 0..lanes / 2 {
+      var values = [u8(0); vector_bytes], picked = [u8(0); vector_bytes]
+      for k in 0..vector_bytes { values[k] = view[2 * pair * stride + k] -% lowest[k] }
+      for k in 0..vector_bytes { excess[k] |= values[k].saturating_sub(range[k]) }
+      for k in 0..vector_bytes { picked[k] = values[Int(picks[k] & (vector_bytes - 1))] }
+      for k in 0..lanes { pairs[pair][k] = picked.load_le64(8 * k) }
+    }
 
-// Fills `column` with the numbers of `width` digits that end at `end`, `end + stride` and so on.
-pub inline fn convert(bytes: [u8], end: Int, width: Int, stride: Int, edit column: [Int]) {
-  require 1 <= width <= 16, 0 < stride <= 64
-
-  for group in 0..column.size / lanes {
-    start = end + group * lanes * stride
-    view = bytes[start - 16..start + (lanes - 1) * stride]
-    edit numbers = column.chunk(group, lanes)
-    if width == 1 {
-      for k in 0..lanes { numbers[k] = view[15 + k * stride] & 15 }
-    } else if width <= 8 {
-      low = word_values(view[8..], stride, width)
-      for k in 0..lanes { numbers[k] = low[k] }
-    } else {
-      (high, low) = (word_values(view, stride, width - 8), word_values(view[8..], stride, 8))
-      for k in 0..lanes { numbers[k] = high[k] * 100_000_000 + low[k] }
+    if masks.bitmask_x64(k => excess[k] != 0) != 0 { return group * lanes }
+    for column in 0..width {
+      var words = [u64(0); lanes]
+      for k in 0..lanes { words[k] = pairs[k / 2][2 * column + k % 2] }
+      found = digits.values(words)
+      edit stored = columns[column][first_row + group * lanes..][..lanes]
+      for k in 0..lanes { stored[k] = found[k] }
     }
   }
-}
 
-// Converts the last `width` bytes of a word in each line, by joining neighboring digits into pairs,
-// fours and then eights.
-inline fn word_values(view: [u8], stride: Int, width: Int) -> [Int; lanes] {
-  require 1 <= width <= 8, 0 < stride <= 64, (lanes - 1) * stride + 8 <= view.size
-
-  mask = u64(0x0f0f_0f0f_0f0f_0f0f) <<% (64 - 8 * width)
-  var words = [u64(0); lanes], digits = [u8(0); 8 * lanes]
-  var pairs = [i16(0); 4 * lanes], fours = [i32(0); 2 * lanes], eights = [0; lanes]
-  for k in 0..lanes { words[k] = view.load_le64(k * stride) & mask }
-  for k in 0..8 * lanes { digits[k] = u8.wrap(words[k / 8] >> (k % 8 * 8)) }
-  for k in 0..4 * lanes { pairs[k] = i16(digits[2 * k]) * 10 + i16(digits[2 * k + 1]) }
-  for k in 0..2 * lanes { fours[k] = i32(pairs[2 * k]) * 100 + i32(pairs[2 * k + 1]) }
-  for k in 0..lanes { eights[k] = Int(fours[2 * k]) * 10_000 + fours[2 * k + 1] }
-  eights
+  groups * lanes
 }

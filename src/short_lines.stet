@@ -29,7 +29,7 @@ pub inline fn parse<columns>(text: [u8], at: Int, edit numbers: [Number; columns
 }
 
 // Returns a bit for each byte of the window that isn't a digit.
-pub inline fn non_digits(window: [u8]) -> u64 {
+inline fn non_digits(window: [u8]) -> u64 {
   require window.size == window_bytes
 
   var found: u64 = 0

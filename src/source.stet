@@ -5,9 +5,9 @@ import ./mistakes { BadLine, Input, max_line_bytes }
 const byte_order_mark: [u8] = [0xef, 0xbb, 0xbf]
 
 // The parsers load words and vectors that reach this far beyond the lines, on both sides.
-pub const margin = 128
+pub const margin = 2112
 
-// The lines are `bytes[margin..end]`, and each has its line break.
+// The lines are `bytes[margin..end]`, and each has its line break. One comes before the first too.
 pub data Lines { bytes: List<u8> = [], end: Size = margin }
 
 pub type Source {
@@ -39,6 +39,7 @@ pub fn Source.is_stream(self) -> Bool { (@reader.size() else 0) < @offset }
 pub fn Source.read(edit self, page_bytes: Size, edit lines: Lines) {
   start = margin + @carried.size
   lines.bytes.grow_to(start + page_bytes + margin, 0)
+  lines.bytes[margin - 1] = '\n'
   lines.bytes[margin..start].copy_from(@carried)
   end = start + @fill(edit lines.bytes[start..start + page_bytes])
   @carried.clear()
