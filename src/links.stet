@@ -1,16 +1,17 @@
 // The rows of a page of the bill, in the form that the sweep and the queue need.
 //
 // The sweep only looks at groups, which are the rows of one assembly, and fills in how many of each
-// are ordered. The rows themselves are packed as links of one word, which go on to the queue.
+// are ordered. The rows themselves are packed as links of 32-bit numbers, which go on to the heap.
 import masks
 import ./columns { Table }
-import ./demand { Demand, Part }
+import ./demand { Demand, Entry, Part, max_entry_quantity, window_bits, window_size, window_start }
 import ./lots { Quantity }
+import ./radix_heap { RadixHeap }
 
-// A link's low half has the distance from the page's first assembly to the component. Above that is
-// a bit that marks the first row of a group, and then the quantity.
-const distance_bits = 32
-const quantity_shift = distance_bits + 1
+const lanes = 8
+
+// An order is copied to this many rows at a time, which covers most groups without a loop.
+const spread_rows = 16
 
 pub type Links {
   pub readonly groups: Size = 0,
@@ -21,8 +22,10 @@ pub type Links {
   // A page isn't packed if a row doesn't fit in a link, or its component isn't after its assembly.
   pub readonly is_packed: Bool = false,
   pub readonly lowest_component: Part = 0,
-  pub readonly max_order: Quantity = 0,  // no row's demand overflows, up to an order of this many
-  words: List<u64> = [],
+  pub readonly most_each: Quantity = 1,  // no row's quantity is larger
+  base: Part = 0,                        // the start of the first assembly's window
+  distances: List<u32> = [],             // from the base to each row's component
+  quantities: List<u32> = [],
   first_unposted: Size = 0,  // a group
 }
 
@@ -35,6 +38,7 @@ pub fn Links.read(edit self, rows: Table) {
   if assemblies.is_empty() { return }
   @find_groups(assemblies)
   @orders.grow_to(@groups, 0)
+  if rows.size < lanes { return }
   @pack(assemblies, rows.columns[1][..rows.size], rows.columns[2][..rows.size])
 }
 
@@ -82,57 +86,112 @@ inline fn changes_from(numbers: [Int]) -> u64 {
 
 // What a row that doesn't fit leaves in its link is never used.
 simd fn Links.pack(edit self, assemblies: [Int], components: [Int], quantities: [Int]) {
-  require 0 < assemblies.size,
-    components.size == assemblies.size,
-    quantities.size == assemblies.size
+  require assemblies.size >= lanes
+  require components.size == assemblies.size, quantities.size == assemblies.size
 
-  @words.grow_to(assemblies.size, 0)
-  edit words = @words[..assemblies.size]
-  base = assemblies[0]
-  var lowest = components[0], ahead = components[0] -% base -% 1
-  var distances = components[0] -% base, most = quantities[0]
-  words[0] = link(distances, true, most)
-  for row in 1..words.size {
-    distance = components[row] -% base
-    words[row] = link(distance, assemblies[row] != assemblies[row - 1], quantities[row])
-    lowest = min(lowest, components[row])
-    ahead |= components[row] -% assemblies[row] -% 1
-    distances |= distance
-    most |= quantities[row]
+  size = assemblies.size
+  @distances.grow_to(size, 0)
+  @quantities.grow_to(size, 0)
+  edit distances = @distances[..size]
+  edit counts = @quantities[..size]
+  base = window_start(assemblies[0])
+  var lowest = [Int.max_value(); lanes], ahead = [0; lanes], spread = [0; lanes], most = [1; lanes]
+  for step in 0..size.ceil_div(lanes) {
+    // The last step may go over some rows again.
+    row = min(step * lanes, size - lanes)
+    var distance = [0; lanes]
+    for k in 0..lanes { distance[k] = components[row + k] -% base }
+    for k in 0..lanes { distances[row + k] = u32.wrap(distance[k]) }
+    for k in 0..lanes { counts[row + k] = u32.wrap(quantities[row + k]) }
+    for k in 0..lanes { lowest[k] = min(lowest[k], distance[k]) }
+    for k in 0..lanes { ahead[k] |= components[row + k] +% ~assemblies[row + k] }
+    for k in 0..lanes { spread[k] |= distance[k] }
+    for k in 0..lanes { most[k] |= quantities[row + k] }
   }
 
-  @is_packed = ahead >= 0 and distances >> distance_bits == 0 and most >> (64 - quantity_shift) == 0
-  @lowest_component = lowest
-  @max_order = Int.max_value() / max(most, 1)
-}
-
-inline fn link(distance: Int, is_first: Bool, quantity: Int) -> u64 {
-  first = if is_first { u64(1) << distance_bits } else { 0 }
-  u64.wrap(distance) | first | (u64.wrap(quantity) <<% quantity_shift)
+  // A sign bit in `ahead` or `spread` is a component that's too low.
+  @is_packed = ahead.all(bits => bits >= 0)
+    and spread.all(bits => bits >> 32 == 0)
+    and most.all(bits => bits >> 32 == 0)
+  if not @is_packed { return }
+  (@base, @lowest_component, @most_each) = (base, base + (lowest.min() else 0), most.max() else 1)
 }
 
 pub inline fn Links.rows_of(self, group: Int) -> (Int, Int) { (@starts[group], @starts[group + 1]) }
 
 // These two are for a packed page.
-pub inline fn Links.component(self, row: Int) -> Part {
-  @assemblies[0] + Int(u32.wrap(@words[row]))
-}
+pub inline fn Links.component(self, row: Int) -> Part { @base + @distances[row] }
 
-pub inline fn Links.quantity(self, row: Int) -> Quantity { Int(@words[row] >> quantity_shift) }
+pub inline fn Links.quantity(self, row: Int) -> Quantity { @quantities[row] }
 
 // Marks a row's demand as posted already.
-pub inline fn Links.cancel(edit self, row: Int) { @words[row] &= (1 << quantity_shift) - 1 }
+pub inline fn Links.cancel(edit self, row: Int) { @quantities[row] = 0 }
 
 // Calls `post` with the demand of the groups before `end` that haven't been posted. Their orders
 // have to be filled in, and to have been checked for overflow.
-pub inline fn Links.post_before<E>(edit self, end: Size, post: fn(Demand) fails E) {
-  (base, orders) = (@assemblies[0], @orders[..end])
-  var group = @first_unposted - 1
-  for word in @words[Int(@starts[@first_unposted])..Int(@starts[end])] {
-    group += Int((word >> distance_bits) & 1)
-    quantity = orders[group] * Int(word >> quantity_shift)
-    if quantity > 0 { post(Demand { part: base + Int(u32.wrap(word)), quantity }) }
+pub inline fn Links.post_before(edit self, end: Size, post: fn(Demand)) {
+  for group in @first_unposted..end {
+    (first, last) = @rows_of(group)
+    for row in first..last {
+      quantity = @orders[group] * @quantity(row)
+      if quantity > 0 { post(Demand { part: @component(row), quantity }) }
+    }
   }
 
   @first_unposted = end
+}
+
+// Pushes all the demand that hasn't been posted. `entries` is scratch space.
+pub fn Links.push_to(edit self, edit heap: RadixHeap, edit entries: List<Entry>) {
+  if @spread_orders(edit entries) > u64(max_entry_quantity / @most_each) {
+    return @post_before(@groups, demand => heap.push(demand))
+  }
+
+  (first, end): (Int, Int) = (@starts[@first_unposted], @starts[@groups])
+  distances = @distances[first..end]
+  make_entries(distances, @quantities[first..end], edit entries[first..end])
+  heap.push_entries(@base, distances, entries[first..end])
+}
+
+// Copies each group's order to its rows, and returns a number that none of them is above.
+simd fn Links.spread_orders(self, edit rows: List<u64>) -> u64 {
+  rows.grow_to(@starts[@groups] + spread_rows, 0)
+  (starts, orders) = (@starts[..=@groups], @orders[..@groups])
+  var most = u64(0)
+  for group in @first_unposted..orders.size {
+    (order, end) = (u64(orders[group]), starts[group + 1])
+    most |= order
+    var row: Int = starts[group]
+    loop {
+      edit covered = rows[row..row + spread_rows]
+      for k in 0..spread_rows { covered[k] = order }
+      row += spread_rows
+      if row >= end { break }
+    }
+  }
+
+  most
+}
+
+// Turns each row's order into its entry. The caller has checked that the products fit.
+simd fn make_entries(distances: [u32], quantities: [u32], edit entries: [Entry]) {
+  require distances.size == entries.size, quantities.size == entries.size
+
+  whole = entries.size / lanes * lanes
+  for row in 0..whole by lanes {
+    var made = [u64(0); lanes]
+    for k in 0..lanes {
+      made[k] = entry_of(entries[row + k], distances[row + k], quantities[row + k])
+    }
+
+    for k in 0..lanes { entries[row + k] = made[k] }
+  }
+
+  for row in whole..entries.size {
+    entries[row] = entry_of(entries[row], distances[row], quantities[row])
+  }
+}
+
+inline fn entry_of(order: u64, distance: u32, quantity: u32) -> Entry {
+  ((order *% quantity) <<% window_bits) | (u64(distance) & (window_size - 1))
 }

@@ -6,7 +6,9 @@
 // which its region's number differs from the current one's. When it's needed, the first far bucket
 // is spread over those for lower digits. So demand moves at most once for each digit, and always to
 // the end of a list, where a binary heap of this size would miss the cache on every pop.
-import ./demand { Demand, Entry, Part, for_each_entry, window_bits, window_end }
+import ./demand {
+  Demand, Entry, Part, for_each_entry, unpack, window_bits, window_size, window_start,
+}
 
 const region_bits = 27
 const near_buckets = 1 << (region_bits - window_bits)
@@ -16,6 +18,9 @@ const far_buckets = (63 - region_bits).ceil_div(digit_bits) * digit_values
 
 // How many words ahead to fetch. The processor can't follow so many short lists by itself.
 const prefetch_distance = 16
+
+// Where the entries to come are known, the end of each one's block is fetched this many ahead.
+const prefetch_rows = 40
 
 // Buckets are made of equal blocks, which are reused, so memory follows the number of entries. A
 // near bucket's words are entries, and a far one's are parts and quantities in turn.
@@ -53,6 +58,57 @@ pub inline fn RadixHeap.push(edit self, demand: Demand) {
   edit block = @block_with_room(near_buckets + far)
   block.push(u64(demand.part))
   block.push(u64(demand.quantity))
+}
+
+// Pushes the entries that have a quantity. Each is for the window at its distance from `base`,
+// which starts one.
+pub fn RadixHeap.push_entries(edit self, base: Part, distances: [u32], entries: [Entry]) {
+  require distances.size == entries.size
+
+  offset = (base >> window_bits) - (@region << (region_bits - window_bits))
+  var row = 0
+  loop {
+    row = push_while_room(
+      edit @open_blocks[..near_buckets],
+      @block_size,
+      offset,
+      distances,
+      entries,
+      row,
+    )
+    if row == entries.size { return }
+    @push(unpack(window_start(base + distances[row]), entries[row]))
+    row += 1
+  }
+}
+
+// Pushes from `first` until an entry needs a new block or isn't near, and returns its row.
+simd fn push_while_room(
+  edit blocks: [Block],
+  block_size: BlockSize,
+  offset: Int,
+  distances: [u32],
+  entries: [Entry],
+  first: Size,
+) -> Int {
+  require distances.size == entries.size, blocks.size == near_buckets, -(1 << 48) < offset < 1 << 48
+
+  for row in first..entries.size {
+    if row + prefetch_rows < entries.size {
+      later =
+        blocks[(offset + (distances[row + prefetch_rows] >> window_bits)) & (near_buckets - 1)]
+      later.prefetch(later.size + 1)
+    }
+
+    if entries[row] < window_size { continue }
+    index = offset + (distances[row] >> window_bits)
+    if not (0 <= index < near_buckets) { return row }
+    edit block = blocks[index]
+    if block.size & (block_size - 1) == 0 { return row }
+    block.push(entries[row])
+  }
+
+  entries.size
 }
 
 inline fn RadixHeap.block_with_room(edit self, index: Int) -> edit Block {

@@ -28,7 +28,7 @@ simd fn visit_with_bill(
 ) {
   edit links = bill.page.links
   edit orders = links.orders[..links.groups]
-  (assemblies, max_order) = (links.assemblies[..links.groups], links.max_order)
+  (assemblies, max_order) = (links.assemblies[..links.groups], Int.max_value() / links.most_each)
 
   // The page's last group is always left, since it may go on in the next page.
   var group: Int = bill.position

@@ -6,8 +6,8 @@ import tasks
 import ./board { Job, Shared }
 import ./budget { Budget }
 import ./columns { Table }
+import ./demand { Entry }
 import ./intake { Parcel }
-import ./links { Links }
 import ./mistakes { Input }
 import ./page { Page }
 import ./radix_heap { RadixHeap }
@@ -21,6 +21,7 @@ pub type Worker {
   changed: tasks.Notify,
   lines: Lines = Lines {},
   scratch: Table = Table.new(),
+  entries: List<Entry> = [],
 }
 
 pub fn Worker.new(index: Int, budget: Budget, folder: Path, changed: tasks.Notify) -> Worker {
@@ -68,7 +69,7 @@ fn Worker.idle(self, seen: Int) -> Bool {
 fn Worker.do(edit self, take job: Job) {
   match take job {
     :read(source, page) => @read(source, page)
-    :push(heap, parcel) => push(heap, parcel)
+    :push(heap, parcel) => @push(heap, parcel)
     :spill(heap) => @spill(heap)
     :stop => {}
   }
@@ -86,7 +87,7 @@ fn Worker.read(edit self, take source: Source, take page: Page) {
   Shared.end_read(page)
 }
 
-fn push(take heap: RadixHeap, take parcel: Parcel) {
+fn Worker.push(edit self, take heap: RadixHeap, take parcel: Parcel) {
   match take parcel.load {
     :demands(demands) => {
       for demand in demands { heap.push(demand) }
@@ -94,14 +95,10 @@ fn push(take heap: RadixHeap, take parcel: Parcel) {
     }
     :links(sent) => {
       var page = sent
-      push_links(edit page.links, edit heap)
+      page.links.push_to(edit heap, edit @entries)
       Shared.end_push(heap, page)
     }
   }
-}
-
-simd fn push_links(edit links: Links, edit heap: RadixHeap) {
-  links.post_before(links.groups, demand => heap.push(demand))
 }
 
 fn Worker.spill(self, take heap: RadixHeap) {
