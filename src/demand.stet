@@ -1,4 +1,5 @@
 // The message that the sweep sends forward to a part that it hasn't reached yet.
+import ./lots { Quantity }
 
 pub type Part = Int where it >= 0
 pub type Positive = Int where it >= 1
@@ -19,7 +20,7 @@ pub inline fn window_end(part: Part) -> Part { part | (window_size - 1) }
 pub type Entry = u64
 
 pub const max_entry_quantity = Int.max_value() >> window_bits
-const is_scaled = u64(1) << 63
+pub const is_scaled = u64(1) << 63
 
 pub inline fn entry(part: Part, quantity: Int) -> Entry {
   require 0 <= quantity <= max_entry_quantity
@@ -36,7 +37,7 @@ pub inline fn for_each_entry(demand: Demand, visit: fn(Entry)) {
 
 pub inline fn slot_of(packed: Entry) -> Int { Int(packed & (window_size - 1)) }
 
-pub inline fn quantity_of(packed: Entry) -> Int {
+pub inline fn quantity_of(packed: Entry) -> Quantity {
   if packed < is_scaled { return Int(packed >> window_bits) }
   Int(packed & ~is_scaled) & ~(window_size - 1)
 }

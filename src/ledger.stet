@@ -54,8 +54,8 @@ pub inline fn Ledger.add(edit self, requirement: Requirement) {
   columns[1][@rows] = u64(needed)
   columns[2][@rows] = u64(stock)
   columns[3][@rows] = 2 * u64(ordered) + u64(Int(is_assembly))
-  is_listed = if @contents is :purchases { (ordered > 0) & (not is_assembly) } else { needed > 0 }
-  @rows += Int(is_listed)
+  bought = if is_assembly { 0 } else { ordered }
+  @rows += Int((if @contents is :purchases { bought } else { needed }) > 0)
 }
 
 pub fn Ledger.finish(take self) -> Batches {

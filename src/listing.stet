@@ -1,4 +1,5 @@
 // Writes the purchase list as CSV.
+import ./digits { eight_digits }
 import ./ledger { Batch, Contents }
 import ./lots { Quantity }
 
@@ -6,8 +7,11 @@ import ./lots { Quantity }
 const max_line_bytes = 5 * 20 + 8
 const usual_line_bytes = 32
 
-const eight_digits = 100_000_000
 const zeros: u64 = 0x3030_3030_3030_3030
+
+const four_digits: List<u32> = List.filled_by(10_000, n => {
+  u32((n / 1000) | ((n / 100 % 10) << 8) | ((n / 10 % 10) << 16) | ((n % 10) << 24))
+})
 
 pub simd fn lines(batch: Batch, contents: Contents) -> List<u8> {
   var text = List.filled(batch.rows * usual_line_bytes, u8(0)), size = 0
@@ -68,14 +72,9 @@ inline fn put_leading(edit line: [u8], at: Int, number: Int) -> Int {
   at + 8 - skipped
 }
 
-// Returns a number's eight digits in a word, with the first in its lowest byte. It's split into
-// fours, pairs and then digits, and each multiplication divides all the pieces at once.
+// Returns a number's eight digits in a word, with the first in its lowest byte.
 inline fn digits_of(number: Int) -> u64 {
   require 0 <= number < eight_digits
 
-  fours = u64(number / 10_000) | (u64(number % 10_000) << 32)
-  hundreds = ((fours * 10_486) >> 20) & 0x7f_0000_007f
-  pairs = hundreds | ((fours - 100 * hundreds) << 16)
-  tens = ((pairs * 103) >> 10) & 0x000f_000f_000f_000f
-  tens | ((pairs - 10 * tens) << 8)
+  u64(four_digits[number / 10_000]) | (u64(four_digits[number % 10_000]) << 32)
 }

@@ -23,5 +23,5 @@ pub fn order_quantity(needed: Quantity, stock: Quantity, lot: LotSize) -> Quanti
   claim (result is none) == (stock + Int.max_value() / lot * lot < needed)
 
   if stock >= needed { return 0 }
-  try (needed - stock).ceil_div(lot).checked_mul(lot)
+  try ((needed - stock - 1) / lot + 1).checked_mul(lot)
 }

@@ -7,7 +7,8 @@
 // The totals remember the last part that was collected. Callers have to prove that they only
 // collect beyond that, so no part is processed twice.
 import ./demand {
-  Demand, Entry, Part, quantity_of, slot_of, unpack, window_end, window_size, window_start,
+  Demand, Entry, Part, is_scaled, quantity_of, slot_of, unpack, window_end, window_size,
+  window_start,
 }
 import ./lots { Quantity }
 import ./mistakes { BadTotal }
@@ -21,7 +22,7 @@ pub type Totals {
   window: Part? = none,        // the span's first part number, if it's one window
   listed: List<Int> = [],      // otherwise its parts
   position: Size = 0,          // of the next of those to be collected
-  sums: List<Int> = List.filled(window_size, 0),
+  sums: List<Quantity> = List.filled(window_size, 0),
   lowest_overflow: Part? = none,
   lowest_unknown: Part? = none,  // of the parts that have demand but no place in the table
 }
@@ -81,35 +82,80 @@ fn Totals.check_through(self, limit: Int) {
   }
 }
 
-simd fn first_nonzero(sums: [Int]) -> Int? {
+simd fn first_nonzero(sums: [Quantity]) -> Int? {
   var any = 0
   for sum in sums { any |= sum }
   if any == 0 { none } else { sums.find_where(sum => sum != 0) }
 }
 
-// `collect` can't fail for a part up to this one.
-pub fn Totals.safe_end(self) -> Int {
-  if @lowest_overflow is some(part) { min(part - 1, @end) } else { @end }
-}
-
-// Returns all the demand so far for the span's next part.
-pub inline fn Totals.peek(self, part: Part) -> Quantity { @sums[@next_slot(part)] }
-
-inline fn Totals.next_slot(self, part: Part) -> Int {
-  if @window is some(start) { part - start } else { @position }
-}
-
 // Removes and returns all the demand for the span's next part.
-pub inline fn Totals.collect(edit self, part: Part) -> Quantity {
+pub fn Totals.collect(edit self, part: Part) -> Quantity {
   proved require part > @last_collected
   claim @last_collected == part
 
-  @last_collected = part
-  slot = @next_slot(part)
-  @position += 1
+  slot = if @window is some(start) { part - start } else { @position }
+  (@last_collected, @position) = (part, @position + 1)
   needed = replace(edit @sums[slot], 0)
   if @lowest_overflow == part { fail BadTotal.too_large(part) }
   needed
+}
+
+// Offers the demand for each of the span's next `parts` to `accept`, with the part's index, and
+// collects it if that returns true. It stops at a part that isn't accepted, that's out of order or
+// above `limit`, or for which `collect` would fail. Returns how many it collected.
+pub inline fn Totals.collect_while(
+  edit self,
+  parts: [Int],
+  limit: Int,
+  accept: fn(Int, Part, Quantity) -> Bool,
+) -> Int {
+  claim @last_collected >= old @last_collected
+
+  last = min(min(limit, @end), if @lowest_overflow is some(part) { part - 1 } else { limit })
+  edit sums = @sums[..window_size]
+  position = @position
+  count = if @window is none {
+    collect_rising(
+      parts,
+      edit @last_collected,
+      last,
+      edit sums,
+      (index, _) => position + index,
+      accept,
+    )
+  } else {
+    collect_rising(
+      parts,
+      edit @last_collected,
+      last,
+      edit sums,
+      (_, part) => part % window_size,
+      accept,
+    )
+  }
+
+  @position += count
+  count
+}
+
+inline fn collect_rising(
+  parts: [Int],
+  edit last_collected: Int,
+  limit: Int,
+  edit sums: [Quantity],
+  slot_for: fn(Int, Part) -> Int,
+  accept: fn(Int, Part, Quantity) -> Bool,
+) -> Int {
+  claim last_collected >= old last_collected
+
+  for index, part in parts {
+    if part <= last_collected or part > limit { return index }
+    slot = slot_for(index, part)
+    if not accept(index, part, sums[slot]) { return index }
+    (sums[slot], last_collected) = (0, part)
+  }
+
+  parts.size
 }
 
 // Adds demand for a part that isn't beyond the span.
@@ -128,21 +174,26 @@ pub inline fn Totals.add(edit self, demand: Demand) {
 pub inline fn Totals.add_entries(edit self, window: Part, count: Int, entry_at: fn(Int) -> Entry) {
   claim @last_collected == old @last_collected
 
-  var done = 0
-  if @window == window {
-    edit sums = @sums[..window_size]
-    while done < count {
-      packed = entry_at(done)
-      if not add_to(edit sums[slot_of(packed)], quantity_of(packed)) { break }
-      done += 1
-    }
-  }
-
+  done = if @window == window { add_small(edit @sums[..window_size], count, entry_at) } else { 0 }
   for index in done..count { @add(unpack(window, entry_at(index))) }
 }
 
+// Stops at an entry that's scaled or would overflow, and returns how many it added.
+simd fn add_small(edit sums: [Quantity], count: Int, entry_at: fn(Int) -> Entry) -> Int {
+  require sums.size == window_size
+
+  for index in 0..count {
+    packed = entry_at(index)
+    if packed >= is_scaled or not add_to(edit sums[slot_of(packed)], quantity_of(packed)) {
+      return index
+    }
+  }
+
+  count
+}
+
 // Returns false if the sum wouldn't fit.
-inline fn add_to(edit sum: Int, quantity: Int) -> Bool {
+inline fn add_to(edit sum: Quantity, quantity: Quantity) -> Bool {
   sum = sum.checked_add(quantity) else return false
   true
 }

@@ -16,7 +16,7 @@ pub fn visit(edit parts: Cursor, edit bill: Cursor, edit totals: Totals, edit le
 }
 
 simd fn visit_components(edit parts: Cursor, edit totals: Totals, edit ledger: Ledger, room: Int) {
-  visit_through(totals.safe_end(), room, edit parts, edit totals, edit ledger, (_, _) => false)
+  visit_through(Int.max_value(), room, edit parts, edit totals, edit ledger, (_, _) => false)
 }
 
 simd fn visit_with_bill(
@@ -33,7 +33,7 @@ simd fn visit_with_bill(
   // The page's last group is always left, since it may go on in the next page.
   var group: Int = bill.position
   can_wait = links.is_packed and links.lowest_component > totals.end
-  limit = min(totals.safe_end(), assemblies[if can_wait { assemblies.size - 1 } else { group }] - 1)
+  limit = assemblies[if can_wait { assemblies.size - 1 } else { group }] - 1
   visit_through(limit, room, edit parts, edit totals, edit ledger, (part, ordered) => {
     if assemblies[group] < part or ordered > max_order { return none }
 
@@ -59,17 +59,13 @@ inline fn visit_through(
 ) {
   (start, columns) = (parts.position, parts.page.rows.columns)
   end = min(start + room, parts.page.rows.size)
-  (numbers, stocks, lot_sizes) = (columns[0][..end], columns[1][..end], columns[2][..end])
-  var row: Int = start
-  while row < end {
-    (part, stock) = (numbers[row], stocks[row])
-    if part <= totals.last_collected or part > limit { break }
-    lot = LotSize.of(lot_sizes[row]) else break
-    ordered = order_quantity(totals.peek(part), stock, lot) else break
-    is_assembly = take_rows(part, ordered) else break
-    ledger.add(Requirement { part, needed: totals.collect(part), stock, ordered, is_assembly })
-    row += 1
-  }
-
-  parts.position = row
+  (stocks, lot_sizes) = (columns[1][start..end], columns[2][start..end])
+  parts.position += totals.collect_while(columns[0][start..end], limit, (row, part, needed) => {
+    stock = stocks[row]
+    lot = LotSize.of(lot_sizes[row]) else return false
+    ordered = order_quantity(needed, stock, lot) else return false
+    is_assembly = take_rows(part, ordered) else return false
+    ledger.add(Requirement { part, needed, stock, ordered, is_assembly })
+    true
+  })
 }
