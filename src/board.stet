@@ -6,7 +6,7 @@ import tasks
 import ./budget { Budget }
 import ./demand { Part }
 import ./feed { Feed }
-import ./intake { Delivery, Intake, Parcel }
+import ./intake { Delivery, Intake, Loan, Parcel }
 import ./ledger { Batches }
 import ./mistakes { Input }
 import ./page { Page }
@@ -19,7 +19,7 @@ const max_backlog = 16
 
 pub data Sources { parts: Source, bill: Source, orders: Source }
 
-pub type Job = read(Source, Page) | push(RadixHeap, Parcel) | spill(RadixHeap) | stop
+pub type Job = read(Source, Page) | push(Loan, Parcel) | spill(List<RadixHeap>) | stop
 
 pub locked port Shared = Board
 
@@ -29,6 +29,8 @@ pub port type Board {
   intake: Intake,
   changed: tasks.Notify,
   changes: Int = 0,
+  has_sleepers: Bool = false,
+  spiller: Int = 0,  // the worker that's writing a run, or else 0
   is_stopped: Bool = false,
   list: Batches? = none,
 }
@@ -45,21 +47,28 @@ pub fn Board.new(take sources: Sources, budget: Budget, changed: tasks.Notify) -
   Board { workers: budget.workers, feeds, intake: Intake.new(budget), changed }
 }
 
-// Worker 0 is the sweep, which takes a job when it has to wait, perhaps for a page of `awaited`.
-// Worker 1 does the pushing, so that the heap stays in its cache, and the rest write the runs. But
-// a worker may wait long for a stream, so with one of those, every job is open to all.
-pub fn Board.take_job(edit self, worker: Int, awaited: Input?) -> Job? {
+// Worker 0 is the sweep, which takes a job when it has to wait, perhaps for a page of `awaited`. It
+// only reads, unless the others might all be waiting for streams. Each of those pushes the pages
+// that it parsed while they're in its cache, and another's only if it has nothing else to do.
+pub fn Board.take_job(edit self, worker: Size, awaited: Input?) -> Job? {
   if @is_stopped { return :stop }
-  is_open = @workers == 1 or @feeds.any(feed => feed.is_stream)
-  if (is_open or worker >= min(2, @workers - 1)) and @intake.start_spill() is some(heap) {
-    return :spill(heap)
+  only_reads = worker == 0 and @workers > 1 and not @feeds.any(feed => feed.is_stream)
+  input = @input_to_read(worker, awaited)
+  if not only_reads {
+    if @intake.start_spill() is some(heaps) {
+      @spiller = worker
+      return :spill(heaps)
+    }
+
+    suitable = [worker, 0, @spiller]
+    pushed = @intake.start_push(worker, parcel => {
+      input is none or not (parcel.load is :links(page) and not suitable.has(page.reader))
+    })
+
+    if take pushed is some((loan, parcel)) { return :push(loan, parcel) }
   }
 
-  if (is_open or worker == 1) and @intake.start_push() is some((heap, parcel)) {
-    return :push(heap, parcel)
-  }
-
-  (source, page) = @feeds[Int(try @input_to_read(worker, awaited))].start_read()
+  (source, page) = @feeds[Int(try input)].start_read()
   :read(source, page)
 }
 
@@ -98,13 +107,14 @@ pub fn Board.post(edit self, take parcel: Parcel) -> List<Run> {
   @intake.take_runs()
 }
 
-pub fn Board.end_push(edit self, take heap: RadixHeap, take used: Page?) {
-  @intake.end_push(heap)
+pub fn Board.end_push(edit self, take loan: Loan, take used: Page?) {
+  @intake.end_push(loan)
   if take used is some(page) { @feeds[Int(page.input)].recycle(page) }
   @announce()
 }
 
-pub fn Board.end_spill(edit self, take emptied: RadixHeap, take run: Run) {
+pub fn Board.end_spill(edit self, take emptied: List<RadixHeap>, take run: Run) {
+  @spiller = 0
   @intake.end_spill(emptied, run)
   @announce()
 }
@@ -135,7 +145,13 @@ pub fn Board.take_list(edit self) -> Batches? { @list.take() }
 
 pub fn Board.change_count(self) -> Int { @changes }
 
+// Returns false if the board has changed since `seen`. Otherwise the next change wakes the workers.
+pub fn Board.lie_down(edit self, seen: Int) -> Bool {
+  if @changes == seen { @has_sleepers = true }
+  @changes == seen
+}
+
 fn Board.announce(edit self) {
   @changes += 1
-  @changed.wake_all()
+  if replace(edit @has_sleepers, false) { @changed.wake_all() }
 }

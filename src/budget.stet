@@ -7,7 +7,7 @@ pub const min_memory_bytes = 1 << 20
 // A longer run would leave memory idle, and a shorter one would mean more runs.
 const max_spill_bytes = 24 << 20
 
-// Reading, sweeping and pushing each take one core at a time, so more would only take memory.
+// Reading and sweeping each take one core at a time, so more would only take memory.
 const max_workers = 6
 
 pub type RunCount = Int where it >= 2
@@ -21,6 +21,8 @@ pub data Budget {
   max_runs: RunCount = 192,  // runs are merged when this many are open
   bill_page_bytes: Size = 128 * 1024,
   workers: WorkerCount = 1,
+  heaps: WorkerCount = 1,
+  spins: Size = 0,  // how often an idle worker looks for a change before it sleeps
 } where kept_blocks < full_blocks
 
 // Three quarters is for new demand. The rest is for what comes back early from runs, and for
@@ -28,7 +30,9 @@ pub data Budget {
 pub fn Budget.of(memory_bytes: Int, cores: Int) -> Budget {
   require memory_bytes >= min_memory_bytes, cores >= 1
 
-  block_size = 1 << ((memory_bytes >> 16).clamp(32, 512).bit_width() - 1)
+  workers = min(cores, max_workers)
+  heaps = min(workers - 1, memory_bytes >> 22).clamp(1, max_workers)
+  block_size = 1 << (((memory_bytes / heaps) >> 15).clamp(32, 512).bit_width() - 1)
   block_bytes = 8 * block_size + 32
   max_blocks = min(memory_bytes, 1 << 56) / 4 * 3 / block_bytes
   spill_blocks = min(max_blocks * 2 / 3, max_spill_bytes / block_bytes)
@@ -38,7 +42,9 @@ pub fn Budget.of(memory_bytes: Int, cores: Int) -> Budget {
     full_blocks,
     kept_blocks: full_blocks - spill_blocks,
     max_blocks,
-    workers: min(cores, max_workers),
+    workers,
+    heaps,
+    spins: 300,
   }
 }
 

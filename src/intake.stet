@@ -1,6 +1,7 @@
 // The half of the queue that's in memory, which workers share. Parcels of demand wait here until a
-// worker borrows the heap to push them. When the heap is nearly full, the demand that's needed last
-// is split off for another worker to write as a run, while pushing goes on.
+// worker borrows a heap to push them. Pushing is limited by how fast one core can reach memory, so
+// there are several heaps, and a part's demand may be in any of them. When they're nearly full, the
+// demand that's needed last is split off to be written as a run, while pushing goes on.
 import io
 import ./budget { Budget }
 import ./demand { Demand, Part }
@@ -8,9 +9,15 @@ import ./page { Page }
 import ./radix_heap { Block, Bucket, RadixHeap }
 import ./runs { Run }
 
+// A heap is lent with about this many, which is enough for most parcels.
+const usual_spare_blocks = 128
+
 // No part in a parcel is below its floor.
 pub data Parcel { floor: Part, load: Load }
 pub type Load = demands(List<Demand>) | links(Page)
+
+// A heap that has been lent, and where it goes back to.
+pub data Loan { place: Int, heap: RadixHeap }
 
 // All the demand for a span that isn't in the runs that the sweep had already.
 pub data Delivery { buckets: List<Bucket>, runs: List<Run> }
@@ -18,10 +25,11 @@ pub data Delivery { buckets: List<Bucket>, runs: List<Run> }
 pub type Intake {
   pub readonly failure: io.Error? = none,  // of a spill
   budget: Budget,
-  heap: RadixHeap?,  // none while a worker has it
-  parcels: Deque<Parcel> = Deque(),
+  parcels: List<Parcel> = [],
+  heaps: List<RadixHeap?>,  // none while a worker has it
+  block_counts: List<Int>,  // as each heap was last seen
   spare_blocks: List<Block> = [],
-  spilled: RadixHeap?,        // what has been split off, or none while a worker has that
+  spilled: List<RadixHeap>,   // what has been split off each, or nothing while a worker has that
   spill_floor: Part? = none,  // these two are of that demand, until it's in a run
   spill_blocks: Int = 0,
   runs: List<Run> = [],     // those that the sweep hasn't taken yet
@@ -32,16 +40,21 @@ pub type Intake {
 pub fn Intake.new(budget: Budget) -> Intake {
   Intake {
     budget,
-    heap: RadixHeap.new(budget.block_size),
-    spilled: RadixHeap.new(budget.block_size),
+    heaps: List.filled_by(budget.heaps, _ => some(RadixHeap.new(budget.block_size))),
+    block_counts: List.filled(budget.heaps, 0),
+    spilled: List.filled_by(budget.heaps, _ => RadixHeap.new(budget.block_size)),
   }
 }
 
 pub fn Intake.backlog(self) -> Int { @parcels.size }
 
-pub fn Intake.add(edit self, take parcel: Parcel) { @parcels.push_back(parcel) }
+pub fn Intake.add(edit self, take parcel: Parcel) { @parcels.push(parcel) }
 
-pub fn Intake.recycle(edit self, take blocks: List<Block>) { @spare_blocks.append(blocks) }
+// A heap makes new blocks when it has no spare ones at hand, so any beyond the budget are dropped.
+pub fn Intake.recycle(edit self, take blocks: List<Block>) {
+  @spare_blocks.append(blocks)
+  @spare_blocks.truncate(max(@budget.max_blocks - @block_counts.sum() - @spill_blocks, 0))
+}
 
 pub fn Intake.take_runs(edit self) -> List<Run> { @runs.take() }
 
@@ -55,54 +68,97 @@ pub fn Intake.take_delivery(edit self) -> Delivery? {
   Delivery { buckets: try @delivered.take(), runs: @take_runs() }
 }
 
-// Lends the heap, with a parcel to push, unless that has to wait for a spill to make room.
-pub fn Intake.start_push(edit self) -> (RadixHeap, Parcel)? {
-  in_use = (try @heap?.block_count) + @spill_blocks
-  if @parcels.is_empty() or (@spill_floor is not none and in_use >= @budget.max_blocks) {
-    return none
+// Lends a heap, with a parcel that `suits` or that the sweep is waiting for. It's the heap at
+// `place` if that's here. Nothing is lent while a spill has to make room, or the heaps are being
+// called in.
+pub fn Intake.start_push(edit self, place: Size, suits: fn(Parcel) -> Bool) -> (Loan, Parcel)? {
+  index = try @parcels.find_where(parcel => suits(parcel) or @is_requested(parcel.floor))
+  is_full = @spill_floor is not none and @block_counts.sum() + @spill_blocks >= @budget.max_blocks
+  if is_full or @can_deliver() or @can_spill() { return none }
+
+  usual = place % @heaps.size
+  found = if @heaps[usual] is not none {
+    usual
+  } else {
+    try @heaps.find_where(heap => heap is not none)
   }
 
-  var heap = try @heap.take()
-  heap.spare_blocks.append(@spare_blocks.take())
-  (heap, try @parcels.pop_front())
+  var heap = try @heaps[found].take()
+
+  // An empty heap starts a block for nearly every window at once.
+  wanted = max(usual_spare_blocks, 8 * usual_spare_blocks - heap.block_count)
+  if heap.spare_blocks.size < wanted {
+    heap.spare_blocks.append(@spare_blocks.split_off(max(@spare_blocks.size - wanted, 0)))
+  }
+
+  (Loan { place: found, heap }, @parcels.remove(index))
 }
 
-pub fn Intake.end_push(edit self, take heap: RadixHeap) {
-  @heap = heap
+pub fn Intake.end_push(edit self, take loan: Loan) {
+  @block_counts[loan.place] = loan.heap.block_count
+  @heaps[loan.place] = take loan.heap
   @settle()
 }
 
 // Lends the demand that's to be written as a run.
-pub fn Intake.start_spill(edit self) -> RadixHeap? {
-  if @spill_floor is none { none } else { @spilled.take() }
+pub fn Intake.start_spill(edit self) -> List<RadixHeap>? {
+  if @spill_floor is none or @spilled.is_empty() { none } else { @spilled.take() }
 }
 
-pub fn Intake.end_spill(edit self, take emptied: RadixHeap, take run: Run) {
-  @recycle(emptied.spare_blocks.take())
+pub fn Intake.end_spill(edit self, take emptied: List<RadixHeap>, take run: Run) {
   @runs.push(run)
-  (@spilled, @spill_floor, @spill_blocks) = (emptied, none, 0)
+  (@spill_floor, @spill_blocks) = (none, 0)
+  for edit heap in emptied { @recycle(heap.spare_blocks.take()) }
+  @spilled = emptied
   @settle()
 }
 
 // The spilled demand is lost, so its floor stays, and nothing from there on is ever delivered.
 pub fn Intake.fail_spill(edit self, take error: io.Error) { @failure = error }
 
-// Does what's due whenever the heap is here. A request is met once no demand for it is on its way.
-fn Intake.settle(edit self) {
-  edit heap = @heap else return
-  if @requested is some(limit)
-      and @parcels.all(parcel => parcel.floor > limit)
-      and not (@spill_floor is some(floor) and floor <= limit) {
-    var buckets = List<Bucket>()
-    while heap.pop_through(limit, max_far_blocks: Int.max_value()) is some(bucket) {
-      buckets.push(bucket)
-    }
+fn Intake.is_requested(self, floor: Part?) -> Bool {
+  @requested is some(limit) and floor is some(lowest) and lowest <= limit
+}
 
-    (@requested, @delivered) = (none, buckets)
+// A request can be met once no demand for it is in a parcel or on its way to a run.
+fn Intake.can_deliver(self) -> Bool {
+  @requested is not none
+    and not @is_requested(@spill_floor)
+    and not @parcels.any(parcel => @is_requested(parcel.floor))
+}
+
+fn Intake.can_spill(self) -> Bool {
+  @spill_floor is none and @block_counts.sum() >= @budget.full_blocks
+}
+
+// Delivers and spills, if those are due and all the heaps are here.
+fn Intake.settle(edit self) {
+  if @heaps.any(heap => heap is none) { return }
+  if @can_deliver() and @requested.take() is some(limit) {
+    var buckets = List<Bucket>()
+    @edit_heaps((_, edit heap) => {
+      while heap.pop_through(limit, max_far_blocks: Int.max_value()) is some(bucket) {
+        buckets.push(bucket)
+      }
+    })
+
+    @delivered = buckets
   }
 
-  if heap.block_count < @budget.full_blocks or @spill_floor is not none { return }
-  edit spilled = @spilled else panic("a spill didn't end")
-  heap.move_last(@budget.kept_blocks, edit spilled)
-  (@spill_floor, @spill_blocks) = (spilled.floor(), spilled.block_count)
+  if @can_spill() {
+    var spilled = @spilled.take()
+    kept = @budget.kept_blocks / @heaps.size
+    @edit_heaps((place, edit heap) => heap.move_last(kept, edit spilled[place]))
+    @spill_floor = radix_heap.floor_of_all(spilled)
+    @spill_blocks = spilled.sum(heap => heap.block_count)
+    @spilled = spilled
+  }
+}
+
+fn Intake.edit_heaps(edit self, change: fn(Int, edit RadixHeap)) {
+  for place in 0..@heaps.size {
+    edit heap = @heaps[place] else panic("a heap is still lent")
+    change(place, edit heap)
+    @block_counts[place] = heap.block_count
+  }
 }

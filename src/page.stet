@@ -10,6 +10,7 @@ import ./source { Lines }
 pub data Page {
   input: Input,
   number: Int = 0,  // in its file, from 0
+  reader: Int = 0,  // the worker that parsed it, and so has it in its cache
   is_last: Bool = false,
   failure: io.Error? = none,  // why it couldn't be read
   rows: Table = Table.new(),  // a packed page of the bill keeps only the numbering of these

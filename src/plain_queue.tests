@@ -1,6 +1,6 @@
 // A slow and obvious queue of demand, for the tests of the fast ones.
-import ./demand { Demand, Part, unpack }
-import ./radix_heap { Bucket, for_each_far_demand }
+import ./demand { Demand, Part }
+import ./radix_heap { Bucket, for_each_demand }
 
 pub type PlainQueue { pub totals: Map<Int, i128> = Map() }
 
@@ -9,13 +9,7 @@ pub fn PlainQueue.push(edit self, demand: Demand) {
 }
 
 pub fn PlainQueue.push_bucket(edit self, bucket: Bucket) {
-  for block in bucket.blocks {
-    if bucket.is_near {
-      for packed in block { @push(unpack(bucket.floor, packed)) }
-    } else {
-      for_each_far_demand(block, far => @push(far))
-    }
-  }
+  for block in bucket.blocks { for_each_demand(bucket, block, added => @push(added)) }
 }
 
 // Removes and returns the total for each part up to `limit`.

@@ -7,7 +7,7 @@ import ./budget { Budget }
 import ./demand { Demand }
 import ./intake { Delivery, Parcel }
 import ./page { Page }
-import ./radix_heap { Block, Bucket, fetch, for_each_far_demand }
+import ./radix_heap { Block, Bucket, fetch, for_each_demand }
 import ./run_set { RunSet }
 import ./runs { Run }
 import ./totals { Totals }
@@ -75,7 +75,7 @@ fn add_bucket(bucket: Bucket, edit totals: Totals) {
     if bucket.is_near {
       totals.add_entries(bucket.floor, block.size, at => block[at])
     } else {
-      for_each_far_demand(block, demand => totals.add(demand))
+      for_each_demand(bucket, block, demand => totals.add(demand))
     }
   }
 }

@@ -136,16 +136,55 @@ pub fn RadixHeap.floor(self) -> Part? {
 pub fn RadixHeap.pop_through(edit self, limit: Int, max_far_blocks: Int) -> Bucket? {
   while @floor() is some(floor) and floor <= limit {
     index = @used.first()
+    ceiling = @ceiling_of(index)
     bucket = @remove(index)
-    if bucket.is_near { return bucket }
+    if bucket.is_near or (ceiling <= limit and bucket.blocks.size <= max_far_blocks) {
+      return bucket
+    }
 
-    level = (index - near_buckets) / digit_values
-    ceiling = floor | ((1 << (region_bits + level * digit_bits)) - 1)
-    if ceiling <= limit and bucket.blocks.size <= max_far_blocks { return bucket }
-    @spread(bucket)
+    // The other buckets stay right, since the digits that chose them are the same in this region.
+    @region = bucket.floor >> region_bits
+    @absorb(bucket)
   }
 
   none
+}
+
+pub fn floor_of_all(heaps: [RadixHeap]) -> Part? { heaps.filter_map(heap => heap.floor()).min() }
+
+// Pops as if the heaps were one. The heap with the lowest floor first takes over whatever the
+// others have in the range of its first bucket.
+pub fn pop_from_all(edit heaps: [RadixHeap], limit: Int, max_far_blocks: Int) -> Bucket? {
+  heaps.swap(0, try heaps.find_min_by(heap => (heap.floor() is none, heap.floor() else 0)))
+  heaps.edit_item(0, (_, edit first, edit others) => {
+    ceiling = if first.used.is_empty() { -1 } else { first.ceiling_of(first.used.first()) }
+    for edit other in others {
+      while other.floor() is some(floor) and floor <= ceiling {
+        first.absorb(other.remove(other.used.first()))
+      }
+    }
+
+    first.pop_through(limit, max_far_blocks)
+  })
+}
+
+fn RadixHeap.absorb(edit self, take bucket: Bucket) {
+  if bucket.is_near and bucket.floor >> region_bits == @region {
+    return @put((bucket.floor >> window_bits) & (near_buckets - 1), bucket.blocks)
+  }
+
+  while bucket.blocks.pop() is some(block) {
+    if bucket.blocks.last() is some(next) { fetch(next) }
+    for_each_demand(bucket, block, demand => @push(demand))
+    @spare_blocks.push(block)
+  }
+}
+
+fn RadixHeap.put(edit self, index: Int, take blocks: List<Block>) {
+  @block_count += blocks.size
+  @used.add(index)
+  if @open_blocks[index].is_empty() { @open_blocks[index] = blocks.pop() else panic("no blocks") }
+  @full_blocks[index].append(blocks)
 }
 
 // Moves the demand that's needed last to an empty heap, until at most `kept_blocks` are left.
@@ -155,18 +194,21 @@ pub fn RadixHeap.move_last(edit self, kept_blocks: Size, edit other: RadixHeap) 
   other.region = @region
   while @block_count > kept_blocks {
     index = @used.last()
-    var bucket = @remove(index)
+    bucket = @remove(index)
     if not bucket.is_near { other.far_floors[index - near_buckets] = bucket.floor }
-    other.block_count += bucket.blocks.size
-    other.used.add(index)
-    other.open_blocks[index] = bucket.blocks.pop() else panic("a bucket has no blocks")
-    other.full_blocks[index] = take bucket.blocks
+    other.put(index, bucket.blocks)
   }
 }
 
 inline fn RadixHeap.floor_of(self, index: Int) -> Part {
   if index >= near_buckets { return @far_floors[index - near_buckets] }
   (@region << region_bits) | (index << window_bits)
+}
+
+fn RadixHeap.ceiling_of(self, index: Int) -> Part {
+  level = (index - near_buckets) / digit_values
+  bits = if index < near_buckets { window_bits } else { region_bits + level * digit_bits }
+  @floor_of(index) | ((1 << bits) - 1)
 }
 
 fn RadixHeap.remove(edit self, index: Int) -> Bucket {
@@ -179,18 +221,13 @@ fn RadixHeap.remove(edit self, index: Int) -> Bucket {
   Bucket { floor, is_near: index < near_buckets, blocks }
 }
 
-// Moves to the region of what was the first bucket. The others stay right, since the digits that
-// chose them are the same in the new region's number.
-fn RadixHeap.spread(edit self, take bucket: Bucket) {
-  @region = bucket.floor >> region_bits
-  while bucket.blocks.pop() is some(block) {
-    if bucket.blocks.last() is some(next) { fetch(next) }
-    for_each_far_demand(block, demand => @push(demand))
-    @spare_blocks.push(block)
+// Visits the demand in one of the bucket's blocks.
+pub inline fn for_each_demand(bucket: Bucket, block: [u64], visit: fn(Demand)) {
+  if bucket.is_near {
+    for packed in block { visit(unpack(bucket.floor, packed)) }
+    return
   }
-}
 
-pub inline fn for_each_far_demand(block: [u64], visit: fn(Demand)) {
   for pair in 0..block.size / 2 {
     visit(Demand { part: Int(block[2 * pair]), quantity: Int(block[2 * pair + 1]) })
   }

@@ -61,21 +61,21 @@ pub fn RunSet.deliver(edit self, edit totals: Totals, edit post_again: List<Dema
 // The segments are read in order of floor, and pass through a heap, which gives up a window once no
 // run has more for it.
 fn RunSet.merge(edit self, take runs: List<Run>) -> Run {
-  var waiting = Heap.of(runs, has_lower_floor), heap = RadixHeap.new(@budget.block_size)
+  var waiting = Heap.of(runs, has_lower_floor), heaps = [RadixHeap.new(@budget.block_size)]
   var writer = RunWriter.new(@folder, waiting.peek()?.floor() else 0)
   while waiting.pop(has_lower_floor) is some(first) {
     var run = first
-    is_full = heap.block_count > merge_blocks
+    is_full = heaps[0].block_count > merge_blocks
     writer.drain(
-      edit heap,
+      edit heaps,
       if is_full { window_end(run.floor()) } else { window_start(run.floor()) - 1 },
     )
     segment = run.read(edit @buffer)
-    for index in 0..segment.count() { heap.push(segment.demand(@buffer, index)) }
+    for index in 0..segment.count() { heaps[0].push(segment.demand(@buffer, index)) }
     if not run.is_finished() { waiting.push(run, has_lower_floor) }
   }
 
-  writer.drain(edit heap, Int.max_value())
+  writer.drain(edit heaps, Int.max_value())
   writer.finish()
 }
 

@@ -10,7 +10,7 @@ import file_changes
 import io
 import ./demand { Demand, Entry, Part, unpack, window_start }
 import ./packing { Width, reach }
-import ./radix_heap { Block, BlockSize, Bucket, RadixHeap, fetch, for_each_far_demand }
+import ./radix_heap { Block, BlockSize, Bucket, RadixHeap, fetch, for_each_demand }
 
 // The system takes whole multiples of this a little faster than other writes.
 const write_bytes = 128 * 1024
@@ -53,10 +53,10 @@ pub type RunWriter {
   sparse_quantities: List<u64> = [],
 }
 
-// Empties the heap into a new run.
-pub fn write(edit heap: RadixHeap, folder: Path) -> Run {
-  var writer = RunWriter.new(folder, heap.floor() else 0)
-  writer.drain(edit heap, Int.max_value())
+// Empties the heaps into a new run.
+pub fn write(edit heaps: [RadixHeap], folder: Path) -> Run {
+  var writer = RunWriter.new(folder, radix_heap.floor_of_all(heaps) else 0)
+  writer.drain(edit heaps, Int.max_value())
   writer.finish()
 }
 
@@ -65,11 +65,11 @@ pub fn RunWriter.new(folder: Path, floor: Part) -> RunWriter {
   RunWriter { file: file_changes.create_unnamed(folder), floor }
 }
 
-// Moves the heap's demand to the run, as far as the window that ends at `limit`.
-pub fn RunWriter.drain(edit self, edit heap: RadixHeap, limit: Int) {
-  size = heap.block_size
-  while heap.pop_through(limit, max_far_blocks: 2) is some(bucket) {
-    if bucket.is_near and bucket.blocks[0].size >= min(min_dense_entries, size) {
+// Moves the heaps' demand to the run, as far as the window that ends at `limit`.
+pub fn RunWriter.drain(edit self, edit heaps: [RadixHeap], limit: Int) {
+  size = heaps[0].block_size
+  while radix_heap.pop_from_all(edit heaps, limit, max_far_blocks: 2) is some(bucket) {
+    if bucket.is_near and bucket.blocks.sum(block => block.size) >= min(min_dense_entries, size) {
       @end_sparse()
       for blocks in bucket.blocks.chunks(min(max_dense_entries / size, size)) {
         @add_dense(bucket.floor, blocks)
@@ -79,7 +79,7 @@ pub fn RunWriter.drain(edit self, edit heap: RadixHeap, limit: Int) {
       if @sparse_parts.size >= size { @end_sparse() }
     }
 
-    heap.spare_blocks.append(take bucket.blocks)
+    heaps[0].spare_blocks.append(take bucket.blocks)
   }
 }
 
@@ -105,13 +105,7 @@ fn RunWriter.add_dense(edit self, window: Part, blocks: [Block]) {
 
 fn RunWriter.add_sparse(edit self, bucket: Bucket) {
   if @sparse_parts.is_empty() { @sparse_floor = window_start(bucket.floor) }
-  for block in bucket.blocks {
-    if bucket.is_near {
-      for packed in block { @add_demand(unpack(bucket.floor, packed)) }
-    } else {
-      for_each_far_demand(block, far => @add_demand(far))
-    }
-  }
+  for block in bucket.blocks { for_each_demand(bucket, block, added => @add_demand(added)) }
 }
 
 inline fn RunWriter.add_demand(edit self, added: Demand) {

@@ -1,14 +1,14 @@
 import io
 import system { FakeDisk }
-import ./demand { window_size }
-import ./plain_queue { PlainQueue }
+import ./demand { Positive, window_size }
+import ./plain_queue { Distance, PlainQueue }
 
 with Fs, Disk, FileInfo, FileControl = FakeDisk.new()
 
-fn write_run(demands: [Demand], block_size: BlockSize) -> Run {
-  var heap = RadixHeap.new(block_size)
-  for added in demands { heap.push(added) }
-  write(edit heap, "/tmp")
+fn write_run(demands: [Demand], block_size: BlockSize, heap_count: Int = 1) -> Run {
+  var heaps = List.filled_by(heap_count, _ => RadixHeap.new(block_size))
+  for index, added in demands { heaps[index % heap_count].push(added) }
+  write(edit heaps, "/tmp")
 }
 
 // Returns each part's total, and checks that the run is sorted by window.
@@ -37,6 +37,11 @@ fn totals_of(demands: [Demand]) -> Map<Int, i128> {
 
 test "a run reads back as it was written" (demands: List<Demand>, block_bits: u8) {
   expect read_run(write_run(demands, 2 << (block_bits % 6))) == totals_of(demands)
+}
+
+test "several heaps make one run" (demands: List<(Distance, Positive)>, block_bits: u8) {
+  spread = demands.map(((distance, quantity)) => Demand { part: distance.after(0), quantity })
+  expect read_run(write_run(spread, 2 << (block_bits % 6), heap_count: 3)) == totals_of(spread)
 }
 
 test "numbers of every width read back" {

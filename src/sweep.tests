@@ -242,7 +242,13 @@ test "the sweep gives the plain one's list, or finds the same mistake" (
   files = random_files(seed, size)
   expected = plain_outcome(files)
   for (bill_page_bytes, full_blocks) in [(30, 5), (400, 20), (10_000, 10_000)] {
-    budget = Budget { ..small_budget(full_blocks), bill_page_bytes, workers }
+    budget = Budget {
+      ..small_budget(full_blocks),
+      bill_page_bytes,
+      workers,
+      heaps: max(workers - 1, 1),
+    }
+
     expect outcome(open_files(files), budget) == expected
   }
 }
@@ -253,8 +259,12 @@ test "workers may take their turns in any order" (
   workers: WorkerCount,
 ) {
   files = random_files(seed, size)
-  found =
-    simulate(only: [], () => outcome(open_files(files), Budget { ..small_budget(2), workers }))
+  found = simulate(only: [], () => outcome(open_files(files), Budget {
+    ..small_budget(2),
+    workers,
+    heaps: 2,
+  }))
+
   expect found == plain_outcome(files)
 }
 

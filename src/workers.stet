@@ -7,7 +7,7 @@ import ./board { Job, Shared }
 import ./budget { Budget }
 import ./columns { Table }
 import ./demand { Entry }
-import ./intake { Parcel }
+import ./intake { Loan, Parcel }
 import ./mistakes { Input }
 import ./page { Page }
 import ./radix_heap { RadixHeap }
@@ -30,12 +30,15 @@ pub fn Worker.new(index: Int, budget: Budget, folder: Path, changed: tasks.Notif
 
 // Does jobs until the sweep is over.
 pub fn Worker.help(edit self) {
+  var seen: Int? = none
   loop {
-    seen = Shared.change_count()
     match Shared.take_job(@index, none) {
       some(:stop) => return
-      some(job) => @do(job)
-      none => if not @idle(seen) { return }
+      some(job) => {
+        @do(job)
+        seen = none
+      }
+      none => if not @idle(edit seen) { return }
     }
   }
 }
@@ -48,29 +51,40 @@ pub fn Worker.next_page(edit self, input: Input) -> Page {
 
 // Does jobs until `pick` has a result. If a run couldn't be written it never may, so this fails.
 pub fn Worker.work_until<T: Owned>(edit self, awaited: Input?, pick: fn() -> T?) -> T {
+  var seen: Int? = none
   loop {
-    seen = Shared.change_count()
     if pick() is some(picked) { return picked }
     if Shared.take_job(@index, awaited) is some(job) {
       @do(job)
+      seen = none
     } else if Shared.spill_failure() is some(error) {
       fail error
-    } else if not @idle(seen) {
+    } else if not @idle(edit seen) {
       fail io.error(@folder, :canceled)
     }
   }
 }
 
-// Waits for the board to change. Returns false if the task was canceled.
-fn Worker.idle(self, seen: Int) -> Bool {
-  @changed.wait_until(forever, () => Shared.change_count() != seen)
+// Waits until the board's count of changes isn't `seen`, and updates that. The caller has to look
+// for work again before the next call. Returns false if the task was canceled.
+fn Worker.idle(self, edit seen: Int?) -> Bool {
+  // Most waits are shorter than it takes to wake a core. Reading the clock is just a pause, which
+  // keeps the lock free.
+  for _ in 0..=@budget.spins {
+    count = Shared.change_count()
+    if replace(edit seen, count) != count { return true }
+    for _ in 0..16 { _ = Clock.monotonic() }
+  }
+
+  count = seen else return true
+  @changed.wait_until(forever, () => not Shared.lie_down(count))
 }
 
 fn Worker.do(edit self, take job: Job) {
   match take job {
     :read(source, page) => @read(source, page)
-    :push(heap, parcel) => @push(heap, parcel)
-    :spill(heap) => @spill(heap)
+    :push(loan, parcel) => @push(loan, parcel)
+    :spill(heaps) => @spill(heaps)
     :stop => {}
   }
 }
@@ -81,27 +95,27 @@ fn Worker.read(edit self, take source: Source, take page: Page) {
     return Shared.end_read(Page { input: page.input, number: page.number, failure: error })
   }
 
-  page.is_last = source.is_finished
+  (page.reader, page.is_last) = (@index, source.is_finished)
   if not page.is_last { Shared.return_source(source) }
   page.parse(@lines, edit @scratch)
   Shared.end_read(page)
 }
 
-fn Worker.push(edit self, take heap: RadixHeap, take parcel: Parcel) {
+fn Worker.push(edit self, take loan: Loan, take parcel: Parcel) {
   match take parcel.load {
     :demands(demands) => {
-      for demand in demands { heap.push(demand) }
-      Shared.end_push(heap, none)
+      for demand in demands { loan.heap.push(demand) }
+      Shared.end_push(loan, none)
     }
     :links(sent) => {
       var page = sent
-      page.links.push_to(edit heap, edit @entries)
-      Shared.end_push(heap, page)
+      page.links.push_to(edit loan.heap, edit @entries)
+      Shared.end_push(loan, page)
     }
   }
 }
 
-fn Worker.spill(self, take heap: RadixHeap) {
-  run = runs.write(edit heap, @folder) catch error { return Shared.fail_spill(error) }
-  Shared.end_spill(heap, run)
+fn Worker.spill(self, take heaps: List<RadixHeap>) {
+  run = runs.write(edit heaps, @folder) catch error { return Shared.fail_spill(error) }
+  Shared.end_spill(heaps, run)
 }
