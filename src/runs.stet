@@ -9,6 +9,7 @@
 import file_changes
 import io
 import ./demand { Demand, Entry, Part, unpack, window_start }
+import ./folding
 import ./packing { Width, reach }
 import ./radix_heap { Block, BlockSize, Bucket, RadixHeap, fetch, for_each_demand }
 
@@ -47,8 +48,9 @@ pub type RunWriter {
   floor: Part,
   written: Int = 0,
   buffer: List<u8> = [],
-  at: Size = 0,            // where the next segment goes in the buffer
-  sparse_floor: Part = 0,  // these three are the sparse segment that's being gathered
+  at: Size = 0,              // where the next segment goes in the buffer
+  folded: List<Entry> = [],  // scratch space
+  sparse_floor: Part = 0,    // these three are the sparse segment that's being gathered
   sparse_parts: List<u64> = [],
   sparse_quantities: List<u64> = [],
 }
@@ -71,15 +73,17 @@ pub fn RunWriter.drain(edit self, edit heaps: [RadixHeap], limit: Int) {
   while radix_heap.pop_from_all(edit heaps, limit, max_far_blocks: 2) is some(bucket) {
     if bucket.is_near and bucket.blocks.sum(block => block.size) >= min(min_dense_entries, size) {
       @end_sparse()
-      for blocks in bucket.blocks.chunks(min(max_dense_entries / size, size)) {
-        @add_dense(bucket.floor, blocks)
-      }
+      var blocks = take bucket.blocks
+      folding.fold(edit blocks, edit @folded)
+      blocks.push(@folded.take())
+      @add_dense(bucket.floor, blocks, min(max_dense_entries, size * size))
+      @folded = blocks.pop() else []
+      heaps[0].spare_blocks.append(blocks)
     } else {
       @add_sparse(bucket)
       if @sparse_parts.size >= size { @end_sparse() }
+      heaps[0].spare_blocks.append(take bucket.blocks)
     }
-
-    heaps[0].spare_blocks.append(take bucket.blocks)
   }
 }
 
@@ -90,17 +94,20 @@ pub fn RunWriter.finish(take self) -> Run {
   Run { file: take @file, size: @written + @at, next: Header { floor: @floor } }
 }
 
-fn RunWriter.add_dense(edit self, window: Part, blocks: [Block]) {
-  var bits = u64(0), count = 0
+// A segment ends with the block that brings it to `enough` entries.
+fn RunWriter.add_dense(edit self, window: Part, blocks: [Block], enough: Int) {
+  var first = 0, bits = u64(0), count = 0
   for index, block in blocks {
     if blocks.get(index + 1) is some(next) { fetch(next) }
     bits |= packing.union(block)
     count += block.size
-  }
+    if count == 0 or (count < enough and index + 1 < blocks.size) { continue }
 
-  width = packing.width_of(bits)
-  @start_segment(Header { floor: window, count, width })
-  for block in blocks { @at = packing.store(block, width, edit @buffer, @at) }
+    width = packing.width_of(bits)
+    @start_segment(Header { floor: window, count, width })
+    for words in blocks[first..=index] { @at = packing.store(words, width, edit @buffer, @at) }
+    (first, bits, count) = (index + 1, 0, 0)
+  }
 }
 
 fn RunWriter.add_sparse(edit self, bucket: Bucket) {
