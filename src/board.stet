@@ -14,12 +14,9 @@ import ./radix_heap { Block, RadixHeap }
 import ./runs { Run }
 import ./source { Source }
 
-// The sweep waits before it adds a list of demand to so many parcels.
-const max_backlog = 16
-
 pub data Sources { parts: Source, bill: Source, orders: Source }
 
-pub type Job = read(Source, Page) | push(Loan, Parcel) | spill(List<RadixHeap>) | stop
+pub type Job = read(Source, Page) | push(Loan, Parcel) | spill(List<RadixHeap>) | close(Run) | stop
 
 pub locked port Shared = Board
 
@@ -28,6 +25,7 @@ pub port type Board {
   feeds: List<Feed>,  // by input
   intake: Intake,
   changed: tasks.Notify,
+  finished_runs: List<Run> = [],
   changes: Int = 0,
   has_sleepers: Bool = false,
   spiller: Int = 0,  // the worker that's writing a run, or else 0
@@ -40,7 +38,7 @@ pub fn Board.new(take sources: Sources, budget: Budget, changed: tasks.Notify) -
   Sources { parts, bill, orders } = take sources
   feeds: List<Feed> = [
     Feed.new(parts, budget.workers + 1),
-    Feed.new(bill, 3 * budget.workers),
+    Feed.new(bill, 4 * budget.workers),
     Feed.new(orders, budget.workers + 1),
   ]
 
@@ -51,6 +49,7 @@ pub fn Board.new(take sources: Sources, budget: Budget, changed: tasks.Notify) -
 // only reads, unless the others might all be waiting for streams. Each of those pushes the pages
 // that it parsed while they're in its cache, and another's only if it has nothing else to do.
 pub fn Board.take_job(edit self, worker: Size, awaited: Input?) -> Job? {
+  if @finished_runs.pop() is some(run) { return :close(run) }
   if @is_stopped { return :stop }
   only_reads = worker == 0 and @workers > 1 and not @feeds.any(feed => feed.is_stream)
   input = @input_to_read(worker, awaited)
@@ -98,7 +97,8 @@ pub fn Board.recycle_page(edit self, take page: Page) {
   @announce()
 }
 
-pub fn Board.has_room(self) -> Bool { @intake.backlog() < max_backlog }
+// Whether the sweep may post another list of demand. Its pages are limited by their feed.
+pub fn Board.has_room(self) -> Bool { @intake.demand_lists() < @workers }
 
 // Returns the runs that have been written since the sweep last took any.
 pub fn Board.post(edit self, take parcel: Parcel) -> List<Run> {
@@ -110,6 +110,11 @@ pub fn Board.post(edit self, take parcel: Parcel) -> List<Run> {
 pub fn Board.end_push(edit self, take loan: Loan, take used: Page?) {
   @intake.end_push(loan)
   if take used is some(page) { @feeds[Int(page.input)].recycle(page) }
+  @announce()
+}
+
+pub fn Board.release_spilled(edit self, take blocks: List<Block>) {
+  @intake.release_spilled(blocks)
   @announce()
 }
 
@@ -133,7 +138,12 @@ pub fn Board.request(edit self, limit: Part) {
 
 pub fn Board.take_delivery(edit self) -> Delivery? { @intake.take_delivery() }
 
-pub fn Board.recycle_blocks(edit self, take blocks: List<Block>) { @intake.recycle(blocks) }
+// Closing a run takes a while, as the system frees its pages, so that's a job too.
+pub fn Board.end_delivery(edit self, take emptied: List<Block>, take finished: List<Run>) {
+  @intake.recycle(emptied)
+  @finished_runs.append(finished)
+  @announce()
+}
 
 // Sends the workers home. The sweep leaves its list here if it succeeded.
 pub fn Board.stop(edit self, take list: Batches?) {

@@ -35,8 +35,8 @@ pub fn Budget.of(memory_bytes: Int, cores: Int) -> Budget {
   block_size = 1 << (((memory_bytes / heaps) >> 15).clamp(32, 512).bit_width() - 1)
   block_bytes = 8 * block_size + 32
   max_blocks = min(memory_bytes, 1 << 56) / 4 * 3 / block_bytes
-  spill_blocks = min(max_blocks * 2 / 3, max_spill_bytes / block_bytes)
-  full_blocks = max_blocks - spill_blocks / 2
+  spill_blocks = min(max_blocks * 4 / 5, max_spill_bytes / block_bytes)
+  full_blocks = max_blocks - spill_blocks / 4
   Budget {
     block_size,
     full_blocks,

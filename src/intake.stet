@@ -46,7 +46,7 @@ pub fn Intake.new(budget: Budget) -> Intake {
   }
 }
 
-pub fn Intake.backlog(self) -> Int { @parcels.size }
+pub fn Intake.demand_lists(self) -> Int { @parcels.count(parcel => parcel.load is :demands(_)) }
 
 pub fn Intake.add(edit self, take parcel: Parcel) { @parcels.push(parcel) }
 
@@ -87,7 +87,7 @@ pub fn Intake.start_push(edit self, place: Size, suits: fn(Parcel) -> Bool) -> (
 
   // An empty heap starts a block for nearly every window at once.
   wanted = max(usual_spare_blocks, 8 * usual_spare_blocks - heap.block_count)
-  if heap.spare_blocks.size < wanted {
+  if 2 * heap.spare_blocks.size < wanted {
     heap.spare_blocks.append(@spare_blocks.split_off(max(@spare_blocks.size - wanted, 0)))
   }
 
@@ -105,11 +105,16 @@ pub fn Intake.start_spill(edit self) -> List<RadixHeap>? {
   if @spill_floor is none or @spilled.is_empty() { none } else { @spilled.take() }
 }
 
+// Pushing can use a spill's blocks as soon as they're written. There may be more than were split
+// off.
+pub fn Intake.release_spilled(edit self, take blocks: List<Block>) {
+  @spill_blocks = max(@spill_blocks - blocks.size, 0)
+  @recycle(blocks)
+}
+
 pub fn Intake.end_spill(edit self, take emptied: List<RadixHeap>, take run: Run) {
   @runs.push(run)
-  (@spill_floor, @spill_blocks) = (none, 0)
-  for edit heap in emptied { @recycle(heap.spare_blocks.take()) }
-  @spilled = emptied
+  (@spilled, @spill_floor, @spill_blocks) = (emptied, none, 0)
   @settle()
 }
 

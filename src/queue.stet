@@ -50,9 +50,9 @@ pub fn Queue.deliver(edit self, edit totals: Totals, edit worker: Worker) {
     emptied.append(take bucket.blocks)
   }
 
-  Shared.recycle_blocks(emptied)
   @add_runs(runs)
   @runs.deliver(edit totals, edit @outbox)
+  Shared.end_delivery(emptied, @runs.take_finished())
 }
 
 fn Queue.send(edit self, edit worker: Worker) {

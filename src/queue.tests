@@ -83,6 +83,8 @@ test "the queue agrees with a plain one, however often it spills and merges" (
     bench.totals.open_rest()
     bench.queue.deliver(edit bench.totals, edit bench.worker)
     bench.totals.close()
+    Shared.stop(none)
+    bench.worker.help()
     expect Disk.open_count() == 0
   }
 }

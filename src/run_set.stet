@@ -11,7 +11,13 @@ const merge_blocks = 64
 // A run's tier is the number of merges that went into it, one after another.
 type TieredRun { run: Run, tier: Int }
 
-pub type RunSet { folder: Path, budget: Budget, runs: List<TieredRun> = [], buffer: List<u8> = [] }
+pub type RunSet {
+  folder: Path,
+  budget: Budget,
+  runs: List<TieredRun> = [],
+  finished: List<Run> = [],
+  buffer: List<u8> = [],
+}
 
 // Merged runs are kept in `folder`.
 pub fn RunSet.new(folder: Path, budget: Budget) -> RunSet { RunSet { folder, budget } }
@@ -55,8 +61,13 @@ pub fn RunSet.deliver(edit self, edit totals: Totals, edit post_again: List<Dema
     }
   }
 
-  @runs.retain(each => not each.run.is_finished())
+  for index in reverse 0..@runs.size {
+    if @runs[index].run.is_finished() { @finished.push(@runs.swap_remove(index).run) }
+  }
 }
+
+// Returns the runs that have been read to the end, and are still to be closed.
+pub fn RunSet.take_finished(edit self) -> List<Run> { @finished.take() }
 
 // The segments are read in order of floor, and pass through a heap, which gives up a window once no
 // run has more for it.
@@ -66,16 +77,14 @@ fn RunSet.merge(edit self, take runs: List<Run>) -> Run {
   while waiting.pop(has_lower_floor) is some(first) {
     var run = first
     is_full = heaps[0].block_count > merge_blocks
-    writer.drain(
-      edit heaps,
-      if is_full { window_end(run.floor()) } else { window_start(run.floor()) - 1 },
-    )
+    limit = if is_full { window_end(run.floor()) } else { window_start(run.floor()) - 1 }
+    while writer.add_first(edit heaps, limit) {}
     segment = run.read(edit @buffer)
     for index in 0..segment.count() { heaps[0].push(segment.demand(@buffer, index)) }
     if not run.is_finished() { waiting.push(run, has_lower_floor) }
   }
 
-  writer.drain(edit heaps, Int.max_value())
+  while writer.add_first(edit heaps, Int.max_value()) {}
   writer.finish()
 }
 

@@ -16,8 +16,9 @@ import ./radix_heap { Block, BlockSize, Bucket, RadixHeap, fetch, for_each_deman
 // The system takes whole multiples of this a little faster than other writes.
 const write_bytes = 128 * 1024
 
+const kept_blocks = 64
 const header_bytes = 16
-const max_dense_entries = 8192
+const max_dense_entries = 4096
 
 // A window with fewer entries than this isn't worth a read of its own.
 const min_dense_entries = 32
@@ -47,7 +48,7 @@ pub type RunWriter {
   file: io.File,
   floor: Part,
   written: Int = 0,
-  buffer: List<u8> = [],
+  buffer: List<u8>,
   at: Size = 0,              // where the next segment goes in the buffer
   folded: List<Entry> = [],  // scratch space
   sparse_floor: Part = 0,    // these three are the sparse segment that's being gathered
@@ -55,36 +56,47 @@ pub type RunWriter {
   sparse_quantities: List<u64> = [],
 }
 
-// Empties the heaps into a new run.
-pub fn write(edit heaps: [RadixHeap], folder: Path) -> Run {
+// Empties the heaps into a new run. Their blocks go to `release` as they're freed, a few at a time.
+pub fn write(edit heaps: [RadixHeap], folder: Path, release: fn(take List<Block>)) -> Run {
   var writer = RunWriter.new(folder, radix_heap.floor_of_all(heaps) else 0)
-  writer.drain(edit heaps, Int.max_value())
+  while writer.add_first(edit heaps, Int.max_value()) {
+    for edit heap in heaps {
+      // Some are kept, for spreading a far bucket.
+      if heap.spare_blocks.size >= 2 * kept_blocks {
+        release(heap.spare_blocks.split_off(kept_blocks))
+      }
+    }
+  }
+
+  for edit heap in heaps { release(heap.spare_blocks.take()) }
   writer.finish()
 }
 
 // No part that's written may be below `floor`.
 pub fn RunWriter.new(folder: Path, floor: Part) -> RunWriter {
-  RunWriter { file: file_changes.create_unnamed(folder), floor }
+  var buffer = List<u8>()
+  buffer.reserve_exact(write_bytes + 9 * max_dense_entries)
+  RunWriter { file: file_changes.create_unnamed(folder), floor, buffer }
 }
 
-// Moves the heaps' demand to the run, as far as the window that ends at `limit`.
-pub fn RunWriter.drain(edit self, edit heaps: [RadixHeap], limit: Int) {
+// Moves the heaps' first bucket to the run. Returns false if they have no demand as far as the
+// window that ends at `limit`.
+pub fn RunWriter.add_first(edit self, edit heaps: [RadixHeap], limit: Int) -> Bool {
+  var bucket = radix_heap.pop_from_all(edit heaps, limit, max_far_blocks: 2) else return false
   size = heaps[0].block_size
-  while radix_heap.pop_from_all(edit heaps, limit, max_far_blocks: 2) is some(bucket) {
-    if bucket.is_near and bucket.blocks.sum(block => block.size) >= min(min_dense_entries, size) {
-      @end_sparse()
-      var blocks = take bucket.blocks
-      folding.fold(edit blocks, edit @folded)
-      blocks.push(@folded.take())
-      @add_dense(bucket.floor, blocks, min(max_dense_entries, size * size))
-      @folded = blocks.pop() else []
-      heaps[0].spare_blocks.append(blocks)
-    } else {
-      @add_sparse(bucket)
-      if @sparse_parts.size >= size { @end_sparse() }
-      heaps[0].spare_blocks.append(take bucket.blocks)
-    }
+  if bucket.is_near and bucket.blocks.sum(block => block.size) >= min(min_dense_entries, size) {
+    @end_sparse()
+    folding.fold(edit bucket.blocks, edit @folded)
+    bucket.blocks.push(@folded.take())
+    @add_dense(bucket.floor, bucket.blocks, min(max_dense_entries, size * size))
+    @folded = bucket.blocks.pop() else []
+  } else {
+    @add_sparse(bucket)
+    if @sparse_parts.size >= size { @end_sparse() }
   }
+
+  heaps[0].spare_blocks.append(take bucket.blocks)
+  true
 }
 
 pub fn RunWriter.finish(take self) -> Run {

@@ -38,7 +38,7 @@ pub fn Source.is_stream(self) -> Bool { (@reader.size() else 0) < @offset }
 // Replaces `lines` with about `page_bytes` of the next ones. There may be none even before the end.
 pub fn Source.read(edit self, page_bytes: Size, edit lines: Lines) {
   start = margin + @carried.size
-  lines.bytes.grow_to(start + page_bytes + margin, 0)
+  lines.bytes.grow_to(margin + max_line_bytes + page_bytes + margin + 1, 0)
   lines.bytes[margin - 1] = '\n'
   lines.bytes[margin..start].copy_from(@carried)
   end = start + @fill(edit lines.bytes[start..start + page_bytes])

@@ -34,6 +34,7 @@ pub fn run(
       if index > 0 { return worker.help() }
       var sweep = Sweep { worker, queue: Queue.new(temp, budget) }
       Shared.stop(sweep.make_list(Ledger.new(contents, temp), report))
+      sweep.worker.help()
     })
 
     Shared.take_list() else panic("the sweep left no list")

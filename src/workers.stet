@@ -85,7 +85,7 @@ fn Worker.do(edit self, take job: Job) {
     :read(source, page) => @read(source, page)
     :push(loan, parcel) => @push(loan, parcel)
     :spill(heaps) => @spill(heaps)
-    :stop => {}
+    :close(_) | :stop => {}
   }
 }
 
@@ -116,6 +116,9 @@ fn Worker.push(edit self, take loan: Loan, take parcel: Parcel) {
 }
 
 fn Worker.spill(self, take heaps: List<RadixHeap>) {
-  run = runs.write(edit heaps, @folder) catch error { return Shared.fail_spill(error) }
+  run = runs.write(edit heaps, @folder, blocks => Shared.release_spilled(blocks)) catch error {
+    return Shared.fail_spill(error)
+  }
+
   Shared.end_spill(heaps, run)
 }
