@@ -4,9 +4,9 @@
 import io
 import tasks
 import ./budget { Budget }
-import ./demand { Part }
+import ./demand { Demand, Part }
 import ./feed { Feed }
-import ./intake { Delivery, Intake, Loan, Parcel }
+import ./intake { Delivery, Intake, Load, Loan, Parcel }
 import ./ledger { Batches }
 import ./mistakes { Input }
 import ./page { Page }
@@ -24,6 +24,7 @@ pub port type Board {
   workers: Int,
   feeds: List<Feed>,  // by input
   intake: Intake,
+  outboxes: List<List<Demand>>,
   changed: tasks.Notify,
   finished_runs: List<Run> = [],
   changes: Int = 0,
@@ -39,10 +40,16 @@ pub fn Board.new(take sources: Sources, budget: Budget, changed: tasks.Notify) -
   feeds: List<Feed> = [
     Feed.new(parts, budget.workers + 1),
     Feed.new(bill, 4 * budget.workers),
-    Feed.new(orders, budget.workers + 1),
+    Feed.new(orders, budget.workers),
   ]
 
-  Board { workers: budget.workers, feeds, intake: Intake.new(budget), changed }
+  Board {
+    workers: budget.workers,
+    feeds,
+    intake: Intake.new(budget),
+    outboxes: List.filled(budget.workers, []),
+    changed,
+  }
 }
 
 // Worker 0 is the sweep, which takes a job when it has to wait, perhaps for a page of `awaited`. It
@@ -97,8 +104,8 @@ pub fn Board.recycle_page(edit self, take page: Page) {
   @announce()
 }
 
-// Whether the sweep may post another list of demand. Its pages are limited by their feed.
-pub fn Board.has_room(self) -> Bool { @intake.demand_lists() < @workers }
+// Returns an empty list for the sweep's next demand. It's none while they're all in parcels.
+pub fn Board.take_outbox(edit self) -> List<Demand>? { @outboxes.pop() }
 
 // Returns the runs that have been written since the sweep last took any.
 pub fn Board.post(edit self, take parcel: Parcel) -> List<Run> {
@@ -107,9 +114,15 @@ pub fn Board.post(edit self, take parcel: Parcel) -> List<Run> {
   @intake.take_runs()
 }
 
-pub fn Board.end_push(edit self, take loan: Loan, take used: Page?) {
+pub fn Board.take_blocks(edit self) -> List<Block> { @intake.take_blocks() }
+
+pub fn Board.end_push(edit self, take loan: Loan, take used: Load) {
   @intake.end_push(loan)
-  if take used is some(page) { @feeds[Int(page.input)].recycle(page) }
+  match take used {
+    :demands(emptied) => @outboxes.push(emptied)
+    :links(page) => @feeds[Int(page.input)].recycle(page)
+  }
+
   @announce()
 }
 

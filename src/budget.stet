@@ -18,15 +18,16 @@ pub data Budget {
   full_blocks: Size,         // the queue spills when it has this many in memory,
   kept_blocks: Size,         // until it has no more than this many,
   max_blocks: Size,          // and meanwhile it takes more only up to this many
-  max_runs: RunCount = 192,  // runs are merged when this many are open
-  bill_page_bytes: Size = 128 * 1024,
+  max_runs: RunCount = 224,  // runs are merged when this many are open
+  parcel_size: Size = 4096,  // of a list of demand
+  bill_page_bytes: Size = 256 * 1024,
   workers: WorkerCount = 1,
   heaps: WorkerCount = 1,
   spins: Size = 0,  // how often an idle worker looks for a change before it sleeps
 } where kept_blocks < full_blocks
 
-// Three quarters is for new demand. The rest is for what comes back early from runs, and for
-// sorting. Blocks are small enough that a part-filled one for each bucket doesn't take much.
+// Half to three quarters is for new demand. The rest is for what comes back early from runs, and
+// for sorting. Blocks are small enough that a part-filled one for each bucket doesn't take much.
 pub fn Budget.of(memory_bytes: Int, cores: Int) -> Budget {
   require memory_bytes >= min_memory_bytes, cores >= 1
 
@@ -34,7 +35,8 @@ pub fn Budget.of(memory_bytes: Int, cores: Int) -> Budget {
   heaps = min(workers - 1, memory_bytes >> 22).clamp(1, max_workers)
   block_size = 1 << (((memory_bytes / heaps) >> 15).clamp(32, 512).bit_width() - 1)
   block_bytes = 8 * block_size + 32
-  max_blocks = min(memory_bytes, 1 << 56) / 4 * 3 / block_bytes
+  block_memory = (memory_bytes - (6 << 20)).clamp(memory_bytes / 2, memory_bytes / 4 * 3)
+  max_blocks = min(block_memory, 1 << 56) / block_bytes
   spill_blocks = min(max_blocks * 4 / 5, max_spill_bytes / block_bytes)
   full_blocks = max_blocks - spill_blocks / 4
   Budget {
@@ -50,5 +52,5 @@ pub fn Budget.of(memory_bytes: Int, cores: Int) -> Budget {
 
 // The other files have shorter lines, and take more room once they're parsed.
 pub fn Budget.page_bytes(self, input: Input) -> Size {
-  if input is :bill { @bill_page_bytes } else { @bill_page_bytes / 2 }
+  if input is :bill { @bill_page_bytes } else { @bill_page_bytes / 4 }
 }

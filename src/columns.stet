@@ -1,4 +1,5 @@
 // Parses lines of whole numbers into columns.
+import ./buffers { fit }
 import ./digits { lanes }
 import ./even_lines { Layout }
 import ./mistakes { Problem, max_line_bytes }
@@ -59,7 +60,12 @@ simd fn Table.add_even_lines<width>(edit self, lines: Lines, at: Int) -> Int? {
 fn Table.add_uneven_lines<width>(edit self, lines: Lines, at: Int, edit ends: Ends) -> Int? {
   size = 1 + try lines.bytes[at..min(at + uneven_lines.max_bytes, lines.end)].find_last('\n')
   (count, is_long) = try ends.find<width>(lines.bytes[at..], size)
-  @make_room<width>(count + lanes)
+
+  // The rest of the page is likely to have lines as long as these.
+  if @size + count + lanes > @columns[0].size {
+    @make_room<width>(count * (lines.end - at) / size + lanes)
+  }
+
   view = lines.bytes[at - uneven_lines.max_digits..]
   for column in 0..width {
     edit numbers = @columns[column][@size..@size + count.round_up(lanes)]
@@ -103,7 +109,7 @@ fn Table.add_any_line<width>(edit self, lines: Lines, at: Int) -> Int {
 }
 
 inline fn Table.make_room<width>(edit self, rows: Int) {
-  for column in 0..width { @columns[column].grow_to(@size + rows, 0) }
+  for column in 0..width { fit(edit @columns[column], @size + rows, 0) }
 }
 
 inline fn Table.add<width>(edit self, numbers: [Number; width]) {

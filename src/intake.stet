@@ -9,8 +9,8 @@ import ./page { Page }
 import ./radix_heap { Block, Bucket, RadixHeap }
 import ./runs { Run }
 
-// A heap is lent with about this many, which is enough for most parcels.
-const usual_spare_blocks = 128
+// A heap takes this many spare blocks at a time.
+const spare_batch = 128
 
 // No part in a parcel is below its floor.
 pub data Parcel { floor: Part, load: Load }
@@ -46,14 +46,20 @@ pub fn Intake.new(budget: Budget) -> Intake {
   }
 }
 
-pub fn Intake.demand_lists(self) -> Int { @parcels.count(parcel => parcel.load is :demands(_)) }
-
 pub fn Intake.add(edit self, take parcel: Parcel) { @parcels.push(parcel) }
 
-// A heap makes new blocks when it has no spare ones at hand, so any beyond the budget are dropped.
+// Blocks are seldom freed, since each core would keep its own store of free memory. But a heap
+// that's spreading a bucket makes new ones, so there may come to be too many.
 pub fn Intake.recycle(edit self, take blocks: List<Block>) {
   @spare_blocks.append(blocks)
-  @spare_blocks.truncate(max(@budget.max_blocks - @block_counts.sum() - @spill_blocks, 0))
+  in_use = @block_counts.sum() + @spill_blocks
+  @spare_blocks.truncate(max(@budget.max_blocks + @budget.max_blocks / 8 - in_use, 0))
+}
+
+// If there are no spare blocks, these are new ones, which take their memory when they're used.
+pub fn Intake.take_blocks(edit self) -> List<Block> {
+  if @spare_blocks.is_empty() { return List.filled(spare_batch, []) }
+  @spare_blocks.split_off(max(@spare_blocks.size - spare_batch, 0))
 }
 
 pub fn Intake.take_runs(edit self) -> List<Run> { @runs.take() }
@@ -83,15 +89,7 @@ pub fn Intake.start_push(edit self, place: Size, suits: fn(Parcel) -> Bool) -> (
     try @heaps.find_where(heap => heap is not none)
   }
 
-  var heap = try @heaps[found].take()
-
-  // An empty heap starts a block for nearly every window at once.
-  wanted = max(usual_spare_blocks, 8 * usual_spare_blocks - heap.block_count)
-  if 2 * heap.spare_blocks.size < wanted {
-    heap.spare_blocks.append(@spare_blocks.split_off(max(@spare_blocks.size - wanted, 0)))
-  }
-
-  (Loan { place: found, heap }, @parcels.remove(index))
+  (Loan { place: found, heap: try @heaps[found].take() }, @parcels.remove(index))
 }
 
 pub fn Intake.end_push(edit self, take loan: Loan) {

@@ -3,10 +3,11 @@
 // The sweep only looks at groups, which are the rows of one assembly, and fills in how many of each
 // are ordered. The rows themselves are packed as links of 32-bit numbers, which go on to the heap.
 import masks
+import ./buffers { fit }
 import ./columns { Table }
 import ./demand { Demand, Entry, Part, max_entry_quantity, window_bits, window_size, window_start }
 import ./lots { Quantity }
-import ./radix_heap { RadixHeap }
+import ./radix_heap { Block, RadixHeap }
 
 const lanes = 8
 
@@ -37,7 +38,7 @@ pub fn Links.read(edit self, rows: Table) {
   (@groups, @first_unposted, @is_packed) = (0, 0, false)
   if assemblies.is_empty() { return }
   @find_groups(assemblies)
-  @orders.grow_to(@groups, 0)
+  fit(edit @orders, @groups, 0)
   if rows.size < lanes { return }
   @pack(assemblies, rows.columns[1][..rows.size], rows.columns[2][..rows.size])
 }
@@ -66,7 +67,7 @@ simd fn Links.find_groups(edit self, assemblies: [Int]) {
 
   @groups = count
   @starts[count] = u32(assemblies.size)
-  @assemblies.grow_to(count, 0)
+  fit(edit @assemblies, count, 0)
   starts = @starts[..count]
   edit named = @assemblies[..count]
   for group, start in starts { named[group] = assemblies[start] }
@@ -90,8 +91,8 @@ simd fn Links.pack(edit self, assemblies: [Int], components: [Int], quantities: 
   require components.size == assemblies.size, quantities.size == assemblies.size
 
   size = assemblies.size
-  @distances.grow_to(size, 0)
-  @quantities.grow_to(size, 0)
+  fit(edit @distances, size, 0)
+  fit(edit @quantities, size, 0)
   edit distances = @distances[..size]
   edit counts = @quantities[..size]
   base = window_start(assemblies[0])
@@ -142,20 +143,25 @@ pub inline fn Links.post_before(edit self, end: Size, post: fn(Demand)) {
 }
 
 // Pushes all the demand that hasn't been posted. `entries` is scratch space.
-pub fn Links.push_to(edit self, edit heap: RadixHeap, edit entries: List<Entry>) {
+pub fn Links.push_to(
+  edit self,
+  edit heap: RadixHeap,
+  edit entries: List<Entry>,
+  more_blocks: fn() -> List<Block>,
+) {
   if @spread_orders(edit entries) > u64(max_entry_quantity / @most_each) {
-    return @post_before(@groups, demand => heap.push(demand))
+    return @post_before(@groups, demand => heap.push_supplied(demand, more_blocks))
   }
 
   (first, end): (Int, Int) = (@starts[@first_unposted], @starts[@groups])
   distances = @distances[first..end]
   make_entries(distances, @quantities[first..end], edit entries[first..end])
-  heap.push_entries(@base, distances, entries[first..end])
+  heap.push_entries(@base, distances, entries[first..end], more_blocks)
 }
 
 // Copies each group's order to its rows, and returns a number that none of them is above.
 simd fn Links.spread_orders(self, edit rows: List<u64>) -> u64 {
-  rows.grow_to(@starts[@groups] + spread_rows, 0)
+  fit(edit rows, @starts[@groups] + spread_rows, 0)
   (starts, orders) = (@starts[..=@groups], @orders[..@groups])
   var most = u64(0)
   for group in @first_unposted..orders.size {

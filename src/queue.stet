@@ -17,7 +17,7 @@ pub type Queue { parcel_size: Int, runs: RunSet, outbox: List<Demand> = [] }
 
 // Merged runs are kept in `folder`.
 pub fn Queue.new(folder: Path, budget: Budget) -> Queue {
-  Queue { parcel_size: 8 * budget.block_size, runs: RunSet.new(folder, budget) }
+  Queue { parcel_size: budget.parcel_size, runs: RunSet.new(folder, budget) }
 }
 
 // The demand stays in the outbox, so call `send_if_full` from time to time.
@@ -57,8 +57,7 @@ pub fn Queue.deliver(edit self, edit totals: Totals, edit worker: Worker) {
 
 fn Queue.send(edit self, edit worker: Worker) {
   floor = @outbox.min_by(demand => demand.part)?.part else return
-  worker.work_until(none, () => if Shared.has_room() { () } else { none })
-  demands = @outbox.take()
+  demands = replace(edit @outbox, worker.work_until(none, () => Shared.take_outbox()))
   @outbox.reserve_exact(@parcel_size)
   @add_runs(Shared.post(Parcel { floor, load: :demands(demands) }))
 }

@@ -9,6 +9,7 @@
 import ./demand {
   Demand, Entry, Part, for_each_entry, unpack, window_bits, window_size, window_start,
 }
+import ./shelves { Shelves }
 
 const region_bits = 27
 const near_buckets = 1 << (region_bits - window_bits)
@@ -36,7 +37,7 @@ pub type RadixHeap {
   pub spare_blocks: List<Block> = [],
   region: Part = 0,
   open_blocks: List<Block> = List.filled(near_buckets + far_buckets, []),
-  full_blocks: List<List<Block>> = List.filled(near_buckets + far_buckets, []),
+  full_blocks: Shelves = Shelves.new(near_buckets + far_buckets),
   far_floors: List<Part> = List.filled(far_buckets, Int.max_value()),
   used: IndexSet = IndexSet {},
 }
@@ -60,9 +61,21 @@ pub inline fn RadixHeap.push(edit self, demand: Demand) {
   block.push(u64(demand.quantity))
 }
 
+// Like `push`, but it calls for `more_blocks` when it has no spare ones.
+pub inline fn RadixHeap.push_supplied(edit self, demand: Demand, more_blocks: fn() -> List<Block>) {
+  if @spare_blocks.is_empty() { @spare_blocks = more_blocks() }
+  @push(demand)
+}
+
 // Pushes the entries that have a quantity. Each is for the window at its distance from `base`,
 // which starts one.
-pub fn RadixHeap.push_entries(edit self, base: Part, distances: [u32], entries: [Entry]) {
+pub fn RadixHeap.push_entries(
+  edit self,
+  base: Part,
+  distances: [u32],
+  entries: [Entry],
+  more_blocks: fn() -> List<Block>,
+) {
   require distances.size == entries.size
 
   offset = (base >> window_bits) - (@region << (region_bits - window_bits))
@@ -77,7 +90,7 @@ pub fn RadixHeap.push_entries(edit self, base: Part, distances: [u32], entries: 
       row,
     )
     if row == entries.size { return }
-    @push(unpack(window_start(base + distances[row]), entries[row]))
+    @push_supplied(unpack(window_start(base + distances[row]), entries[row]), more_blocks)
     row += 1
   }
 }
@@ -122,7 +135,7 @@ fn RadixHeap.start_block(edit self, index: Int) {
   block.clear()
   block.reserve_exact(@block_size)
   previous = replace(edit @open_blocks[index], block)
-  if previous.is_empty() { @used.add(index) } else { @full_blocks[index].push(previous) }
+  if previous.is_empty() { @used.add(index) } else { @full_blocks.push(index, previous) }
   @block_count += 1
 }
 
@@ -155,17 +168,16 @@ pub fn floor_of_all(heaps: [RadixHeap]) -> Part? { heaps.filter_map(heap => heap
 // Pops as if the heaps were one. The heap with the lowest floor first takes over whatever the
 // others have in the range of its first bucket.
 pub fn pop_from_all(edit heaps: [RadixHeap], limit: Int, max_far_blocks: Int) -> Bucket? {
-  heaps.swap(0, try heaps.find_min_by(heap => (heap.floor() is none, heap.floor() else 0)))
-  heaps.edit_item(0, (_, edit first, edit others) => {
-    ceiling = if first.used.is_empty() { -1 } else { first.ceiling_of(first.used.first()) }
-    for edit other in others {
-      while other.floor() is some(floor) and floor <= ceiling {
-        first.absorb(other.remove(other.used.first()))
-      }
+  lowest = try heaps.find_min_by(heap => (heap.floor() is none, heap.floor() else 0))
+  if heaps[lowest].used.is_empty() { return none }
+  ceiling = heaps[lowest].ceiling_of(heaps[lowest].used.first())
+  for other in 0..heaps.size {
+    while other != lowest and heaps[other].floor() is some(floor) and floor <= ceiling {
+      heaps[lowest].absorb(heaps[other].remove(heaps[other].used.first()))
     }
+  }
 
-    first.pop_through(limit, max_far_blocks)
-  })
+  heaps[lowest].pop_through(limit, max_far_blocks)
 }
 
 fn RadixHeap.absorb(edit self, take bucket: Bucket) {
@@ -184,7 +196,7 @@ fn RadixHeap.put(edit self, index: Int, take blocks: List<Block>) {
   @block_count += blocks.size
   @used.add(index)
   if @open_blocks[index].is_empty() { @open_blocks[index] = blocks.pop() else panic("no blocks") }
-  @full_blocks[index].append(blocks)
+  for block in take blocks { @full_blocks.push(index, block) }
 }
 
 // Moves the demand that's needed last to an empty heap, until at most `kept_blocks` are left.
@@ -192,6 +204,11 @@ pub fn RadixHeap.move_last(edit self, kept_blocks: Size, edit other: RadixHeap) 
   require other.block_count == 0
 
   other.region = @region
+  if kept_blocks == 0 {
+    swap(edit self, edit other)
+    return swap(edit @spare_blocks, edit other.spare_blocks)
+  }
+
   while @block_count > kept_blocks {
     index = @used.last()
     bucket = @remove(index)
@@ -214,8 +231,8 @@ fn RadixHeap.ceiling_of(self, index: Int) -> Part {
 fn RadixHeap.remove(edit self, index: Int) -> Bucket {
   floor = @floor_of(index)
   if index >= near_buckets { @far_floors[index - near_buckets] = Int.max_value() }
-  var blocks = @full_blocks[index].take()
-  blocks.push(@open_blocks[index].take())
+  var blocks: List<Block> = [@open_blocks[index].take()]
+  while @full_blocks.pop(index) is some(block) { blocks.push(block) }
   @used.remove(index)
   @block_count -= blocks.size
   Bucket { floor, is_near: index < near_buckets, blocks }

@@ -95,7 +95,9 @@ pub fn RunWriter.add_first(edit self, edit heaps: [RadixHeap], limit: Int) -> Bo
     if @sparse_parts.size >= size { @end_sparse() }
   }
 
-  heaps[0].spare_blocks.append(take bucket.blocks)
+  // They go to the heap that has the fewest, as any of them may be the next to spread a bucket.
+  edit poorest = heaps.min_by(heap => heap.spare_blocks.size) else panic("there are no heaps")
+  poorest.spare_blocks.append(take bucket.blocks)
   true
 }
 

@@ -65,9 +65,9 @@ fn Sweep.post_orders(edit self) {
     for row in 0..rows.size {
       (part, quantity) = (rows.columns[0][row], rows.columns[1][row])
       if quantity > 0 { @queue.post(Demand { part, quantity }) }
+      @queue.send_if_full(edit @worker)
     }
 
-    @queue.send_if_full(edit @worker)
     orders.position = orders.page.rows.size
   }
 }

@@ -38,7 +38,8 @@ fn small_budget(full_blocks: Size) -> Budget {
     kept_blocks: full_blocks / 3,
     max_blocks: 2 * full_blocks,
     max_runs: 4,
-    bill_page_bytes: 40,
+    parcel_size: 8,
+    bill_page_bytes: 80,
   }
 }
 
@@ -241,7 +242,7 @@ test "the sweep gives the plain one's list, or finds the same mistake" (
 ) {
   files = random_files(seed, size)
   expected = plain_outcome(files)
-  for (bill_page_bytes, full_blocks) in [(30, 5), (400, 20), (10_000, 10_000)] {
+  for (bill_page_bytes, full_blocks) in [(60, 5), (400, 20), (10_000, 10_000)] {
     budget = Budget {
       ..small_budget(full_blocks),
       bill_page_bytes,

@@ -102,17 +102,15 @@ fn Worker.read(edit self, take source: Source, take page: Page) {
 }
 
 fn Worker.push(edit self, take loan: Loan, take parcel: Parcel) {
-  match take parcel.load {
+  match edit parcel.load {
     :demands(demands) => {
-      for demand in demands { loan.heap.push(demand) }
-      Shared.end_push(loan, none)
+      for demand in demands { loan.heap.push_supplied(demand, () => Shared.take_blocks()) }
+      demands.clear()
     }
-    :links(sent) => {
-      var page = sent
-      page.links.push_to(edit loan.heap, edit @entries)
-      Shared.end_push(loan, page)
-    }
+    :links(page) => page.links.push_to(edit loan.heap, edit @entries, () => Shared.take_blocks())
   }
+
+  Shared.end_push(loan, parcel.load)
 }
 
 fn Worker.spill(self, take heaps: List<RadixHeap>) {
