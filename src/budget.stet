@@ -8,7 +8,7 @@ pub const min_memory_bytes = 1 << 20
 const max_spill_bytes = 24 << 20
 
 // Reading and sweeping each take one core at a time, so more would only take memory.
-const max_workers = 6
+const max_workers = 4
 
 pub type RunCount = Int where it >= 2
 pub type WorkerCount = Int where 1 <= it <= max_workers
@@ -19,8 +19,8 @@ pub data Budget {
   kept_blocks: Size,         // until it has no more than this many,
   max_blocks: Size,          // and meanwhile it takes more only up to this many
   max_runs: RunCount = 224,  // runs are merged when this many are open
-  parcel_size: Size = 4096,  // of a list of demand
-  bill_page_bytes: Size = 256 * 1024,
+  parcel_size: Size = 1,     // of a list of demand
+  bill_page_bytes: Size = 64 << 10,
   workers: WorkerCount = 1,
   heaps: WorkerCount = 1,
   spins: Size = 0,  // how often an idle worker looks for a change before it sleeps
@@ -33,7 +33,7 @@ pub fn Budget.of(memory_bytes: Int, cores: Int) -> Budget {
 
   workers = min(cores, max_workers)
   heaps = min(workers - 1, memory_bytes >> 22).clamp(1, max_workers)
-  block_size = 1 << (((memory_bytes / heaps) >> 15).clamp(32, 512).bit_width() - 1)
+  block_size = 1 << (((memory_bytes / heaps) >> 15).clamp(32, 256).bit_width() - 1)
   block_bytes = 8 * block_size + 32
   block_memory = (memory_bytes - (6 << 20)).clamp(memory_bytes / 2, memory_bytes / 4 * 3)
   max_blocks = min(block_memory, 1 << 56) / block_bytes
@@ -46,6 +46,8 @@ pub fn Budget.of(memory_bytes: Int, cores: Int) -> Budget {
     max_blocks,
     workers,
     heaps,
+    parcel_size: min(memory_bytes >> 11, 4096),
+    bill_page_bytes: (memory_bytes >> 6).clamp(64 << 10, 256 << 10),
     spins: 300,
   }
 }

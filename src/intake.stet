@@ -6,11 +6,8 @@ import io
 import ./budget { Budget }
 import ./demand { Demand, Part }
 import ./page { Page }
-import ./radix_heap { Block, Bucket, RadixHeap }
+import ./radix_heap { Block, Bucket, RadixHeap, block_batch, new_blocks }
 import ./runs { Run }
-
-// A heap takes this many spare blocks at a time.
-const spare_batch = 128
 
 // No part in a parcel is below its floor.
 pub data Parcel { floor: Part, load: Load }
@@ -48,18 +45,14 @@ pub fn Intake.new(budget: Budget) -> Intake {
 
 pub fn Intake.add(edit self, take parcel: Parcel) { @parcels.push(parcel) }
 
-// Blocks are seldom freed, since each core would keep its own store of free memory. But a heap
-// that's spreading a bucket makes new ones, so there may come to be too many.
-pub fn Intake.recycle(edit self, take blocks: List<Block>) {
-  @spare_blocks.append(blocks)
-  in_use = @block_counts.sum() + @spill_blocks
-  @spare_blocks.truncate(max(@budget.max_blocks + @budget.max_blocks / 8 - in_use, 0))
-}
+// Blocks are never freed, since each core would keep its own store of free memory. New ones are
+// only made when there are none to spare.
+pub fn Intake.recycle(edit self, take blocks: List<Block>) { @spare_blocks.append(blocks) }
 
-// If there are no spare blocks, these are new ones, which take their memory when they're used.
-pub fn Intake.take_blocks(edit self) -> List<Block> {
-  if @spare_blocks.is_empty() { return List.filled(spare_batch, []) }
-  @spare_blocks.split_off(max(@spare_blocks.size - spare_batch, 0))
+pub fn Intake.take_blocks(edit self) -> List<Block> { take_batch(edit @spare_blocks) }
+
+fn take_batch(edit spare: List<Block>) -> List<Block> {
+  if spare.is_empty() { new_blocks() } else { spare.split_off(max(spare.size - block_batch, 0)) }
 }
 
 pub fn Intake.take_runs(edit self) -> List<Run> { @runs.take() }
@@ -138,14 +131,16 @@ fn Intake.can_spill(self) -> Bool {
 fn Intake.settle(edit self) {
   if @heaps.any(heap => heap is none) { return }
   if @can_deliver() and @requested.take() is some(limit) {
-    var buckets = List<Bucket>()
+    var buckets = List<Bucket>(), spare = @spare_blocks.take()
     @edit_heaps((_, edit heap) => {
-      while heap.pop_through(limit, max_far_blocks: Int.max_value()) is some(bucket) {
+      while heap.pop_through(limit, Int.max_value(), () => take_batch(edit spare)) is some(bucket) {
         buckets.push(bucket)
       }
+
+      spare.append(heap.spare_blocks.split_off(min(block_batch, heap.spare_blocks.size)))
     })
 
-    @delivered = buckets
+    (@delivered, @spare_blocks) = (buckets, spare)
   }
 
   if @can_spill() {

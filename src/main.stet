@@ -61,6 +61,11 @@ fn make_list(options: Options) -> Batches {
     orders: source.open(:orders, options.orders.path()),
   }
 
+  // Starting the other cores would take longer than a small job does.
+  if sources.parts.is_small() and sources.bill.is_small() and sources.orders.is_small() {
+    cores.at_most(1)
+  }
+
   budget = Budget.of(options.memory.bytes, cores.count())
   sweep.run(sources, options.contents(), temp, budget, bad => { _ = report_line(options, bad) })
 }

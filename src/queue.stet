@@ -66,7 +66,7 @@ fn Queue.add_runs(edit self, take runs: List<Run>) {
   for run in take runs { @runs.add(run) }
 }
 
-fn add_bucket(bucket: Bucket, edit totals: Totals) {
+simd fn add_bucket(bucket: Bucket, edit totals: Totals) {
   claim totals.last_collected == old totals.last_collected
 
   for index, block in bucket.blocks {

@@ -17,6 +17,9 @@ const digit_bits = 8
 const digit_values = 1 << digit_bits
 const far_buckets = (63 - region_bits).ceil_div(digit_bits) * digit_values
 
+// Spare blocks change hands about this many at a time.
+pub const block_batch = 128
+
 // How many words ahead to fetch. The processor can't follow so many short lists by itself.
 const prefetch_distance = 16
 
@@ -43,6 +46,9 @@ pub type RadixHeap {
 }
 
 pub fn RadixHeap.new(block_size: BlockSize) -> RadixHeap { RadixHeap { block_size } }
+
+// A supply of blocks that have never been used. They take their memory when they are.
+pub fn new_blocks() -> List<Block> { List.filled(block_batch, []) }
 
 // The part mustn't be in a window that's before one that has been popped.
 pub inline fn RadixHeap.push(edit self, demand: Demand) {
@@ -146,7 +152,12 @@ pub fn RadixHeap.floor(self) -> Part? {
 
 // Removes the first bucket, unless all demand is beyond the window that ends at `limit`. A far one
 // is spread instead if it reaches beyond the limit, or has more than `max_far_blocks`.
-pub fn RadixHeap.pop_through(edit self, limit: Int, max_far_blocks: Int) -> Bucket? {
+pub fn RadixHeap.pop_through(
+  edit self,
+  limit: Int,
+  max_far_blocks: Int,
+  more_blocks: fn() -> List<Block>,
+) -> Bucket? {
   while @floor() is some(floor) and floor <= limit {
     index = @used.first()
     ceiling = @ceiling_of(index)
@@ -157,7 +168,7 @@ pub fn RadixHeap.pop_through(edit self, limit: Int, max_far_blocks: Int) -> Buck
 
     // The other buckets stay right, since the digits that chose them are the same in this region.
     @region = bucket.floor >> region_bits
-    @absorb(bucket)
+    @absorb(bucket, more_blocks)
   }
 
   none
@@ -167,27 +178,32 @@ pub fn floor_of_all(heaps: [RadixHeap]) -> Part? { heaps.filter_map(heap => heap
 
 // Pops as if the heaps were one. The heap with the lowest floor first takes over whatever the
 // others have in the range of its first bucket.
-pub fn pop_from_all(edit heaps: [RadixHeap], limit: Int, max_far_blocks: Int) -> Bucket? {
+pub fn pop_from_all(
+  edit heaps: [RadixHeap],
+  limit: Int,
+  max_far_blocks: Int,
+  more_blocks: fn() -> List<Block>,
+) -> Bucket? {
   lowest = try heaps.find_min_by(heap => (heap.floor() is none, heap.floor() else 0))
   if heaps[lowest].used.is_empty() { return none }
   ceiling = heaps[lowest].ceiling_of(heaps[lowest].used.first())
   for other in 0..heaps.size {
     while other != lowest and heaps[other].floor() is some(floor) and floor <= ceiling {
-      heaps[lowest].absorb(heaps[other].remove(heaps[other].used.first()))
+      heaps[lowest].absorb(heaps[other].remove(heaps[other].used.first()), more_blocks)
     }
   }
 
-  heaps[lowest].pop_through(limit, max_far_blocks)
+  heaps[lowest].pop_through(limit, max_far_blocks, more_blocks)
 }
 
-fn RadixHeap.absorb(edit self, take bucket: Bucket) {
+simd fn RadixHeap.absorb(edit self, take bucket: Bucket, more_blocks: fn() -> List<Block>) {
   if bucket.is_near and bucket.floor >> region_bits == @region {
     return @put((bucket.floor >> window_bits) & (near_buckets - 1), bucket.blocks)
   }
 
   while bucket.blocks.pop() is some(block) {
     if bucket.blocks.last() is some(next) { fetch(next) }
-    for_each_demand(bucket, block, demand => @push(demand))
+    for_each_demand(bucket, block, demand => @push_supplied(demand, more_blocks))
     @spare_blocks.push(block)
   }
 }

@@ -7,7 +7,7 @@ type Step = push(Distance, Positive) | pop_through(Distance, Bool) | move_last(u
 // Returns the total for each part up to `limit`, and checks that the buckets come in order.
 fn pop_all(edit heap: RadixHeap, limit: Part, max_far_blocks: Int) -> Map<Int, i128> {
   var popped = PlainQueue {}, highest = -1
-  while heap.pop_through(limit, max_far_blocks) is some(bucket) {
+  while heap.pop_through(limit, max_far_blocks, () => []) is some(bucket) {
     expect bucket.floor > highest and (bucket.is_near or bucket.blocks.size <= max_far_blocks)
     var one = PlainQueue {}
     one.push_bucket(bucket)

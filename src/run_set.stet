@@ -2,7 +2,7 @@
 import ./budget { Budget }
 import ./demand { Demand, window_end, window_start }
 import ./radix_heap { RadixHeap }
-import ./runs { Run, RunWriter }
+import ./runs { Run, RunWriter, max_far_blocks }
 import ./totals { Totals }
 
 // A merge gathers each window's demand from all its runs, unless it takes more blocks than this.
@@ -43,7 +43,7 @@ pub fn RunSet.add(edit self, take run: Run) {
 
 // Adds the demand for the span that has just been opened to its totals. A sparse segment may reach
 // beyond the span, and the rest of its demand is passed to `post_again`.
-pub fn RunSet.deliver(edit self, edit totals: Totals, edit post_again: List<Demand>) {
+pub simd fn RunSet.deliver(edit self, edit totals: Totals, edit post_again: List<Demand>) {
   claim totals.last_collected == old totals.last_collected
 
   for edit each in @runs {
@@ -72,20 +72,26 @@ pub fn RunSet.take_finished(edit self) -> List<Run> { @finished.take() }
 // The segments are read in order of floor, and pass through a heap, which gives up a window once no
 // run has more for it.
 fn RunSet.merge(edit self, take runs: List<Run>) -> Run {
-  var waiting = Heap.of(runs, has_lower_floor), heaps = [RadixHeap.new(@budget.block_size)]
+  var waiting = Heap.of(runs, has_lower_floor), heap = RadixHeap.new(@budget.block_size)
   var writer = RunWriter.new(@folder, waiting.peek()?.floor() else 0)
   while waiting.pop(has_lower_floor) is some(first) {
     var run = first
-    is_full = heaps[0].block_count > merge_blocks
+    is_full = heap.block_count > merge_blocks
     limit = if is_full { window_end(run.floor()) } else { window_start(run.floor()) - 1 }
-    while writer.add_first(edit heaps, limit) {}
+    drain(edit heap, limit, edit writer)
     segment = run.read(edit @buffer)
-    for index in 0..segment.count() { heaps[0].push(segment.demand(@buffer, index)) }
+    for index in 0..segment.count() { heap.push(segment.demand(@buffer, index)) }
     if not run.is_finished() { waiting.push(run, has_lower_floor) }
   }
 
-  while writer.add_first(edit heaps, Int.max_value()) {}
+  drain(edit heap, Int.max_value(), edit writer)
   writer.finish()
+}
+
+fn drain(edit heap: RadixHeap, limit: Int, edit writer: RunWriter) {
+  while heap.pop_through(limit, max_far_blocks, () => []) is some(bucket) {
+    heap.spare_blocks.append(writer.add(bucket, heap.block_size))
+  }
 }
 
 fn has_lower_floor(a: Run, b: Run) -> Bool { a.floor() < b.floor() }

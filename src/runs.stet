@@ -11,14 +11,16 @@ import io
 import ./demand { Demand, Entry, Part, unpack, window_start }
 import ./folding
 import ./packing { Width, reach }
-import ./radix_heap { Block, BlockSize, Bucket, RadixHeap, fetch, for_each_demand }
+import ./radix_heap { Block, BlockSize, Bucket, RadixHeap, block_batch, fetch, for_each_demand }
 
 // The system takes whole multiples of this a little faster than other writes.
 const write_bytes = 128 * 1024
 
-const kept_blocks = 64
 const header_bytes = 16
 const max_dense_entries = 4096
+
+// A larger far bucket is sorted further, since all of a segment comes back into memory at once.
+pub const max_far_blocks = 2
 
 // A window with fewer entries than this isn't worth a read of its own.
 const min_dense_entries = 32
@@ -56,19 +58,23 @@ pub type RunWriter {
   sparse_quantities: List<u64> = [],
 }
 
-// Empties the heaps into a new run. Their blocks go to `release` as they're freed, a few at a time.
-pub fn write(edit heaps: [RadixHeap], folder: Path, release: fn(take List<Block>)) -> Run {
-  var writer = RunWriter.new(folder, radix_heap.floor_of_all(heaps) else 0)
-  while writer.add_first(edit heaps, Int.max_value()) {
-    for edit heap in heaps {
-      // Some are kept, for spreading a far bucket.
-      if heap.spare_blocks.size >= 2 * kept_blocks {
-        release(heap.spare_blocks.split_off(kept_blocks))
-      }
-    }
+// Empties the heaps into a new run. Their blocks go to `release` as they're freed, a few at a time,
+// and sorting far demand may call for `more_blocks`.
+pub fn write(
+  edit heaps: [RadixHeap],
+  folder: Path,
+  more_blocks: fn() -> List<Block>,
+  release: fn(take List<Block>),
+) -> Run {
+  var writer = RunWriter.new(folder, radix_heap.floor_of_all(heaps) else 0), freed = List<Block>()
+  while radix_heap.pop_from_all(edit heaps, Int.max_value(), max_far_blocks, more_blocks)
+      is some(bucket) {
+    freed.append(writer.add(bucket, heaps[0].block_size))
+    if freed.size >= block_batch { release(freed.take()) }
   }
 
-  for edit heap in heaps { release(heap.spare_blocks.take()) }
+  for edit heap in heaps { freed.append(heap.spare_blocks.take()) }
+  release(freed)
   writer.finish()
 }
 
@@ -79,11 +85,8 @@ pub fn RunWriter.new(folder: Path, floor: Part) -> RunWriter {
   RunWriter { file: file_changes.create_unnamed(folder), floor, buffer }
 }
 
-// Moves the heaps' first bucket to the run. Returns false if they have no demand as far as the
-// window that ends at `limit`.
-pub fn RunWriter.add_first(edit self, edit heaps: [RadixHeap], limit: Int) -> Bool {
-  var bucket = radix_heap.pop_from_all(edit heaps, limit, max_far_blocks: 2) else return false
-  size = heaps[0].block_size
+// Adds a bucket that comes after the last, and returns its blocks, which have `size` words at most.
+pub fn RunWriter.add(edit self, take bucket: Bucket, size: BlockSize) -> List<Block> {
   if bucket.is_near and bucket.blocks.sum(block => block.size) >= min(min_dense_entries, size) {
     @end_sparse()
     folding.fold(edit bucket.blocks, edit @folded)
@@ -95,10 +98,7 @@ pub fn RunWriter.add_first(edit self, edit heaps: [RadixHeap], limit: Int) -> Bo
     if @sparse_parts.size >= size { @end_sparse() }
   }
 
-  // They go to the heap that has the fewest, as any of them may be the next to spread a bucket.
-  edit poorest = heaps.min_by(heap => heap.spare_blocks.size) else panic("there are no heaps")
-  poorest.spare_blocks.append(take bucket.blocks)
-  true
+  bucket.blocks
 }
 
 pub fn RunWriter.finish(take self) -> Run {

@@ -8,7 +8,7 @@ with Fs, Disk, FileInfo, FileControl = FakeDisk.new()
 fn write_run(demands: [Demand], block_size: BlockSize, heap_count: Int = 1) -> Run {
   var heaps = List.filled_by(heap_count, _ => RadixHeap.new(block_size))
   for index, added in demands { heaps[index % heap_count].push(added) }
-  write(edit heaps, "/tmp", _ => {})
+  write(edit heaps, "/tmp", () => [], _ => {})
 }
 
 // Returns each part's total, and checks that the run is sorted by window.

@@ -35,13 +35,17 @@ pub fn open(input: Input, path: Path) -> Source {
 // Whether a read may have to wait for another program.
 pub fn Source.is_stream(self) -> Bool { (@reader.size() else 0) < @offset }
 
+// Whether it's a regular file that's all read in a moment.
+pub fn Source.is_small(self) -> Bool { not @is_stream() and (@reader.size() else 0) <= 512 * 1024 }
+
 // Replaces `lines` with about `page_bytes` of the next ones. There may be none even before the end.
 pub fn Source.read(edit self, page_bytes: Size, edit lines: Lines) {
   start = margin + @carried.size
-  lines.bytes.grow_to(margin + max_line_bytes + page_bytes + margin + 1, 0)
+  wanted = if @is_stream() { page_bytes } else { min(page_bytes, (@reader.size() else 0) + 1) }
+  lines.bytes.grow_to(margin + max_line_bytes + wanted + margin + 1, 0)
   lines.bytes[margin - 1] = '\n'
   lines.bytes[margin..start].copy_from(@carried)
-  end = start + @fill(edit lines.bytes[start..start + page_bytes])
+  end = start + @fill(edit lines.bytes[start..start + wanted])
   @carried.clear()
 
   // A line that's too long already isn't carried on, so that the parser refuses it.

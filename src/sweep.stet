@@ -132,7 +132,7 @@ inline fn Sweep.has_group(edit self, edit bill: Cursor) -> Bool {
 
 // Posts what it takes to make `ordered` of the part, and moves on to the bill's next group. Where
 // it's safe, the demand is left in its links.
-fn Sweep.post_group(edit self, edit bill: Cursor, part: Part, ordered: Quantity) {
+simd fn Sweep.post_group(edit self, edit bill: Cursor, part: Part, ordered: Quantity) {
   proved require @totals.last_collected == part
   claim @totals.last_collected == part
 

@@ -10,6 +10,7 @@ import ./demand {
   Demand, Entry, Part, is_scaled, quantity_of, slot_of, unpack, window_end, window_size,
   window_start,
 }
+import ./directory { Directory }
 import ./lots { Quantity }
 import ./mistakes { BadTotal }
 
@@ -18,10 +19,10 @@ const dense_parts = 512
 
 pub type Totals {
   pub readonly last_collected: Int = -1,
-  pub readonly end: Int = -1,  // the span's last part number
-  window: Part? = none,        // the span's first part number, if it's one window
-  listed: List<Int> = [],      // otherwise its parts
-  position: Size = 0,          // of the next of those to be collected
+  pub readonly end: Int = -1,           // the span's last part number
+  window: Part? = none,                 // the span's first part number, if it's one window
+  listed: Directory = Directory.new(),  // otherwise its parts
+  position: Size = 0,                   // of the next of those to be collected
   sums: List<Quantity> = List.filled(window_size, 0),
   lowest_overflow: Part? = none,
   lowest_unknown: Part? = none,  // of the parts that have demand but no place in the table
@@ -45,7 +46,7 @@ pub fn Totals.open(edit self, parts: [Int]) {
     // The last window is left out, since it may have more parts.
     next = window_start(parts[rising - 1])
     if next > first {
-      @listed.extend(parts[..parts[..rising].partition_point(part => part < next)])
+      @listed.fill(parts[..parts[..rising].partition_point(part => part < next)])
       @end = next - 1
       return
     }
@@ -66,7 +67,7 @@ pub fn Totals.close(edit self) {
 
   @check_through(@end)
   (@window, @position) = (none, 0)
-  @listed.clear()
+  @listed.fill([])
 }
 
 // Fails if the sweep has passed over a part that has demand. `collect` leaves that to be found
@@ -209,6 +210,5 @@ inline fn Totals.slot(self, part: Part) -> Int? {
     return if part >= start { part - start } else { none }
   }
 
-  slot = @listed.partition_point(listed => listed < part)
-  if @listed.get(slot) == part { slot } else { none }
+  @listed.find(part)
 }

@@ -114,7 +114,12 @@ fn Worker.push(edit self, take loan: Loan, take parcel: Parcel) {
 }
 
 fn Worker.spill(self, take heaps: List<RadixHeap>) {
-  run = runs.write(edit heaps, @folder, blocks => Shared.release_spilled(blocks)) catch error {
+  run = runs.write(
+    edit heaps,
+    @folder,
+    () => Shared.take_blocks(),
+    blocks => Shared.release_spilled(blocks),
+  ) catch error {
     return Shared.fail_spill(error)
   }
 
