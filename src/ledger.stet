@@ -10,7 +10,7 @@ import ./lots { Quantity }
 import ./packing { Width, reach }
 
 pub const buffer_bytes = 256 * 1024
-const batch_rows = 2048
+const batch_rows = 4096
 const header_bytes = 16
 
 // What the orders require of one part. `ordered` is how many to make if it's an assembly, and

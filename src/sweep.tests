@@ -40,6 +40,7 @@ fn small_budget(full_blocks: Size) -> Budget {
     max_runs: 4,
     parcel_size: 8,
     bill_page_bytes: 80,
+    other_page_bytes: 20,
   }
 }
 
@@ -246,6 +247,7 @@ test "the sweep gives the plain one's list, or finds the same mistake" (
     budget = Budget {
       ..small_budget(full_blocks),
       bill_page_bytes,
+      other_page_bytes: bill_page_bytes / 4,
       workers,
       heaps: max(workers - 1, 1),
     }

@@ -7,6 +7,7 @@ import subprocess
 
 PARTS = 1_000_000
 LEVEL = PARTS // 5
+REPEATS = 40  # of the orders, to make enough runs
 
 rng = random.Random(1)
 
@@ -20,12 +21,14 @@ def write_inputs(first, spacing):
     numbers = range(first, first + PARTS * spacing, spacing)
     needed = [0] * PARTS
     expected = ["part,needed,stock,buy\n"]
+    lines = []
+    for _ in range(2 * LEVEL):
+        part, quantity = below(LEVEL), below(20)
+        needed[part] += REPEATS * quantity
+        lines.append(f"{numbers[part]},{quantity}\n")
+
     with open("orders", "w") as orders:
-        orders.write("part,quantity\n")
-        for _ in range(2 * LEVEL):
-            part, quantity = below(LEVEL), below(20)
-            needed[part] += quantity
-            orders.write(f"{numbers[part]},{quantity}\n")
+        orders.write("part,quantity\n" + "".join(lines) * REPEATS)
 
     with open("parts", "w") as parts, open("bill", "w") as bill:
         parts.write("part,stock,lot\n")
@@ -56,3 +59,10 @@ for first, spacing in [(0, 1_000_003), (9_000_000, 7)]:
         listed = subprocess.run(command, stdout=subprocess.PIPE, text=True, check=True).stdout
         assert listed == expected, f"the list is wrong with a spacing of {spacing}, in {memory}"
         assert os.listdir("temp") == [], "temporary files were left behind"
+
+# A pipe is read by whichever core is free, and one core does every job itself.
+piped = 'cat bill | "$PROGRAM" parts /dev/stdin orders -m 8M --temp temp'
+for cores in ["1", "2", "4"]:
+    env = dict(os.environ, STET_CORES=cores)
+    listed = subprocess.run(piped, shell=True, env=env, stdout=subprocess.PIPE, text=True, check=True)
+    assert listed.stdout == expected, f"the list is wrong from a pipe, on {cores} cores"
