@@ -59,10 +59,11 @@ pub fn Source.read(edit self, page_bytes: Size, edit lines: Lines) {
   }
 }
 
-// Returns how many bytes were read. A regular file goes straight into the page, without a copy, and
-// ends at the size that it had when it was opened.
+// Returns how many bytes were read. A stream gives what it has, since waiting for more could hold
+// up a writer that's feeding another input too. A regular file goes straight into the page, without
+// a copy, and ends at the size that it had when it was opened.
 fn Source.fill(edit self, edit into: [u8]) -> Int {
-  if @is_stream() { _ = @reader.fill(into.size) }
+  if @is_stream() { _ = @reader.fill(1) }
   var count = min(@reader.buffered().size, into.size)
   into[..count].copy_from(@reader.buffered()[..count])
   @reader.skip(count)
@@ -76,7 +77,7 @@ fn Source.fill(edit self, edit into: [u8]) -> Int {
     count += more
   }
 
-  @is_finished = count < into.size
+  @is_finished = if @is_stream() { count == 0 } else { count < into.size }
   count
 }
 
