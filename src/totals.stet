@@ -57,6 +57,8 @@ pub fn Totals.open(edit self, parts: [Int]) {
 
 // Starts a span that has no parts, and covers all the numbers that are left.
 pub fn Totals.open_rest(edit self) {
+  claim @last_collected == old @last_collected
+
   @close()
   @end = Int.max_value()
 }
@@ -110,7 +112,12 @@ pub inline fn Totals.collect_while(
   limit: Int,
   accept: fn(Int, Part, Quantity) -> Bool,
 ) -> Int {
-  claim @last_collected >= old @last_collected
+  // Each part that it collects is after all that were collected before.
+  claim 0 <= result <= parts.size
+  claim @last_collected == if result == 0 { old @last_collected } else { parts[result - 1] }
+  claim every index in 0..result {
+    parts[index] > if index == 0 { old @last_collected } else { parts[index - 1] }
+  }
 
   last = min(min(limit, @end), if @lowest_overflow is some(part) { part - 1 } else { limit })
   edit sums = @sums[..window_size]
@@ -147,9 +154,18 @@ inline fn collect_rising(
   slot_for: fn(Int, Part) -> Int,
   accept: fn(Int, Part, Quantity) -> Bool,
 ) -> Int {
-  claim last_collected >= old last_collected
+  claim 0 <= result <= parts.size
+  claim last_collected == if result == 0 { old last_collected } else { parts[result - 1] }
+  claim every index in 0..result {
+    parts[index] > if index == 0 { old last_collected } else { parts[index - 1] }
+  }
 
   for index, part in parts {
+    invariant last_collected == if index == 0 { old last_collected } else { parts[index - 1] }
+    invariant every done in 0..index {
+      parts[done] > if done == 0 { old last_collected } else { parts[done - 1] }
+    }
+
     if part <= last_collected or part > limit { return index }
     slot = slot_for(index, part)
     if not accept(index, part, sums[slot]) { return index }
