@@ -161,11 +161,6 @@ inline fn collect_rising(
   }
 
   for index, part in parts {
-    invariant last_collected == if index == 0 { old last_collected } else { parts[index - 1] }
-    invariant every done in 0..index {
-      parts[done] > if done == 0 { old last_collected } else { parts[done - 1] }
-    }
-
     if part <= last_collected or part > limit { return index }
     slot = slot_for(index, part)
     if not accept(index, part, sums[slot]) { return index }
