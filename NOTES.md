@@ -7,12 +7,15 @@
   bought, and every other part is made. Both kinds are rounded up to lots.
 - SPEC.md says that a component ahead of its assembly "is reported", and not whether the run goes
   on. Its demand would come too late to count, so here the run gives no list.
+- SPEC.md asks for "sorted runs". Here they're sorted by windows of 65,536 part numbers, and not
+  within a window, since all of a window's demand is added up at once. Is that close enough?
 
 ## Rules that must always hold
 1. A part is processed once, after all demand for it has arrived, so its stock is subtracted once.
 2. Each order is the smallest whole number of lots that covers the shortage.
 3. A component that's listed ahead of its assembly is reported.
-4. No demand is lost or counted twice, so the list is the same however little memory there is.
+4. No demand is lost or counted twice, so the list is the same however little memory there is, and
+   on any number of cores.
 5. A sweep that fails gives no purchase list, not even part of one.
 6. Memory doesn't grow with the bill, and every file is read and written from front to back.
 
@@ -26,8 +29,9 @@
 - A part that's its own component counts as ahead of its assembly, so no cycle gets through.
 - Every component that's ahead of its assembly is reported, even if nothing needs it. Any other
   mistake ends the run at once. Of two, it's the one that the sweep reaches first, whatever the
-  memory. A total that's too large is reached at its part.
+  memory or the cores. A total that's too large is reached at its part.
 - Every assembly has to be in the list of parts. A component or an ordered part that isn't there is
   reported only if some of it is needed, and without a line number.
 - If printing the list fails partway, the exit code isn't 0.
-- Temporary files have no names, so a run that's killed leaves no data behind.
+- Temporary files have no names, so a run that's killed leaves no data behind. Up to about 240 files
+  may be open at once.

@@ -1,6 +1,6 @@
 // What the workers share, under one lock: the input files, the queue's intake, and so the jobs that
-// are waiting. A job takes what it needs off the board and brings it back, so the lock is only held
-// for a moment.
+// are waiting. A job takes what it needs off the board and brings it back, so the lock is mostly
+// held just for a moment.
 import io
 import tasks
 import ./budget { Budget }

@@ -1,9 +1,9 @@
 // A page is a piece of an input file that has been parsed. Pages are reused, with their buffers.
 import io
 import ./columns { Table }
+import ./demand { Part }
 import ./links { Links }
 import ./lots { Quantity }
-import ./demand { Part }
 import ./mistakes { Input }
 import ./source { Lines }
 

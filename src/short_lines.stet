@@ -1,5 +1,6 @@
-// A fast path for the usual line of CSV. One vector comparison finds where all its numbers end, and
-// each is converted eight digits at a time. Any other line is left to the plain parser.
+// A fast path for one line of CSV, where a whole stretch can't be taken at once. One vector
+// comparison finds where all its numbers end, and each is converted eight digits at a time. Any
+// other line is left to the plain parser.
 
 const window_bytes = 64
 const max_digits = 16

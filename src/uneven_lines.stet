@@ -19,7 +19,8 @@ pub type Ends { places: [Place; max_bytes / 2 + 64] = [0; max_bytes / 2 + 64] }
 pub fn Ends.new() -> Ends { Ends {} }
 
 // Finds the ends of the numbers in the first `size` bytes of `text`, which are whole lines. Returns
-// the number of lines, or none unless each has just `width` numbers, of at most 16 digits.
+// the number of lines and whether a number may have over eight digits, or none unless each has just
+// `width` numbers, of at most 16 digits.
 pub simd fn Ends.find<width>(edit self, text: [u8], size: Int) -> (Int, Bool)? {
   require 0 < size <= max_bytes
 

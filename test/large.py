@@ -64,5 +64,5 @@ for first, spacing in [(0, 1_000_003), (9_000_000, 7)]:
 piped = 'cat bill | "$PROGRAM" parts /dev/stdin orders -m 8M --temp temp'
 for cores in ["1", "2", "4"]:
     env = dict(os.environ, STET_CORES=cores)
-    listed = subprocess.run(piped, shell=True, env=env, stdout=subprocess.PIPE, text=True, check=True)
-    assert listed.stdout == expected, f"the list is wrong from a pipe, on {cores} cores"
+    listed = subprocess.check_output(piped, shell=True, env=env, text=True)
+    assert listed == expected, f"the list is wrong from a pipe, on {cores} cores"
