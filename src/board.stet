@@ -126,6 +126,8 @@ pub fn Board.end_push(edit self, take loan: Loan, take used: Load) {
   @announce()
 }
 
+pub fn Board.take_spill_blocks(edit self) -> List<Block> { @intake.take_spill_blocks() }
+
 pub fn Board.release_spilled(edit self, take blocks: List<Block>) {
   @intake.release_spilled(blocks)
   @announce()

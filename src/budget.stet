@@ -35,7 +35,7 @@ pub fn Budget.of(memory_bytes: Int, cores: Int) -> Budget {
 
   workers = min(cores, max_workers)
   heaps = min(workers - 1, memory_bytes >> 22).clamp(1, max_heaps)
-  block_size = 1 << (((memory_bytes / heaps) >> 15).clamp(32, 256).bit_width() - 1)
+  block_size = 1 << (((memory_bytes / heaps) >> 16).clamp(32, 256).bit_width() - 1)
   block_bytes = 8 * block_size + 32
   block_memory = (memory_bytes - (6 << 20)).clamp(memory_bytes / 8 * 5, memory_bytes / 4 * 3)
   max_blocks = min(block_memory, 1 << 56) / block_bytes

@@ -28,7 +28,7 @@ pub type Intake {
   spare_blocks: List<Block> = [],
   spilled: List<RadixHeap>,   // what has been split off each, or nothing while a worker has that
   spill_floor: Part? = none,  // these two are of that demand, until it's in a run
-  spill_blocks: Int = 0,
+  spill_blocks: Size = 0,
   runs: List<Run> = [],     // those that the sweep hasn't taken yet
   requested: Part? = none,  // the end of the span that the sweep is waiting for
   delivered: List<Bucket>? = none,
@@ -96,10 +96,17 @@ pub fn Intake.start_spill(edit self) -> List<RadixHeap>? {
   if @spill_floor is none or @spilled.is_empty() { none } else { @spilled.take() }
 }
 
-// Pushing can use a spill's blocks as soon as they're written. There may be more than were split
-// off.
+// Sorting far demand takes more blocks than were split off. They count as the spill's, or releasing
+// them would seem to make room that isn't there.
+pub fn Intake.take_spill_blocks(edit self) -> List<Block> {
+  blocks = @take_blocks()
+  @spill_blocks += blocks.size
+  blocks
+}
+
+// Pushing can use a spill's blocks as soon as they're written.
 pub fn Intake.release_spilled(edit self, take blocks: List<Block>) {
-  @spill_blocks = max(@spill_blocks - blocks.size, 0)
+  @spill_blocks -= blocks.size
   @recycle(blocks)
 }
 

@@ -117,7 +117,7 @@ fn Worker.spill(self, take heaps: List<RadixHeap>) {
   run = runs.write(
     edit heaps,
     @folder,
-    () => Shared.take_blocks(),
+    () => Shared.take_spill_blocks(),
     blocks => Shared.release_spilled(blocks),
   ) catch error {
     return Shared.fail_spill(error)
