@@ -1,5 +1,5 @@
 import random
-import ./demand { Demand, for_each_entry }
+import ./demand { Demand, entries_of }
 import ./plain_queue { PlainQueue }
 import ./radix_heap { Bucket }
 
@@ -14,7 +14,7 @@ fn fold_random(seed: u64, parts: Int, most: Int) -> Int {
   var rng = random.new(seed), entries = List<Entry>(), held = List<Entry>()
   for _ in 0..2000 {
     added = Demand { part: rng.below(parts) * 33 % window_size, quantity: 1 + rng.below(most) }
-    for_each_entry(added, entry => entries.push(entry))
+    entries.append(entries_of(added))
   }
 
   var blocks = entries.chunks(64).map(chunk => chunk.list())
