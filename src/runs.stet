@@ -105,7 +105,7 @@ pub fn RunWriter.finish(take self) -> Run {
   @end_sparse()
   @start_segment(Header { floor: Int.max_value() })
   @file.write_at(@written, @buffer[..@at])
-  Run { file: take @file, size: @written + @at, next: Header { floor: @floor } }
+  Run { file: take @file, size: @written + @at, next: Header { floor: window_start(@floor) } }
 }
 
 // A segment ends with the block that brings it to `enough` entries.

@@ -1,3 +1,6 @@
+import sim
+import tasks
+
 fn opened(parts: [Int]) -> Totals {
   var totals = Totals.new()
   totals.open(parts)
@@ -42,4 +45,22 @@ test "demand for an unknown part is a mistake once the sweep has passed it" {
   }
 
   expect totals.close() fails BadTotal.unknown_part(named) and named == unknown
+}
+
+test "demand that comes after its part was collected is never left for another part" {
+  sim.allow_panics(1)
+  expect tasks.isolated(() => {
+    var totals = opened([5, 1 << 30, 1 << 40])
+    _ = totals.collect(5)
+    totals.add(Demand { part: 5, quantity: 1 })
+    totals.close()
+  }) fails tasks.StopReport(_)
+}
+
+test "an overflow of a part that isn't listed stops the next one from being collected" {
+  var totals = opened([2, 4])
+  for _ in 0..2 { totals.add(Demand { part: 3, quantity: Int.max_value() }) }
+  expect totals.collect(2) == 0
+  expect totals.collect(4) fails BadTotal.too_large(3)
+  expect totals.check_passed() fails BadTotal.unknown_part(3)
 }
