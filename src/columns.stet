@@ -1,9 +1,9 @@
 // Parses lines of whole numbers into columns.
 import ./buffers { fit }
-import ./digits { lanes }
+import ./digits { Number, lanes }
 import ./even_lines { Layout }
 import ./mistakes { Problem, max_line_bytes }
-import ./short_lines { Number }
+import ./short_lines
 import ./source { Lines, margin, without_return }
 import ./uneven_lines { Ends }
 
@@ -13,7 +13,7 @@ const min_even_lines = 32
 // Only the first `size` items of each column are rows. The rest is room to parse into.
 pub type Table {
   pub readonly size: Size = 0,
-  pub readonly columns: [List<Int>; 3] = [[], [], []],
+  pub readonly columns: [List<Number>; 3] = [[], [], []],
   pub readonly stopped_by: Problem? = none,  // what's wrong with the line after the rows
   blanks: List<u32> = [],                    // for each blank line, the number of rows before it
 }

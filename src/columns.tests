@@ -6,7 +6,7 @@ fn parsed(text: [u8]) -> (List<List<Int>>, Bool) {
   var found = Table.new()
   bytes = concat([filler.last_bytes(margin), text, filler.first_bytes(margin)])
   found.parse<3>(Lines { bytes, end: margin + text.size })
-  rows = List.filled_by(found.size, row => found.columns.map(column => column[row]))
+  rows = List.filled_by(found.size, row => found.columns.map(column => Int(column[row])))
   (rows, found.stopped_by is none)
 }
 

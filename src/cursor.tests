@@ -2,8 +2,8 @@ import system { FakeDisk }
 import tasks
 import ./board { Board, Shared, Sources }
 import ./budget { Budget }
+import ./digits { Number }
 import ./mistakes { max_line_bytes }
-import ./short_lines { Number }
 import ./source
 
 with Fs, Disk, FileInfo, FileControl = FakeDisk.new()

@@ -1,5 +1,7 @@
 // Converts eight numbers at once, with vectors.
 
+pub type Number = Int where it >= 0
+
 pub const lanes = 8
 pub const eight_digits = 100_000_000
 

@@ -2,7 +2,7 @@
 // at most eight digits. No line has to be searched then. One vector holds two lines, which are
 // checked against their layout, and shuffled so that each number has a word of its own.
 import masks
-import ./digits { lanes }
+import ./digits { Number, lanes }
 
 const vector_bytes = 64
 
@@ -50,7 +50,7 @@ pub inline fn Layout.convert<width>(
   self,
   text: [u8],
   groups: Int,
-  edit columns: [List<Int>; 3],
+  edit columns: [List<Number>; 3],
   first_row: Int,
 ) -> Int {
   (stride, lowest, range, picks) = (@stride, @lowest, @range, @picks)

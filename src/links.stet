@@ -6,6 +6,7 @@ import masks
 import ./buffers { fit }
 import ./columns { Table }
 import ./demand { Demand, Entry, Part, max_entry_quantity, window_bits, window_size, window_start }
+import ./digits { Number }
 import ./lots { Quantity }
 import ./radix_heap { Block, RadixHeap }
 
@@ -27,13 +28,66 @@ pub type Links {
   base: Part = 0,                        // the start of the first assembly's window
   distances: List<u32> = [],             // from the base to each row's component
   quantities: List<u32> = [],
-  first_unposted: Size = 0,  // a group
+  pub readonly first_unposted: Size = 0,  // a group
+}
+  claim @groups <= @assemblies.size and (@groups == 0 or are_starts(@starts, @groups))
+  claim @base % window_size == 0
+  claim if @is_packed {
+    @groups > 0 and @starts[@groups] <= min(@distances.size, @quantities.size)
+  }
+  claim if @is_packed {
+    every row in 0..Int(@starts[@groups]) {
+      @lowest_component <= @base + @distances[row] <= Int.max_value()
+        and @quantities[row] <= @most_each
+    }
+  }
+
+  // No component of a packed page is ahead of its assembly.
+  claim if @is_packed {
+    every group in 0..@groups {
+      every row in Int(@starts[group])..Int(@starts[group + 1]) {
+        @base + @distances[row] > @assemblies[group]
+      }
+    }
+  }
+
+// Whether `starts` begins with those of `count` groups of rows, and then has the last one's end.
+spec fn are_starts(starts: [u32], count: Int) -> Bool {
+  0 <= count < starts.size and starts[0] == 0 and every later in 0..=count {
+    every earlier in 0..later { starts[earlier] < starts[later] }
+  }
+}
+
+// Whether the groups cover just these rows, and each has its rows' assembly.
+pub spec fn Links.has_groups_of(self, assemblies: [Number]) -> Bool {
+  if @groups == 0 { return assemblies.size == 0 }
+  @starts[@groups] == assemblies.size and every group in 0..@groups {
+    every row in Int(@starts[group])..Int(@starts[group + 1]) {
+      assemblies.get(row) == @assemblies[group]
+    }
+  }
+}
+
+// Whether the links have just these components and quantities.
+pub spec fn Links.has_rows_of(self, components: [Number], quantities: [Number]) -> Bool {
+  components.size <= min(min(@distances.size, @quantities.size), quantities.size)
+    and every row in 0..components.size {
+      @base + @distances[row] == components[row] and @quantities[row] == quantities[row]
+    }
 }
 
 pub fn Links.new() -> Links { Links {} }
 
 // Replaces the links with those of the bill's `rows`.
 pub fn Links.read(edit self, rows: Table) {
+  claim rows.size <= rows.columns[0].size and @has_groups_of(rows.columns[0][..rows.size])
+  claim if @is_packed {
+    rows.size <= min(rows.columns[1].size, rows.columns[2].size)
+      and @has_rows_of(rows.columns[1][..rows.size], rows.columns[2][..rows.size])
+  }
+
+  claim @first_unposted == 0
+
   assemblies = rows.columns[0][..rows.size]
   (@groups, @first_unposted, @is_packed) = (0, 0, false)
   if assemblies.is_empty() { return }
@@ -43,25 +97,26 @@ pub fn Links.read(edit self, rows: Table) {
   @pack(assemblies, rows.columns[1][..rows.size], rows.columns[2][..rows.size])
 }
 
-simd fn Links.find_groups(edit self, assemblies: [Int]) {
-  @make_room(66)
+simd fn Links.find_groups(edit self, assemblies: [Number]) {
+  proved require assemblies.size > 0 and @groups == 0 and not @is_packed
+  claim @has_groups_of(assemblies) and not @is_packed and @first_unposted == old @first_unposted
+
+  make_room(edit @starts, 66)
   @starts[0] = 0
   var count = 1, row = 1
   while row < assemblies.size {
-    @make_room(count + 65)
-    edit starts = @starts[count..count + 64]
-    var changes = changes_from(assemblies[row - 1..])
-    found = changes.count_ones()
-
-    // A fixed number are stored whether or not there are as many, which saves a branch on each.
-    for step in 0..found.ceil_div(16) {
-      for k in 0..16 {
-        starts[16 * step + k] = u32(row + changes.trailing_zeros())
-        changes &= changes -% 1
-      }
+    invariant count >= 1
+      and row >= 1
+      and are_starts(@starts, count - 1)
+      and @starts[count - 1] < min(row, assemblies.size)
+    invariant every group in 0..count - 1 {
+      is_alike(assemblies, @starts[group], @starts[group + 1])
     }
 
-    count += found
+    invariant is_alike(assemblies, @starts[count - 1], min(row, assemblies.size))
+
+    make_room(edit @starts, count + 65)
+    count += list_bits(changes_from(assemblies[row - 1..]), row, edit @starts[count..count + 64])
     row += 64
   }
 
@@ -73,22 +128,111 @@ simd fn Links.find_groups(edit self, assemblies: [Int]) {
   for group, start in starts { named[group] = assemblies[start] }
 }
 
-inline fn Links.make_room(edit self, count: Int) {
-  if @starts.size < count { @starts.grow_to(count, 0) }
+spec fn is_alike(numbers: [Number], first: Int, end: Int) -> Bool {
+  every row in first..end { numbers.get(row) == numbers.get(first) }
+}
+
+inline fn make_room(edit starts: List<u32>, count: Int) {
+  if starts.size < count { starts.grow_to(count, 0) }
+}
+
+// Stores `offset` plus the position of each bit that's set, and returns how many there are. A fixed
+// number are stored whether or not there are as many, which saves a branch on each.
+inline fn list_bits(bits: u64, offset: Int, edit places: [u32]) -> Int {
+  require places.size == 64
+  claim 0 <= result <= 64 and has_listed(bits, offset, places, result, 64)
+
+  var left = bits
+  found = bits.count_ones()
+  for step in 0..found.ceil_div(16) {
+    invariant is_left(bits, left, offset, places, 16 * step)
+
+    for k in 0..16 {
+      invariant is_left(bits, left, offset, places, 16 * step + k)
+
+      proof clearing_lowest_bit(left)
+      places[16 * step + k] = u32(offset + left.trailing_zeros())
+      left &= left -% 1
+    }
+  }
+
+  proof clearing_lowest_bit(left)
+  found
+}
+
+spec fn is_left(bits: u64, left: u64, offset: Int, places: [u32], done: Int) -> Bool {
+  left.count_ones() == max(bits.count_ones() - done, 0)
+    and (every k in 0..64 {
+      has_bit(left, k) == (has_bit(bits, k) and k >= left.trailing_zeros())
+    })
+    and has_listed(bits, offset, places, min(done, bits.count_ones()), left.trailing_zeros())
+}
+
+// Whether the first `count` places are those of the bits that are set below `end`, in order.
+spec fn has_listed(bits: u64, offset: Int, places: [u32], count: Int, end: Int) -> Bool {
+  0 <= count <= places.size
+    and (every index in 0..count {
+      0 <= places[index] - offset < end and has_bit(bits, places[index] - offset)
+    })
+    and (every later in 0..count {
+      every earlier in 0..later { places[earlier] < places[later] }
+    })
+    and every index in 0..=count {
+      from = if index == 0 { 0 } else { places[index - 1] - offset + 1 }
+      to = if index == count { end } else { places[index] - offset }
+      every k in from..to { not has_bit(bits, k) }
+    }
+}
+
+proof fn clearing_lowest_bit(bits: u64) {
+  claim (bits == 0) == (bits.count_ones() == 0)
+    and (bits == 0) == (bits.trailing_zeros() == 64) by bits
+  claim if bits != 0 { (bits & (bits -% 1)).count_ones() == bits.count_ones() - 1 } by {
+    cases bits.trailing_zeros()
+  }
+
+  claim if bits != 0 {
+    has_bit(bits, bits.trailing_zeros())
+      and (bits & (bits -% 1)).trailing_zeros() > bits.trailing_zeros()
+  } by bits
+
+  claim every k in 0..64 {
+    has_bit(bits & (bits -% 1), k) == (has_bit(bits, k) and k > bits.trailing_zeros())
+  } by bits
+
+  claim every k in 0..64 { not has_bit(bits, k) or k >= bits.trailing_zeros() } by bits
+  claim every k in 0..64 {
+    not has_bit(bits & (bits -% 1), k) or k >= (bits & (bits -% 1)).trailing_zeros()
+  } by bits
 }
 
 // Returns a bit for each of the next 64 numbers that differs from the one before it.
-inline fn changes_from(numbers: [Int]) -> u64 {
+inline fn changes_from(numbers: [Number]) -> u64 {
+  claim every k in 0..64 {
+    has_bit(result, k) == (k + 1 < numbers.size and numbers[k + 1] != numbers[k])
+  }
+
   if numbers.size > 64 { return masks.bitmask_x64(k => numbers[k + 1] != numbers[k]) }
   var changes = u64(0)
-  for k in 0..numbers.size - 1 { changes |= u64(Int(numbers[k + 1] != numbers[k])) << k }
+  for k in 0..numbers.size - 1 {
+    invariant every j in 0..64 {
+      has_bit(changes, j) == (j < k and numbers[j + 1] != numbers[j])
+    }
+
+    proof set_bit_if(changes, k, numbers[k + 1] != numbers[k])
+    changes |= u64(Int(numbers[k + 1] != numbers[k])) << k
+  }
+
   changes
 }
 
 // What a row that doesn't fit leaves in its link is never used.
-simd fn Links.pack(edit self, assemblies: [Int], components: [Int], quantities: [Int]) {
+simd fn Links.pack(edit self, assemblies: [Number], components: [Number], quantities: [Number]) {
   require assemblies.size >= lanes
   require components.size == assemblies.size, quantities.size == assemblies.size
+  proved require @has_groups_of(assemblies) and not @is_packed
+  claim @has_groups_of(assemblies) and @first_unposted == old @first_unposted
+  claim if @is_packed { @has_rows_of(components, quantities) }
 
   size = assemblies.size
   fit(edit @distances, size, 0)
@@ -98,6 +242,21 @@ simd fn Links.pack(edit self, assemblies: [Int], components: [Int], quantities: 
   base = window_start(assemblies[0])
   var lowest = [Int.max_value(); lanes], ahead = [0; lanes], spread = [0; lanes], most = [1; lanes]
   for step in 0..size.ceil_div(lanes) {
+    invariant every done in 0..min(step * lanes, size) {
+      distances[done] == u32.wrap(components[done] - base)
+        and counts[done] == u32.wrap(quantities[done])
+    }
+
+    invariant every done in 0..min(step * lanes, size) {
+      k = lane_of(done, size)
+      lowest[k] <= components[done] - base
+        and most[k] >= quantities[done]
+        and (ahead[k] < 0 or components[done] > assemblies[done])
+        and (spread[k] < 0 or 0 <= components[done] - base <= spread[k])
+    }
+
+    invariant every k in 0..lanes { most[k] >= 1 }
+
     // The last step may go over some rows again.
     row = min(step * lanes, size - lanes)
     var distance = [0; lanes]
@@ -116,6 +275,13 @@ simd fn Links.pack(edit self, assemblies: [Int], components: [Int], quantities: 
     and most.all(bits => bits >> 32 == 0)
   if not @is_packed { return }
   (@base, @lowest_component, @most_each) = (base, base + (lowest.min() else 0), most.max() else 1)
+}
+
+// The lane in which `pack` first takes a row.
+spec fn lane_of(row: Int, size: Int) -> Int {
+  claim 0 <= result < lanes
+
+  if row < size / lanes * lanes { row.floor_mod(lanes) } else { (row - size).floor_mod(lanes) }
 }
 
 pub inline fn Links.rows_of(self, group: Int) -> (Int, Int) { (@starts[group], @starts[group + 1]) }

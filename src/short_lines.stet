@@ -1,11 +1,10 @@
 // A fast path for one line of CSV, where a whole stretch can't be taken at once. One vector
 // comparison finds where all its numbers end, and each is converted eight digits at a time. Any
 // other line is left to the plain parser.
+import ./digits { Number }
 
 const window_bytes = 64
 const max_digits = 16
-
-pub type Number = Int where it >= 0
 
 // Reads the line that starts at `at` into `numbers`, and returns the start of the next. It returns
 // none for a line that's wrong, blank or near either end of the text, or that has a long number.

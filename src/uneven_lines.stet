@@ -1,7 +1,7 @@
 // A fast path for a stretch of lines whose numbers vary in width. Vector comparisons find where all
 // the numbers end, and then a whole column is converted from those places.
 import masks
-import ./digits { eight_digits, lanes }
+import ./digits { Number, eight_digits, lanes }
 
 pub const max_bytes = 1024
 pub const max_digits = 16
@@ -71,7 +71,13 @@ pub simd fn Ends.find<width>(edit self, text: [u8], size: Int) -> (Int, Bool)? {
 
 // Fills `numbers` with a column of the lines that were found. `view` starts 16 bytes before those.
 // Its size is a multiple of `lanes`, and what it gets beyond the last line means nothing.
-pub simd fn Ends.convert<width>(self, view: [u8], column: Int, is_long: Bool, edit numbers: [Int]) {
+pub simd fn Ends.convert<width>(
+  self,
+  view: [u8],
+  column: Int,
+  is_long: Bool,
+  edit numbers: [Number],
+) {
   require 0 <= column < width, view.size >= view_bytes
 
   for group in 0..numbers.size / lanes {
