@@ -5,7 +5,10 @@
 import masks
 import ./buffers { fit }
 import ./columns { Table }
-import ./demand { Demand, Entry, Part, max_entry_quantity, window_bits, window_size, window_start }
+import ./demand {
+  Demand, Entry, Part, is_scaled, entry_quantity, entry_slot, total_for, max_entry_quantity,
+  window_bits, window_size, window_start,
+}
 import ./digits { Number }
 import ./lots { Quantity }
 import ./radix_heap { Block, RadixHeap }
@@ -19,7 +22,7 @@ pub type Links {
   pub readonly groups: Size = 0,
   pub readonly assemblies: List<Int> = [],  // these three have an item for each group
   pub readonly starts: List<u32> = [],      // its first row, and at the end the number of rows
-  pub orders: List<Int> = [],
+  pub orders: List<Quantity> = [],
 
   // A page isn't packed if a row doesn't fit in a link, or its component isn't after its assembly.
   pub readonly is_packed: Bool = false,
@@ -291,17 +294,71 @@ pub inline fn Links.component(self, row: Int) -> Part { @base + @distances[row] 
 
 pub inline fn Links.quantity(self, row: Int) -> Quantity { @quantities[row] }
 
+// The same, for claims. They have a value for every row.
+pub spec fn Links.component_at(self, row: Int) -> Int { @base + (@distances.get(row) else 0) }
+
+pub spec fn Links.quantity_at(self, row: Int) -> Int { @quantities.get(row) else 0 }
+
+pub spec fn Links.start_of(self, group: Int) -> Int { @starts.get(group) else 0 }
+
+pub spec fn Links.order_of(self, group: Int) -> Int { @orders.get(group) else 0 }
+
+// How much of `part` the links from `first` to `end` need, when `order` of their assembly are made.
+pub spec fn Links.needs(self, first: Int, end: Int, order: Int, part: Int) -> Int {
+  range_list(first, end)
+    .sum(row => if @component_at(row) == part { order * @quantity_at(row) } else { 0 })
+}
+
+// The demand for `part` that's waiting in the groups before `end`.
+pub spec fn Links.waiting(self, end: Int, part: Int) -> Int {
+  if not @is_packed { return 0 }
+  range_list(@first_unposted, end)
+    .sum(group => @needs(@start_of(group), @start_of(group + 1), @order_of(group), part))
+}
+
+// Whether all the demand that's waiting in the groups before `end` is for parts beyond `limit`, and
+// each row's fits in a Quantity.
+pub spec fn Links.waits_beyond(self, end: Int, limit: Int) -> Bool {
+  @first_unposted <= end <= @groups
+    and (not @is_packed or every group in @first_unposted..end {
+      every row in @start_of(group)..@start_of(group + 1) {
+        quantity = @order_of(group) * @quantity_at(row)
+        quantity == 0 or (quantity <= Int.max_value() and @component_at(row) > limit)
+      }
+    })
+}
+
 // Marks a row's demand as posted already.
 pub inline fn Links.cancel(edit self, row: Int) { @quantities[row] = 0 }
 
-// Calls `post` with the demand of the groups before `end` that haven't been posted. Their orders
+// Adds the demand of the groups before `end` that haven't been posted to `demands`. Their orders
 // have to be filled in, and to have been checked for overflow.
-pub inline fn Links.post_before(edit self, end: Size, post: fn(Demand)) {
+pub fn Links.post_before(edit self, end: Size, edit demands: List<Demand>) {
+  require @is_packed and @first_unposted <= end <= @groups
+  claim identical(self, Links { ..old self, first_unposted: end })
+  claim (old demands).is_prefix_of(demands)
+  claim every part: Part {
+    total_for(demands, part) == total_for(old demands, part) + (old self).waiting(end, part)
+  }
+
   for group in @first_unposted..end {
+    invariant (old demands).is_prefix_of(demands)
+    invariant every part: Part {
+      total_for(demands, part) == total_for(old demands, part) + @waiting(group, part)
+    }
+
     (first, last) = @rows_of(group)
     for row in first..last {
+      invariant (old demands).is_prefix_of(demands)
+      invariant every part: Part {
+        total_for(demands, part)
+          == total_for(old demands, part)
+            + @waiting(group, part)
+            + @needs(first, row, @order_of(group), part)
+      }
+
       quantity = @orders[group] * @quantity(row)
-      if quantity > 0 { post(Demand { part: @component(row), quantity }) }
+      if quantity > 0 { demands.push(Demand { part: @component(row), quantity }) }
     }
   }
 
@@ -315,26 +372,77 @@ pub fn Links.push_to(
   edit entries: List<Entry>,
   more_blocks: fn() -> List<Block>,
 ) {
-  if @spread_orders(edit entries) > u64(max_entry_quantity / @most_each) {
-    return @post_before(@groups, demand => heap.push_supplied(demand, more_blocks))
+  require @is_packed and @first_unposted <= @groups
+
+  if not @make_entries(edit entries) {
+    var demands = List<Demand>()
+    @post_before(@groups, edit demands)
+    for demand in demands { heap.push_supplied(demand, more_blocks) }
+    return
   }
 
   (first, end): (Int, Int) = (@starts[@first_unposted], @starts[@groups])
-  distances = @distances[first..end]
-  make_entries(distances, @quantities[first..end], edit entries[first..end])
-  heap.push_entries(@base, distances, entries[first..end], more_blocks)
+  heap.push_entries(@base, @distances[first..end], entries[first..end], more_blocks)
+}
+
+// Gives each row that hasn't been posted an entry, unless one might be too large for that.
+fn Links.make_entries(self, edit entries: List<Entry>) -> Bool {
+  proved require @is_packed and @first_unposted <= @groups
+  claim if result { @start_of(@groups) <= entries.size }
+  claim if result {
+    every group in @first_unposted..@groups {
+      every row in @start_of(group)..@start_of(group + 1) {
+        entries[row] < is_scaled
+          and entry_quantity(entries[row]) == @order_of(group) * @quantity_at(row)
+          and entry_slot(entries[row]) == @component_at(row) % window_size
+      }
+    }
+  }
+
+  most = @spread_orders(edit entries)
+  if most > u64(max_entry_quantity / @most_each) { return false }
+  (first, end): (Int, Int) = (@starts[@first_unposted], @starts[@groups])
+  multiply(@distances[first..end], @quantities[first..end], edit entries[first..end])
+  prove every group in @first_unposted..@groups {
+    every row in @start_of(group)..@start_of(group + 1) {
+      entries[row] == entry_of(u64(@order_of(group)), @distances[row], @quantities[row])
+    }
+  }
+
+  prove every group in @first_unposted..@groups {
+    every row in @start_of(group)..@start_of(group + 1) {
+      @order_of(group) * @quantity_at(row) <= max_entry_quantity
+    }
+  }
+
+  true
 }
 
 // Copies each group's order to its rows, and returns a number that none of them is above.
 simd fn Links.spread_orders(self, edit rows: List<u64>) -> u64 {
+  proved require @groups > 0
+  claim @start_of(@groups) <= rows.size
+  claim every group in @first_unposted..@groups {
+    @is_spread(group, rows) and @order_of(group) <= result
+  }
+
   fit(edit rows, @starts[@groups] + spread_rows, 0)
   (starts, orders) = (@starts[..=@groups], @orders[..@groups])
   var most = u64(0)
   for group in @first_unposted..orders.size {
+    invariant @start_of(@groups) <= rows.size
+    invariant every done in @first_unposted..group {
+      @is_spread(done, rows) and @order_of(done) <= most
+    }
+
     (order, end) = (u64(orders[group]), starts[group + 1])
     most |= order
     var row: Int = starts[group]
     loop {
+      invariant @start_of(@groups) <= rows.size and row >= starts[group]
+      invariant every done in @first_unposted..group { @is_spread(done, rows) }
+      invariant every earlier in Int(starts[group])..row { rows.get(earlier) == order }
+
       edit covered = rows[row..row + spread_rows]
       for k in 0..spread_rows { covered[k] = order }
       row += spread_rows
@@ -345,12 +453,22 @@ simd fn Links.spread_orders(self, edit rows: List<u64>) -> u64 {
   most
 }
 
+spec fn Links.is_spread(self, group: Int, rows: [u64]) -> Bool {
+  every row in @start_of(group)..@start_of(group + 1) {
+    rows.get(row) is some(order) and order == @order_of(group)
+  }
+}
+
 // Turns each row's order into its entry. The caller has checked that the products fit.
-simd fn make_entries(distances: [u32], quantities: [u32], edit entries: [Entry]) {
+simd fn multiply(distances: [u32], quantities: [u32], edit entries: [Entry]) {
   require distances.size == entries.size, quantities.size == entries.size
+  claim are_multiplied(distances, quantities, old entries, entries, entries.size)
 
   whole = entries.size / lanes * lanes
-  for row in 0..whole by lanes {
+  for step in 0..whole / lanes {
+    invariant are_multiplied(distances, quantities, old entries, entries, step * lanes)
+
+    row = step * lanes
     var made = [u64(0); lanes]
     for k in 0..lanes {
       made[k] = entry_of(entries[row + k], distances[row + k], quantities[row + k])
@@ -360,10 +478,33 @@ simd fn make_entries(distances: [u32], quantities: [u32], edit entries: [Entry])
   }
 
   for row in whole..entries.size {
+    invariant are_multiplied(distances, quantities, old entries, entries, row)
+
     entries[row] = entry_of(entries[row], distances[row], quantities[row])
   }
 }
 
+// Whether just the first `count` orders have been turned into entries.
+spec fn are_multiplied(
+  distances: [u32],
+  quantities: [u32],
+  orders: [u64],
+  entries: [Entry],
+  count: Int,
+) -> Bool {
+  distances.size == orders.size
+    and quantities.size == orders.size
+    and entries.size == orders.size
+    and every row, order in orders {
+      entries[row]
+        == if row < count { entry_of(order, distances[row], quantities[row]) } else { order }
+    }
+}
+
 inline fn entry_of(order: u64, distance: u32, quantity: u32) -> Entry {
+  claim if order * quantity <= max_entry_quantity {
+    result == order * quantity * window_size + distance % window_size
+  }
+
   ((order *% quantity) <<% window_bits) | (u64(distance) & (window_size - 1))
 }

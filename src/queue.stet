@@ -6,6 +6,7 @@ import ./board { Shared }
 import ./budget { Budget }
 import ./demand { Demand }
 import ./intake { Delivery, Parcel }
+import ./links { Links }
 import ./page { Page }
 import ./radix_heap { Block, Bucket, fetch, for_each_demand }
 import ./run_set { RunSet }
@@ -22,6 +23,11 @@ pub fn Queue.new(folder: Path, budget: Budget) -> Queue {
 
 // The demand stays in the outbox, so call `send_if_full` from time to time.
 pub inline fn Queue.post(edit self, demand: Demand) { @outbox.push(demand) }
+
+// Posts the demand that's waiting in a packed page's groups before `end`.
+pub fn Queue.post_links(edit self, edit links: Links, end: Size) {
+  links.post_before(end, edit @outbox)
+}
 
 pub inline fn Queue.send_if_full(edit self, edit worker: Worker) {
   if @outbox.size >= @parcel_size { @send(edit worker) }

@@ -117,7 +117,7 @@ fn Sweep.open_span(edit self, parts: [Int], edit bill: Cursor) {
   // The links that have been passed may have demand for the span, and can't wait for their page.
   edit links = bill.page.links
   if links.is_packed and links.lowest_component <= @totals.end {
-    links.post_before(bill.position, demand => @queue.post(demand))
+    @queue.post_links(edit links, bill.position)
   }
 
   @queue.deliver(edit @totals, edit @worker)
