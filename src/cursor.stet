@@ -34,6 +34,19 @@ pub inline fn Cursor.has_more<E>(
 // The assembly of the bill's next group.
 pub inline fn Cursor.assembly(self) -> Int { @page.links.assemblies[@position] }
 
+// Whether this is in the bill, and all the demand that's waiting in it is for parts beyond `limit`.
+pub spec fn Cursor.waits_beyond(self, limit: Int) -> Bool {
+  @page.input is :bill and @page.links.waits_beyond(@position, limit)
+}
+
+// The demand for `part` that's waiting in the groups of the bill that have been passed.
+pub spec fn Cursor.waiting(self, part: Int) -> Int { @page.links.waiting(@position, part) }
+
+// How much of `part` the bill's next group needs, when `order` of its assembly are made.
+pub spec fn Cursor.needs(self, order: Int, part: Int) -> Int {
+  @page.needs(@page.links.start_of(@position), @page.links.start_of(@position + 1), order, part)
+}
+
 pub fn Cursor.mistake(self, row: Int, problem: Problem) -> BadLine {
   BadLine { input: @page.input, line: @first_line + @page.rows.lines_before(row), problem }
 }

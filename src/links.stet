@@ -319,17 +319,69 @@ pub spec fn Links.waiting(self, end: Int, part: Int) -> Int {
 // Whether all the demand that's waiting in the groups before `end` is for parts beyond `limit`, and
 // each row's fits in a Quantity.
 pub spec fn Links.waits_beyond(self, end: Int, limit: Int) -> Bool {
-  @first_unposted <= end <= @groups
-    and (not @is_packed or every group in @first_unposted..end {
-      every row in @start_of(group)..@start_of(group + 1) {
-        quantity = @order_of(group) * @quantity_at(row)
-        quantity == 0 or (quantity <= Int.max_value() and @component_at(row) > limit)
-      }
-    })
+  if not (@first_unposted <= end <= @groups) { return false }
+  not @is_packed or every group in @first_unposted..end {
+    @rows_wait_beyond(@start_of(group), @start_of(group + 1), @order_of(group), limit)
+  }
+}
+
+pub spec fn Links.rows_wait_beyond(self, first: Int, end: Int, order: Int, limit: Int) -> Bool {
+  every row in first..end {
+    quantity = order * @quantity_at(row)
+    quantity == 0 or (quantity <= Int.max_value() and @component_at(row) > limit)
+  }
+}
+
+// Whether the two differ at most in the orders from `group` on, and in the quantities of that
+// group's rows before `row`.
+pub spec fn Links.agrees_with(self, other: Links, group: Int, row: Int) -> Bool {
+  @groups == other.groups
+    and @first_unposted == other.first_unposted
+    and @is_packed == other.is_packed
+    and @assemblies == other.assemblies
+    and @starts == other.starts
+    and @base == other.base
+    and @distances == other.distances
+    and @lowest_component == other.lowest_component
+    and @most_each == other.most_each
+    and (every earlier in 0..group { @order_of(earlier) == other.order_of(earlier) })
+    and @quantities.size == other.quantities.size
+    and every at, quantity in @quantities {
+      quantity == other.quantities[at] or @start_of(group) <= at < row
+    }
+}
+
+// Work on a group leaves the demand of those before it alone.
+pub proof fn earlier_groups_are_kept(before: Links, after: Links, group: Int, row: Int) {
+  require after.agrees_with(before, group, row) and 0 <= group <= before.groups
+  claim every part: Part { after.waiting(group, part) == before.waiting(group, part) } by {
+    prove every earlier in 0..group {
+      after.needs(
+        after.start_of(earlier),
+        after.start_of(earlier + 1),
+        after.order_of(earlier),
+        part,
+      )
+        == before.needs(
+          before.start_of(earlier),
+          before.start_of(earlier + 1),
+          before.order_of(earlier),
+          part,
+        )
+    }
+  }
+
+  claim every limit: Int {
+    after.waits_beyond(group, limit) == before.waits_beyond(group, limit)
+  }
 }
 
 // Marks a row's demand as posted already.
-pub inline fn Links.cancel(edit self, row: Int) { @quantities[row] = 0 }
+pub inline fn Links.cancel(edit self, row: Int) {
+  claim identical(self, Links { ..old self, quantities: (old @quantities).with_item_at(row, 0) })
+
+  @quantities[row] = 0
+}
 
 // Adds the demand of the groups before `end` that haven't been posted to `demands`. Their orders
 // have to be filled in, and to have been checked for overflow.

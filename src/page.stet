@@ -41,3 +41,24 @@ pub inline fn Page.link(self, row: Int) -> (Part, Quantity) {
   if @links.is_packed { return (@links.component(row), @links.quantity(row)) }
   (@rows.columns[1][row], @rows.columns[2][row])
 }
+
+// The same, for claims.
+pub spec fn Page.component_at(self, row: Int) -> Int {
+  if @links.is_packed { @links.component_at(row) } else { @rows.columns[1].get(row) else 0 }
+}
+
+pub spec fn Page.quantity_at(self, row: Int) -> Int {
+  if @links.is_packed { @links.quantity_at(row) } else { @rows.columns[2].get(row) else 0 }
+}
+
+// How much of `part` the rows from `first` to `end` need, when `order` of their assembly are made.
+pub spec fn Page.needs(self, first: Int, end: Int, order: Int, part: Int) -> Int {
+  range_list(first, end)
+    .sum(row => if @component_at(row) == part { order * @quantity_at(row) } else { 0 })
+}
+
+// Whether every component in a group of the bill is after its assembly.
+pub spec fn Page.is_in_order(self, group: Int) -> Bool {
+  assembly = @links.assemblies.get(group) else return false
+  every row in @links.start_of(group)..@links.start_of(group + 1) { @component_at(row) > assembly }
+}

@@ -4,45 +4,91 @@
 // intake.stet). The sorted runs come back here, where the sweep reads them.
 import ./board { Shared }
 import ./budget { Budget }
-import ./demand { Demand }
+import ./demand { Demand, Part, total_for }
 import ./intake { Delivery, Parcel }
 import ./links { Links }
 import ./page { Page }
 import ./radix_heap { Block, Bucket, fetch, for_each_demand }
 import ./run_set { RunSet }
 import ./runs { Run }
-import ./totals { Totals }
+import ./totals { Totals, has_only_added }
 import ./workers { Worker }
 
-pub type Queue { parcel_size: Int, runs: RunSet, outbox: List<Demand> = [] }
+// For the claims, it remembers what has been posted, and the last part number that it has delivered
+// for. Callers have to prove that they only post beyond that, so that no demand comes too late.
+pub type Queue {
+  parcel_size: Int,
+  runs: RunSet,
+  outbox: List<Demand> = [],
+  pub readonly history: ProofOnly<History> =
+    proof_only(History { demands: [], pages: [], delivered: -1 }),
+}
+
+pub spec data History { demands: List<Demand>, pages: List<Links>, delivered: Int }
+
+// How much of `part` has been posted in all.
+pub spec fn Queue.posted(self, part: Int) -> Int {
+  total_for(@history.demands, part) + @history.pages.sum(links => links.waiting(links.groups, part))
+}
+
+pub spec fn Queue.delivered(self) -> Int { @history.delivered }
 
 // Merged runs are kept in `folder`.
 pub fn Queue.new(folder: Path, budget: Budget) -> Queue {
+  claim result.delivered() == -1
+
   Queue { parcel_size: budget.parcel_size, runs: RunSet.new(folder, budget) }
 }
 
 // The demand stays in the outbox, so call `send_if_full` from time to time.
-pub inline fn Queue.post(edit self, demand: Demand) { @outbox.push(demand) }
+pub inline fn Queue.post(edit self, demand: Demand) {
+  proved require demand.part > @delivered()
+  claim @outbox == old @outbox + [demand]
+  claim identical(@history, History { ..old @history, demands: old @history.demands + [demand] })
+
+  @outbox.push(demand)
+  @history = proof_only(History { ..@history, demands: @history.demands + [demand] })
+}
 
 // Posts the demand that's waiting in a packed page's groups before `end`.
 pub fn Queue.post_links(edit self, edit links: Links, end: Size) {
+  proved require links.is_packed and links.waits_beyond(end, @delivered())
+  claim @delivered() == (old self).delivered() and links.first_unposted == end
+  claim every part: Part {
+    @posted(part) == (old self).posted(part) + (old links).waiting(end, part)
+  }
+
+  spec size = @outbox.size
   links.post_before(end, edit @outbox)
+  @history = proof_only(History { ..@history, demands: @history.demands + @outbox[size..] })
 }
 
 pub inline fn Queue.send_if_full(edit self, edit worker: Worker) {
+  claim identical(@history, old @history)
+
   if @outbox.size >= @parcel_size { @send(edit worker) }
 }
 
 // Takes a page that the sweep has been through, and posts the demand that's left in its links.
 pub fn Queue.post_page(edit self, take page: Page) {
+  proved require page.links.waits_beyond(page.links.groups, @delivered())
+  claim @delivered() == (old self).delivered()
+  claim every part: Part {
+    @posted(part)
+      == (old self).posted(part) + (old page).links.waiting((old page).links.groups, part)
+  }
+
   if not page.links.is_packed { return Shared.recycle_page(page) }
+  @history = proof_only(History { ..@history, pages: @history.pages + [page.links] })
   @add_runs(Shared.post(Parcel { floor: page.links.lowest_component, load: :links(page) }))
 }
 
 // Moves all the demand for the span that has just been opened to its totals.
 pub fn Queue.deliver(edit self, edit totals: Totals, edit worker: Worker) {
-  claim totals.last_collected == old totals.last_collected
+  claim has_only_added(old totals, totals)
+  claim identical(@history, History { ..old @history, delivered: totals.end })
 
+  @history = proof_only(History { ..@history, delivered: totals.end })
   @send(edit worker)
   Shared.request(totals.end)
 
@@ -73,7 +119,7 @@ fn Queue.add_runs(edit self, take runs: List<Run>) {
 }
 
 simd fn add_bucket(bucket: Bucket, edit totals: Totals) {
-  claim totals.last_collected == old totals.last_collected
+  claim has_only_added(old totals, totals)
 
   for index, block in bucket.blocks {
     if bucket.blocks.get(index + 1) is some(next) { fetch(next) }

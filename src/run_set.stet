@@ -3,7 +3,7 @@ import ./budget { Budget }
 import ./demand { Demand, window_end, window_start }
 import ./radix_heap { RadixHeap }
 import ./runs { Run, RunWriter, max_far_blocks }
-import ./totals { Totals }
+import ./totals { Totals, has_only_added }
 
 // A merge gathers each window's demand from all its runs, unless it takes more blocks than this.
 const merge_blocks = 64
@@ -44,7 +44,7 @@ pub fn RunSet.add(edit self, take run: Run) {
 // Adds the demand for the span that has just been opened to its totals. A sparse segment may reach
 // beyond the span, and the rest of its demand is passed to `post_again`.
 pub simd fn RunSet.deliver(edit self, edit totals: Totals, edit post_again: List<Demand>) {
-  claim totals.last_collected == old totals.last_collected
+  claim has_only_added(old totals, totals)
 
   for edit each in @runs {
     while not each.run.is_finished() and each.run.floor() <= totals.end {

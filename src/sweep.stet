@@ -6,10 +6,11 @@ import ./budget { Budget }
 import ./cursor { Cursor }
 import ./demand { Demand, Part }
 import ./ledger { Batches, Contents, Ledger, Requirement }
+import ./links { earlier_groups_are_kept }
 import ./lots { LotSize, Quantity, order_quantity }
 import ./mistakes { BadLine, BadTotal, Problem }
 import ./queue { Queue }
-import ./totals { Totals }
+import ./totals { Totals, has_only_added, sum_for }
 import ./usual_parts
 import ./workers { Worker }
 
@@ -17,6 +18,11 @@ import ./workers { Worker }
 pub data ComponentsAhead {}
 
 type Sweep { worker: Worker, queue: Queue, totals: Totals = Totals.new() }
+  // The open span's demand has been asked for, so the queue takes no more for a part that's passed.
+  claim @totals.last_collected <= @totals.end and @queue.delivered() == @totals.end
+
+// Grows by just what the sweep posts for `part`, whether that goes to its total or to the queue.
+spec fn Sweep.posted(self, part: Int) -> Int { sum_for(@totals.added, part) + @queue.posted(part) }
 
 // Returns the requirements that the list is to have, in order. Every component that's ahead of its
 // assembly is passed to `report`, so that mending a giant bill doesn't take a run for each.
@@ -42,6 +48,8 @@ pub fn run(
 }
 
 fn Sweep.make_list(edit self, take ledger: Ledger, report: concurrent fn(BadLine)) -> Batches {
+  proved require @totals.end == -1
+
   @post_orders()
   var bill = Cursor.new(:bill)
   @visit_parts(edit bill, edit ledger) catch failure {
@@ -59,6 +67,8 @@ fn Sweep.make_list(edit self, take ledger: Ledger, report: concurrent fn(BadLine
 
 // Orders may come in any order, since the queue sorts them.
 fn Sweep.post_orders(edit self) {
+  proved require @totals.end == -1
+
   var orders = Cursor.new(:orders)
   while orders.has_more(edit @worker, page => Shared.recycle_page(page)) {
     rows = orders.page.rows
@@ -73,8 +83,12 @@ fn Sweep.post_orders(edit self) {
 }
 
 fn Sweep.visit_parts(edit self, edit bill: Cursor, edit ledger: Ledger) {
+  proved require bill.waits_beyond(@totals.end)
+
   var parts = Cursor.new(:parts)
   while parts.has_more(edit @worker, page => Shared.recycle_page(page)) {
+    invariant bill.waits_beyond(@totals.end)
+
     start = parts.position
     usual_parts.visit(edit parts, edit bill, edit @totals, edit ledger)
     if parts.position == start {
@@ -89,6 +103,10 @@ fn Sweep.visit_parts(edit self, edit bill: Cursor, edit ledger: Ledger) {
 
 // This is the plain way to visit a part, which decides about any that the fast path leaves.
 fn Sweep.visit_part(edit self, edit parts: Cursor, edit bill: Cursor, edit ledger: Ledger) {
+  require parts.position < parts.page.rows.size
+  proved require bill.waits_beyond(@totals.end)
+  claim if succeeds { bill.waits_beyond(@totals.end) }
+
   (row, columns) = (parts.position, parts.page.rows.columns)
   (part, stock, previous) = (columns[0][row], columns[1][row], @totals.last_collected)
   if part <= previous { fail parts.mistake(row, :part_out_of_order(part, previous)) }
@@ -99,6 +117,8 @@ fn Sweep.visit_part(edit self, edit parts: Cursor, edit bill: Cursor, edit ledge
   ordered = order_quantity(needed, stock, lot) else fail BadTotal.too_large(part)
   var is_assembly = false
   while @has_group(edit bill) and bill.assembly() <= part {
+    invariant bill.waits_beyond(@totals.end) and @totals.last_collected == part
+
     if bill.assembly() < part { fail misplaced_assembly(bill) }
     @post_group(edit bill, part, ordered)
     is_assembly = true
@@ -110,7 +130,13 @@ fn Sweep.visit_part(edit self, edit parts: Cursor, edit bill: Cursor, edit ledge
 }
 
 fn Sweep.open_span(edit self, parts: [Int], edit bill: Cursor) {
+  proved require bill.waits_beyond(@totals.end) and parts.size > 0 and parts[0] > @totals.end
   claim @totals.last_collected == old @totals.last_collected
+  claim if succeeds { bill.waits_beyond(@totals.end) }
+  claim every part: Part {
+    @queue.posted(part) + bill.waiting(part)
+      == (old self).queue.posted(part) + (old bill).waiting(part)
+  }
 
   @totals.open(parts)
 
@@ -125,7 +151,16 @@ fn Sweep.open_span(edit self, parts: [Int], edit bill: Cursor) {
 
 // Returns false at the end of the bill. A packed page's demand is posted as the sweep leaves it.
 inline fn Sweep.has_group(edit self, edit bill: Cursor) -> Bool {
-  claim @totals.last_collected == old @totals.last_collected
+  proved require bill.waits_beyond(@totals.end)
+  claim identical(@totals, old @totals)
+  claim if succeeds {
+    bill.waits_beyond(@totals.end) and result == (bill.position < bill.page.links.groups)
+  }
+
+  claim every part: Part {
+    @queue.posted(part) + bill.waiting(part)
+      == (old self).queue.posted(part) + (old bill).waiting(part)
+  }
 
   bill.has_more(edit @worker, page => @queue.post_page(page))
 }
@@ -133,12 +168,50 @@ inline fn Sweep.has_group(edit self, edit bill: Cursor) -> Bool {
 // Posts what it takes to make `ordered` of the part, and moves on to the bill's next group. Where
 // it's safe, the demand is left in its links.
 simd fn Sweep.post_group(edit self, edit bill: Cursor, part: Part, ordered: Quantity) {
-  proved require @totals.last_collected == part
-  claim @totals.last_collected == part
+  proved require bill.waits_beyond(@totals.end) and bill.position < bill.page.links.groups
+  proved require @totals.last_collected == part and bill.assembly() == part
+  claim has_only_added(old @totals, @totals)
+  claim if succeeds {
+    bill.position == old bill.position + 1 and bill.waits_beyond(@totals.end)
+  }
 
+  // A group only gets past if no component is ahead of its assembly. Then each component's demand
+  // is posted or left waiting, exactly once.
+  claim if succeeds { (old bill).page.is_in_order(old bill.position) }
+  claim if fails BadLine(_) { not (old bill).page.is_in_order(old bill.position) }
+  claim if succeeds {
+    every component: Part {
+      @posted(component) + bill.waiting(component)
+        == (old self).posted(component)
+          + (old bill).waiting(component)
+          + (old bill).needs(ordered, component)
+    }
+  }
+
+  spec before = bill.page
   (first, end) = bill.page.links.rows_of(bill.position)
   for row in first..end {
+    invariant has_only_added(old @totals, @totals) and bill.position == old bill.position
+    invariant bill.page.input is :bill and identical(bill.page.rows, before.rows)
+    invariant bill.page.links.agrees_with(before.links, bill.position, row)
+    invariant every done in first..row { before.component_at(done) > part }
+    invariant if before.links.is_packed {
+      bill.page.links.rows_wait_beyond(first, row, ordered, @totals.end)
+    }
+
+    invariant every component: Part {
+      @posted(component)
+          + (if before.links.is_packed {
+            bill.page.links.needs(first, row, ordered, component)
+          } else {
+            0
+          })
+        == (old self).posted(component) + before.needs(first, row, ordered, component)
+    }
+
+    spec links = bill.page.links
     (component, per_assembly) = bill.page.link(row)
+    prove component == before.component_at(row) and per_assembly == before.quantity_at(row)
     found = component_demand(part, component, per_assembly, ordered) catch Problem(problem) {
       fail bill.mistake(row, problem)
     }
@@ -149,17 +222,29 @@ simd fn Sweep.post_group(edit self, edit bill: Cursor, part: Part, ordered: Quan
     } else if demand.part <= @totals.end {
       @post(demand)
       bill.page.links.cancel(row)
+      prove every other: Part {
+        bill.page.links.needs(first, row, ordered, other) == links.needs(first, row, ordered, other)
+      }
     }
   }
 
+  spec finished = bill.page.links
   bill.page.links.orders[bill.position] = ordered
+  prove every other: Part {
+    bill.page.links.needs(first, end, ordered, other) == finished.needs(first, end, ordered, other)
+  }
+
+  proof earlier_groups_are_kept(before.links, bill.page.links, bill.position, end)
   bill.position += 1
   @queue.send_if_full(edit @worker)
 }
 
 inline fn Sweep.post(edit self, demand: Demand) {
   proved require demand.part > @totals.last_collected
-  claim @totals.last_collected == old @totals.last_collected
+  claim has_only_added(old @totals, @totals)
+  claim every part: Part {
+    @posted(part) == (old self).posted(part) + if part == demand.part { demand.quantity } else { 0 }
+  }
 
   if demand.part <= @totals.end { @totals.add(demand) } else { @queue.post(demand) }
 }

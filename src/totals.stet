@@ -85,7 +85,7 @@ pub fn Totals.new() -> Totals {
 // come next in the list of parts.
 pub fn Totals.open(edit self, parts: [Int]) {
   claim has_same_history(old self, self)
-  claim if succeeds { @end >= parts[0] }
+  claim if succeeds { @end >= parts[0] } else { @end == old @end }
 
   @close()
   first = window_start(parts[0])
@@ -110,7 +110,7 @@ pub fn Totals.open(edit self, parts: [Int]) {
 // Starts a span that has no parts, and covers all the numbers that are left.
 pub fn Totals.open_rest(edit self) {
   claim has_same_history(old self, self)
-  claim if succeeds { @end == Int.max_value() }
+  claim @end == if succeeds { Int.max_value() } else { old @end }
 
   @close()
   @end = Int.max_value()

@@ -3,10 +3,16 @@
 import ./cursor { Cursor }
 import ./demand { Part }
 import ./ledger { Ledger, Requirement }
+import ./links { earlier_groups_are_kept }
 import ./lots { LotSize, Quantity, order_quantity }
 import ./totals { Totals }
 
 pub fn visit(edit parts: Cursor, edit bill: Cursor, edit totals: Totals, edit ledger: Ledger) {
+  proved require bill.waits_beyond(totals.end)
+  claim totals.end == old totals.end
+    and totals.last_collected <= max(old totals.last_collected, totals.end)
+  claim bill.waits_beyond(totals.end)
+
   room = ledger.make_room()
   if bill.is_over {
     visit_components(edit parts, edit totals, edit ledger, room)
@@ -26,6 +32,11 @@ simd fn visit_with_bill(
   edit ledger: Ledger,
   room: Int,
 ) {
+  proved require bill.waits_beyond(totals.end) and bill.position < bill.page.links.groups
+  claim totals.end == old totals.end
+    and totals.last_collected <= max(old totals.last_collected, totals.end)
+  claim bill.waits_beyond(totals.end)
+
   edit links = bill.page.links
   edit orders = links.orders[..links.groups]
   (assemblies, max_order) = (links.assemblies[..links.groups], Int.max_value() / links.most_each)
@@ -35,6 +46,14 @@ simd fn visit_with_bill(
   can_wait = links.is_packed and links.lowest_component > totals.end
   limit = assemblies[if can_wait { assemblies.size - 1 } else { group }] - 1
   visit_through(limit, room, edit parts, edit totals, edit ledger, (part, ordered) => {
+    invariant old bill.position <= group < assemblies.size
+      and (can_wait or group == old bill.position)
+    invariant every earlier in 0..old bill.position {
+      orders[earlier] == (old bill).page.links.order_of(earlier)
+    }
+
+    invariant every passed in old bill.position..group { orders[passed] <= max_order }
+
     if assemblies[group] < part or ordered > max_order { return none }
 
     // Which parts are assemblies is hard to predict, so the order is stored anyway.
@@ -45,6 +64,7 @@ simd fn visit_with_bill(
   })
 
   bill.position = group
+  proof earlier_groups_are_kept((old bill).page.links, bill.page.links, old bill.position, 0)
 }
 
 // Visits at most `room` parts, up to `limit`. `take_rows` returns whether a part is an assembly, or

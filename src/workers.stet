@@ -44,8 +44,11 @@ pub fn Worker.help(edit self) {
 }
 
 pub fn Worker.next_page(edit self, input: Input) -> Page {
+  claim if succeeds { result.input == input and result.links.first_unposted == 0 }
+
   next = @work_until(input, () => Shared.take_page(input))
   if next.failure is some(error) { fail error }
+  if next.input != input or next.links.first_unposted > 0 { panic("the page isn't a new one") }
   next
 }
 
