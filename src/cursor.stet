@@ -36,7 +36,9 @@ pub inline fn Cursor.assembly(self) -> Int { @page.links.assemblies[@position] }
 
 // Whether this is in the bill, and all the demand that's waiting in it is for parts beyond `limit`.
 pub spec fn Cursor.waits_beyond(self, limit: Int) -> Bool {
-  @page.input is :bill and @page.links.waits_beyond(@position, limit)
+  @page.input is :bill
+    and (not @is_over or @page.links.groups == 0)
+    and @page.links.waits_beyond(@position, limit)
 }
 
 // The demand for `part` that's waiting in the groups of the bill that have been passed.

@@ -36,18 +36,48 @@ pub type Ledger {
   buffer: List<u8> = [],
   file: io.File? = none,
   written: Int = 0,
+  pub readonly given: ProofOnly<List<Requirement>> = proof_only([]),
+}
+
+// Whether the list is to have the requirement.
+spec fn Requirement.belongs_in(self, contents: Contents) -> Bool {
+  match contents {
+    :purchases => not @is_assembly and @ordered > 0
+    :every_need => @needed > 0
+  }
+}
+
+// Whether a row of the columns has the requirement.
+spec fn Ledger.holds(self, row: Int, requirement: Requirement) -> Bool {
+  columns = @columns.value
+  0 <= row < batch_rows
+    and columns[0][row] == requirement.part
+    and columns[1][row] == requirement.needed
+    and columns[2][row] == requirement.stock
+    and columns[3][row] / 2 == requirement.ordered
+    and (columns[3][row] % 2 == 1) == requirement.is_assembly
 }
 
 pub fn Ledger.new(contents: Contents, folder: Path) -> Ledger { Ledger { contents, folder } }
 
 // Returns how many requirements can be added before this has to be called again.
 pub inline fn Ledger.make_room(edit self) -> Int {
+  claim @given == old @given
+
   if @rows == batch_rows { @end_batch() }
   batch_rows - @rows
 }
 
 // Adds the requirement if the list is to have it. That's hard to predict, so it's stored anyway.
 pub inline fn Ledger.add(edit self, requirement: Requirement) {
+  claim @given == old @given + [requirement]
+  claim @rows == old @rows + Int(requirement.belongs_in(@contents))
+    and @holds(old @rows, requirement)
+  claim every column in 0..4 {
+    @columns.value[column][..old @rows] == (old @columns).value[column][..old @rows]
+  }
+
+  @given = proof_only(@given + [requirement])
   Requirement { part, needed, stock, ordered, is_assembly } = requirement
   edit columns = @columns.value
   columns[0][@rows] = u64(part)

@@ -5,6 +5,15 @@ must not panic
 pub type Quantity = Int where it >= 0
 pub type LotSize = Int where it >= 1
 
+// Whether `ordered` is whole lots that cover the shortage, and one lot fewer wouldn't.
+pub spec fn is_smallest_order(ordered: Int, needed: Int, stock: Int, lot: Int) -> Bool {
+  lot >= 1
+    and ordered >= 0
+    and ordered % lot == 0
+    and stock + ordered >= needed
+    and (ordered == 0 or stock + ordered - lot < needed)
+}
+
 // Returns how many to buy or make, or none if that's more than a Quantity can hold.
 pub fn order_quantity(needed: Quantity, stock: Quantity, lot: LotSize) -> Quantity? {
   // The order is whole lots, it covers the shortage, and no smaller number of lots would.
@@ -14,6 +23,8 @@ pub fn order_quantity(needed: Quantity, stock: Quantity, lot: LotSize) -> Quanti
       if stock + count * lot >= needed { ordered <= count * lot }
     }
   }
+
+  claim if result is some(ordered) { is_smallest_order(ordered, needed, stock, lot) }
 
   // Nothing is bought that stock could supply, and a whole lot is never left over.
   claim if stock >= needed { result == 0 }

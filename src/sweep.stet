@@ -12,6 +12,7 @@ import ./mistakes { BadLine, BadTotal, Problem }
 import ./queue { Queue }
 import ./totals { Totals, has_only_added, sum_for }
 import ./usual_parts
+import ./visits { has_visited, lists_collected }
 import ./workers { Worker }
 
 // The failure of a sweep that has reported components that are ahead of their assemblies.
@@ -48,7 +49,18 @@ pub fn run(
 }
 
 fn Sweep.make_list(edit self, take ledger: Ledger, report: concurrent fn(BadLine)) -> Batches {
-  proved require @totals.end == -1
+  proved require @totals.end == -1 and lists_collected(ledger, @totals)
+
+  // The list is made from one requirement for each part that has any demand, in rising order.
+  claim if succeeds {
+    last Ledger.finish(finished) returned _ and lists_collected(finished, @totals)
+  }
+
+  claim if succeeds {
+    every part: Part {
+      @totals.collected.has(part) or sum_for(@totals.added, part) == 0
+    }
+  }
 
   @post_orders()
   var bill = Cursor.new(:bill)
@@ -68,6 +80,7 @@ fn Sweep.make_list(edit self, take ledger: Ledger, report: concurrent fn(BadLine
 // Orders may come in any order, since the queue sorts them.
 fn Sweep.post_orders(edit self) {
   proved require @totals.end == -1
+  claim identical(@totals, old @totals)
 
   var orders = Cursor.new(:orders)
   while orders.has_more(edit @worker, page => Shared.recycle_page(page)) {
@@ -83,11 +96,17 @@ fn Sweep.post_orders(edit self) {
 }
 
 fn Sweep.visit_parts(edit self, edit bill: Cursor, edit ledger: Ledger) {
-  proved require bill.waits_beyond(@totals.end)
+  proved require bill.waits_beyond(@totals.end) and lists_collected(ledger, @totals)
+  claim if succeeds { lists_collected(ledger, @totals) }
+
+  // The whole bill has been passed, and none of its demand is still waiting.
+  claim if succeeds {
+    bill.is_over and every part: Part { bill.waiting(part) == 0 }
+  }
 
   var parts = Cursor.new(:parts)
   while parts.has_more(edit @worker, page => Shared.recycle_page(page)) {
-    invariant bill.waits_beyond(@totals.end)
+    invariant bill.waits_beyond(@totals.end) and lists_collected(ledger, @totals)
 
     start = parts.position
     usual_parts.visit(edit parts, edit bill, edit @totals, edit ledger)
@@ -105,7 +124,25 @@ fn Sweep.visit_parts(edit self, edit bill: Cursor, edit ledger: Ledger) {
 fn Sweep.visit_part(edit self, edit parts: Cursor, edit bill: Cursor, edit ledger: Ledger) {
   require parts.position < parts.page.rows.size
   proved require bill.waits_beyond(@totals.end)
-  claim if succeeds { bill.waits_beyond(@totals.end) }
+  claim if succeeds {
+    bill.waits_beyond(@totals.end) and parts.position == old parts.position + 1
+  }
+
+  claim if succeeds {
+    has_visited(parts.page.rows, old parts.position, parts.position, @totals, old ledger, ledger)
+  }
+
+  claim if succeeds and lists_collected(old ledger, old @totals) {
+    lists_collected(ledger, @totals)
+  }
+
+  // The part is an assembly if it has any groups, and they're given the order that's in the list.
+  claim if succeeds and ledger.given.last() is some(listed) {
+    listed.is_assembly == (Sweep.post_group called)
+      and every Sweep.post_group(_, _, assembly, order) returned _ {
+        assembly == listed.part and order == listed.ordered
+      }
+  }
 
   (row, columns) = (parts.position, parts.page.rows.columns)
   (part, stock, previous) = (columns[0][row], columns[1][row], @totals.last_collected)
@@ -118,6 +155,11 @@ fn Sweep.visit_part(edit self, edit parts: Cursor, edit bill: Cursor, edit ledge
   var is_assembly = false
   while @has_group(edit bill) and bill.assembly() <= part {
     invariant bill.waits_beyond(@totals.end) and @totals.last_collected == part
+    invariant @totals.collected == old @totals.collected + [part]
+    invariant sum_for(@totals.added, part) == needed and is_assembly == (Sweep.post_group called)
+    invariant every Sweep.post_group(_, _, assembly, order) returned _ {
+      assembly == part and order == ordered
+    }
 
     if bill.assembly() < part { fail misplaced_assembly(bill) }
     @post_group(edit bill, part, ordered)
@@ -132,6 +174,7 @@ fn Sweep.visit_part(edit self, edit parts: Cursor, edit bill: Cursor, edit ledge
 fn Sweep.open_span(edit self, parts: [Int], edit bill: Cursor) {
   proved require bill.waits_beyond(@totals.end) and parts.size > 0 and parts[0] > @totals.end
   claim @totals.last_collected == old @totals.last_collected
+    and @totals.collected == old @totals.collected
   claim if succeeds { bill.waits_beyond(@totals.end) }
   claim every part: Part {
     @queue.posted(part) + bill.waiting(part)
@@ -153,6 +196,7 @@ fn Sweep.open_span(edit self, parts: [Int], edit bill: Cursor) {
 inline fn Sweep.has_group(edit self, edit bill: Cursor) -> Bool {
   proved require bill.waits_beyond(@totals.end)
   claim identical(@totals, old @totals)
+  claim if succeeds and not result { bill.is_over and bill.page.links.groups == 0 }
   claim if succeeds {
     bill.waits_beyond(@totals.end) and result == (bill.position < bill.page.links.groups)
   }
@@ -171,6 +215,7 @@ simd fn Sweep.post_group(edit self, edit bill: Cursor, part: Part, ordered: Quan
   proved require bill.waits_beyond(@totals.end) and bill.position < bill.page.links.groups
   proved require @totals.last_collected == part and bill.assembly() == part
   claim has_only_added(old @totals, @totals)
+  claim sum_for(@totals.added, part) == sum_for(old @totals.added, part)
   claim if succeeds {
     bill.position == old bill.position + 1 and bill.waits_beyond(@totals.end)
   }
@@ -192,6 +237,7 @@ simd fn Sweep.post_group(edit self, edit bill: Cursor, part: Part, ordered: Quan
   (first, end) = bill.page.links.rows_of(bill.position)
   for row in first..end {
     invariant has_only_added(old @totals, @totals) and bill.position == old bill.position
+    invariant sum_for(@totals.added, part) == sum_for(old @totals.added, part)
     invariant bill.page.input is :bill and identical(bill.page.rows, before.rows)
     invariant bill.page.links.agrees_with(before.links, bill.position, row)
     invariant every done in first..row { before.component_at(done) > part }

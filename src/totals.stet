@@ -11,7 +11,7 @@ import ./demand {
   Demand, Entry, Part, entry_quantity, entry_slot, is_scaled, quantity_of, slot_of, unpack,
   window_end, window_size, window_start,
 }
-import ./directory { Directory }
+import ./directory { Directory, is_rising }
 import ./lots { Quantity }
 import ./mistakes { BadTotal }
 
@@ -30,7 +30,7 @@ pub type Totals {
   pub readonly added: ProofOnly<List<Addition>> = proof_only([]),
   pub readonly collected: ProofOnly<List<Int>> = proof_only([]),
 }
-  claim every part in @collected { part <= @last_collected }
+  claim is_rising(@collected) and every part in @collected { part <= @last_collected }
   claim @sums.size == window_size
   claim if @window is some(start) { start % window_size == 0 and @end == start + window_size - 1 }
   claim if @window is none {
@@ -76,7 +76,7 @@ pub spec fn has_same_history(before: Totals, after: Totals) -> Bool {
 }
 
 pub fn Totals.new() -> Totals {
-  claim result.last_collected == -1 and result.end == -1
+  claim result.last_collected == -1 and result.end == -1 and result.collected.size == 0
 
   Totals {}
 }
@@ -248,6 +248,16 @@ inline fn collect_rising(
   slot_for: fn(Int, Part) -> Int?,
   accept: fn(Int, Part, Quantity) -> Bool,
 ) -> Int {
+  // No two parts have the same slot.
+  proved require every later in 0..parts.size {
+    every earlier in 0..later {
+      if 0 <= parts[earlier] < parts[later] <= limit
+          and slot_for(earlier, parts[earlier]) is some(slot) {
+        slot_for(later, parts[later]) != slot
+      }
+    }
+  }
+
   claim 0 <= result <= parts.size
   claim last_collected == if result == 0 { old last_collected } else { parts[result - 1] }
   claim every index in 0..result {
@@ -255,6 +265,15 @@ inline fn collect_rising(
   }
 
   for index, part in parts {
+    // The sums that are still to be offered are as they were.
+    invariant last_collected >= old last_collected
+    invariant every later in index..parts.size {
+      if max(last_collected, -1) < parts[later] <= limit
+          and slot_for(later, parts[later]) is some(ahead) {
+        sums.get(ahead) == (old sums).get(ahead)
+      }
+    }
+
     if part <= last_collected or part > limit { return index }
     slot = slot_for(index, part) else return index
     if not accept(index, part, sums[slot]) { return index }

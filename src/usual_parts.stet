@@ -6,12 +6,18 @@ import ./ledger { Ledger, Requirement }
 import ./links { earlier_groups_are_kept }
 import ./lots { LotSize, Quantity, order_quantity }
 import ./totals { Totals }
+import ./visits { has_passed_groups, has_visited, lists_collected, new_assemblies }
 
 pub fn visit(edit parts: Cursor, edit bill: Cursor, edit totals: Totals, edit ledger: Ledger) {
   proved require bill.waits_beyond(totals.end)
   claim totals.end == old totals.end
     and totals.last_collected <= max(old totals.last_collected, totals.end)
   claim bill.waits_beyond(totals.end)
+  claim has_visited(parts.page.rows, old parts.position, parts.position, totals, old ledger, ledger)
+  claim totals.added == old totals.added
+  claim if lists_collected(old ledger, old totals) { lists_collected(ledger, totals) }
+  claim has_passed_groups(bill, old bill.position, new_assemblies(old ledger, ledger))
+  claim bill.page.links.agrees_with((old bill).page.links, old bill.position, 0)
 
   room = ledger.make_room()
   if bill.is_over {
@@ -22,7 +28,18 @@ pub fn visit(edit parts: Cursor, edit bill: Cursor, edit totals: Totals, edit le
 }
 
 simd fn visit_components(edit parts: Cursor, edit totals: Totals, edit ledger: Ledger, room: Int) {
-  visit_through(Int.max_value(), room, edit parts, edit totals, edit ledger, (_, _) => false)
+  claim has_visited(parts.page.rows, old parts.position, parts.position, totals, old ledger, ledger)
+  claim totals.added == old totals.added
+  claim if lists_collected(old ledger, old totals) { lists_collected(ledger, totals) }
+  claim new_assemblies(old ledger, ledger).size == 0
+
+  visit_through(Int.max_value(), room, edit parts, edit totals, edit ledger, (_, _) => {
+    invariant every at in old ledger.given.size..ledger.given.size {
+      not ledger.given[at].is_assembly
+    }
+
+    false
+  })
 }
 
 simd fn visit_with_bill(
@@ -36,6 +53,11 @@ simd fn visit_with_bill(
   claim totals.end == old totals.end
     and totals.last_collected <= max(old totals.last_collected, totals.end)
   claim bill.waits_beyond(totals.end)
+  claim has_visited(parts.page.rows, old parts.position, parts.position, totals, old ledger, ledger)
+  claim totals.added == old totals.added
+  claim if lists_collected(old ledger, old totals) { lists_collected(ledger, totals) }
+  claim has_passed_groups(bill, old bill.position, new_assemblies(old ledger, ledger))
+  claim bill.page.links.agrees_with((old bill).page.links, old bill.position, 0)
 
   edit links = bill.page.links
   edit orders = links.orders[..links.groups]
@@ -53,6 +75,11 @@ simd fn visit_with_bill(
     }
 
     invariant every passed in old bill.position..group { orders[passed] <= max_order }
+    invariant new_assemblies(old ledger, ledger).size == group - old bill.position
+    invariant every index, made in new_assemblies(old ledger, ledger) {
+      assemblies[old bill.position + index] == made.part
+        and orders[old bill.position + index] == made.ordered
+    }
 
     if assemblies[group] < part or ordered > max_order { return none }
 
@@ -77,10 +104,15 @@ inline fn visit_through(
   edit ledger: Ledger,
   take_rows: fn(Part, Quantity) -> Bool?,
 ) {
+  spec rows = parts.page.rows
+  spec totals_before = totals
+  spec ledger_before = ledger
   (start, columns) = (parts.position, parts.page.rows.columns)
   end = min(start + room, parts.page.rows.size)
   (stocks, lot_sizes) = (columns[1][start..end], columns[2][start..end])
   parts.position += totals.collect_while(columns[0][start..end], limit, (row, part, needed) => {
+    invariant has_visited(rows, start, start + row, totals_before, ledger_before, ledger)
+
     stock = stocks[row]
     lot = LotSize.of(lot_sizes[row]) else return false
     ordered = order_quantity(needed, stock, lot) else return false
