@@ -4,6 +4,7 @@
 import io
 import tasks
 import ./budget { Budget }
+import ./checksum { Checksum }
 import ./demand { Demand, Part }
 import ./feed { Feed }
 import ./intake { Delivery, Intake, Load, Loan, Parcel }
@@ -27,6 +28,7 @@ pub port type Board {
   outboxes: List<List<Demand>>,
   changed: tasks.Notify,
   finished_runs: List<Run> = [],
+  from_pages: Checksum = Checksum.new(),  // of the demand that has been pushed from links
   changes: Int = 0,
   has_sleepers: Bool = false,
   spiller: Int = 0,  // the worker that's writing a run, or else 0
@@ -116,7 +118,8 @@ pub fn Board.post(edit self, take parcel: Parcel) -> List<Run> {
 
 pub fn Board.take_blocks(edit self) -> List<Block> { @intake.take_blocks() }
 
-pub fn Board.end_push(edit self, take loan: Loan, take used: Load) {
+pub fn Board.end_push(edit self, take loan: Loan, take used: Load, from_page: Checksum) {
+  @from_pages = @from_pages.plus(from_page)
   @intake.end_push(loan)
   match take used {
     :demands(emptied) => @outboxes.push(emptied)
@@ -125,6 +128,8 @@ pub fn Board.end_push(edit self, take loan: Loan, take used: Load) {
 
   @announce()
 }
+
+pub fn Board.pages_checksum(self) -> Checksum { @from_pages }
 
 pub fn Board.take_spill_blocks(edit self) -> List<Block> { @intake.take_spill_blocks() }
 

@@ -5,6 +5,7 @@
 // batch's header has its first part, its number of rows and the width of each column.
 import file_changes
 import io
+import ./checksum { Checksum }
 import ./demand { Part }
 import ./lots { Quantity }
 import ./packing { Width, reach }
@@ -30,6 +31,7 @@ pub table Contents | header: Str {
 
 pub type Ledger {
   pub readonly contents: Contents,
+  pub readonly needed: Checksum = Checksum.new(),  // of all the requirements, listed or not
   folder: Path,
   columns: Box<[[u64; batch_rows]; 4]> = Box.of([[0; batch_rows]; 4]),
   rows: Size = 0,  // in the columns
@@ -79,6 +81,7 @@ pub inline fn Ledger.add(edit self, requirement: Requirement) {
 
   @given = proof_only(@given + [requirement])
   Requirement { part, needed, stock, ordered, is_assembly } = requirement
+  @needed.add(part, needed)
   edit columns = @columns.value
   columns[0][@rows] = u64(part)
   columns[1][@rows] = u64(needed)

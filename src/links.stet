@@ -4,6 +4,7 @@
 // are ordered. The rows themselves are packed as links of 32-bit numbers, which go on to the heap.
 import masks
 import ./buffers { fit }
+import ./checksum { Checksum, term }
 import ./columns { Table }
 import ./demand {
   Demand, Entry, Part, is_scaled, entry_quantity, entry_slot, total_for, max_entry_quantity,
@@ -417,31 +418,34 @@ pub fn Links.post_before(edit self, end: Size, edit demands: List<Demand>) {
   @first_unposted = end
 }
 
-// Pushes all the demand that hasn't been posted. `entries` is scratch space.
+// Pushes all the demand that hasn't been posted, and returns its checksum. `entries` is scratch
+// space.
 pub fn Links.push_to(
   edit self,
   edit heap: RadixHeap,
   edit entries: List<Entry>,
   more_blocks: fn() -> List<Block>,
-) {
+) -> Checksum {
   require @is_packed and @first_unposted <= @groups
 
-  if not @make_entries(edit entries) {
+  made = @make_entries(edit entries) else {
     var demands = List<Demand>()
     @post_before(@groups, edit demands)
     for demand in demands { heap.push_supplied(demand, more_blocks) }
-    return
+    return checksum.of_demands(demands)
   }
 
   (first, end): (Int, Int) = (@starts[@first_unposted], @starts[@groups])
   heap.push_entries(@base, @distances[first..end], entries[first..end], more_blocks)
+  made
 }
 
-// Gives each row that hasn't been posted an entry, unless one might be too large for that.
-fn Links.make_entries(self, edit entries: List<Entry>) -> Bool {
+// Gives each row that hasn't been posted an entry, and returns their checksum. It's none if one
+// might be too large for that.
+fn Links.make_entries(self, edit entries: List<Entry>) -> Checksum? {
   proved require @is_packed and @first_unposted <= @groups
-  claim if result { @start_of(@groups) <= entries.size }
-  claim if result {
+  claim if result is not none { @start_of(@groups) <= entries.size }
+  claim if result is not none {
     every group in @first_unposted..@groups {
       every row in @start_of(group)..@start_of(group + 1) {
         entries[row] < is_scaled
@@ -452,9 +456,9 @@ fn Links.make_entries(self, edit entries: List<Entry>) -> Bool {
   }
 
   most = @spread_orders(edit entries)
-  if most > u64(max_entry_quantity / @most_each) { return false }
+  if most > u64(max_entry_quantity / @most_each) { return none }
   (first, end): (Int, Int) = (@starts[@first_unposted], @starts[@groups])
-  multiply(@distances[first..end], @quantities[first..end], edit entries[first..end])
+  made = multiply(@base, @distances[first..end], @quantities[first..end], edit entries[first..end])
   prove every group in @first_unposted..@groups {
     every row in @start_of(group)..@start_of(group + 1) {
       entries[row] == entry_of(u64(@order_of(group)), @distances[row], @quantities[row])
@@ -467,7 +471,7 @@ fn Links.make_entries(self, edit entries: List<Entry>) -> Bool {
     }
   }
 
-  true
+  made
 }
 
 // Copies each group's order to its rows, and returns a number that none of them is above.
@@ -512,11 +516,17 @@ spec fn Links.is_spread(self, group: Int, rows: [u64]) -> Bool {
 }
 
 // Turns each row's order into its entry. The caller has checked that the products fit.
-simd fn multiply(distances: [u32], quantities: [u32], edit entries: [Entry]) {
+simd fn multiply(
+  base: Part,
+  distances: [u32],
+  quantities: [u32],
+  edit entries: [Entry],
+) -> Checksum {
   require distances.size == entries.size, quantities.size == entries.size
   claim are_multiplied(distances, quantities, old entries, entries, entries.size)
 
   whole = entries.size / lanes * lanes
+  var sums = [u64(0); lanes]
   for step in 0..whole / lanes {
     invariant are_multiplied(distances, quantities, old entries, entries, step * lanes)
 
@@ -527,13 +537,19 @@ simd fn multiply(distances: [u32], quantities: [u32], edit entries: [Entry]) {
     }
 
     for k in 0..lanes { entries[row + k] = made[k] }
+    for k in 0..lanes {
+      sums[k] = sums[k] +% term(u64(base) +% distances[row + k], made[k] >> window_bits)
+    }
   }
 
   for row in whole..entries.size {
     invariant are_multiplied(distances, quantities, old entries, entries, row)
 
     entries[row] = entry_of(entries[row], distances[row], quantities[row])
+    sums[0] = sums[0] +% term(u64(base) +% distances[row], entries[row] >> window_bits)
   }
+
+  checksum.of_sums(sums)
 }
 
 // Whether just the first `count` orders have been turned into entries.

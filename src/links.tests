@@ -49,20 +49,21 @@ test "a row's demand is exact on both sides of what an entry can hold" {
   for order in [0, 1, most - 1, most, most + 1, Int.max_value() / quantity] {
     var found = read_links(12, 1 << 30, quantity), heap = RadixHeap.new(2), entries = List<Entry>()
     (found.orders[0], found.orders[1]) = (5, order)
-    found.push_to(edit heap, edit entries, () => [])
+    pushed_sum = found.push_to(edit heap, edit entries, () => [])
 
-    var pushed = PlainQueue {}, expected = PlainQueue {}
+    var pushed = PlainQueue {}, expected = PlainQueue {}, expected_sum = Checksum.new()
     while heap.pop_through(Int.max_value(), 9, () => []) is some(bucket) {
       pushed.push_bucket(bucket)
     }
 
     for row in 0..16 {
       wanted = found.quantity(row) * if row < 9 { 5 } else { order }
+      expected_sum.add(found.component(row), wanted)
       if wanted > 0 {
         expected.push(Demand { part: found.component(row), quantity: wanted })
       }
     }
 
-    expect pushed.totals == expected.totals
+    expect pushed.totals == expected.totals and pushed_sum == expected_sum
   }
 }

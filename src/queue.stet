@@ -4,6 +4,7 @@
 // intake.stet). The sorted runs come back here, where the sweep reads them.
 import ./board { Shared }
 import ./budget { Budget }
+import ./checksum { Checksum }
 import ./demand { Demand, Part, total_for }
 import ./intake { Delivery, Parcel }
 import ./links { Links }
@@ -20,6 +21,7 @@ pub type Queue {
   parcel_size: Int,
   runs: RunSet,
   outbox: List<Demand> = [],
+  checksum: Checksum = Checksum.new(),  // of what has been posted, apart from whole pages
   pub readonly history: ProofOnly<History> =
     proof_only(History { demands: [], pages: [], delivered: -1 }),
 }
@@ -47,6 +49,7 @@ pub inline fn Queue.post(edit self, demand: Demand) {
   claim identical(@history, History { ..old @history, demands: old @history.demands + [demand] })
 
   @outbox.push(demand)
+  @checksum.add(demand.part, demand.quantity)
   @history = proof_only(History { ..@history, demands: @history.demands + [demand] })
 }
 
@@ -58,8 +61,9 @@ pub fn Queue.post_links(edit self, edit links: Links, end: Size) {
     @posted(part) == (old self).posted(part) + (old links).waiting(end, part)
   }
 
-  spec size = @outbox.size
+  size = @outbox.size
   links.post_before(end, edit @outbox)
+  @checksum = @checksum.plus(checksum.of_demands(@outbox[size..]))
   @history = proof_only(History { ..@history, demands: @history.demands + @outbox[size..] })
 }
 
@@ -106,6 +110,9 @@ pub fn Queue.deliver(edit self, edit totals: Totals, edit worker: Worker) {
   @runs.deliver(edit totals, edit @outbox)
   Shared.end_delivery(emptied, @runs.take_finished())
 }
+
+// Returns the checksum of all that has been posted, once it has all been delivered.
+pub fn Queue.posted_checksum(self) -> Checksum { @checksum.plus(Shared.pages_checksum()) }
 
 fn Queue.send(edit self, edit worker: Worker) {
   floor = @outbox.min_by(demand => demand.part)?.part else return

@@ -3,6 +3,7 @@ import cores
 import tasks
 import ./board { Board, Shared, Sources }
 import ./budget { Budget }
+import ./checksum { Checksum }
 import ./cursor { Cursor }
 import ./demand { Demand, Part }
 import ./ledger { Batches, Contents, Ledger, Requirement }
@@ -18,7 +19,12 @@ import ./workers { Worker }
 // The failure of a sweep that has reported components that are ahead of their assemblies.
 pub data ComponentsAhead {}
 
-type Sweep { worker: Worker, queue: Queue, totals: Totals = Totals.new() }
+type Sweep {
+  worker: Worker,
+  queue: Queue,
+  totals: Totals = Totals.new(),
+  unqueued: Checksum = Checksum.new(),  // of the demand that has gone straight to the totals
+}
   // The open span's demand has been asked for, so the queue takes no more for a part that's passed.
   claim @totals.last_collected <= @totals.end and @queue.delivered() == @totals.end
 
@@ -74,6 +80,10 @@ fn Sweep.make_list(edit self, take ledger: Ledger, report: concurrent fn(BadLine
   @totals.open_rest()
   @queue.deliver(edit @totals, edit @worker)
   @totals.close()
+  if ledger.needed != @unqueued.plus(@queue.posted_checksum()) {
+    panic("the demand that was collected isn't what was posted")
+  }
+
   ledger.finish()
 }
 
@@ -292,7 +302,9 @@ inline fn Sweep.post(edit self, demand: Demand) {
     @posted(part) == (old self).posted(part) + if part == demand.part { demand.quantity } else { 0 }
   }
 
-  if demand.part <= @totals.end { @totals.add(demand) } else { @queue.post(demand) }
+  if demand.part > @totals.end { return @queue.post(demand) }
+  @totals.add(demand)
+  @unqueued.add(demand.part, demand.quantity)
 }
 
 // Returns the demand that one row of the bill creates, when `ordered` of its assembly are made.

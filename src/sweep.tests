@@ -1,7 +1,9 @@
 import io
 import random
+import sim
 import system { FakeDisk }
 import ./budget { WorkerCount }
+import ./intake { Parcel }
 import ./mistakes { Input }
 import ./source { Source }
 import ./plain_sweep { Files, Outcome, plain_outcome, random_files }
@@ -313,4 +315,32 @@ test "files are read and written only from front to back" {
   run_files = writes.count(write => write.0 == 0)
   expect run_files > 10 and reads.size > 2 * run_files
   expect is_sequential(writes, run_files) and is_sequential(reads, run_files + 3)
+}
+
+test "there's no list if the queue gives back anything but what was posted" {
+  strays: List<Demand> = each([], [Demand { part: 2, quantity: 1 }])
+  sim.allow_panics(strays.size)
+  _ = open_files(Files { parts: "1,0,1 2,0,1", bill: "1,2,3", orders: "1,5" })
+  is_listed = tasks.isolated(() => {
+    (budget, changed) = (small_budget(100), tasks.Notify.new())
+    sources = Sources {
+      parts: source.open(:parts, "parts"),
+      bill: source.open(:bill, "bill"),
+      orders: source.open(:orders, "orders"),
+    }
+
+    with Shared = Board.new(sources, budget, changed) {
+      _ = Shared.post(Parcel { floor: 0, load: :demands(strays) })
+      var sweep = Sweep {
+        worker: Worker.new(0, budget, "/tmp", changed),
+        queue: Queue.new("/tmp", budget),
+      }
+
+      sweep.make_list(Ledger.new(:purchases, "/tmp"), _ => {}).size > 0
+    }
+  }) catch tasks.StopReport(_) {
+    false
+  }
+
+  expect is_listed == strays.is_empty()
 }
