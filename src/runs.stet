@@ -37,6 +37,15 @@ fn Header.store(self, edit bytes: [u8]) {
   bytes.store_le16(14, u16(@quantity_width else 0))
 }
 
+// This is here for its claim: a header reads back as it was written.
+pub fn header_reads_back(header: Header) -> Bool {
+  claim result
+
+  var bytes = [u8(0); header_bytes]
+  header.store(edit bytes)
+  Header.load(bytes) == header
+}
+
 fn Header.load(bytes: [u8]) -> Header {
   Header {
     floor: Int(bytes.load_le64(0)),
@@ -112,6 +121,10 @@ pub fn RunWriter.finish(take self) -> Run {
 fn RunWriter.add_dense(edit self, window: Part, blocks: [Block], enough: Int) {
   var first = 0, bits = u64(0), count = 0
   for index, block in blocks {
+    invariant 0 <= first <= index and every gathered in first..index {
+      every word in blocks[gathered] { word <= bits }
+    }
+
     if blocks.get(index + 1) is some(next) { fetch(next) }
     bits |= packing.union(block)
     count += block.size
