@@ -9,6 +9,7 @@
 import ./demand {
   Demand, Entry, Part, for_each_entry, unpack, window_bits, window_size, window_start,
 }
+import ./index_set { IndexSet }
 import ./shelves { Shelves }
 
 const region_bits = 27
@@ -42,7 +43,7 @@ pub type RadixHeap {
   open_blocks: List<Block> = List.filled(near_buckets + far_buckets, []),
   full_blocks: Shelves = Shelves.new(near_buckets + far_buckets),
   far_floors: List<Part> = List.filled(far_buckets, Int.max_value()),
-  used: IndexSet = IndexSet {},
+  used: IndexSet = IndexSet.new(),
 }
 
 pub fn RadixHeap.new(block_size: BlockSize) -> RadixHeap { RadixHeap { block_size } }
@@ -269,30 +270,4 @@ pub inline fn for_each_demand(bucket: Bucket, block: [u64], visit: fn(Demand)) {
 // Starts to bring a block into the cache.
 pub inline fn fetch(block: [u64]) {
   for at in 0..block.size by 8 { block.prefetch(at) }
-}
-
-// A set of numbers below 4,096, whose lowest and highest are found in two steps. Each bit of
-// `used_words` says whether that word has any bit set.
-type IndexSet { used_words: u64 = 0, words: [u64; 64] = [0; 64] }
-
-inline fn IndexSet.is_empty(self) -> Bool { @used_words == 0 }
-
-inline fn IndexSet.add(edit self, index: Int) {
-  @words[index >> 6] |= u64(1) << (index & 63)
-  @used_words |= u64(1) << (index >> 6)
-}
-
-inline fn IndexSet.remove(edit self, index: Int) {
-  @words[index >> 6] &= ~(u64(1) << (index & 63))
-  @used_words &= ~(u64(Int(@words[index >> 6] == 0)) << (index >> 6))
-}
-
-inline fn IndexSet.first(self) -> Int {
-  word = @used_words.trailing_zeros()
-  word * 64 + @words[word].trailing_zeros()
-}
-
-inline fn IndexSet.last(self) -> Int {
-  word = @used_words.bit_width() - 1
-  word * 64 + @words[word].bit_width() - 1
 }
