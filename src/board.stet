@@ -3,6 +3,7 @@
 // held just for a moment.
 import io
 import tasks
+import ./buckets { Block }
 import ./budget { Budget }
 import ./checksum { Checksum }
 import ./demand { Demand, Part }
@@ -11,7 +12,7 @@ import ./intake { Delivery, Intake, Load, Loan, Parcel }
 import ./ledger { Batches }
 import ./mistakes { Input }
 import ./page { Page }
-import ./radix_heap { Block, RadixHeap }
+import ./radix_heap { RadixHeap }
 import ./runs { Run }
 import ./source { Source }
 

@@ -1,6 +1,6 @@
 // How the sweep divides the memory and the cores that it's given.
+import ./buckets { BlockSize }
 import ./mistakes { Input }
-import ./radix_heap { BlockSize }
 
 pub const min_memory_bytes = 1 << 20
 

@@ -3,10 +3,11 @@
 // there are several heaps, and a part's demand may be in any of them. When they're nearly full, the
 // demand that's needed last is split off to be written as a run, while pushing goes on.
 import io
+import ./buckets { Block }
 import ./budget { Budget }
 import ./demand { Demand, Part }
 import ./page { Page }
-import ./radix_heap { Block, Bucket, RadixHeap, block_batch, new_blocks }
+import ./radix_heap { Bucket, RadixHeap, block_batch, new_blocks }
 import ./runs { Run }
 
 // No part in a parcel is below its floor.
@@ -86,7 +87,7 @@ pub fn Intake.start_push(edit self, place: Size, suits: fn(Parcel) -> Bool) -> (
 }
 
 pub fn Intake.end_push(edit self, take loan: Loan) {
-  @block_counts[loan.place] = loan.heap.block_count
+  @block_counts[loan.place] = loan.heap.block_count()
   @heaps[loan.place] = take loan.heap
   @settle()
 }
@@ -155,7 +156,7 @@ fn Intake.settle(edit self) {
     kept = @budget.kept_blocks / @heaps.size
     @edit_heaps((place, edit heap) => heap.move_last(kept, edit spilled[place]))
     @spill_floor = radix_heap.floor_of_all(spilled)
-    @spill_blocks = spilled.sum(heap => heap.block_count)
+    @spill_blocks = spilled.sum(heap => heap.block_count())
     @spilled = spilled
   }
 }
@@ -164,6 +165,6 @@ fn Intake.edit_heaps(edit self, change: fn(Int, edit RadixHeap)) {
   for place in 0..@heaps.size {
     edit heap = @heaps[place] else panic("a heap is still lent")
     change(place, edit heap)
-    @block_counts[place] = heap.block_count
+    @block_counts[place] = heap.block_count()
   }
 }

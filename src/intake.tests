@@ -28,7 +28,7 @@ fn BusyIntake.release_spilled(edit self, take blocks: List<Block>) {
 
 fn BusyIntake.blocks_made(self) -> Int {
   @intake.spare_blocks.size
-    + @intake.heaps.sum(heap => (heap?.block_count else 0) + (heap?.spare_blocks.size else 0))
+    + @intake.heaps.sum(heap => (heap?.block_count() else 0) + (heap?.spare_blocks.size else 0))
 }
 
 test "pushing during a spill only takes the room that the spill has given up" {

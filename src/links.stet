@@ -3,6 +3,7 @@
 // The sweep only looks at groups, which are the rows of one assembly, and fills in how many of each
 // are ordered. The rows themselves are packed as links of 32-bit numbers, which go on to the heap.
 import masks
+import ./buckets { Block }
 import ./buffers { fit }
 import ./checksum { Checksum, term }
 import ./columns { Table }
@@ -12,7 +13,7 @@ import ./demand {
 }
 import ./digits { Number }
 import ./lots { Quantity }
-import ./radix_heap { Block, RadixHeap }
+import ./radix_heap { RadixHeap }
 
 const lanes = 8
 

@@ -3,13 +3,14 @@
 // New demand is sent in parcels to a heap in memory, which other workers fill and spill (see
 // intake.stet). The sorted runs come back here, where the sweep reads them.
 import ./board { Shared }
+import ./buckets { Block }
 import ./budget { Budget }
 import ./checksum { Checksum }
 import ./demand { Demand, Part, total_for }
 import ./intake { Delivery, Parcel }
 import ./links { Links }
 import ./page { Page }
-import ./radix_heap { Block, Bucket, fetch, for_each_demand }
+import ./radix_heap { Bucket, fetch, for_each_demand }
 import ./run_set { RunSet }
 import ./runs { Run }
 import ./totals { Totals, has_only_added }

@@ -35,7 +35,7 @@ test "the heap agrees with a plain queue" (steps: List<Step>) {
       }
       :move_last(kept) => {
         heap.move_last(kept % 8, edit other)
-        expect heap.block_count <= kept % 8
+        expect heap.block_count() <= kept % 8
         if other.floor() is some(floor) {
           var later = copy plain.totals
           later.retain((part, _) => part >= floor)
@@ -46,7 +46,7 @@ test "the heap agrees with a plain queue" (steps: List<Step>) {
     }
   }
 
-  expect pop_all(edit heap, Int.max_value(), 1) == plain.totals and heap.block_count == 0
+  expect pop_all(edit heap, Int.max_value(), 1) == plain.totals and heap.block_count() == 0
 }
 
 test "buckets of many blocks come out in order, with each part's total" {

@@ -76,7 +76,7 @@ fn RunSet.merge(edit self, take runs: List<Run>) -> Run {
   var writer = RunWriter.new(@folder, waiting.peek()?.floor() else 0)
   while waiting.pop(has_lower_floor) is some(first) {
     var run = first
-    is_full = heap.block_count > merge_blocks
+    is_full = heap.block_count() > merge_blocks
     limit = if is_full { window_end(run.floor()) } else { window_start(run.floor()) - 1 }
     drain(edit heap, limit, edit writer)
     segment = run.read(edit @buffer)
@@ -90,7 +90,7 @@ fn RunSet.merge(edit self, take runs: List<Run>) -> Run {
 
 fn drain(edit heap: RadixHeap, limit: Int, edit writer: RunWriter) {
   while heap.pop_through(limit, max_far_blocks, () => []) is some(bucket) {
-    heap.spare_blocks.append(writer.add(bucket, heap.block_size))
+    heap.spare_blocks.append(writer.add(bucket, heap.block_size()))
   }
 }
 

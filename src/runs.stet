@@ -8,10 +8,11 @@
 // use.
 import file_changes
 import io
+import ./buckets { Block, BlockSize }
 import ./demand { Demand, Entry, Part, unpack, window_start }
 import ./folding
 import ./packing { Width, reach }
-import ./radix_heap { Block, BlockSize, Bucket, RadixHeap, block_batch, fetch, for_each_demand }
+import ./radix_heap { Bucket, RadixHeap, block_batch, fetch, for_each_demand }
 
 // The system takes whole multiples of this a little faster than other writes.
 const write_bytes = 128 * 1024
@@ -78,7 +79,7 @@ pub fn write(
   var writer = RunWriter.new(folder, radix_heap.floor_of_all(heaps) else 0), freed = List<Block>()
   while radix_heap.pop_from_all(edit heaps, Int.max_value(), max_far_blocks, more_blocks)
       is some(bucket) {
-    freed.append(writer.add(bucket, heaps[0].block_size))
+    freed.append(writer.add(bucket, heaps[0].block_size()))
     if freed.size >= block_batch { release(freed.take()) }
   }
 

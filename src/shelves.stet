@@ -1,6 +1,6 @@
 // Numbered stacks of blocks, as linked lists in one array. Lists of their own would be made on one
 // core and freed on another, which leaves a lot of memory unused on both.
-import ./radix_heap { Block }
+import ./buckets { Block }
 
 // A place is an index into `nodes`, whose first item is a stand-in for the end of a stack.
 type Place = u32
