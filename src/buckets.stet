@@ -1,7 +1,9 @@
 // The radix heap's buckets, by index. A near bucket's words are entries, and a far one's are parts
 // and quantities in turn. The claims are about what a bucket has for a key, which is a slot in a
 // near one and a part in a far one.
-import ./demand { Demand, Entry, entry_quantity, entry_slot, total_at, window_bits, window_size }
+import ./demand {
+  Demand, Entry, entry_quantity, entry_slot, for_each_entry, total_at, window_bits, window_size,
+}
 import ./index_set { IndexSet }
 import ./shelves { Shelves }
 
@@ -86,8 +88,27 @@ pub fn Buckets.new(block_size: BlockSize) -> Buckets {
   Buckets { block_size }
 }
 
-// These two take a block from `spare` if they need one, or else make one.
-pub inline fn Buckets.push_entry(edit self, index: Int, packed: Entry, edit spare: List<Block>) {
+// These take a block from `spare` if they need one, or else make one.
+pub inline fn Buckets.push_entries_of(
+  edit self,
+  index: Int,
+  demand: Demand,
+  edit spare: List<Block>,
+) {
+  proved require 0 <= index < near_buckets
+  claim @has_started(old self, index)
+  claim every other: Int {
+    every key: Int {
+      @total(other, key)
+        == (old self).total(other, key)
+          + if other == index and key == demand.part % window_size { demand.quantity } else { 0 }
+    }
+  }
+
+  for_each_entry(demand, packed => @push_entry(index, packed, edit spare))
+}
+
+inline fn Buckets.push_entry(edit self, index: Int, packed: Entry, edit spare: List<Block>) {
   proved require 0 <= index < near_buckets
   claim @has_started(old self, index)
   claim every other: Int {

@@ -5,11 +5,15 @@ pub type Part = Int where it >= 0
 pub type Positive = Int where it >= 1
 pub data Demand { part: Part, quantity: Positive }
 
+pub spec fn Demand.amount_of(self, part: Int) -> Int {
+  if part == @part { @quantity } else { 0 }
+}
+
 // How much of `part` the demands are for, in all.
 pub spec fn total_for(demands: [Demand], part: Int) -> Int {
   claim result >= 0
 
-  demands.sum(demand => if demand.part == part { demand.quantity } else { 0 })
+  demands.sum(demand => demand.amount_of(part))
 }
 
 // Part numbers are divided into windows. The demand for a window is added up in a table that fits
@@ -59,10 +63,16 @@ pub inline fn entry(part: Part, quantity: Int) -> Entry {
   u64((quantity << window_bits) | (part & (window_size - 1)))
 }
 
+inline fn scaled_entry(part: Part, units: Int) -> Entry {
+  claim entry_slot(result) == part % window_size and entry_quantity(result) == units * window_size
+
+  entry(part, units) | is_scaled
+}
+
 pub inline fn for_each_entry(demand: Demand, visit: fn(Entry)) {
   if demand.quantity <= max_entry_quantity { return visit(entry(demand.part, demand.quantity)) }
   (units, rest) = (demand.quantity / window_size, demand.quantity % window_size)
-  visit(entry(demand.part, units) | is_scaled)
+  visit(scaled_entry(demand.part, units))
   if rest > 0 { visit(entry(demand.part, rest)) }
 }
 

@@ -299,7 +299,7 @@ inline fn Sweep.post(edit self, demand: Demand) {
   proved require demand.part > @totals.last_collected
   claim has_only_added(old @totals, @totals)
   claim every part: Part {
-    @posted(part) == (old self).posted(part) + if part == demand.part { demand.quantity } else { 0 }
+    @posted(part) == (old self).posted(part) + demand.amount_of(part)
   }
 
   if demand.part > @totals.end { return @queue.post(demand) }
