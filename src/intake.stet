@@ -5,7 +5,8 @@
 import io
 import ./buckets { Block }
 import ./budget { Budget }
-import ./demand { Demand, Part }
+import ./checksum { Checksum }
+import ./demand { Demand, Entry, Part, total_for }
 import ./page { Page }
 import ./radix_heap { Bucket, RadixHeap, block_batch, new_blocks }
 import ./runs { Run }
@@ -13,6 +14,36 @@ import ./runs { Run }
 // No part in a parcel is below its floor.
 pub data Parcel { floor: Part, load: Load }
 pub type Load = demands(List<Demand>) | links(Page)
+
+// How much of `part` the load is for.
+pub spec fn Load.total(self, part: Int) -> Int {
+  match self {
+    :demands(demands) => total_for(demands, part)
+    :links(page) => page.links.waiting(page.links.groups, part)
+  }
+}
+
+// Moves the demand to a heap, and returns its checksum if it was in links. `entries` is scratch
+// space.
+pub fn Load.push_to(
+  edit self,
+  edit heap: RadixHeap,
+  edit entries: List<Entry>,
+  more_blocks: fn() -> List<Block>,
+) -> Checksum {
+  claim every part: Part {
+    heap.held(part) == (old heap).held(part) + (old self).total(part)
+  }
+
+  match edit self {
+    :demands(demands) => {
+      heap.push_all(demands, more_blocks)
+      demands.clear()
+      Checksum.new()
+    }
+    :links(page) => page.links.push_to(edit heap, edit entries, more_blocks)
+  }
+}
 
 // A heap that has been lent, and where it goes back to.
 pub data Loan { place: Int, heap: RadixHeap }

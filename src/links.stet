@@ -8,12 +8,12 @@ import ./buffers { fit }
 import ./checksum { Checksum, term }
 import ./columns { Table }
 import ./demand {
-  Demand, Entry, Part, is_scaled, entry_quantity, entry_slot, total_for, max_entry_quantity,
-  window_bits, window_size, window_start,
+  Demand, Entry, Part, entry_quantity, entry_slot, total_for, max_entry_quantity, window_bits,
+  window_size, window_start,
 }
 import ./digits { Number }
 import ./lots { Quantity }
-import ./radix_heap { RadixHeap }
+import ./radix_heap { RadixHeap, in_entries }
 
 const lanes = 8
 
@@ -428,33 +428,71 @@ pub fn Links.push_to(
   more_blocks: fn() -> List<Block>,
 ) -> Checksum {
   require @is_packed and @first_unposted <= @groups
+  claim every part: Part {
+    heap.held(part) == (old heap).held(part) + (old self).waiting(@groups, part)
+  }
 
   made = @make_entries(edit entries) else {
     var demands = List<Demand>()
     @post_before(@groups, edit demands)
-    for demand in demands { heap.push_supplied(demand, more_blocks) }
+    heap.push_all(demands, more_blocks)
     return checksum.of_demands(demands)
   }
 
   (first, end): (Int, Int) = (@starts[@first_unposted], @starts[@groups])
   heap.push_entries(@base, @distances[first..end], entries[first..end], more_blocks)
+  prove every part: Part {
+    in_entries(@base, @distances[first..end], entries[first..end], end - first, part)
+      == @waiting(@groups, part)
+  } by {
+    entries_add_up(self, entries, @groups, part)
+  }
+
   made
+}
+
+// Whether each row that hasn't been posted has an entry for its component, with its exact demand.
+spec fn Links.has_entries(self, entries: [Entry]) -> Bool {
+  @start_of(@groups) <= entries.size and every group in @first_unposted..@groups {
+    every row in @start_of(group)..@start_of(group + 1) {
+      entries.get(row) is some(packed)
+        and entry_quantity(packed) == @order_of(group) * @quantity_at(row)
+        and entry_slot(packed) == @component_at(row) % window_size
+    }
+  }
+}
+
+proof fn entries_add_up(links: Links, entries: [Entry], group: Int, part: Part) {
+  require links.is_packed
+    and links.first_unposted <= group <= links.groups
+    and links.has_entries(entries)
+  decreases group
+
+  spec first = links.start_of(links.first_unposted)
+  spec end = links.start_of(links.groups)
+  claim in_entries(
+    links.base,
+    links.distances[first..end],
+    entries[first..end],
+    links.start_of(group) - first,
+    part,
+  ) == links.waiting(group, part)
+
+  if group > links.first_unposted {
+    entries_add_up(links, entries, group - 1, part)
+    spec start = links.start_of(group - 1)
+    prove every row in start..=links.start_of(group) {
+      in_entries(links.base, links.distances[first..end], entries[first..end], row - first, part)
+        == links.waiting(group - 1, part) + links.needs(start, row, links.order_of(group - 1), part)
+    }
+  }
 }
 
 // Gives each row that hasn't been posted an entry, and returns their checksum. It's none if one
 // might be too large for that.
 fn Links.make_entries(self, edit entries: List<Entry>) -> Checksum? {
   proved require @is_packed and @first_unposted <= @groups
-  claim if result is not none { @start_of(@groups) <= entries.size }
-  claim if result is not none {
-    every group in @first_unposted..@groups {
-      every row in @start_of(group)..@start_of(group + 1) {
-        entries[row] < is_scaled
-          and entry_quantity(entries[row]) == @order_of(group) * @quantity_at(row)
-          and entry_slot(entries[row]) == @component_at(row) % window_size
-      }
-    }
-  }
+  claim if result is not none { @has_entries(entries) }
 
   most = @spread_orders(edit entries)
   if most > u64(max_entry_quantity / @most_each) { return none }

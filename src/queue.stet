@@ -3,17 +3,17 @@
 // New demand is sent in parcels to a heap in memory, which other workers fill and spill (see
 // intake.stet). The sorted runs come back here, where the sweep reads them.
 import ./board { Shared }
-import ./buckets { Block }
+import ./buckets { Block, in_blocks, in_pairs }
 import ./budget { Budget }
 import ./checksum { Checksum }
-import ./demand { Demand, Part, total_for }
+import ./demand { Demand, Part, total_at, total_for }
 import ./intake { Delivery, Parcel }
 import ./links { Links }
 import ./page { Page }
-import ./radix_heap { Bucket, fetch, for_each_demand }
+import ./radix_heap { Bucket, fetch, pair_at }
 import ./run_set { RunSet }
 import ./runs { Run }
-import ./totals { Totals, has_only_added }
+import ./totals { Totals, addition_of, has_only_added, sum_for }
 import ./workers { Worker }
 
 // For the claims, it remembers what has been posted, and the last part number that it has delivered
@@ -128,13 +128,51 @@ fn Queue.add_runs(edit self, take runs: List<Run>) {
 
 simd fn add_bucket(bucket: Bucket, edit totals: Totals) {
   claim has_only_added(old totals, totals)
+  claim every part: Part {
+    sum_for(totals.added, part) == sum_for(old totals.added, part) + bucket.total(part)
+  }
 
   for index, block in bucket.blocks {
+    invariant has_only_added(old totals, totals)
+    invariant every part: Part {
+      sum_for(totals.added, part)
+        == sum_for(old totals.added, part)
+          + in_blocks(bucket.blocks[..index], bucket.is_near, bucket.key(part))
+    }
+
     if bucket.blocks.get(index + 1) is some(next) { fetch(next) }
     if bucket.is_near {
-      totals.add_entries(bucket.floor, block.size, at => block[at])
+      add_near(bucket.floor, block, edit totals)
     } else {
-      for_each_demand(bucket, block, demand => totals.add(demand))
+      add_far(block, edit totals)
     }
+  }
+}
+
+inline fn add_near(window: Part, block: [u64], edit totals: Totals) {
+  claim has_only_added(old totals, totals)
+  claim every part: Part {
+    sum_for(totals.added, part) == sum_for(old totals.added, part) + total_at(block, part - window)
+  }
+
+  totals.add_entries(window, block.size, at => block[at])
+  prove totals.added == old totals.added + block.map(packed => addition_of(window, packed))
+}
+
+inline fn add_far(block: [u64], edit totals: Totals) {
+  require block.size % 2 == 0
+  claim has_only_added(old totals, totals)
+  claim every part: Part {
+    sum_for(totals.added, part) == sum_for(old totals.added, part) + in_pairs(block, part)
+  }
+
+  for pair in 0..block.size / 2 {
+    invariant has_only_added(old totals, totals)
+    invariant every part: Part {
+      sum_for(totals.added, part)
+        == sum_for(old totals.added, part) + in_pairs(block[..2 * pair], part)
+    }
+
+    totals.add(pair_at(block, pair))
   }
 }

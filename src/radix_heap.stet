@@ -9,7 +9,9 @@
 import ./buckets {
   Block, BlockSize, Buckets, far_buckets, has_pairs, in_block, in_blocks, in_rows, near_buckets,
 }
-import ./demand { Demand, Entry, Part, unpack, window_bits, window_end, window_size, window_start }
+import ./demand {
+  Demand, Entry, Part, total_for, unpack, window_bits, window_end, window_size, window_start,
+}
 
 const region_bits = 27
 const digit_bits = 8
@@ -24,7 +26,7 @@ pub data Bucket { floor: Part, is_near: Bool, blocks: List<Block> }
 // How much of `part` the bucket has, or some of its blocks have.
 pub spec fn Bucket.total(self, part: Int) -> Int { in_blocks(@blocks, @is_near, @key(part)) }
 
-spec fn Bucket.key(self, part: Int) -> Int {
+pub spec fn Bucket.key(self, part: Int) -> Int {
   if @is_near { part - @floor } else { part }
 }
 
@@ -151,6 +153,20 @@ pub inline fn RadixHeap.push_supplied(edit self, demand: Demand, more_blocks: fn
 
   if @spare_blocks.is_empty() { @spare_blocks = more_blocks() }
   @push(demand)
+}
+
+pub fn RadixHeap.push_all(edit self, demands: [Demand], more_blocks: fn() -> List<Block>) {
+  claim every part: Part {
+    @held(part) == (old self).held(part) + total_for(demands, part)
+  }
+
+  for done, demand in demands {
+    invariant every part: Part {
+      @held(part) == (old self).held(part) + total_for(demands[..done], part)
+    }
+
+    @push_supplied(demand, more_blocks)
+  }
 }
 
 // Pushes the entries that have a quantity. Each is for the window at its distance from `base`,
@@ -455,9 +471,11 @@ pub inline fn for_each_demand(bucket: Bucket, block: [u64], visit: fn(Demand)) {
     return
   }
 
-  for pair in 0..block.size / 2 {
-    visit(Demand { part: Int(block[2 * pair]), quantity: Int(block[2 * pair + 1]) })
-  }
+  for pair in 0..block.size / 2 { visit(pair_at(block, pair)) }
+}
+
+pub inline fn pair_at(block: [u64], pair: Int) -> Demand {
+  Demand { part: Int(block[2 * pair]), quantity: Int(block[2 * pair + 1]) }
 }
 
 // Starts to bring a block into the cache.

@@ -5,7 +5,6 @@ import io
 import tasks
 import ./board { Job, Shared }
 import ./budget { Budget }
-import ./checksum { Checksum }
 import ./columns { Table }
 import ./demand { Entry }
 import ./intake { Loan, Parcel }
@@ -106,16 +105,7 @@ fn Worker.read(edit self, take source: Source, take page: Page) {
 }
 
 fn Worker.push(edit self, take loan: Loan, take parcel: Parcel) {
-  var from_page = Checksum.new()
-  match edit parcel.load {
-    :demands(demands) => {
-      for demand in demands { loan.heap.push_supplied(demand, () => Shared.take_blocks()) }
-      demands.clear()
-    }
-    :links(page) =>
-      from_page = page.links.push_to(edit loan.heap, edit @entries, () => Shared.take_blocks())
-  }
-
+  from_page = parcel.load.push_to(edit loan.heap, edit @entries, () => Shared.take_blocks())
   Shared.end_push(loan, parcel.load, from_page)
 }
 
