@@ -8,11 +8,12 @@ import ./budget { Budget }
 import ./checksum { Checksum }
 import ./demand { Demand, Entry, Part, total_for }
 import ./page { Page }
-import ./radix_heap { Bucket, RadixHeap, block_batch, new_blocks }
+import ./radix_heap { Bucket, RadixHeap, block_batch, held_by, new_blocks }
 import ./runs { Run }
 
-// No part in a parcel is below its floor.
-pub data Parcel { floor: Part, load: Load }
+pub type Parcel { floor: Part, pub readonly load: Load }
+  claim every part: Part { part >= @floor or @load.total(part) == 0 }
+
 pub type Load = demands(List<Demand>) | links(Page)
 
 // How much of `part` the load is for.
@@ -22,6 +23,19 @@ pub spec fn Load.total(self, part: Int) -> Int {
     :links(page) => page.links.waiting(page.links.groups, part)
   }
 }
+
+pub fn Parcel.of_demands(take demands: List<Demand>) -> Parcel {
+  Parcel {
+    floor: demands.min_by(demand => demand.part)?.part else Int.max_value(),
+    load: :demands(demands),
+  }
+}
+
+pub fn Parcel.of_page(take page: Page) -> Parcel {
+  Parcel { floor: page.links.lowest_component, load: :links(page) }
+}
+
+pub fn Parcel.into_load(take self) -> Load { take @load }
 
 // Moves the demand to a heap, and returns its checksum if it was in links. `entries` is scratch
 // space.
@@ -65,8 +79,54 @@ pub type Intake {
   requested: Part? = none,  // the end of the span that the sweep is waiting for
   delivered: List<Bucket>? = none,
 }
+  claim is_above(@spilled, @spill_floor)
+
+// How much of `part` is here, and isn't lent or in a run. Each method claims what it does to this.
+pub spec fn Intake.held(self, part: Int) -> Int {
+  in_parcels(@parcels, part)
+    + in_heaps(@heaps, part)
+    + held_by(@spilled, part)
+    + (if @delivered is some(buckets) { in_buckets(buckets, part) } else { 0 })
+}
+
+spec fn in_parcels(parcels: [Parcel], part: Int) -> Int {
+  parcels.sum(parcel => parcel.load.total(part))
+}
+
+spec fn in_heaps(heaps: [RadixHeap?], part: Int) -> Int {
+  heaps.sum(heap => heap?.held(part) else 0)
+}
+
+pub spec fn in_buckets(buckets: [Bucket], part: Int) -> Int {
+  buckets.sum(bucket => bucket.total(part))
+}
+
+// Whether the heaps have no part that's below the floor, or none at all if there's no floor.
+spec fn is_above(heaps: [RadixHeap], floor: Part?) -> Bool {
+  every heap in heaps {
+    every part: Part {
+      heap.held(part) == 0 or (floor is some(lowest) and lowest <= part)
+    }
+  }
+}
+
+// Whether all the demand up to `limit` has been delivered or is in a run. None is in a parcel or a
+// heap, lent with a heap, or on its way to a run.
+spec fn Intake.has_given_up(self, limit: Int) -> Bool {
+  (@spill_floor is none or @spill_floor is some(floor) and floor > limit)
+    and (every parcel in @parcels {
+      every part: Part { part > limit or parcel.load.total(part) == 0 }
+    })
+    and every place in @heaps { place is some(heap) and is_beyond(heap, limit) }
+}
+
+spec fn is_beyond(heap: RadixHeap, limit: Int) -> Bool {
+  every part: Part { part > limit or heap.held(part) == 0 }
+}
 
 pub fn Intake.new(budget: Budget) -> Intake {
+  claim every part: Part { result.held(part) == 0 }
+
   Intake {
     budget,
     heaps: List.filled_by(budget.heaps, _ => some(RadixHeap.new(budget.block_size))),
@@ -75,7 +135,13 @@ pub fn Intake.new(budget: Budget) -> Intake {
   }
 }
 
-pub fn Intake.add(edit self, take parcel: Parcel) { @parcels.push(parcel) }
+pub fn Intake.add(edit self, take parcel: Parcel) {
+  claim every part: Part {
+    @held(part) == (old self).held(part) + (old parcel).load.total(part)
+  }
+
+  @parcels.push(parcel)
+}
 
 // Blocks are never freed, since each core would keep its own store of free memory. New ones are
 // only made when there are none to spare.
@@ -91,11 +157,20 @@ pub fn Intake.take_runs(edit self) -> List<Run> { @runs.take() }
 
 // Asks for all the demand up to `limit`. No more may be added for those parts.
 pub fn Intake.request(edit self, limit: Part) {
+  claim every part: Part { @held(part) == (old self).held(part) }
+
   @requested = limit
   @settle()
 }
 
 pub fn Intake.take_delivery(edit self) -> Delivery? {
+  claim every part: Part {
+    @held(part) + (if result is some(delivery) { in_buckets(delivery.buckets, part) } else { 0 })
+      == (old self).held(part)
+  }
+
+  claim if result is some(delivery) { @runs.size == 0 and delivery.runs.size == old @runs.size }
+
   Delivery { buckets: try @delivered.take(), runs: @take_runs() }
 }
 
@@ -103,6 +178,16 @@ pub fn Intake.take_delivery(edit self) -> Delivery? {
 // `place` if that's here. Nothing is lent while a spill has to make room, or the heaps are being
 // called in.
 pub fn Intake.start_push(edit self, place: Size, suits: fn(Parcel) -> Bool) -> (Loan, Parcel)? {
+  claim every part: Part {
+    @held(part)
+        + (if result is some((loan, parcel)) {
+          loan.heap.held(part) + parcel.load.total(part)
+        } else {
+          0
+        })
+      == (old self).held(part)
+  }
+
   index = try @parcels.find_where(parcel => suits(parcel) or @is_requested(parcel.floor))
   is_full = @spill_floor is not none and @block_counts.sum() + @spill_blocks >= @budget.max_blocks
   if is_full or @can_deliver() or @can_spill() { return none }
@@ -118,6 +203,11 @@ pub fn Intake.start_push(edit self, place: Size, suits: fn(Parcel) -> Bool) -> (
 }
 
 pub fn Intake.end_push(edit self, take loan: Loan) {
+  require @heaps[loan.place] is none
+  claim every part: Part {
+    @held(part) == (old self).held(part) + (old loan).heap.held(part)
+  }
+
   @block_counts[loan.place] = loan.heap.block_count()
   @heaps[loan.place] = take loan.heap
   @settle()
@@ -125,6 +215,13 @@ pub fn Intake.end_push(edit self, take loan: Loan) {
 
 // Lends the demand that's to be written as a run.
 pub fn Intake.start_spill(edit self) -> List<RadixHeap>? {
+  claim every part: Part {
+    @held(part) + (if result is some(heaps) { held_by(heaps, part) } else { 0 })
+      == (old self).held(part)
+  }
+
+  claim if result is some(heaps) { is_above(heaps, @spill_floor) }
+
   if @spill_floor is none or @spilled.is_empty() { none } else { @spilled.take() }
 }
 
@@ -143,6 +240,9 @@ pub fn Intake.release_spilled(edit self, take blocks: List<Block>) {
 }
 
 pub fn Intake.end_spill(edit self, take emptied: List<RadixHeap>, take run: Run) {
+  require @spilled.is_empty() and radix_heap.floor_of_all(emptied) is none
+  claim every part: Part { @held(part) == (old self).held(part) }
+
   @runs.push(run)
   (@spilled, @spill_floor, @spill_blocks) = (emptied, none, 0)
   @settle()
@@ -168,34 +268,72 @@ fn Intake.can_spill(self) -> Bool {
 
 // Delivers and spills, if those are due and all the heaps are here.
 fn Intake.settle(edit self) {
+  claim every part: Part { @held(part) == (old self).held(part) }
+
   if @heaps.any(heap => heap is none) { return }
-  if @can_deliver() and @requested.take() is some(limit) {
-    var buckets = List<Bucket>(), spare = @spare_blocks.take()
-    @edit_heaps((_, edit heap) => {
-      while heap.pop_through(limit, Int.max_value(), () => take_batch(edit spare)) is some(bucket) {
-        buckets.push(bucket)
-      }
-
-      spare.append(heap.spare_blocks.split_off(min(block_batch, heap.spare_blocks.size)))
-    })
-
-    (@delivered, @spare_blocks) = (buckets, spare)
-  }
-
-  if @can_spill() {
-    var spilled = @spilled.take()
-    kept = @budget.kept_blocks / @heaps.size
-    @edit_heaps((place, edit heap) => heap.move_last(kept, edit spilled[place]))
-    @spill_floor = radix_heap.floor_of_all(spilled)
-    @spill_blocks = spilled.sum(heap => heap.block_count())
-    @spilled = spilled
-  }
+  if @can_deliver() and @requested.take() is some(limit) { @deliver(limit) }
+  if @can_spill() { @split_off_spill() }
 }
 
-fn Intake.edit_heaps(edit self, change: fn(Int, edit RadixHeap)) {
+// This is the only place where a request is met.
+fn Intake.deliver(edit self, limit: Part) {
+  require @delivered is none
+  proved require @spill_floor is none or @spill_floor is some(floor) and floor > limit
+  proved require every parcel in @parcels { parcel.floor > limit }
+  claim @has_given_up(limit)
+  claim every part: Part { @held(part) == (old self).held(part) }
+
+  var buckets = List<Bucket>(), spare = @spare_blocks.take()
   for place in 0..@heaps.size {
+    invariant every done in 0..place { @heaps[done] is some(heap) and is_beyond(heap, limit) }
+    invariant every part: Part {
+      in_heaps(@heaps, part) + in_buckets(buckets, part) == in_heaps(old @heaps, part)
+    }
+
     edit heap = @heaps[place] else panic("a heap is still lent")
-    change(place, edit heap)
+    pop_all(edit heap, limit, edit buckets, edit spare)
     @block_counts[place] = heap.block_count()
   }
+
+  (@delivered, @spare_blocks) = (buckets, spare)
+}
+
+fn pop_all(edit heap: RadixHeap, limit: Part, edit buckets: List<Bucket>, edit spare: List<Block>) {
+  claim is_beyond(heap, limit)
+  claim every part: Part {
+    heap.held(part) + in_buckets(buckets, part)
+      == (old heap).held(part) + in_buckets(old buckets, part)
+  }
+
+  while heap.pop_through(limit, Int.max_value(), () => take_batch(edit spare)) is some(bucket) {
+    invariant every part: Part {
+      heap.held(part) + in_buckets(buckets, part)
+        == (old heap).held(part) + in_buckets(old buckets, part)
+    }
+
+    buckets.push(bucket)
+  }
+
+  spare.append(heap.spare_blocks.split_off(min(block_batch, heap.spare_blocks.size)))
+}
+
+fn Intake.split_off_spill(edit self) {
+  claim every part: Part { @held(part) == (old self).held(part) }
+
+  var spilled = @spilled.take()
+  kept = @budget.kept_blocks / @heaps.size
+  for place in 0..@heaps.size {
+    invariant every part: Part {
+      in_heaps(@heaps, part) + held_by(spilled, part)
+        == in_heaps(old @heaps, part) + held_by(old @spilled, part)
+    }
+
+    edit heap = @heaps[place] else panic("a heap is still lent")
+    heap.move_last(kept, edit spilled[place])
+    @block_counts[place] = heap.block_count()
+  }
+
+  @spill_floor = radix_heap.floor_of_all(spilled)
+  @spill_blocks = spilled.sum(heap => heap.block_count())
+  @spilled = spilled
 }

@@ -11,7 +11,7 @@ type BusyIntake { intake: Intake, rng: random.Rng = random.new(1) }
 // Pushes demand for far parts for as long as that's allowed, and returns any that's to be spilled.
 fn BusyIntake.fill(edit self) -> List<RadixHeap>? {
   loop {
-    if @intake.parcels.is_empty() { @intake.add(Parcel { floor: 0, load: :demands([]) }) }
+    if @intake.parcels.is_empty() { @intake.add(Parcel.of_demands([])) }
     var (loan, _) = @intake.start_push(0, _ => true) else return @intake.start_spill()
     part = (2048 + @rng.below(100 * 2048)) * window_size
     loan.heap.push_supplied(Demand { part, quantity: 1 }, () => @intake.take_blocks())

@@ -83,15 +83,24 @@ pub fn Queue.post_page(edit self, take page: Page) {
       == (old self).posted(part) + (old page).links.waiting((old page).links.groups, part)
   }
 
+  claim if (old page).links.is_packed { Shared.post called }
+  claim before Shared.post(parcel) {
+    parcel.load is :links(sent) and identical(sent.links, (old page).links)
+  }
+
   if not page.links.is_packed { return Shared.recycle_page(page) }
   @history = proof_only(History { ..@history, pages: @history.pages + [page.links] })
-  @add_runs(Shared.post(Parcel { floor: page.links.lowest_component, load: :links(page) }))
+  @add_runs(Shared.post(Parcel.of_page(page)))
 }
 
 // Moves all the demand for the span that has just been opened to its totals.
 pub fn Queue.deliver(edit self, edit totals: Totals, edit worker: Worker) {
   claim has_only_added(old totals, totals)
   claim identical(@history, History { ..old @history, delivered: totals.end })
+
+  // The outbox is sent before the span is asked for, and the runs are read after the last has come.
+  claim before Shared.request(limit) { limit == old totals.end and Queue.send returned _ }
+  claim if succeeds { Shared.request called and @runs.are_beyond(totals.end) }
 
   @history = proof_only(History { ..@history, delivered: totals.end })
   @send(edit worker)
@@ -116,10 +125,13 @@ pub fn Queue.deliver(edit self, edit totals: Totals, edit worker: Worker) {
 pub fn Queue.posted_checksum(self) -> Checksum { @checksum.plus(Shared.pages_checksum()) }
 
 fn Queue.send(edit self, edit worker: Worker) {
-  floor = @outbox.min_by(demand => demand.part)?.part else return
+  claim if succeeds and old @outbox.size > 0 { Shared.post called }
+  claim before Shared.post(parcel) { parcel.load is :demands(sent) and sent == old @outbox }
+
+  if @outbox.is_empty() { return }
   demands = replace(edit @outbox, worker.work_until(none, () => Shared.take_outbox()))
   @outbox.reserve_exact(@parcel_size)
-  @add_runs(Shared.post(Parcel { floor, load: :demands(demands) }))
+  @add_runs(Shared.post(Parcel.of_demands(demands)))
 }
 
 fn Queue.add_runs(edit self, take runs: List<Run>) {

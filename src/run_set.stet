@@ -41,10 +41,16 @@ pub fn RunSet.add(edit self, take run: Run) {
   @runs.push(TieredRun { run: @merge(merged), tier: tier + 1 })
 }
 
+// Whether every run has been read past `limit`, going by the floor of its next segment.
+pub spec fn RunSet.are_beyond(self, limit: Int) -> Bool {
+  every each in @runs { each.run.is_finished() or each.run.floor() > limit }
+}
+
 // Adds the demand for the span that has just been opened to its totals. A sparse segment may reach
 // beyond the span, and the rest of its demand is passed to `post_again`.
 pub simd fn RunSet.deliver(edit self, edit totals: Totals, edit post_again: List<Demand>) {
   claim has_only_added(old totals, totals)
+  claim if succeeds { @are_beyond(totals.end) }
 
   for edit each in @runs {
     while not each.run.is_finished() and each.run.floor() <= totals.end {

@@ -330,7 +330,7 @@ test "there's no list if the queue gives back anything but what was posted" {
     }
 
     with Shared = Board.new(sources, budget, changed) {
-      _ = Shared.post(Parcel { floor: 0, load: :demands(strays) })
+      _ = Shared.post(Parcel.of_demands(strays))
       var sweep = Sweep {
         worker: Worker.new(0, budget, "/tmp", changed),
         queue: Queue.new("/tmp", budget),

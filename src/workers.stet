@@ -105,8 +105,9 @@ fn Worker.read(edit self, take source: Source, take page: Page) {
 }
 
 fn Worker.push(edit self, take loan: Loan, take parcel: Parcel) {
-  from_page = parcel.load.push_to(edit loan.heap, edit @entries, () => Shared.take_blocks())
-  Shared.end_push(loan, parcel.load, from_page)
+  var load = parcel.into_load()
+  from_page = load.push_to(edit loan.heap, edit @entries, () => Shared.take_blocks())
+  Shared.end_push(loan, load, from_page)
 }
 
 fn Worker.spill(self, take heaps: List<RadixHeap>) {
