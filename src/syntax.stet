@@ -1,4 +1,5 @@
 // What a line of numbers means, for the claims of the fast parsers.
+import ./digits { Number }
 
 // Where the digits that start at `at` end.
 pub spec fn digits_end(text: [u8], at: Int) -> Int {
@@ -23,6 +24,8 @@ pub spec fn is_line(text: [u8], line: Int, next: Int, numbers: [Int]) -> Bool {
 }
 
 pub spec fn has_field(text: [u8], line: Int, column: Int, number: Int, has_comma: Bool) -> Bool {
+  opaque
+
   start = field_start(text, line, column)
   end = digits_end(text, start)
   0 <= start < end <= text.size
@@ -86,4 +89,26 @@ pub spec fn word_digits(word: u64) -> Int {
 
 pub spec fn has_digits(word: u64) -> Bool {
   every k in 0..8 { byte_of(word, k) <= 9 }
+}
+
+// Whether the text from `line` to `next` is a line that has just the numbers in a row of the
+// columns.
+pub spec fn is_row(
+  text: [u8],
+  line: Int,
+  next: Int,
+  columns: [List<Number>],
+  width: Int,
+  row: Int,
+) -> Bool {
+  is_line_break(text, field_start(text, line, width) - 1, next) and every column in 0..width {
+    columns.get(column)?.get(row) is some(number)
+      and has_field(text, line, column, number, has_comma: column < width - 1)
+  }
+}
+
+pub spec fn has_same_rows(before: [List<Number>], after: [List<Number>], count: Int) -> Bool {
+  before.size == after.size and every column, numbers in before {
+    every row in 0..count { after[column].get(row) == numbers.get(row) }
+  }
 }
