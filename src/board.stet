@@ -141,6 +141,8 @@ pub fn Board.release_spilled(edit self, take blocks: List<Block>) {
 
 pub fn Board.end_spill(edit self, take emptied: List<RadixHeap>, take run: Run) {
   @spiller = 0
+
+  // allow(slow-guard): it looks at one or two heaps, once for each run
   @intake.end_spill(emptied, run)
   @announce()
 }
