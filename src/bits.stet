@@ -24,7 +24,8 @@ pub inline fn list_bits(bits: u64, offset: Int, edit places: [u32]) -> Int {
   found
 }
 
-spec fn is_left(bits: u64, left: u64, offset: Int, places: [u32], done: Int) -> Bool {
+// Whether the first `done` bits have been listed, and `left` has the rest.
+pub spec fn is_left(bits: u64, left: u64, offset: Int, places: [Int], done: Int) -> Bool {
   left.count_ones() == max(bits.count_ones() - done, 0)
     and (every k in 0..64 {
       has_bit(left, k) == (has_bit(bits, k) and k >= left.trailing_zeros())
@@ -33,7 +34,7 @@ spec fn is_left(bits: u64, left: u64, offset: Int, places: [u32], done: Int) -> 
 }
 
 // Whether the first `count` places are those of the bits that are set below `end`, in order.
-spec fn has_listed(bits: u64, offset: Int, places: [u32], count: Int, end: Int) -> Bool {
+pub spec fn has_listed(bits: u64, offset: Int, places: [Int], count: Int, end: Int) -> Bool {
   0 <= count <= places.size
     and (every index in 0..count {
       0 <= places[index] - offset < end and has_bit(bits, places[index] - offset)
@@ -68,4 +69,16 @@ pub proof fn clearing_lowest_bit(bits: u64) {
   claim every k in 0..64 {
     not has_bit(bits & (bits -% 1), k) or k >= (bits & (bits -% 1)).trailing_zeros()
   } by bits
+}
+
+// A word's ones can be counted from the lowest up.
+pub proof fn counting_ones(bits: u64, k: Int) {
+  require 0 <= k < 64
+  claim below(bits, k + 1).count_ones() == below(bits, k).count_ones() + Int(has_bit(bits, k)) by {
+    cases k
+  }
+}
+
+pub spec fn below(bits: u64, k: Int) -> u64 {
+  if k >= 64 { bits } else if k <= 0 { 0 } else { bits & ((u64(1) << k) - 1) }
 }

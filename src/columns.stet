@@ -5,7 +5,8 @@ import ./even_lines { Layout }
 import ./mistakes { Problem, max_line_bytes }
 import ./short_lines
 import ./source { Lines, margin, without_return }
-import ./uneven_lines { Ends }
+import ./syntax { are_rows, has_field, has_same_rows, is_row, line_start, lines_are_even }
+import ./uneven_lines { Ends, fields_are_in_place, value_is_field }
 
 // An even stretch is tried only if this many lines are as long as its first.
 const min_even_lines = 32
@@ -41,6 +42,13 @@ pub fn Table.parse<width>(edit self, lines: Lines) {
 
 // Each of these three adds some of the lines from `at`, and returns the start of the next.
 simd fn Table.add_even_lines<width>(edit self, lines: Lines, at: Int) -> Int? {
+  claim has_same_rows(old @columns, @columns, old @size)
+  claim if result is some(next) {
+    are_rows(lines.bytes[at..], next - at, @columns, width, old @size, @size)
+  } else {
+    @size == old @size
+  }
+
   var first: [Number; width] = [0; width]
   stride = (try short_lines.parse(lines.bytes, at, edit first)) - at
   groups = (lines.end - at) / (stride * lanes)
@@ -53,11 +61,20 @@ simd fn Table.add_even_lines<width>(edit self, lines: Lines, at: Int) -> Int? {
   layout = try Layout.of<width>(text, stride)
   @make_room<width>(groups * lanes)
   count = layout.convert<width>(text, groups, edit @columns, @size)
+  proof lines_are_even(text, stride, @columns, width, @size, count)
   @size += count
   if count > 0 { at + count * stride } else { none }
 }
 
 fn Table.add_uneven_lines<width>(edit self, lines: Lines, at: Int, edit ends: Ends) -> Int? {
+  require lines.bytes[at - 1] == '\n'
+  claim has_same_rows(old @columns, @columns, old @size)
+  claim if result is some(next) {
+    are_rows(lines.bytes[at..], next - at, @columns, width, old @size, @size)
+  } else {
+    @size == old @size
+  }
+
   size = 1 + try lines.bytes[at..min(at + uneven_lines.max_bytes, lines.end)].find_last('\n')
   (count, is_long) = try ends.find<width>(lines.bytes[at..], size)
 
@@ -67,11 +84,41 @@ fn Table.add_uneven_lines<width>(edit self, lines: Lines, at: Int, edit ends: En
   }
 
   view = lines.bytes[at - uneven_lines.max_digits..]
+  spec text = lines.bytes[at..]
+  spec before = @columns
   for column in 0..width {
+    invariant has_same_rows(before, @columns, @size)
+    invariant every done in 0..column {
+      every line in 0..count {
+        @columns[done].get(@size + line) is some(number)
+          and has_field(text, line_start(text, width, line), done, number, done < width - 1)
+      }
+    }
+
     edit numbers = @columns[column][@size..@size + count.round_up(lanes)]
     ends.convert<width>(view, column, is_long, edit numbers)
+    prove every line in 0..count {
+      has_field(text, line_start(text, width, line), column, numbers[line], column < width - 1)
+    } by {
+      value_is_field(ends, view, text, count, width, is_long, line, column, numbers[line])
+    }
   }
 
+  spec digits = if is_long { uneven_lines.max_digits } else { 8 }
+  prove every line in 0..count {
+    is_row(
+      text,
+      line_start(text, width, line),
+      line_start(text, width, line + 1),
+      @columns,
+      width,
+      @size + line,
+    )
+  } by {
+    fields_are_in_place(ends, text, count, width, digits, line, width)
+  }
+
+  proof fields_are_in_place(ends, text, count, width, digits, count, 0)
   @size += count
   at + size
 }

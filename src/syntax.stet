@@ -107,8 +107,61 @@ pub spec fn is_row(
   }
 }
 
+// Whether the first `count` rows have been kept.
 pub spec fn has_same_rows(before: [List<Number>], after: [List<Number>], count: Int) -> Bool {
   before.size == after.size and every column, numbers in before {
-    every row in 0..count { after[column].get(row) == numbers.get(row) }
+    every row in 0..min(count, numbers.size) { after[column].get(row) == numbers.get(row) }
+  }
+}
+
+// Where a line starts, if all before it have `width` numbers.
+pub spec fn line_start(text: [u8], width: Int, line: Int) -> Int {
+  if line <= 0 { return 0 }
+  end = field_start(text, line_start(text, width, line - 1), width) - 1
+  end + if text.get(end) == '\r' { 2 } else { 1 }
+}
+
+// Whether the first `size` bytes are lines that have just the numbers in the rows from `first` to
+// `end`.
+pub spec fn are_rows(
+  text: [u8],
+  size: Int,
+  columns: [List<Number>],
+  width: Int,
+  first: Int,
+  end: Int,
+) -> Bool {
+  first <= end and line_start(text, width, end - first) == size and every line in 0..end - first {
+    is_row(
+      text,
+      line_start(text, width, line),
+      line_start(text, width, line + 1),
+      columns,
+      width,
+      first + line,
+    )
+  }
+}
+
+// Lines of the same length start at multiples of it.
+pub proof fn lines_are_even(
+  text: [u8],
+  stride: Int,
+  columns: [List<Number>],
+  width: Int,
+  first: Int,
+  count: Int,
+) {
+  require count >= 0 and every line in 0..count {
+    is_row(text, line * stride, (line + 1) * stride, columns, width, first + line)
+  }
+
+  decreases count
+  claim line_start(text, width, count) == count * stride
+  claim are_rows(text, count * stride, columns, width, first, first + count)
+
+  if count > 0 {
+    lines_are_even(text, stride, columns, width, first, count - 1)
+    prove is_row(text, (count - 1) * stride, count * stride, columns, width, first + count - 1)
   }
 }
