@@ -69,6 +69,29 @@ test "a mistake is reported with its place, and nothing is listed" with scenario
   })
 }
 
+test "each other kind of mistake has its message, and gives no list" with scenarios {
+  largest = Int.max_value()
+  (file, text, message): (Text, Text, Text) = each(
+    (
+      "parts",
+      "{parts}20,0,1\n",
+      "parts:8: part 20 comes after part 21, but part numbers must rise",
+    ),
+    (
+      "bill",
+      "{bill}\n2,21,1\n",
+      "bill:9: assembly 2 is out of order, or missing from the list of parts",
+    ),
+    ("orders", orders + "1".repeat(1025), "orders:4: the line is longer than 1024 bytes"),
+    ("orders", "{orders}21,{largest}\n", "more than {largest} of part 21 would be needed"),
+  )
+
+  with_tool(() => {
+    write_file(file, text)
+    expect run_command("parts bill orders") == refusal(1, message)
+  })
+}
+
 test "every component that's ahead of its assembly is reported" with scenarios {
   messages = """
     sweep: bill:3: component 1 is listed ahead of its assembly 2

@@ -295,6 +295,24 @@ test "a disk that fails at any call gives an error, or else the right answer" {
   expect 20 < failures < 200  // So the faults were met, and went on past the last call.
 }
 
+test "a disk that fails while several workers take turns leaves none waiting, and no wrong list" (
+  call: u8,
+  workers: WorkerCount,
+) {
+  factory = spread_factory(32)
+  budget = Budget { ..small_budget(4), workers, heaps: 2 }
+  found = simulate(only: [], () => {
+    inputs = factory.inputs()
+    Fs.failing_calls = [Int(call) % 100]
+    swept(inputs, budget)
+  }) catch io.Error(_) {
+    expect Disk.open_count() == 0
+    return
+  }
+
+  expect found == factory.modeled()
+}
+
 // Takes the offset and size of each call. One has to start a file, or go on where another stopped.
 fn is_sequential(calls: [(Int, Int)], files: Int) -> Bool {
   var ends = List.filled(files, 0)

@@ -29,6 +29,11 @@ diff expected out
 cat bill | expect_exit 0 "$PROGRAM" parts /dev/stdin orders
 diff expected out
 
+# A list that couldn't be printed isn't a success.
+if [ -w /dev/full ]; then
+  expect_exit 2 sh -c '"$PROGRAM" parts bill orders > /dev/full'
+fi
+
 printf '20,10,1\n' >> bill
 expect_exit 1 "$PROGRAM" parts bill orders
 expect_text err 'bill:4: component 10 is listed ahead of its assembly 20'
