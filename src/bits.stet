@@ -52,9 +52,7 @@ pub spec fn has_listed(bits: u64, offset: Int, places: [Int], count: Int, end: I
 pub proof fn clearing_lowest_bit(bits: u64) {
   claim (bits == 0) == (bits.count_ones() == 0)
     and (bits == 0) == (bits.trailing_zeros() == 64) by bits
-  claim if bits != 0 { (bits & (bits -% 1)).count_ones() == bits.count_ones() - 1 } by {
-    cases bits.trailing_zeros()
-  }
+  claim if bits != 0 { (bits & (bits -% 1)).count_ones() == bits.count_ones() - 1 }
 
   claim if bits != 0 {
     has_bit(bits, bits.trailing_zeros())
@@ -74,9 +72,7 @@ pub proof fn clearing_lowest_bit(bits: u64) {
 // A word's ones can be counted from the lowest up.
 pub proof fn counting_ones(bits: u64, k: Int) {
   require 0 <= k < 64
-  claim below(bits, k + 1).count_ones() == below(bits, k).count_ones() + Int(has_bit(bits, k)) by {
-    cases k
-  }
+  claim below(bits, k + 1).count_ones() == below(bits, k).count_ones() + Int(has_bit(bits, k))
 }
 
 pub spec fn below(bits: u64, k: Int) -> u64 {

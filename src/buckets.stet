@@ -306,7 +306,6 @@ pub fn Buckets.remove(edit self, index: Int) -> List<Block> {
       other == index or @full.stacks[other] == (old @full).stacks[other]
     }
 
-    invariant index < near_buckets or (has_pairs(blocks) and has_pairs(@full.stacks[index]))
     invariant every key: Int {
       in_blocks(blocks, index < near_buckets, key)
           + in_blocks(@full.stacks[index], index < near_buckets, key)

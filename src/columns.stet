@@ -85,16 +85,7 @@ fn Table.add_uneven_lines<width>(edit self, lines: Lines, at: Int, edit ends: En
 
   view = lines.bytes[at - uneven_lines.max_digits..]
   spec text = lines.bytes[at..]
-  spec before = @columns
   for column in 0..width {
-    invariant has_same_rows(before, @columns, @size)
-    invariant every done in 0..column {
-      every line in 0..count {
-        @columns[done].get(@size + line) is some(number)
-          and has_field(text, line_start(text, width, line), done, number, done < width - 1)
-      }
-    }
-
     edit numbers = @columns[column][@size..@size + count.round_up(lanes)]
     ends.convert<width>(view, column, is_long, edit numbers)
     prove every line in 0..count {

@@ -11,8 +11,6 @@ pub const eight_digits = 100_000_000
 pub inline fn values(words: [u64; lanes]) -> [Int; lanes] {
   claim every k in 0..lanes {
     if has_digits(words[k]) { result[k] == word_digits(words[k]) }
-  } by {
-    cases k
   }
 
   var pairs = [i16(0); 4 * lanes], fours = [i32(0); 2 * lanes], eights = [0; lanes]

@@ -58,6 +58,8 @@ fn find_starts(parts: [Int], first: Int, shift: Shift, edit starts: [u32]) {
   spec pieces = parts.map(part => piece_of(part, first, shift))
   for position, part in parts {
     invariant every done in 0..position { 0 <= pieces[done] < starts.size - 1 }
+
+    // Each piece's parts are counted in the place after its own.
     invariant every piece in 0..starts.size {
       starts[piece] == pieces[..position].count(other => other == piece - 1)
     }
@@ -91,9 +93,6 @@ proof fn position_is_in_its_piece(pieces: [Int], position: Int) {
   require every later in position..pieces.size { pieces[position] <= pieces[later] }
   claim pieces.count(other => other < pieces[position]) <= position
   claim position < pieces.count(other => other < pieces[position] + 1)
-
-  prove pieces[position..].count(other => other < pieces[position]) == 0
-  prove pieces[..position + 1].count(other => other < pieces[position] + 1) == position + 1
 }
 
 pub inline fn Directory.find(self, part: Part) -> Int? {

@@ -223,9 +223,6 @@ pub inline fn Layout.convert<width>(
 
   stride = @stride
   for group in 0..groups {
-    invariant @has_rows(text, group * lanes, columns, width, first_row)
-      and has_same_rows(old columns, columns, first_row)
-
     spec at = group * lanes * stride
     view = text[group * lanes * stride..][..(lanes - 2) * stride + vector_bytes]
     var excess = [u8(0); vector_bytes], pairs = [[u64(0); lanes]; lanes / 2]
@@ -269,9 +266,6 @@ pub inline fn Layout.convert<width>(
       }
 
       found = digits.values(words)
-      prove every k in 0..lanes {
-        has_field(text, at + k * stride, column, found[k], column < width - 1)
-      }
 
       edit stored = columns[column][first_row + group * lanes..][..lanes]
       for k in 0..lanes { stored[k] = found[k] }
@@ -314,7 +308,6 @@ inline fn Layout.pick(
   for k in 0..vector_bytes { values[k] = pair[k] -% @lowest[k] }
   for k in 0..vector_bytes { excess[k] |= values[k].saturating_sub(@range[k]) }
   for k in 0..vector_bytes { picked[k] = values[Int(@picks[k] & (vector_bytes - 1))] }
-  prove every k in 0..vector_bytes { picked[k] == @value(text, at, @picks[k] % vector_bytes) }
   for k in 0..lanes { words[k] = picked.load_le64(8 * k) }
   prove every index in 0..lanes {
     every k in 0..8 { byte_of(words[index], k) == picked[8 * index + k] }

@@ -285,11 +285,6 @@ fn Intake.deliver(edit self, limit: Part) {
 
   var buckets = List<Bucket>(), spare = @spare_blocks.take()
   for place in 0..@heaps.size {
-    invariant every done in 0..place { @heaps[done] is some(heap) and is_beyond(heap, limit) }
-    invariant every part: Part {
-      in_heaps(@heaps, part) + in_buckets(buckets, part) == in_heaps(old @heaps, part)
-    }
-
     edit heap = @heaps[place] else panic("a heap is still lent")
     pop_all(edit heap, limit, edit buckets, edit spare)
     @block_counts[place] = heap.block_count()
@@ -306,11 +301,6 @@ fn pop_all(edit heap: RadixHeap, limit: Part, edit buckets: List<Bucket>, edit s
   }
 
   while heap.pop_through(limit, Int.max_value(), () => take_batch(edit spare)) is some(bucket) {
-    invariant every part: Part {
-      heap.held(part) + in_buckets(buckets, part)
-        == (old heap).held(part) + in_buckets(old buckets, part)
-    }
-
     buckets.push(bucket)
   }
 

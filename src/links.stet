@@ -150,14 +150,7 @@ inline fn changes_from(numbers: [Number]) -> u64 {
 
   if numbers.size > 64 { return masks.bitmask_x64(k => numbers[k + 1] != numbers[k]) }
   var changes = u64(0)
-  for k in 0..numbers.size - 1 {
-    invariant every j in 0..64 {
-      has_bit(changes, j) == (j < k and numbers[j + 1] != numbers[j])
-    }
-
-    proof set_bit_if(changes, k, numbers[k + 1] != numbers[k])
-    changes |= u64(Int(numbers[k + 1] != numbers[k])) << k
-  }
+  for k in 0..numbers.size - 1 { changes |= u64(Int(numbers[k + 1] != numbers[k])) << k }
 
   changes
 }
@@ -327,14 +320,8 @@ pub fn Links.post_before(edit self, end: Size, edit demands: List<Demand>) {
   }
 
   for group in @first_unposted..end {
-    invariant (old demands).is_prefix_of(demands)
-    invariant every part: Part {
-      total_for(demands, part) == total_for(old demands, part) + @waiting(group, part)
-    }
-
     (first, last) = @rows_of(group)
     for row in first..last {
-      invariant (old demands).is_prefix_of(demands)
       invariant every part: Part {
         total_for(demands, part)
           == total_for(old demands, part)
@@ -429,11 +416,6 @@ fn Links.make_entries(self, edit entries: List<Entry>) -> Checksum? {
   if most > u64(max_entry_quantity / @most_each) { return none }
   (first, end): (Int, Int) = (@starts[@first_unposted], @starts[@groups])
   made = multiply(@base, @distances[first..end], @quantities[first..end], edit entries[first..end])
-  prove every group in @first_unposted..@groups {
-    every row in @start_of(group)..@start_of(group + 1) {
-      entries[row] == entry_of(u64(@order_of(group)), @distances[row], @quantities[row])
-    }
-  }
 
   prove every group in @first_unposted..@groups {
     every row in @start_of(group)..@start_of(group + 1) {
@@ -456,7 +438,6 @@ simd fn Links.spread_orders(self, edit rows: List<u64>) -> u64 {
   (starts, orders) = (@starts[..=@groups], @orders[..@groups])
   var most = u64(0)
   for group in @first_unposted..orders.size {
-    invariant @start_of(@groups) <= rows.size
     invariant every done in @first_unposted..group {
       @is_spread(done, rows) and @order_of(done) <= most
     }
@@ -465,7 +446,6 @@ simd fn Links.spread_orders(self, edit rows: List<u64>) -> u64 {
     most |= order
     var row: Int = starts[group]
     loop {
-      invariant @start_of(@groups) <= rows.size and row >= starts[group]
       invariant every done in @first_unposted..group { @is_spread(done, rows) }
       invariant every earlier in Int(starts[group])..row { rows.get(earlier) == order }
 
@@ -513,8 +493,6 @@ simd fn multiply(
   }
 
   for row in whole..entries.size {
-    invariant are_multiplied(distances, quantities, old entries, entries, row)
-
     entries[row] = entry_of(entries[row], distances[row], quantities[row])
     sums[0] = sums[0] +% term(u64(base) +% distances[row], entries[row] >> window_bits)
   }

@@ -22,11 +22,7 @@ pub simd fn union(words: [u64]) -> u64 {
   claim every word in words { word <= result }
 
   var bits = u64(0)
-  for index, word in words {
-    invariant every earlier in 0..index { words[earlier] <= bits }
-
-    bits |= word
-  }
+  for word in words { bits |= word }
 
   bits
 }
@@ -49,7 +45,6 @@ pub fn store(words: [u64], width: Width, edit bytes: [u8], at: Int) -> Int {
     invariant has_words(room, 0, width, words[..index])
 
     room.store_le64(index * width, word)
-    proof loaded_word_has_bytes(room, index * width)
   }
 
   end
@@ -58,11 +53,7 @@ pub fn store(words: [u64], width: Width, edit bytes: [u8], at: Int) -> Int {
 pub inline fn load(bytes: [u8], width: Width, index: Int) -> u64 {
   claim every word: u64 {
     if has_word(bytes, index * width, width, word) { result == word }
-  } by {
-    cases width
   }
 
-  stored = bytes.load_le64(index * width)
-  proof loaded_word_has_bytes(bytes, index * width)
-  stored & (u64.max_value() >> (64 - 8 * width))
+  bytes.load_le64(index * width) & (u64.max_value() >> (64 - 8 * width))
 }

@@ -145,7 +145,6 @@ simd fn add_bucket(bucket: Bucket, edit totals: Totals) {
   }
 
   for index, block in bucket.blocks {
-    invariant has_only_added(old totals, totals)
     invariant every part: Part {
       sum_for(totals.added, part)
         == sum_for(old totals.added, part)
@@ -168,7 +167,6 @@ inline fn add_near(window: Part, block: [u64], edit totals: Totals) {
   }
 
   totals.add_entries(window, block.size, at => block[at])
-  prove totals.added == old totals.added + block.map(packed => addition_of(window, packed))
 }
 
 inline fn add_far(block: [u64], edit totals: Totals) {
@@ -180,10 +178,6 @@ inline fn add_far(block: [u64], edit totals: Totals) {
 
   for pair in 0..block.size / 2 {
     invariant has_only_added(old totals, totals)
-    invariant every part: Part {
-      sum_for(totals.added, part)
-        == sum_for(old totals.added, part) + in_pairs(block[..2 * pair], part)
-    }
 
     totals.add(pair_at(block, pair))
   }

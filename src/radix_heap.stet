@@ -127,7 +127,6 @@ pub inline fn RadixHeap.push(edit self, demand: Demand) {
   region = demand.part >> region_bits
   if region == @region {
     index = (demand.part >> window_bits) & (near_buckets - 1)
-    prove index == index_of(demand.part, @region)
     return @buckets.push_entries_of(index, demand, edit @spare_blocks)
   }
 
@@ -160,13 +159,7 @@ pub fn RadixHeap.push_all(edit self, demands: [Demand], more_blocks: fn() -> Lis
     @held(part) == (old self).held(part) + total_for(demands, part)
   }
 
-  for done, demand in demands {
-    invariant every part: Part {
-      @held(part) == (old self).held(part) + total_for(demands[..done], part)
-    }
-
-    @push_supplied(demand, more_blocks)
-  }
+  for demand in demands { @push_supplied(demand, more_blocks) }
 }
 
 // Pushes the entries that have a quantity. Each is for the window at its distance from `base`,
@@ -187,7 +180,6 @@ pub fn RadixHeap.push_entries(
   offset = (base >> window_bits) - (@region << (region_bits - window_bits))
   var row = 0
   loop {
-    invariant 0 <= row <= entries.size and @region == old @region
     invariant every part: Part {
       @held(part) == (old self).held(part) + in_entries(base, distances, entries, row, part)
     }
@@ -330,8 +322,6 @@ pub fn pop_from_all(
     invariant every part: Part { held_by(heaps, part) == held_by(old heaps, part) }
 
     while other != lowest and heaps[other].floor() is some(floor) and floor <= ceiling {
-      invariant every part: Part { held_by(heaps, part) == held_by(old heaps, part) }
-
       heaps[lowest].absorb(heaps[other].remove(heaps[other].buckets.used.first()), more_blocks)
     }
   }
@@ -402,8 +392,6 @@ pub fn RadixHeap.move_last(edit self, kept_blocks: Size, edit other: RadixHeap) 
     invariant other.region == @region and every index: Int {
       not (@buckets.used.has(index) and other.buckets.used.has(index))
     }
-
-    invariant every part: Part { @held(part) + other.held(part) == (old self).held(part) }
 
     index = @buckets.used.last()
     bucket = @remove(index)

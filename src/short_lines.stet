@@ -28,10 +28,6 @@ pub inline fn parse<columns>(text: [u8], at: Int, edit numbers: [Number; columns
       has_bit(ends, k) == (k >= start and not text[at + k].is_digit())
     }
 
-    invariant every done in 0..column {
-      has_field(text, at, done, numbers[done], done < columns - 1)
-    }
-
     proof clearing_lowest_bit(ends)
     end = ends.trailing_zeros()
     ends &= ends -% 1
@@ -39,7 +35,6 @@ pub inline fn parse<columns>(text: [u8], at: Int, edit numbers: [Number; columns
     if column < columns - 1 and view[max_digits + end] != ',' { return none }
     proof digits_end_at(text, at + start, at + end)
     numbers[column] = last_digits(view[end..end + max_digits], end - start)
-    prove view[end..end + max_digits][max_digits - (end - start)..] == text[at + start..at + end]
     start = end + 1
   }
 
@@ -55,9 +50,6 @@ inline fn non_digits(window: [u8]) -> u64 {
 
   var found: u64 = 0
   for k in 0..window_bytes {
-    invariant every j in 0..64 { has_bit(found, j) == (j < k and not window[j].is_digit()) }
-
-    proof set_bit_if(found, k, window[k] -% '0' > 9)
     found |= if window[k] -% '0' > 9 { u64(1) << k } else { 0 }
   }
 

@@ -116,6 +116,7 @@ fn Sweep.visit_parts(edit self, edit bill: Cursor, edit ledger: Ledger) {
 
   var parts = Cursor.new(:parts)
   while parts.has_more(edit @worker, page => Shared.recycle_page(page)) {
+    // Between parts, what's waiting in the bill is all for later spans, and the list is up to date.
     invariant bill.waits_beyond(@totals.end) and lists_collected(ledger, @totals)
 
     start = parts.position
@@ -164,12 +165,7 @@ fn Sweep.visit_part(edit self, edit parts: Cursor, edit bill: Cursor, edit ledge
   ordered = order_quantity(needed, stock, lot) else fail BadTotal.too_large(part)
   var is_assembly = false
   while @has_group(edit bill) and bill.assembly() <= part {
-    invariant bill.waits_beyond(@totals.end) and @totals.last_collected == part
-    invariant @totals.collected == old @totals.collected + [part]
     invariant sum_for(@totals.added, part) == needed and is_assembly == (Sweep.post_group called)
-    invariant every Sweep.post_group(_, _, assembly, order) returned _ {
-      assembly == part and order == ordered
-    }
 
     if bill.assembly() < part { fail misplaced_assembly(bill) }
     @post_group(edit bill, part, ordered)
@@ -246,11 +242,8 @@ simd fn Sweep.post_group(edit self, edit bill: Cursor, part: Part, ordered: Quan
   spec before = bill.page
   (first, end) = bill.page.links.rows_of(bill.position)
   for row in first..end {
-    invariant has_only_added(old @totals, @totals) and bill.position == old bill.position
     invariant sum_for(@totals.added, part) == sum_for(old @totals.added, part)
-    invariant bill.page.input is :bill and identical(bill.page.rows, before.rows)
     invariant bill.page.links.agrees_with(before.links, bill.position, row)
-    invariant every done in first..row { before.component_at(done) > part }
     invariant if before.links.is_packed {
       bill.page.links.rows_wait_beyond(first, row, ordered, @totals.end)
     }

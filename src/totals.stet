@@ -160,13 +160,7 @@ simd fn first_nonzero(sums: [Quantity]) -> Int? {
   }
 
   var any = 0
-  for slot, sum in sums {
-    invariant if any == 0 {
-      every earlier in 0..slot { sums[earlier] == 0 }
-    }
-
-    any |= sum
-  }
+  for sum in sums { any |= sum }
 
   if any == 0 { none } else { sums.find_where(sum => sum != 0) }
 }
@@ -320,8 +314,6 @@ pub inline fn Totals.add_entries(edit self, window: Part, count: Size, entry_at:
   }
 
   for index in done..count {
-    invariant has_only_added(old self, self)
-    invariant @added.size == first + index and (old @added).is_prefix_of(@added)
     invariant every earlier in 0..index {
       @added[first + earlier] == addition_of(window, entry_at(earlier))
     }
@@ -356,13 +348,6 @@ simd fn add_small(
 
   for index in 0..count {
     invariant added.size == old added.size + index and (old added).is_prefix_of(added)
-    invariant every earlier in 0..index {
-      added[old added.size + earlier] == addition_of(window, entry_at(earlier))
-    }
-
-    invariant every part: Int {
-      has_grown(old sums, sums, part - window, sum_for(added, part) - sum_for(old added, part))
-    }
 
     packed = entry_at(index)
     if packed >= is_scaled or not add_to(edit sums[slot_of(packed)], quantity_of(packed)) {

@@ -120,8 +120,6 @@ inline fn Ends.find_places(edit self, text: [u8], size: Int) -> (Int, Int)? {
         and has_bit(after_digit, k) == is_digit_at(text, at + k - 1)
     }
 
-    prove every k in 0..64 { has_bit(after_return, k) == (text.get(at + k - 1) == '\r') }
-
     separators = commas | returns | breaks
     ends = try ends_among(numerals, separators, breaks, after_digit, after_return, inside)
     prove every k in 0..64 {
@@ -129,18 +127,10 @@ inline fn Ends.find_places(edit self, text: [u8], size: Int) -> (Int, Int)? {
     }
 
     prove every k in 0..64 { has_bit(ends, k) == (at + k < size and is_end(text, at + k)) }
-    prove every place in at..min(at + 64, size) {
-      is_in_place(text, place) and is_end(text, place) == has_bit(ends, place - at)
-    }
-
-    prove every k in 0..64 {
-      has_bit(breaks & inside, k) == (at + k < size and text.get(at + k) == '\n')
-    }
 
     proof counting_breaks(text, size, at, breaks & inside, 64)
     lines += (breaks & inside).count_ones()
 
-    prove every k in 0..63 { not (has_bit(ends, k) and has_bit(ends, k + 1)) }
     spec before = self
     found = list_ends(ends, at, edit @places[count..count + 64])
     proof more_are_found(before, self, text, at, min(at + 64, size), count, ends, found)
@@ -231,14 +221,7 @@ pub simd fn Ends.convert<width>(
   }
 
   for group in 0..numbers.size / lanes {
-    invariant every line in 0..group * lanes {
-      has_value(view, max_digits + @place(line * width + column), is_long, numbers[line])
-    }
-
     places = @places[group * lanes * width + column..][..(lanes - 1) * width + 1]
-    prove every k in 0..lanes {
-      places[k * width] == @place((group * lanes + k) * width + column)
-    }
 
     found = numbers_before<width>(view, places, is_long)
     edit stored = numbers.chunk(group, lanes)
@@ -269,9 +252,7 @@ inline fn numbers_before<width>(view: [u8], places: [Place], is_long: Bool) -> [
 
   var words = [u64(0); lanes]
   for k in 0..lanes { words[k] = view.load_le64(8 + Int(places[k * width])) }
-  prove every k in 0..lanes { words[k] == view.load_le64(8 + Int(places[k * width])) } by {
-    cases k
-  }
+  prove every k in 0..lanes { words[k] == view.load_le64(8 + Int(places[k * width])) }
 
   var found = last_values(words)
   if not is_long {
@@ -287,28 +268,8 @@ inline fn numbers_before<width>(view: [u8], places: [Place], is_long: Bool) -> [
   var higher = [u64(0); lanes]
   for k in 0..lanes { higher[k] = view.load_le64(Int(places[k * width])) }
   for k in 0..lanes { higher[k] &= whole_mask(words[k]) }
-  prove every k in 0..lanes {
-    higher[k] == view.load_le64(Int(places[k * width])) & whole_mask(words[k])
-  } by {
-    cases k
-  }
 
   high = last_values(higher)
-  prove every k in 0..lanes {
-    is_value_of(last_digits(view.load_le64(8 + Int(places[k * width]))), found[k])
-  }
-
-  prove every k in 0..lanes {
-    is_value_of(
-      last_digits(
-        view.load_le64(Int(places[k * width]))
-          & whole_mask(view.load_le64(8 + Int(places[k * width])))
-      ),
-      high[k],
-    )
-  } by {
-    cases k
-  }
 
   spec low = found
   for k in 0..lanes { found[k] += high[k] * eight_digits }
@@ -322,7 +283,7 @@ inline fn numbers_before<width>(view: [u8], places: [Place], is_long: Bool) -> [
 }
 
 inline fn last_values(words: [u64; lanes]) -> [Int; lanes] {
-  claim every k in 0..lanes { is_value_of(last_digits(words[k]), result[k]) } by { cases k }
+  claim every k in 0..lanes { is_value_of(last_digits(words[k]), result[k]) }
 
   var kept = [u64(0); lanes]
   for k in 0..lanes { kept[k] = last_digits(words[k]) }

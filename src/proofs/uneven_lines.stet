@@ -53,10 +53,6 @@ proof fn more_are_found(
   }
 
   claim after.are_found(text, size, count + found)
-
-  prove every index in count..count + found {
-    after.place(index) == after.places[count..count + 64][index - count]
-  }
 }
 
 spec fn breaks_before(text: [u8], end: Int) -> Int {
@@ -101,13 +97,8 @@ proof fn numbers_are_between(ends: Ends, text: [u8], size: Int, count: Int, done
 
   if done > 0 {
     numbers_are_between(ends, text, size, count, done - 1)
-    spec start = ends.start(text, done - 1)
     digits_follow(ends, text, size, count, done - 1, ends.place(done - 1))
-    prove ends.has_number(text, done - 1)
-    prove breaks_before(text, ends.place(done - 1)) == breaks_before(text, start)
   }
-
-  if done == count { digits_follow(ends, text, size, count, count, size) }
 }
 
 proof fn digits_follow(ends: Ends, text: [u8], size: Int, count: Int, index: Int, end: Int) {
@@ -136,11 +127,6 @@ proof fn breaks_are_at_ends(ends: Ends, text: [u8], width: Int, lines: Int, firs
   if first < end {
     breaks_are_at_ends(ends, text, width, lines, first, end - 1)
     spec line = (end - 1) / width
-    prove 0 <= line < lines by { cases width }
-    prove end / width == line
-        or (end / width == line + 1 and end - 1 == line * width + width - 1) by {
-      cases width
-    }
 
     prove text.get(ends.place(line * width + width - 1)) != ','
   }
@@ -160,9 +146,6 @@ proof fn word_has_last_digits(view: [u8], start: Int, end: Int) {
 
   loaded_word_has_bytes(view, end - 8)
   keeping_last_digits(word, min(end - start, 8))
-  prove every k in 0..8 {
-    byte_of(last_digits(word), k) == digit_at(view, start, end - 8 + k)
-  }
 }
 
 proof fn keeping_last_digits(word: u64, count: Int) {
@@ -213,11 +196,7 @@ proof fn long_value(view: [u8], end: Int, high: Int, low: Int) {
     }
   } by {
     word_has_last_digits(view, start, end)
-    if end - start >= 8 {
-      word_has_last_digits(view, start, end - 8)
-    } else {
-      prove last_digits(0) == 0
-    }
+    if end - start >= 8 { word_has_last_digits(view, start, end - 8) }
 
     value_by_eights(view, start, end)
   }
@@ -247,8 +226,6 @@ pub proof fn fields_are_in_place(
 
   if column > 0 {
     fields_are_in_place(ends, text, lines, width, digits, line, column - 1)
-    prove 0 <= index - 1 < lines * width and (index - 1) % width == column - 1 by { cases width }
-    digits_end_at(text, ends.start(text, index - 1), ends.place(index - 1))
   } else if line > 0 {
     fields_are_in_place(ends, text, lines, width, digits, line - 1, width)
   }
@@ -271,13 +248,7 @@ pub proof fn value_is_field(
   require has_value(view, max_digits + ends.place(line * width + column), is_long, number)
   claim has_field(text, line_start(text, width, line), column, number, column < width - 1)
 
-  spec index = line * width + column
-  spec start = ends.start(text, index)
   spec digits = if is_long { max_digits } else { 8 }
   fields_are_in_place(ends, text, lines, width, digits, line, column)
   fields_are_in_place(ends, text, lines, width, digits, line, column + 1)
-  prove 0 <= index < lines * width and index % width == column by { cases width }
-  prove ends.has_number(text, index) and (index == 0 or ends.has_number(text, index - 1))
-  prove is_after_separator(view, max_digits + start, max_digits + ends.place(index))
-  prove view[max_digits + start..max_digits + ends.place(index)] == text[start..ends.place(index)]
 }
