@@ -65,6 +65,7 @@ pub spec fn in_blocks(blocks: [Block], is_near: Bool, key: Int) -> Int {
   blocks.sum(block => in_block(block, is_near, key))
 }
 
+// How much a bucket has for a key.
 pub spec fn Buckets.total(self, index: Int, key: Int) -> Int {
   opaque
 

@@ -241,6 +241,7 @@ pub fn Intake.release_spilled(edit self, take blocks: List<Block>) {
 
 pub fn Intake.end_spill(edit self, take emptied: List<RadixHeap>, take run: Run) {
   require @spilled.is_empty() and radix_heap.floor_of_all(emptied) is none
+  claim @runs.size == old @runs.size + 1
   claim every part: Part { @held(part) == (old self).held(part) }
 
   @runs.push(run)

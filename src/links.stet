@@ -9,7 +9,7 @@ import ./buffers { fit }
 import ./checksum { Checksum, term }
 import ./columns { Table }
 import ./demand {
-  Demand, Entry, Part, entry_quantity, entry_slot, total_for, max_entry_quantity, window_bits,
+  Demand, Entry, Part, entry_quantity, entry_slot, max_entry_quantity, total_for, window_bits,
   window_size, window_start,
 }
 import ./digits { Number }

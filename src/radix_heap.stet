@@ -13,6 +13,8 @@ import ./demand {
   Demand, Entry, Part, total_for, unpack, window_bits, window_end, window_size, window_start,
 }
 
+// These fit the numbers of buckets: one for each window of a region, and for each value of the five
+// digits of a region's number.
 const region_bits = 27
 const digit_bits = 8
 const digit_values = 1 << digit_bits

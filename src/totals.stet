@@ -48,12 +48,14 @@ pub type Totals {
   }
   claim if @lowest_unknown is some(part) { part <= @end }
 
+// Demand as the claims see it, where its sums have no limit.
 pub spec data Addition { part: Int, quantity: Int }
 
 pub spec fn sum_for(added: [Addition], part: Int) -> Int {
   added.sum(addition => if addition.part == part { addition.quantity } else { 0 })
 }
 
+// Whether the table accounts for a total of this much for the part.
 spec fn is_kept(totals: Totals, part: Int, total: Int) -> Bool {
   slot = place_of(totals.window, totals.listed.parts, part)
     else return total == 0 or is_within(totals.lowest_unknown, part)
@@ -291,6 +293,7 @@ pub inline fn Totals.add(edit self, demand: Demand) {
   if not add_to(edit @sums[slot], demand.quantity) { lower(edit @lowest_overflow, demand.part) }
 }
 
+// Whether it's the same span, and nothing has been collected in between.
 pub spec fn has_only_added(before: Totals, after: Totals) -> Bool {
   after.last_collected == before.last_collected
     and after.collected == before.collected
