@@ -32,6 +32,8 @@
   memory or the cores. A total that's too large is reached at its part.
 - Every assembly has to be in the list of parts. A component or an ordered part that isn't there is
   reported only if some of it is needed, and without a line number.
+- If the demand that was collected doesn't match what was posted, which takes a bug or a damaged
+  temporary file, the program stops with 101 and gives no list.
 - If printing the list fails partway, the exit code isn't 0.
 - Temporary files have no names, so a run that's killed leaves no data behind. Up to about 240 files
   may be open at once.
