@@ -28,3 +28,10 @@ test "a file that shrinks is an error, and not fewer rows" {
     ..,
   }
 }
+
+test "a file that's rewritten in place is an error, and not a mix of old and new rows" {
+  expect read_after_change("7,2\n".repeat(5000), "7,9\n".repeat(5000)) fails io.Error {
+    reason: :changed,
+    ..,
+  }
+}
