@@ -34,6 +34,8 @@
   reported only if some of it is needed, and without a line number.
 - If the demand that was collected doesn't match what was posted, which takes a bug or a damaged
   temporary file, the program stops with 101 and gives no list.
+- An input file is refused if its size or its modification time changes between the start of the run
+  and its last read, even if it has only grown. One that's renamed over or removed is read as it was.
 - If printing the list fails partway, the exit code isn't 0.
 - Temporary files have no names, so a run that's killed leaves no data behind. Up to about 240 files
   may be open at once.

@@ -14,6 +14,7 @@ pub type Source {
   pub readonly input: Input,
   pub readonly is_finished: Bool = false,
   file: io.File,
+  opened: io.Stat,         // the file as it was before anything was read
   reader: io.Reader,       // for the header, and for all of a stream
   offset: Int,             // where a regular file is read next
   carried: List<u8> = [],  // what has been read and isn't in a page yet
@@ -22,6 +23,7 @@ pub type Source {
 // Checks the header, which catches files that were named in the wrong order.
 pub fn open(input: Input, path: Path) -> Source {
   file = io.open(path)
+  opened = file.stat()
   var reader = file.reader()
   _ = reader.fill(max_line_bytes)
   (line, rest) = reader.buffered().cut('\n')
@@ -29,7 +31,7 @@ pub fn open(input: Input, path: Path) -> Source {
   if header != input.header.bytes { fail BadLine { input, line: 1, problem: :no_header } }
 
   reader.skip(line.size + Int(rest is not none))
-  Source { input, file, offset: reader.position() + reader.buffered().size, reader }
+  Source { input, file, opened, offset: reader.position() + reader.buffered().size, reader }
 }
 
 // Whether a read may have to wait for another program.
@@ -61,7 +63,7 @@ pub fn Source.read(edit self, page_bytes: Size, edit lines: Lines) {
 
 // Returns how many bytes were read. A stream gives what it has, since waiting for more could hold
 // up a writer that's feeding another input too. A regular file goes straight into the page, without
-// a copy, and ends at the size that it had when it was opened.
+// a copy.
 fn Source.fill(edit self, edit into: [u8]) -> Int {
   if @is_stream() { _ = @reader.fill(1) }
   var count = min(@reader.buffered().size, into.size)
@@ -69,16 +71,21 @@ fn Source.fill(edit self, edit into: [u8]) -> Int {
   @reader.skip(count)
   if not @is_stream() and @reader.size() is some(size) {
     more = min(into.size - count, size - @offset)
-    if more > 0 and @file.read_at(@offset, edit into[count..count + more]) < more {
-      fail @file.error(:busy)
-    }
-
+    is_short = more > 0 and @file.read_at(@offset, edit into[count..count + more]) < more
+    if is_short or @has_changed() { fail @file.error(:changed) }
     @offset += more
     count += more
   }
 
   @is_finished = if @is_stream() { count == 0 } else { count < into.size }
   count
+}
+
+// A file that's still being written, or is written over, would give rows that don't belong
+// together.
+fn Source.has_changed(self) -> Bool {
+  now = @file.stat()
+  now.size != @opened.size or now.modified != @opened.modified
 }
 
 pub fn without_return(line: [u8]) -> [u8] { line.strip_suffix("\r") else line }

@@ -38,7 +38,7 @@ fn read_after_change(lines: Str, later: Str) -> List<u8> {
 
 test "a file that shrinks is an error, and not fewer rows" {
   expect read_after_change("7,2\n".repeat(5000), "7,2\n".repeat(4000)) fails io.Error {
-    reason: :busy,
+    reason: :changed,
     ..,
   }
 }
