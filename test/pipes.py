@@ -59,3 +59,16 @@ for cores in ["1", "2", "4"]:
     listed = subprocess.check_output(command, env=env, text=True, timeout=120)
     assert listed == expected, f"the list is wrong on {cores} cores"
     writer.join()
+
+
+# A writer may open all its pipes before it writes to any, as Python's `with` does.
+def write_after_opening():
+    with open("parts", "w") as first, open("bill", "w") as second, open("orders", "w") as third:
+        first.write(HEADERS["parts"] + "1,0,1\n2,0,1\n")
+        second.write(HEADERS["bill"] + "1,2,3\n")
+        third.write(HEADERS["orders"] + "1,5\n")
+
+
+threading.Thread(target=write_after_opening, daemon=True).start()
+listed = subprocess.check_output([os.environ["PROGRAM"], *HEADERS], text=True, timeout=30)
+assert listed == "part,needed,stock,buy\n2,15,0,15\n"
