@@ -1,6 +1,7 @@
 #!/usr/bin/env python3
 # Feeds the built program, $PROGRAM, all three inputs through named pipes, from one writer. A pipe
 # can only be read from front to back, and its pieces end anywhere in a line.
+import itertools
 import os
 import random
 import subprocess
@@ -17,47 +18,54 @@ rng = random.Random(1)
 parts = [f"{part},0,1\r\n" for part in range(2 * ASSEMBLIES)]
 bill = [f"{part},{2 * ASSEMBLIES - 1 - part},3\r\n" for part in range(ASSEMBLIES)]
 orders = [f"{part},{part + 1}\r\n" for part in range(ASSEMBLIES)]
+lines = {name: [HEADERS[name]] + rows for name, rows in zip(HEADERS, [parts, bill, orders])}
 expected = "part,needed,stock,buy\n" + "".join(
     f"{ASSEMBLIES + index},{3 * (ASSEMBLIES - index)},0,{3 * (ASSEMBLIES - index)}\n"
     for index in range(ASSEMBLIES)
 )
 
 
-def write_in_pieces(pipe, lines):
-    text = "".join(lines).encode()
+def write_in_pieces(pipe, batch):
+    text = "".join(batch).encode()
     while text:
         text = text[pipe.write(text[: 1 + rng.randrange(3000)]) :]
 
 
-# The program opens each file and reads its start, and then reads the orders. After that, the parts
-# and the bill are written in step, so it would hang if it waited for much more of either.
-def write_inputs():
-    pipes = {}
-    for name, lines in [("parts", parts), ("bill", bill), ("orders", orders)]:
-        pipes[name] = open(name, "wb", buffering=0)
-        write_in_pieces(pipes[name], [HEADERS[name]] + lines[:200])
+# The sweep needs all the orders, and then the parts and the bill in step. It would hang if it
+# waited for anything sooner. The writer first opens the pipes in `opening`, and gives each `lead`
+# lines. It opens any other only when it has to write to it.
+def write_inputs(opening, lead):
+    pipes, written = {}, dict.fromkeys(HEADERS, 0)
 
-    write_in_pieces(pipes["orders"], orders[200:])
-    pipes["orders"].close()
-    for at in range(200, len(parts), 200):
-        write_in_pieces(pipes["parts"], parts[at : at + 200])
-        write_in_pieces(pipes["bill"], bill[at : at + 200])
-        if at >= len(bill):
-            pipes["bill"].close()
+    def write_through(name, end):
+        if name not in pipes:
+            pipes[name] = open(name, "wb", buffering=0)
+        write_in_pieces(pipes[name], lines[name][written[name] : end])
+        written[name] = end
+        if end >= len(lines[name]):
+            pipes[name].close()
 
-    pipes["parts"].close()
+    for name in opening:
+        write_through(name, lead)
+
+    write_through("orders", len(lines["orders"]))
+    for end in range(201, len(parts) + 201, 200):
+        write_through("parts", end)
+        write_through("bill", end)
 
 
 for name in HEADERS:
     os.mkfifo(name)
 
-for cores in ["1", "2", "4"]:
-    writer = threading.Thread(target=write_inputs, daemon=True)
+openings = [names for count in range(4) for names in itertools.permutations(HEADERS, count)]
+for opening, lead, cores in itertools.product(openings, [0, 1, 201], ["1", "2", "4"]):
+    print(f"{lead} lines ahead in {opening}, on {cores} cores", flush=True)
+    writer = threading.Thread(target=write_inputs, args=(opening, lead), daemon=True)
     writer.start()
     command = [os.environ["PROGRAM"], *HEADERS, "--memory", "1M"]
     env = dict(os.environ, STET_CORES=cores)
     listed = subprocess.check_output(command, env=env, text=True, timeout=120)
-    assert listed == expected, f"the list is wrong on {cores} cores"
+    assert listed == expected, "the list is wrong"
     writer.join()
 
 
