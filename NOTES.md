@@ -29,7 +29,8 @@
 - A part that's its own component counts as ahead of its assembly, so no cycle gets through.
 - Every component that's ahead of its assembly is reported, even if nothing needs it. Any other
   mistake ends the run at once. Of two, it's the one that the sweep reaches first, whatever the
-  memory or the cores. A total that's too large is reached at its part.
+  memory or the cores. A total that's too large is reached at its part, and a wrong header when its
+  file is first needed: the orders, then the parts, and then the bill.
 - Every assembly has to be in the list of parts. A component or an ordered part that isn't there is
   reported only if some of it is needed, and without a line number.
 - If the demand that was collected doesn't match what was posted, which takes a bug or a damaged

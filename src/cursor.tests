@@ -43,10 +43,12 @@ test "rows are read with their line numbers" {
 
 test "a spreadsheet's byte-order mark and line endings are accepted" {
   expect read_orders("\u{feff}part,quantity\r\n7,2\r\n\r\n") == [(2, 7, 2)]
+  expect read_orders("part,quantity\r") == []
 }
 
 test "the header is required" {
-  text = each("", "7,2\n", "part,stock,lot\n", "part,quantity,due\n")
+  endless = "x".repeat(2 * max_line_bytes)
+  text: Text = each("", "7,2\n", "part,stock,lot\n", "part,quantity,due\n", endless)
   expect read_orders(text) fails BadLine { line: 1, problem: :no_header, .. }
 }
 

@@ -4,16 +4,18 @@ import ./columns { Table }
 import ./demand { Part }
 import ./links { Links }
 import ./lots { Quantity }
-import ./mistakes { Input }
+import ./mistakes { BadLine, Input }
 import ./source { Lines }
+
+pub type ReadFailure = bad_header(BadLine) | unreadable(io.Error)
 
 pub data Page {
   input: Input,
   number: Int = 0,  // in its file, from 0
   reader: Int = 0,  // the worker that parsed it, and so has it in its cache
   is_last: Bool = false,
-  failure: io.Error? = none,  // why it couldn't be read
-  rows: Table = Table.new(),  // a packed page of the bill keeps only the numbering of these
+  failure: ReadFailure? = none,  // why it couldn't be read
+  rows: Table = Table.new(),     // a packed page of the bill keeps only the numbering of these
   links: Links = Links.new(),
 }
 

@@ -16,32 +16,25 @@ pub type Source {
   file: io.File,
   opened: io.Stat,         // the file as it was before anything was read
   reader: io.Reader,       // for the header, and for all of a stream
-  offset: Int,             // where a regular file is read next
+  offset: Int = 0,         // where a regular file is read next, and 0 until the header is read
   carried: List<u8> = [],  // what has been read and isn't in a page yet
 }
 
-// Checks the header, which catches files that were named in the wrong order.
+// Reads nothing yet, since a pipe's writer may be waiting for another input to be opened or read.
 pub fn open(input: Input, path: Path) -> Source {
   file = io.open(path)
-  opened = file.stat()
-  var reader = file.reader()
-  _ = reader.fill(max_line_bytes)
-  (line, rest) = reader.buffered().cut('\n')
-  header = without_return(line.strip_prefix(byte_order_mark) else line)
-  if header != input.header.bytes { fail BadLine { input, line: 1, problem: :no_header } }
-
-  reader.skip(line.size + Int(rest is not none))
-  Source { input, file, opened, offset: reader.position() + reader.buffered().size, reader }
+  Source { input, opened: file.stat(), reader: file.reader(), file }
 }
 
 // Whether a read may have to wait for another program.
-pub fn Source.is_stream(self) -> Bool { (@reader.size() else 0) < @offset }
+pub fn Source.is_stream(self) -> Bool { @reader.size() is none }
 
 // Whether it's a regular file that's all read in a moment.
 pub fn Source.is_small(self) -> Bool { not @is_stream() and (@reader.size() else 0) <= 512 * 1024 }
 
 // Replaces `lines` with about `page_bytes` of the next ones. There may be none even before the end.
 pub fn Source.read(edit self, page_bytes: Size, edit lines: Lines) {
+  if @offset == 0 { @read_header() }
   start = margin + @carried.size
   wanted = if @is_stream() { page_bytes } else { min(page_bytes, (@reader.size() else 0) + 1) }
   lines.bytes.grow_to(margin + max_line_bytes + wanted + margin + 1, 0)
@@ -61,6 +54,19 @@ pub fn Source.read(edit self, page_bytes: Size, edit lines: Lines) {
   }
 }
 
+// The header catches files that were named in the wrong order.
+fn Source.read_header(edit self) {
+  first = @reader.read_until('\n', max_line_bytes) catch io.Error { reason: :too_large, .. } {
+    none
+  }
+
+  @check_unchanged()
+  line = first else []
+  header = without_return(line.strip_prefix(byte_order_mark) else line)
+  if header != @input.header.bytes { fail BadLine { input: @input, line: 1, problem: :no_header } }
+  @offset = @reader.position() + @reader.buffered().size
+}
+
 // Returns how many bytes were read. A stream gives what it has, since waiting for more could hold
 // up a writer that's feeding another input too. A regular file goes straight into the page, without
 // a copy.
@@ -69,10 +75,13 @@ fn Source.fill(edit self, edit into: [u8]) -> Int {
   var count = min(@reader.buffered().size, into.size)
   into[..count].copy_from(@reader.buffered()[..count])
   @reader.skip(count)
-  if not @is_stream() and @reader.size() is some(size) {
+  if @reader.size() is some(size) {
     more = min(into.size - count, size - @offset)
-    is_short = more > 0 and @file.read_at(@offset, edit into[count..count + more]) < more
-    if is_short or @has_changed() { fail @file.error(:changed) }
+    if more > 0 and @file.read_at(@offset, edit into[count..count + more]) < more {
+      fail @file.error(:changed)
+    }
+
+    @check_unchanged()
     @offset += more
     count += more
   }
@@ -83,9 +92,10 @@ fn Source.fill(edit self, edit into: [u8]) -> Int {
 
 // A file that's still being written, or is written over, would give rows that don't belong
 // together.
-fn Source.has_changed(self) -> Bool {
+fn Source.check_unchanged(self) {
+  if @is_stream() { return }
   now = @file.stat()
-  now.size != @opened.size or now.modified != @opened.modified
+  if now.size != @opened.size or now.modified != @opened.modified { fail @file.error(:changed) }
 }
 
 pub fn without_return(line: [u8]) -> [u8] { line.strip_suffix("\r") else line }

@@ -8,8 +8,8 @@ import ./budget { Budget }
 import ./columns { Table }
 import ./demand { Entry }
 import ./intake { Loan, Parcel }
-import ./mistakes { Input }
-import ./page { Page }
+import ./mistakes { BadLine, Input }
+import ./page { Page, ReadFailure }
 import ./radix_heap { RadixHeap }
 import ./runs
 import ./source { Lines, Source }
@@ -47,7 +47,8 @@ pub fn Worker.next_page(edit self, input: Input) -> Page {
   claim if succeeds { result.input == input and result.links.first_unposted == 0 }
 
   next = @work_until(input, () => Shared.take_page(input))
-  if next.failure is some(error) { fail error }
+  if next.failure is some(:bad_header(bad)) { fail bad }
+  if next.failure is some(:unreadable(error)) { fail error }
   if next.input != input or next.links.first_unposted > 0 { panic("the page isn't a new one") }
   next
 }
@@ -94,8 +95,13 @@ fn Worker.do(edit self, take job: Job) {
 
 // The next worker can read while this one parses.
 fn Worker.read(edit self, take source: Source, take page: Page) {
-  source.read(@budget.page_bytes(source.input), edit @lines) catch error {
-    return Shared.end_read(Page { input: page.input, number: page.number, failure: error })
+  source.read(@budget.page_bytes(source.input), edit @lines) catch e {
+    failure: ReadFailure = match e {
+      BadLine(bad) => :bad_header(bad)
+      io.Error(error) => :unreadable(error)
+    }
+
+    return Shared.end_read(Page { input: page.input, number: page.number, failure })
   }
 
   (page.reader, page.is_last) = (@index, source.is_finished)
