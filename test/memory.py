@@ -77,11 +77,11 @@ def measure(memory_mb, cores):
 
 def check(name, allowance):
     checksums = set()
-    for memory_mb, cores in [(1, 4), (16, 4), (64, 4), (16, 1)]:
+    for memory_mb, cores in [(1, 4), (16, 4), (64, 4), (16, 1), (16, 64)]:
         peak, checksum = measure(memory_mb, cores)
         checksums.add(checksum)
         print(f"{name}, {memory_mb}M, {cores} cores: {peak:.1f} MB", flush=True)
-        assert peak <= memory_mb + allowance[cores], "that's too much memory"
+        assert peak <= memory_mb + allowance[min(cores, 4)], "that's too much memory"
 
     assert len(checksums) == 1, "the list depends on the memory or the cores"
 
