@@ -3,6 +3,7 @@
 # argument is the number of rows in each bill.
 import os
 import random
+import resource
 import subprocess
 import sys
 import zlib
@@ -59,11 +60,16 @@ def write_short_lines():
 
 # Returns the peak in MB, and a checksum of the list. The peak that `wait4` gives would include this
 # script's own, so it's read from /proc while the program waits to print more.
-def measure(memory_mb, cores):
+def measure(memory_mb, cores, max_files=None):
     command = [os.environ["PROGRAM"], "parts", "bill", "orders", f"-m{memory_mb}M", "--temp", "."]
     env = dict(os.environ, STET_CORES=str(cores))
     peak, checksum = 0, 0
-    with subprocess.Popen(command, stdout=subprocess.PIPE, env=env) as program:
+
+    def limit():
+        if max_files:
+            resource.setrlimit(resource.RLIMIT_NOFILE, (max_files, max_files))
+
+    with subprocess.Popen(command, stdout=subprocess.PIPE, env=env, preexec_fn=limit) as program:
         while piece := program.stdout.read(1 << 16):
             checksum = zlib.crc32(piece, checksum)
             with open(f"/proc/{program.pid}/status") as status:
@@ -86,8 +92,22 @@ def check(name, allowance):
     assert len(checksums) == 1, "the list depends on the memory or the cores"
 
 
+# However large the machine is, a run keeps to its memory and to about 240 open files.
+def check_every_machine():
+    checksums = set()
+    for cores in [1, 2, 3, 4, 5, 8, 16, 32, 128, 256]:
+        peak, checksum = measure(16, cores, max_files=256)
+        checksums.add(checksum)
+        print(f"{cores} cores: {peak:.1f} MB", flush=True)
+        assert peak <= 16 + USUAL[4], "that's too much memory"
+
+    assert len(checksums) == 1, "the list depends on the cores"
+
+
 for spacing in [1, 1000, 1_000_003]:
     write_inputs(spacing)
+    if spacing == 1:
+        check_every_machine()
     check(f"parts {spacing} apart", USUAL)
 
 write_short_lines()
