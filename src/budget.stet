@@ -8,7 +8,7 @@ pub const min_memory_bytes = 1 << 20
 const usual_spill_bytes = 24 << 20
 
 // Reading and sweeping each take one core at a time, so more would only take memory.
-const max_workers = 4
+pub const max_workers = 4
 const max_heaps = 2
 
 pub type RunCount = Int where it >= 2

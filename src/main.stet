@@ -5,7 +5,7 @@ import io
 import settings
 import system
 import ./board { Sources }
-import ./budget { Budget, min_memory_bytes }
+import ./budget { Budget, max_workers, min_memory_bytes }
 import ./ledger { Batches, Contents, Ledger }
 import ./listing
 import ./mistakes { BadLine, BadTotal, Input }
@@ -61,10 +61,10 @@ fn make_list(options: Options) -> Batches {
     orders: source.open(:orders, options.orders.path()),
   }
 
-  // Starting the other cores would take longer than a small job does.
-  if sources.parts.is_small() and sources.bill.is_small() and sources.orders.is_small() {
-    cores.at_most(1)
-  }
+  // Starting the other cores would take longer than a small job does. The limit also holds while
+  // the list is printed, since each core takes memory and open files.
+  is_small = sources.parts.is_small() and sources.bill.is_small() and sources.orders.is_small()
+  cores.at_most(if is_small { 1 } else { max_workers })
 
   budget = Budget.of(options.memory.bytes, cores.count())
   sweep.run(sources, options.contents(), temp, budget, bad => { _ = report_line(options, bad) })
