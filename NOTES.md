@@ -9,6 +9,16 @@
   on. Its demand would come too late to count, so here the run gives no list.
 - SPEC.md asks for "sorted runs". Here they're sorted by windows of 65,536 part numbers, and not
   within a window, since all of a window's demand is added up at once. Is that close enough?
+- An input that was cut short before the run, or a pipe whose writer died, looks complete. A last
+  row of `10,20,36` that's cut to `10,20,3` gives a wrong list, and an assembly whose rows are
+  missing is listed to buy. Should a missing last line break be refused, or each file end with a
+  count of rows?
+- An input that grows while it's being read is refused, since it may be half written. Does anything
+  add to ORDERS while a sweep runs? It would have to be copied first.
+- One writer that feeds several pipes hangs if it gets more than a pipe's worth ahead in one while
+  the sweep waits for another. Should pipes be copied to disk, so that any order works?
+- The finished list waits in a temporary file that has no checksum, so a disk that damaged it
+  silently would print wrong numbers. Is that worth checking, as the runs are?
 
 ## Rules that must always hold
 1. A part is processed once, after all demand for it has arrived, so its stock is subtracted once.
@@ -24,8 +34,8 @@
   beyond that range is reported, and never wraps around.
 - Blank lines, CR LF, a byte-order mark and a missing last line break are accepted. Quotes, spaces
   and lines of over 1,024 bytes aren't.
-- Repeated orders and repeated rows of the bill add up. A quantity of 0 needs nothing, though its row
-  still makes a part an assembly.
+- Repeated orders and repeated rows of the bill add up. A quantity of 0 needs nothing, though its
+  row still makes a part an assembly.
 - A part that's its own component counts as ahead of its assembly, so no cycle gets through.
 - Every component that's ahead of its assembly is reported, even if nothing needs it. Any other
   mistake ends the run at once. Of two, it's the one that the sweep reaches first, whatever the
@@ -36,7 +46,8 @@
 - If the demand that was collected doesn't match what was posted, which takes a bug or a damaged
   temporary file, the program stops with 101 and gives no list.
 - An input file is refused if its size or its modification time changes between the start of the run
-  and its last read, even if it has only grown. One that's renamed over or removed is read as it was.
+  and its last read, even if it has only grown. One that's renamed over or removed is read as it
+  was.
 - If printing the list fails partway, the exit code isn't 0.
 - Temporary files have no names, so a run that's killed leaves no data behind. Up to about 240 files
   may be open at once.
