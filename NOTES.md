@@ -1,22 +1,10 @@
 # Notes
 
 ## Open questions
-- SPEC.md gives no file formats. They're three CSV files of whole numbers: parts, bill and orders.
-  Are there fractional quantities, such as metres of cable? For now they need a smaller unit.
-- SPEC.md doesn't say which parts are bought. Here a part with no row of its own in the bill is
-  bought, and every other part is made. Both kinds are rounded up to lots.
-- SPEC.md says that a component ahead of its assembly "is reported", and not whether the run goes
-  on. Its demand would come too late to count, so here the run gives no list.
-- SPEC.md asks for "sorted runs". Here they're sorted by windows of 65,536 part numbers, and not
-  within a window, since all of a window's demand is added up at once. Is that close enough?
 - An input that was cut short before the run, or a pipe whose writer died, looks complete. A last
   row of `10,20,36` that's cut to `10,20,3` gives a wrong list, and an assembly whose rows are
   missing is listed to buy. Should a missing last line break be refused, or each file end with a
   count of rows?
-- An input that grows while it's being read is refused, since it may be half written. Does anything
-  add to ORDERS while a sweep runs? It would have to be copied first.
-- One writer that feeds several pipes hangs if it gets more than a pipe's worth ahead in one while
-  the sweep waits for another. Should pipes be copied to disk, so that any order works?
 - The finished list waits in a temporary file that has no checksum, so a disk that damaged it
   silently would print wrong numbers. Is that worth checking, as the runs are?
 
@@ -34,6 +22,8 @@
   beyond that range is reported, and never wraps around.
 - Blank lines, CR LF, a byte-order mark and a missing last line break are accepted. Quotes, spaces
   and lines of over 1,024 bytes aren't.
+- A part with no row of its own in the bill is bought, and every other part is made. Both kinds are
+  rounded up to lots.
 - Repeated orders and repeated rows of the bill add up. A quantity of 0 needs nothing, though its
   row still makes a part an assembly.
 - A part that's its own component counts as ahead of its assembly, so no cycle gets through.
