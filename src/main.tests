@@ -13,6 +13,7 @@ const bill = """
   2,21,8
   10,20,36
   10,21,2
+
   """
 const orders = "part,quantity\n2,3\n1,12\n"
 const purchases = "part,needed,stock,buy\n20,1440,100,1500\n21,180,30,200\n"
@@ -24,6 +25,13 @@ fn with_tool(scene: fn()) {
 
 fn refusal(exit_code: u8, message: Str) -> CommandResult {
   CommandResult { exit_code, stderr: "sweep: {message}\n" }
+}
+
+fn cut_short(place: Str) -> CommandResult {
+  refusal(
+    1,
+    "{place}: the last line has no line break, so the file may be cut short; if it's whole, add one",
+  )
 }
 
 test "it lists the parts that have to be bought" with scenarios {
@@ -53,7 +61,7 @@ test "a mistake is reported with its place, and nothing is listed" with scenario
     expect run_command("bill parts orders")
       == refusal(1, "bill:1: expected the header part,stock,lot")
 
-    write_file("bad", "{bill}\n21,10,1\n")
+    write_file("bad", "{bill}21,10,1\n")
     expect run_command("parts bad orders")
       == refusal(1, "bad:9: component 10 is listed ahead of its assembly 21")
 
@@ -79,7 +87,7 @@ test "each other kind of mistake has its message, and gives no list" with scenar
     ),
     (
       "bill",
-      "{bill}\n2,21,1\n",
+      "{bill}2,21,1\n",
       "bill:9: assembly 2 is out of order, or missing from the list of parts",
     ),
     ("orders", orders + "1".repeat(1025), "orders:4: the line is longer than 1024 bytes"),
@@ -89,6 +97,41 @@ test "each other kind of mistake has its message, and gives no list" with scenar
   with_tool(() => {
     write_file(file, text)
     expect run_command("parts bill orders") == refusal(1, message)
+  })
+}
+
+test "a last line with no line break is refused" with scenarios {
+  (file, text, line): (Text, Text, Int) = each(
+    ("bill", bill.trim_suffix("6\n10,21,2\n"), 7),
+    ("bill", "assembly,component,quantity", 1),
+    ("parts", parts.replace("\n", "\r\n").trim_suffix("\n"), 7),
+    ("orders", "part,quantity\n2,3\n1,1", 3),
+  )
+
+  with_tool(() => {
+    write_file(file, text)
+    expect run_command("parts bill orders") == cut_short("{file}:{line}")
+  })
+}
+
+test "a mistake that's reached before a cut-off line is the one that's reported" with scenarios {
+  with_tool(() => {
+    write_file("parts", parts.replace("1,2,1\n", "1,2,0\n"))
+    write_file("bill", bill.trim_suffix("6\n10,21,2\n"))
+    expect run_command("parts bill orders") == refusal(1, "parts:2: a lot size must be at least 1")
+  })
+}
+
+test "a file may end with its header's line break, or with a blank line" with scenarios {
+  with_tool(() => {
+    write_file("bill", "assembly,component,quantity\n")
+    expect run_command("parts bill orders")
+      == CommandResult { stdout: "part,needed,stock,buy\n1,12,2,10\n2,3,0,5\n" }
+
+    write_file("parts", parts.replace("\n", "\r\n"))
+    write_file("bill", "{bill}\n".replace("\n", "\r\n"))
+    write_file("orders", "{orders}\n")
+    expect run_command("parts bill orders") == CommandResult { stdout: purchases }
   })
 }
 

@@ -29,6 +29,11 @@ diff expected out
 cat bill | expect_exit 0 "$PROGRAM" parts /dev/stdin orders
 diff expected out
 
+# A pipe whose writer stopped partway through a line gives no list.
+printf 'part,quantity\n1,1' | expect_exit 1 "$PROGRAM" parts bill /dev/stdin
+expect_text err 'stdin:2: the last line has no line break'
+test ! -s out
+
 # A list that couldn't be printed isn't a success.
 if [ -w /dev/full ]; then
   expect_exit 2 sh -c '"$PROGRAM" parts bill orders > /dev/full'
