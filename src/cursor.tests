@@ -36,14 +36,14 @@ fn read_orders(text: [u8]) -> List<(Int, Int, Int)> {
 }
 
 test "rows are read with their line numbers" {
-  expect read_orders("part,quantity\n7,2\n\n003,0") == [(2, 7, 2), (4, 3, 0)]
-  expect read_orders("part,quantity") == []
+  expect read_orders("part,quantity\n7,2\n\n003,0\n") == [(2, 7, 2), (4, 3, 0)]
+  expect read_orders("part,quantity\n") == []
   expect read_orders("part,quantity\n9223372036854775807,1\n") == [(2, Int.max_value(), 1)]
 }
 
 test "a spreadsheet's byte-order mark and line endings are accepted" {
   expect read_orders("\u{feff}part,quantity\r\n7,2\r\n\r\n") == [(2, 7, 2)]
-  expect read_orders("part,quantity\r") == []
+  expect read_orders("part,quantity\r\n") == []
 }
 
 test "the header is required" {
@@ -74,9 +74,34 @@ test "anything but whole numbers is refused" {
   after = each("", "\n", "\n1,1".repeat(40))
   expect read_orders("part,quantity\n1000000000,1000000000\n{line}{after}") fails BadLine {
     line: 3,
-    problem: :not_numbers,
+    problem,
     ..,
+  } and problem == if after.is_empty() { :no_line_break } else { :not_numbers }
+}
+
+test "a file that's cut at any byte is refused, unless that's at the end of a line" {
+  header = each("part,quantity", "\u{feff}part,quantity")
+  whole = "{header}\n7,25\n\n80,1\n".replace("\n", each("\n", "\r\n"))
+  for size in 0..=whole.size {
+    text = whole.bytes[..size]
+    last = text.count(byte => byte == '\n') + 1
+    if size < header.size {
+      expect read_orders(text) fails BadLine { line: 1, problem: :no_header, .. }
+    } else if text.ends_with("\n") {
+      expect read_orders(text) == [(2, 7, 25), (4, 80, 1)].filter(row => row.0 < last)
+    } else {
+      expect read_orders(text) fails BadLine { line, problem: :no_line_break, .. } and line == last
+    }
   }
+}
+
+test "a cut-off line is refused wherever it lies in a page, and is too long if a whole one is" {
+  blanks = usual_page_bytes - each(0, 1, max_line_bytes, max_line_bytes + 1, max_line_bytes + 2)
+  size = each(1, max_line_bytes, max_line_bytes + 1)
+  text = "part,quantity\n" + "\n".repeat(blanks) + "0".repeat(size) + each("", "\r")
+  expect read_orders(text) fails BadLine { line, problem, .. }
+    and line == blanks + 2
+    and problem == if size > max_line_bytes { :too_long } else { :no_line_break }
 }
 
 test "a line may be as long as the limit and no longer" {

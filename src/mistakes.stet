@@ -16,6 +16,7 @@ pub type Problem =
   | no_header
   | not_numbers
   | too_long
+  | no_line_break
   | empty_lot
   | part_out_of_order(part: Int, previous: Int)
   | misplaced_assembly(assembly: Int)
@@ -26,6 +27,8 @@ pub fn BadLine.message(self) -> Text {
     :no_header => "expected the header {@input.header}"
     :not_numbers => "expected {@input.header} as whole numbers from 0 to {Int.max_value()}"
     :too_long => "the line is longer than {max_line_bytes} bytes"
+    :no_line_break =>
+      "the last line has no line break, so the file may be cut short; if it's whole, add one"
     :empty_lot => "a lot size must be at least 1"
     :part_out_of_order(part, previous) =>
       "part {part} comes after part {previous}, but part numbers must rise"

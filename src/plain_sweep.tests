@@ -77,13 +77,15 @@ fn want(edit wanted: Map<Int, i128>, part: Int, quantity: Int) {
   if quantity > 0 { wanted.get_or_insert(part, 0) += quantity }
 }
 
-type Line { input: Input, number: Int, text: Text }
+type Line { input: Input, number: Int, text: Text, has_break: Bool }
 
 fn lines_of(input: Input, text: Str) -> List<Line> {
   var lines = List<Line>()
-  for index, line in text.split('\n').list() {
-    bare = line.trim_suffix("\r")
-    if not bare.is_empty() { lines.push(Line { input, number: index + 2, text: bare }) }
+  pieces = text.split('\n').list()
+  for index, line in pieces {
+    (bare, has_break) = (line.trim_suffix("\r"), index + 1 < pieces.size)
+    if line.is_empty() or (has_break and bare.is_empty()) { continue }
+    lines.push(Line { input, number: index + 2, text: bare, has_break })
   }
 
   lines
@@ -95,6 +97,7 @@ fn Line.mistake(self, problem: mistakes.Problem) -> BadLine {
 
 fn Line.numbers(self) -> List<Int> {
   if @text.size > 1024 { fail @mistake(:too_long) }
+  if not @has_break { fail @mistake(:no_line_break) }
   numbers = @text.split(',').map(field => field.parse_digits(10) else fail @mistake(:not_numbers))
   if numbers.size != @input.header.count(",") + 1 { fail @mistake(:not_numbers) }
   numbers
@@ -159,5 +162,5 @@ fn text_of(edit rng: random.Rng, rows: [List<Int>]) -> Text {
 
   for _ in 0..pick(edit rng, [0, 0, 1, 9]) { lines.insert(rng.below(lines.size + 1), "") }
   ending = if rng.below(4) == 0 { "\r\n" } else { "\n" }
-  lines.join(ending) + if rng.below(2) == 0 { ending } else { "" }
+  lines.map(line => line + ending).join("")
 }

@@ -18,9 +18,8 @@ fn ReportLog.add(edit self, bad: BadLine) { @lines.push(bad) }
 
 fn ReportLog.all(self) -> List<BadLine> { @lines }
 
-// The rows are separated by spaces.
 fn open_rows(input: Input, text: Str) -> Source {
-  Fs.files[input.name] = concat([input.header, "\n", text.replace(" ", "\n")])
+  Fs.files[input.name] = concat([input.header, "\n", text])
   source.open(input, "./{input.name}")
 }
 
@@ -31,6 +30,13 @@ fn open_files(files: Files) -> Sources {
     orders: open_rows(:orders, files.orders),
   }
 }
+
+// The rows are separated by spaces.
+fn files_of(parts: Str, bill: Str, orders: Str) -> Files {
+  Files { parts: as_lines(parts), bill: as_lines(bill), orders: as_lines(orders) }
+}
+
+fn as_lines(rows: Str) -> Text { rows.words().map(row => "{row}\n").join("") }
 
 // Pages are tiny, so that spans are short and demand has to wait.
 fn small_budget(full_blocks: Size) -> Budget {
@@ -74,7 +80,7 @@ fn swept(take sources: Sources, budget: Budget) -> List<Requirement> {
 // runs.
 fn expand(parts: Str, bill: Str, orders: Str) -> List<(Int, Int)> {
   requirements = swept(
-    open_files(Files { parts, bill, orders }),
+    open_files(files_of(parts, bill, orders)),
     small_budget(each(1, 100)),
   ) catch Reported { lines: [only] } {
     fail only
@@ -212,7 +218,7 @@ fn Factory.inputs(self) -> Sources {
   parts = List.filled_by(@parts.size, i => "{i * @spacing},{@parts[i].stock},{@parts[i].lot}")
   bill = @bill.map(link => "{link.assembly * @spacing},{link.component * @spacing},{link.quantity}")
   orders = @orders.map(((part, quantity)) => "{part * @spacing},{quantity}")
-  open_files(Files { parts: parts.join(" "), bill: bill.join(" "), orders: orders.join(" ") })
+  open_files(files_of(parts.join(" "), bill.join(" "), orders.join(" ")))
 }
 
 type FactorySize = Int where 1 <= it <= 40
@@ -256,6 +262,34 @@ test "the sweep gives the plain one's list, or finds the same mistake" (
 
     expect outcome(open_files(files), budget) == expected
   }
+}
+
+test "a file that stops partway through a line gives no list, and the plain sweep's mistake" (
+  seed: u64,
+  size: u8,
+  input: Input,
+  kept: u16,
+  page_bytes: u8,
+  workers: WorkerCount,
+) {
+  var files = random_files(seed, size)
+  edit text = match input {
+    :parts => files.parts
+    :bill => files.bill
+    :orders => files.orders
+  }
+
+  text.truncate(kept % (text.size + 1))
+  is_whole = text.is_empty() or text.ends_with("\n")
+  found = outcome(open_files(files), Budget {
+    ..small_budget(20),
+    bill_page_bytes: 20 + 4 * Int(page_bytes),
+    other_page_bytes: 5 + Int(page_bytes),
+    workers,
+  })
+
+  expect is_whole or found is not :listed(_)
+  expect found == plain_outcome(files)
 }
 
 test "workers may take their turns in any order" (
@@ -338,7 +372,7 @@ test "files are read and written only from front to back" {
 test "there's no list if the queue gives back anything but what was posted" {
   strays: List<Demand> = each([], [Demand { part: 2, quantity: 1 }])
   sim.allow_panics(strays.size)
-  _ = open_files(Files { parts: "1,0,1 2,0,1", bill: "1,2,3", orders: "1,5" })
+  _ = open_files(files_of("1,0,1 2,0,1", "1,2,3", "1,5"))
   is_listed = tasks.isolated(() => {
     (budget, changed) = (small_budget(100), tasks.Notify.new())
     sources = Sources {

@@ -80,3 +80,25 @@ def write_after_opening():
 threading.Thread(target=write_after_opening, daemon=True).start()
 listed = subprocess.check_output([os.environ["PROGRAM"], *HEADERS], text=True, timeout=30)
 assert listed == "part,needed,stock,buy\n2,15,0,15\n"
+
+# A pipe's writer may die at any byte. If that's in a line, there's no list.
+for name, rows in zip(HEADERS, ["1,0,1\r\n2,0,10\n", "1,2,36\r\n\r\n", "1,5\n1,12\r\n"]):
+    with open(f"{name}.csv", "wb") as file:
+        file.write((HEADERS[name] + rows).encode())
+
+for name, cores in itertools.product(HEADERS, ["1", "4"]):
+    with open(f"{name}.csv", "rb") as file:
+        whole = file.read()
+
+    paths = ["/dev/stdin" if other == name else f"{other}.csv" for other in HEADERS]
+    env = dict(os.environ, STET_CORES=cores)
+    for size in range(len(HEADERS[name]) - 1, len(whole)):
+        text = whole[:size]
+        if text.endswith(b"\n"):
+            continue
+
+        command = [os.environ["PROGRAM"], *paths]
+        ended = subprocess.run(command, input=text, capture_output=True, env=env, timeout=30)
+        line = text.count(b"\n") + 1
+        assert (ended.returncode, ended.stdout) == (1, b""), f"{text} wasn't refused"
+        assert f"stdin:{line}: the last line has no line break" in ended.stderr.decode()
