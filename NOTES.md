@@ -1,10 +1,6 @@
 # Notes
 
 ## Open questions
-- An input that was cut short before the run, or a pipe whose writer died, looks complete. A last
-  row of `10,20,36` that's cut to `10,20,3` gives a wrong list, and an assembly whose rows are
-  missing is listed to buy. Should a missing last line break be refused, or each file end with a
-  count of rows?
 - The finished list waits in a temporary file that has no checksum, so a disk that damaged it
   silently would print wrong numbers. Is that worth checking, as the runs are?
 
@@ -16,12 +12,15 @@
    on any number of cores.
 5. A sweep that fails gives no purchase list, not even part of one.
 6. Memory doesn't grow with the bill, and every file is read and written from front to back.
+7. An input that stops partway through a line never gives a list.
 
 ## Other rules
 - A number is digits only, from 0 to 2^63 - 1, and a lot size is at least 1. A total or an order
   beyond that range is reported, and never wraps around.
-- Blank lines, CR LF, a byte-order mark and a missing last line break are accepted. Quotes, spaces
-  and lines of over 1,024 bytes aren't.
+- Blank lines and a byte-order mark are accepted. Quotes, spaces and lines of over 1,024 bytes
+  aren't.
+- A last line with no line break is reported as that, whatever is in it, unless it's too long or is
+  a wrong header. It's reached when any other unreadable line in its place would be.
 - A part with no row of its own in the bill is bought, and every other part is made. Both kinds are
   rounded up to lots.
 - Repeated orders and repeated rows of the bill add up. A quantity of 0 needs nothing, though its

@@ -38,6 +38,8 @@ pub fn Table.parse<width>(edit self, lines: Lines) {
       else @add_uneven_lines<width>(lines, at, edit ends)
       else @add_each_line<width>(lines, at)
   }
+
+  @stopped_by = @stopped_by else lines.stopped_by
 }
 
 // Each of these three adds some of the lines from `at`, and returns the start of the next.

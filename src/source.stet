@@ -1,6 +1,6 @@
 // Reads a CSV file from front to back, a page of whole lines at a time.
 import io
-import ./mistakes { BadLine, Input, max_line_bytes }
+import ./mistakes { BadLine, Input, Problem, max_line_bytes }
 
 const byte_order_mark: [u8] = [0xef, 0xbb, 0xbf]
 
@@ -8,7 +8,11 @@ const byte_order_mark: [u8] = [0xef, 0xbb, 0xbf]
 pub const margin = 2112
 
 // The lines are `bytes[margin..end]`, and each has its line break. One comes before the first too.
-pub data Lines { bytes: List<u8> = [], end: Size = margin }
+pub data Lines {
+  bytes: List<u8> = [],
+  end: Size = margin,
+  stopped_by: Problem? = none,  // why the line after these can't be read to its end
+}
 
 pub type Source {
   pub readonly input: Input,
@@ -43,14 +47,15 @@ pub fn Source.read(edit self, page_bytes: Size, edit lines: Lines) {
   end = start + @fill(edit lines.bytes[start..start + wanted])
   @carried.clear()
 
-  // A line that's too long already isn't carried on, so that the parser refuses it.
-  whole = margin + (lines.bytes[margin..end].find_last('\n') else -1) + 1
-  if whole < end and (@is_finished or end - whole > max_line_bytes + "\r".size) {
-    lines.bytes[end] = '\n'
-    lines.end = end + 1
+  lines.end = margin + (lines.bytes[margin..end].find_last('\n') else -1) + 1
+  rest = lines.bytes[lines.end..end]
+  if without_return(rest).size > max_line_bytes {
+    lines.stopped_by = :too_long
+  } else if @is_finished and not rest.is_empty() {
+    lines.stopped_by = :no_line_break
   } else {
-    @carried.extend(lines.bytes[whole..end])
-    lines.end = whole
+    lines.stopped_by = none
+    @carried.extend(rest)
   }
 }
 
@@ -64,6 +69,11 @@ fn Source.read_header(edit self) {
   line = first else []
   header = without_return(line.strip_prefix(byte_order_mark) else line)
   if header != @input.header.bytes { fail BadLine { input: @input, line: 1, problem: :no_header } }
+  has_break = @reader.position() > line.size
+  if not has_break {
+    fail BadLine { input: @input, line: 1, problem: :no_line_break }
+  }
+
   @offset = @reader.position() + @reader.buffered().size
 }
 
