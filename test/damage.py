@@ -1,10 +1,13 @@
 #!/usr/bin/env python3
 # Damages the temporary files of the built program, $PROGRAM, while it runs. They have no names, so
 # they're reached through /proc.
+import itertools
 import os
+import random
 import select
 import subprocess
 import sys
+import time
 
 PARTS = range(1, 400_001)
 
@@ -13,6 +16,7 @@ if not os.path.exists("/proc/self/fd"):
         reason.write("temporary files are reached through /proc")
     sys.exit(0)
 
+rng = random.Random(1)
 os.mkdir("temp")
 with open("parts", "w") as parts, open("bill", "w") as bill, open("orders", "w") as orders:
     parts.write("part,stock,lot\n" + "".join(f"{part},0,1\n" for part in PARTS))
@@ -47,16 +51,41 @@ def change_last_byte(data):
     data[-1] ^= 0x40
 
 
-# The header is printed once the list is finished, and the rest waits for it to be read.
+# The start of the list may have been read back already, so these keep to its second half.
+def late_offset(data):
+    return rng.randrange(len(data) // 2, len(data))
+
+
+def flip_bit(data):
+    data[late_offset(data)] ^= 1 << rng.randrange(8)
+
+
+def zero_block(data):
+    at = late_offset(data) - 4096
+    data[at : at + 4096] = bytes(4096)
+
+
+def cut_short(data):
+    del data[late_offset(data) :]
+
+
+# The header is printed once the list is finished, and the rest waits for it to be read. It's read
+# slowly, so that one core is partway through a line when another finds the damage.
 def check_list(change, cores):
     with start(cores, "parts", "bill", "orders") as program:
         assert select.select([program.stdout], [], [], 120)[0], "nothing was printed"
         [path] = temporary_files(program)
         damage(path, change)
-        listed = program.stdout.read()
+        listed = bytearray()
+        while piece := program.stdout.read1(1 << 14):
+            listed += piece
+            time.sleep(0.001)
 
     assert expected.startswith(listed), f"the list is wrong, and ends {listed[-30:]}"
+    assert listed.endswith(b"\n"), f"the last line is cut off: {listed[-30:]}"
     assert program.returncode == 101, f"it exited with {program.returncode}"
 
 
-check_list(change_last_byte, cores=4)
+for change, cores in itertools.product([change_last_byte, flip_bit, zero_block, cut_short], [1, 4]):
+    print(f"the list, {change.__name__}, {cores} cores", flush=True)
+    check_list(change, cores)
