@@ -1,8 +1,7 @@
 # Notes
 
 ## Open questions
-- The finished list waits in a temporary file that has no checksum, so a disk that damaged it
-  silently would print wrong numbers. Is that worth checking, as the runs are?
+None.
 
 ## Rules that must always hold
 1. A part is processed once, after all demand for it has arrived, so its stock is subtracted once.
@@ -13,6 +12,7 @@
 5. A sweep that fails gives no purchase list, not even part of one.
 6. Memory doesn't grow with the bill, and every file is read and written from front to back.
 7. An input that stops partway through a line never gives a list.
+8. A damaged temporary file never gives a wrong line.
 
 ## Other rules
 - A number is digits only, from 0 to 2^63 - 1, and a lot size is at least 1. A total or an order
@@ -37,6 +37,7 @@
 - An input file is refused if its size or its modification time changes between the start of the run
   and its last read, even if it has only grown. One that's renamed over or removed is read as it
   was.
-- If printing the list fails partway, the exit code isn't 0.
+- If printing the list fails partway, the exit code isn't 0. Damage to the waiting list, even a file
+  that's cut short, gives 101 once the whole, right lines before it have been printed.
 - Temporary files have no names, so a run that's killed leaves no data behind. Up to about 240 files
   may be open at once.

@@ -2,17 +2,19 @@
 // less than half the room of the text, and leave the formatting to be done on all cores.
 //
 // It's a series of batches, which go to an unnamed file once they're too many for the buffer. A
-// batch's header has its first part, its number of rows and the width of each column.
+// batch's header has its first part, its number of rows and the width of each column. The header
+// and the columns are sealed apart, so that a damaged header can't choose how much is read.
 import file_changes
 import io
 import ./checksum { Checksum }
 import ./demand { Part }
 import ./lots { Quantity }
 import ./packing { Width, reach }
+import ./seals { Damaged, Sealer, seal_bytes }
 
 pub const buffer_bytes = 256 * 1024
 const batch_rows = 4096
-const header_bytes = 16
+const header_bytes = 16 + seal_bytes
 
 // What the orders require of one part. `ordered` is how many to make if it's an assembly, and
 // otherwise how many to buy.
@@ -33,6 +35,7 @@ pub type Ledger {
   pub readonly contents: Contents,
   pub readonly needed: Checksum = Checksum.new(),  // of all the requirements, listed or not
   folder: Path,
+  sealer: Sealer,
   columns: Box<[[u64; batch_rows]; 4]> = Box.of([[0; batch_rows]; 4]),
   rows: Size = 0,  // in the columns
   buffer: List<u8> = [],
@@ -60,7 +63,9 @@ spec fn Ledger.holds(self, row: Int, requirement: Requirement) -> Bool {
     and (columns[3][row] % 2 == 1) == requirement.is_assembly
 }
 
-pub fn Ledger.new(contents: Contents, folder: Path) -> Ledger { Ledger { contents, folder } }
+pub fn Ledger.new(contents: Contents, folder: Path) -> Ledger {
+  Ledger { contents, folder, sealer: Sealer.new() }
+}
 
 // Returns how many requirements can be added before this has to be called again.
 pub inline fn Ledger.make_room(edit self) -> Int {
@@ -94,7 +99,7 @@ pub inline fn Ledger.add(edit self, requirement: Requirement) {
 pub fn Ledger.finish(take self) -> Batches {
   if @rows > 0 { @end_batch() }
   if @file is not none { @write(@buffer.size) }
-  Batches { size: @written + @buffer.size, file: take @file, held: take @buffer }
+  Batches { size: @written + @buffer.size, sealer: @sealer, file: take @file, held: take @buffer }
 }
 
 fn Ledger.end_batch(edit self) {
@@ -105,7 +110,7 @@ fn Ledger.end_batch(edit self) {
   header = @buffer.size
   @buffer.put_le64(first)
   @buffer.put_le32(u32(@rows))
-  @buffer.put_le32(0)
+  @buffer.grow_to(header + header_bytes, 0)
   for index in 0..4 {
     (words, at) = (columns[index][..@rows], @buffer.size)
     width = packing.width_of(packing.union(words))
@@ -114,6 +119,10 @@ fn Ledger.end_batch(edit self) {
     @buffer.truncate(packing.store(words, width, edit @buffer, at))
   }
 
+  body = header + header_bytes
+  @buffer.grow_by(seal_bytes, 0)
+  @sealer.seal(@written + header, edit @buffer[header..body])
+  @sealer.seal(@written + body, edit @buffer[body..])
   @rows = 0
   if @buffer.size > buffer_bytes { @write(buffer_bytes) }
 }
@@ -125,8 +134,14 @@ fn Ledger.write(edit self, count: Size) {
   @buffer.remove_range(0, count)
 }
 
-// A finished ledger, which is read once.
-pub type Batches { pub readonly size: Int, file: io.File?, held: List<u8>, offset: Int = 0 }
+// A finished ledger, which is read once. A batch is only given out if it's undamaged.
+pub type Batches {
+  pub readonly size: Int,
+  sealer: Sealer,
+  file: io.File?,
+  held: List<u8>,
+  offset: Int = 0,
+}
 
 pub fn Batches.next(edit self) -> Batch? {
   if @offset == @size { return none }
@@ -138,17 +153,18 @@ pub fn Batches.next(edit self) -> Batch? {
     size += rows * widths[index]
   }
 
-  Batch { rows, first: Int(header.load_le64(0)), widths, starts, bytes: @read(size) }
+  Batch { rows, first: Int(header.load_le64(0)), widths, starts, bytes: @read(size + seal_bytes) }
 }
 
 fn Batches.read(edit self, count: Int) -> List<u8> {
   var bytes = List.filled(count + reach, u8(0))
   if @file is some(file) {
-    if file.read_at(@offset, edit bytes[..count]) < count { fail file.error(:changed) }
+    if file.read_at(@offset, edit bytes[..count]) < count { fail Damaged {} }
   } else {
     bytes[..count].copy_from(@held[@offset..@offset + count])
   }
 
+  @sealer.check(@offset, bytes[..count])
   @offset += count
   bytes
 }

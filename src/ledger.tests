@@ -1,7 +1,9 @@
+import clock { FakeRandom }
 import system { FakeDisk }
 import ./damage { Damage, damage }
 
-with Fs, Disk, FileInfo, FileControl = FakeDisk.new()
+// Generated random numbers often repeat, and would give two files the same key.
+with Fs, Disk, FileInfo, FileControl = FakeDisk.new(), Random = FakeRandom.new()
 
 // These are wide enough for three batches to need a file.
 fn wide_requirements(stock: Quantity) -> List<Requirement> {
@@ -41,7 +43,7 @@ test "a list that's damaged in any way is refused, before any wrong row" (kind: 
   requirements = wide_requirements(stock: 1)
   (batches, earlier) = (batches_of(requirements), batches_of(wide_requirements(stock: 2)))
   if damage(batches.on_disk(), kind, seed, earlier.on_disk()) {
-    expect count_right_rows(batches, requirements) fails _
+    expect count_right_rows(batches, requirements) fails Damaged(_)
   } else {
     expect count_right_rows(batches, requirements) == requirements.size
   }
@@ -53,7 +55,7 @@ test "a change to any byte where two batches meet is refused" {
   at = batches.size / 3 + each(-16..32)
   byte = batches.on_disk().read_all()[at]
   batches.on_disk().write_at(at, [byte ^ each(0x01, 0x80)])
-  expect count_right_rows(batches, requirements) fails _
+  expect count_right_rows(batches, requirements) fails Damaged(_)
 }
 
 test "batches that have changed places are refused" {
@@ -61,5 +63,5 @@ test "batches that have changed places are refused" {
   batches = batches_of(requirements)
   (bytes, size) = (batches.on_disk().read_all(), batches.size / 3)
   batches.on_disk().write_at(size, bytes[2 * size..] + bytes[size..2 * size])
-  expect count_right_rows(batches, requirements) fails _
+  expect count_right_rows(batches, requirements) fails Damaged(_)
 }

@@ -9,11 +9,15 @@ import ./budget { Budget, max_workers, min_memory_bytes }
 import ./ledger { Batches, Contents, Ledger }
 import ./listing
 import ./mistakes { BadLine, BadTotal, Input }
+import ./seals { Damaged }
 import ./source
 import ./sweep { ComponentsAhead }
 
 // The usual exit code of a command whose reader has gone away.
 const broken_pipe = 141
+
+// The exit code of a panic, which is how any other check that fails ends the program.
+const failed_check = 101
 
 // Expands orders through a bill of materials, and prints what to buy. All the files are CSV.
 data Options {
@@ -70,6 +74,8 @@ fn make_list(options: Options) -> Batches {
   sweep.run(sources, options.contents(), temp, budget, bad => { _ = report_line(options, bad) })
 }
 
+// A damaged batch fails once those before it are printed. A panic could cut one of their lines
+// short.
 fn publish(take batches: Batches, contents: Contents) {
   io.write_stdout(contents.header)
   _ = cores.fold_stream(
@@ -119,6 +125,7 @@ fn main() -> u8 {
     match failure {
       BadLine(bad) => report_line(options, bad)
       BadTotal(bad) => report(1, bad.message())
+      Damaged(_) => report(failed_check, "a temporary file was damaged, so the list can't be used")
       io.Error(e) => report(2, e.unquoted())
     }
   }

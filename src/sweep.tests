@@ -5,6 +5,7 @@ import system { FakeDisk }
 import ./budget { WorkerCount }
 import ./intake { Parcel }
 import ./mistakes { Input }
+import ./seals { Damaged }
 import ./source { Source }
 import ./plain_sweep { Files, Outcome, plain_outcome, random_files }
 
@@ -238,6 +239,7 @@ fn outcome(take sources: Sources, budget: Budget) -> Outcome {
       BadLine(bad) => :bad_lines([bad])
       BadTotal(bad) => :bad_total(bad)
       io.Error(e) => panic("{e}")
+      Damaged(_) => panic("a temporary file didn't read back")
     }
   }
 

@@ -47,6 +47,11 @@ def damage(path, change):
         file.truncate()
 
 
+def expect_damage_reported(exit_code, errors):
+    message = b"sweep: a temporary file was damaged, so the list can't be used\n"
+    assert (exit_code, errors) == (101, message), f"it exited with {exit_code}: {errors}"
+
+
 def change_last_byte(data):
     data[-1] ^= 0x40
 
@@ -81,9 +86,11 @@ def check_list(change, cores):
             listed += piece
             time.sleep(0.001)
 
+        errors = program.stderr.read()
+
     assert expected.startswith(listed), f"the list is wrong, and ends {listed[-30:]}"
     assert listed.endswith(b"\n"), f"the last line is cut off: {listed[-30:]}"
-    assert program.returncode == 101, f"it exited with {program.returncode}"
+    expect_damage_reported(program.returncode, errors)
 
 
 for change, cores in itertools.product([change_last_byte, flip_bit, zero_block, cut_short], [1, 4]):
