@@ -73,3 +73,13 @@ test "a run that's cut short is an error, and not less demand" {
   run.file.resize(run.size - 1)
   expect read_run(run) fails io.Error { reason: :changed, .. }
 }
+
+test "a run is refused even if its damage leaves the checksum of demand as it was" {
+  run = write_run(List.filled_by(40, part => Demand { part, quantity: 5 }), 64)
+
+  // Each entry takes three bytes. One's part goes up by 2, and the next one's goes down by 2.
+  (bytes, at) = (run.file.read_all(), header_bytes + 20 * 3)
+  run.file.write_at(at, [bytes[at] + 2])
+  run.file.write_at(at + 3, [bytes[at + 3] - 2])
+  expect read_run(run) fails _
+}
