@@ -1,9 +1,12 @@
+import clock { FakeRandom }
 import io
 import system { FakeDisk }
+import ./damage { Damage, damage }
 import ./demand { Positive, window_size }
 import ./plain_queue { Distance, PlainQueue }
 
-with Fs, Disk, FileInfo, FileControl = FakeDisk.new()
+// Generated random numbers often repeat, and would give two files the same key.
+with Fs, Disk, FileInfo, FileControl = FakeDisk.new(), Random = FakeRandom.new()
 
 fn write_run(demands: [Demand], block_size: BlockSize, heap_count: Int = 1) -> Run {
   var heaps = List.filled_by(heap_count, _ => RadixHeap.new(block_size))
@@ -82,4 +85,45 @@ test "a run is refused even if its damage leaves the checksum of demand as it wa
   run.file.write_at(at, [bytes[at] + 2])
   run.file.write_at(at + 3, [bytes[at + 3] - 2])
   expect read_run(run) fails _
+}
+
+// Checks each demand as it's read back, and returns how many there were.
+fn count_right_demands(take run: Run, demands: [Demand]) -> Int {
+  var buffer = List<u8>(), count = 0
+  while not run.is_finished() {
+    segment = run.read(edit buffer)
+    for index in 0..segment.count() { expect demands.has(segment.demand(buffer, index)) }
+    count += segment.count()
+  }
+
+  count
+}
+
+// Half of them go in dense segments, and half in sparse ones.
+fn mixed_demands(quantity: Positive) -> List<Demand> {
+  List.filled_by(80, i => Demand { part: if i < 40 { i } else { i * window_size }, quantity })
+}
+
+test "a run that's damaged in any way is refused, before any wrong demand" (
+  kind: Damage,
+  seed: u64,
+) {
+  demands = mixed_demands(5)
+  (run, earlier) = (write_run(demands, 4), write_run(mixed_demands(6), 4))
+  if not damage(run.file, kind, seed, earlier.file) {
+    expect count_right_demands(run, demands) == demands.size
+  } else if kind is :cut_short {
+    expect count_right_demands(run, demands) fails io.Error { reason: :changed, .. }
+  } else {
+    expect count_right_demands(run, demands) fails _
+  }
+}
+
+test "a change to any byte of a run is refused" {
+  demands = mixed_demands(5)
+  for at in 0..write_run(demands, 4).size {
+    run = write_run(demands, 4)
+    run.file.write_at(at, [run.file.read_all()[at] ^ 0x80])
+    expect count_right_demands(run, demands) fails _
+  }
 }

@@ -93,6 +93,26 @@ def check_list(change, cores):
     expect_damage_reported(program.returncode, errors)
 
 
+# The runs wait while the parts are held back. The blank lines are more than a pipe holds, so once
+# they're written, one core has finished with the orders.
+def check_run(change):
+    with open("parts", "rb") as file:
+        header, rows = file.readline(), file.read()
+
+    with start(1, "/dev/stdin", "bill", "orders", "--memory", "1M") as program:
+        program.stdin.write(header + b"\n" * (4 << 20))
+        program.stdin.flush()
+        damage(rng.choice(temporary_files(program)), change)
+        listed, errors = program.communicate(rows, timeout=120)
+
+    assert listed == b"", "there's a list"
+    expect_damage_reported(program.returncode, errors)
+
+
 for change, cores in itertools.product([change_last_byte, flip_bit, zero_block, cut_short], [1, 4]):
     print(f"the list, {change.__name__}, {cores} cores", flush=True)
     check_list(change, cores)
+
+for change in [change_last_byte, zero_block] + [flip_bit] * 10:
+    print(f"a run, {change.__name__}", flush=True)
+    check_run(change)
