@@ -32,8 +32,9 @@ None.
   file is first needed: the orders, then the parts, and then the bill.
 - Every assembly has to be in the list of parts. A component or an ordered part that isn't there is
   reported only if some of it is needed, and without a line number.
-- If the demand that was collected doesn't match what was posted, which takes a bug or a damaged
-  temporary file, the program stops with 101 and gives no list.
+- If the demand that was collected doesn't match what was posted, which takes a bug, the program
+  stops with 101 and gives no list. So it does for a damaged run, unless the run's file ends early.
+  That counts as a file that has changed, and gives 2.
 - An input file is refused if its size or its modification time changes between the start of the run
   and its last read, even if it has only grown. One that's renamed over or removed is read as it
   was.

@@ -1,6 +1,7 @@
 // A checksum of demand, which doesn't depend on its order or on how it's split up. The sweep keeps
 // one of what it posts and one of what it collects, and gives no list unless they're the same. That
-// covers what no claim can follow: the way from core to core, and out to the disk and back.
+// covers what no claim can follow: the way from core to core, and out to the disk and back. Changes
+// can cancel out in a sum, so damage on the disk is left to seals.stet.
 import ./demand { Demand, Part }
 import ./lots { Quantity }
 

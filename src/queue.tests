@@ -125,8 +125,8 @@ test "merging keeps few files open, and rewrites demand only a few times" {
     expect bench.collect(parts + [1 << 40]) == Map.of(parts, part => (part, i128(1)))
   }
 
-  // A run of one takes 34 bytes, and in a longer one each takes at most 12.
-  expect Disk.write_at.calls.sum(call => call.args.data.size) <= 256 * (34 + 4 * 12)
+  // A run of one takes 50 bytes, and in a longer one each takes at most 16.
+  expect Disk.write_at.calls.sum(call => call.args.data.size) <= 256 * (50 + 4 * 16)
 }
 
 test "a full disk is reported" {

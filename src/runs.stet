@@ -5,7 +5,7 @@
 // It's a series of segments, each with a header. A dense segment has packed entries for one window.
 // A sparse one has a column of parts, counted from its floor, and then a column of quantities. Each
 // read takes a segment and the next one's header, so no more is read than the sweep is about to
-// use.
+// use. Those are sealed as one piece.
 import file_changes
 import io
 import ./buckets { Block, BlockSize }
@@ -13,6 +13,7 @@ import ./demand { Demand, Entry, Part, unpack, window_start }
 import ./folding
 import ./packing { Width, reach }
 import ./radix_heap { Bucket, RadixHeap, block_batch, fetch, for_each_demand }
+import ./seals { Sealer, seal_bytes }
 
 // The system takes whole multiples of this a little faster than other writes.
 const write_bytes = 128 * 1024
@@ -58,10 +59,12 @@ fn Header.load(bytes: [u8]) -> Header {
 
 pub type RunWriter {
   file: io.File,
+  sealer: Sealer,
   floor: Part,
   written: Int = 0,
   buffer: List<u8>,
   at: Size = 0,              // where the next segment goes in the buffer
+  unsealed: Size = 0,        // where the last one's body starts
   folded: List<Entry> = [],  // scratch space
   sparse_floor: Part = 0,    // these three are the sparse segment that's being gathered
   sparse_parts: List<u64> = [],
@@ -92,7 +95,7 @@ pub fn write(
 pub fn RunWriter.new(folder: Path, floor: Part) -> RunWriter {
   var buffer = List<u8>()
   buffer.reserve_exact(write_bytes + 9 * max_dense_entries)
-  RunWriter { file: file_changes.create_unnamed(folder), floor, buffer }
+  RunWriter { file: file_changes.create_unnamed(folder), sealer: Sealer.new(), floor, buffer }
 }
 
 // Adds a bucket that comes after the last, and returns its blocks, which have `size` words at most.
@@ -115,7 +118,12 @@ pub fn RunWriter.finish(take self) -> Run {
   @end_sparse()
   @start_segment(Header { floor: Int.max_value() })
   @file.write_at(@written, @buffer[..@at])
-  Run { file: take @file, size: @written + @at, next: Header { floor: window_start(@floor) } }
+  Run {
+    file: take @file,
+    sealer: @sealer,
+    size: @written + @at,
+    next: Header { floor: window_start(@floor) },
+  }
 }
 
 // A segment ends with the block that brings it to `enough` entries.
@@ -159,8 +167,13 @@ fn RunWriter.end_sparse(edit self) {
   @sparse_quantities.clear()
 }
 
-// Stores the header, and makes room for the body.
+// Stores the header, seals it with the body before it, and makes room for its own body.
 fn RunWriter.start_segment(edit self, header: Header) {
+  end = @at + header_bytes + seal_bytes
+  @buffer.grow_to(end, 0)
+  header.store(edit @buffer[@at..])
+  @sealer.seal(@written + @unsealed, edit @buffer[@unsealed..end])
+  @at = end
   if @at >= write_bytes {
     @file.write_at(@written, @buffer[..write_bytes])
     @written += write_bytes
@@ -168,12 +181,11 @@ fn RunWriter.start_segment(edit self, header: Header) {
     @buffer.copy_items(write_bytes, 0, @at)
   }
 
-  @buffer.grow_to(@at + header_bytes + header.body_bytes() + reach, 0)
-  header.store(edit @buffer[@at..])
-  @at += header_bytes
+  @unsealed = @at
+  @buffer.grow_to(@at + header.body_bytes() + reach, 0)
 }
 
-pub type Run { file: io.File, size: Int, offset: Int = 0, next: Header }
+pub type Run { file: io.File, sealer: Sealer, size: Int, offset: Int = 0, next: Header }
 
 // No part that's still unread is in a window before this part's.
 pub fn Run.floor(self) -> Part { @next.floor }
@@ -184,11 +196,13 @@ pub fn Run.is_finished(self) -> Bool { @offset == @size }
 pub fn Run.read(edit self, edit buffer: List<u8>) -> Segment {
   require not @is_finished()
 
-  size = @next.body_bytes() + header_bytes
+  body_bytes = @next.body_bytes()
+  size = body_bytes + header_bytes + seal_bytes
   buffer.grow_to(size, 0)
   if @file.read_at(@offset, edit buffer[..size]) < size { fail @file.error(:changed) }
+  @sealer.check(@offset, buffer[..size])
   @offset += size
-  Segment { header: replace(edit @next, Header.load(buffer[size - header_bytes..])) }
+  Segment { header: replace(edit @next, Header.load(buffer[body_bytes..])) }
 }
 
 // Says how to decode the buffer that it was read into.

@@ -4,6 +4,7 @@ import system { FakeDisk }
 import ./damage { Damage, damage }
 import ./demand { Positive, window_size }
 import ./plain_queue { Distance, PlainQueue }
+import ./seals { Damaged }
 
 // Generated random numbers often repeat, and would give two files the same key.
 with Fs, Disk, FileInfo, FileControl = FakeDisk.new(), Random = FakeRandom.new()
@@ -81,10 +82,10 @@ test "a run is refused even if its damage leaves the checksum of demand as it wa
   run = write_run(List.filled_by(40, part => Demand { part, quantity: 5 }), 64)
 
   // Each entry takes three bytes. One's part goes up by 2, and the next one's goes down by 2.
-  (bytes, at) = (run.file.read_all(), header_bytes + 20 * 3)
+  (bytes, at) = (run.file.read_all(), header_bytes + seal_bytes + 20 * 3)
   run.file.write_at(at, [bytes[at] + 2])
   run.file.write_at(at + 3, [bytes[at + 3] - 2])
-  expect read_run(run) fails _
+  expect read_run(run) fails Damaged(_)
 }
 
 // Checks each demand as it's read back, and returns how many there were.
@@ -115,7 +116,7 @@ test "a run that's damaged in any way is refused, before any wrong demand" (
   } else if kind is :cut_short {
     expect count_right_demands(run, demands) fails io.Error { reason: :changed, .. }
   } else {
-    expect count_right_demands(run, demands) fails _
+    expect count_right_demands(run, demands) fails Damaged(_)
   }
 }
 
@@ -124,6 +125,6 @@ test "a change to any byte of a run is refused" {
   for at in 0..write_run(demands, 4).size {
     run = write_run(demands, 4)
     run.file.write_at(at, [run.file.read_all()[at] ^ 0x80])
-    expect count_right_demands(run, demands) fails _
+    expect count_right_demands(run, demands) fails Damaged(_)
   }
 }
