@@ -148,6 +148,17 @@ test "every component that's ahead of its assembly is reported" with scenarios {
   })
 }
 
+test "the largest need is listed, if its order fits" with scenarios {
+  with_tool(() => {
+    write_file("parts", "part,stock,lot\n1,7,10\n")
+    write_file("bill", "assembly,component,quantity\n")
+    write_file("orders", "part,quantity\n1,9223372036854775807\n")
+    expect run_command("parts bill orders") == CommandResult {
+      stdout: "part,needed,stock,buy\n1,9223372036854775807,7,9223372036854775800\n",
+    }
+  })
+}
+
 test "a long list is printed whole, or else not at all" with scenarios {
   var many_parts = "part,stock,lot\n", many_orders = "part,quantity\n"
   var expected = "part,needed,stock,buy\n"

@@ -309,6 +309,51 @@ test "workers may take their turns in any order" (
   expect found == plain_outcome(files)
 }
 
+// Part 2's need comes from two orders, and from a row of the bill for each of parts 0 and 1, which
+// are made `made` at a time. It goes on to part 3. Parts that are close together can take the fast
+// path.
+fn files_with_need(needed: i128, stock: Int, lot: Int, seed: u64) -> Files {
+  var rng = random.new(seed), left = needed
+  spacing = [1, 1 << 16, 1 << 40][rng.below(3)]
+  (part, component) = (2 * spacing, 3 * spacing)
+  var bill = List<Text>(), orders = List<Text>()
+  for assembly in [0, spacing] {
+    made = 1 + rng.below(1 << rng.below(63))
+    most = Int(min(left, Int.max_value())) / made
+    quantity = [0, most, rng.below(max(most, 1))][rng.below(3)]
+    orders.push("{assembly},{made}")
+    bill.push("{assembly},{part},{quantity}")
+    left -= made * quantity
+  }
+
+  first = [left / 2, min(left, Int.max_value())][rng.below(2)]
+  orders.append(["{part},{first}", "{part},{left - first}"])
+  if rng.below(2) == 0 { bill.push("{part},{component},1") }
+  files_of(
+    "0,0,1 {spacing},0,1 {part},{stock},{lot} {component},0,1",
+    bill.join(" "),
+    orders.join(" "),
+  )
+}
+
+test "a need or an order is refused just if it's beyond the largest number" (
+  stock: Quantity,
+  lot: LotSize,
+  seed: u64,
+) {
+  largest = Int.max_value()
+  most_covered = min(i128(stock) + largest / lot * lot, largest)
+  for excess in [-1, 0, 1] {
+    files = files_with_need(most_covered + excess, stock, lot, seed)
+    for bill_page_bytes in [80, 10_000] {
+      budget = Budget { ..small_budget(2), bill_page_bytes, other_page_bytes: bill_page_bytes / 4 }
+      found = outcome(open_files(files), budget)
+      expect (found is :listed(_)) == (excess <= 0)
+      expect found == plain_outcome(files)
+    }
+  }
+}
+
 // Each part has a window of its own, so that orders have to wait in the queue.
 fn spread_factory(size: Int) -> Factory { Factory { ..random_factory(1, size), spacing: 1 << 20 } }
 
