@@ -13,6 +13,7 @@ None.
 6. Memory doesn't grow with the bill, and every file is read and written from front to back.
 7. An input that stops partway through a line never gives a list.
 8. A damaged temporary file never gives a wrong line.
+9. A need or an order is refused only if it's above 9223372036854775807.
 
 ## Other rules
 - A number is digits only, from 0 to 2^63 - 1, and a lot size is at least 1. A total or an order

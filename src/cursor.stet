@@ -49,6 +49,13 @@ pub spec fn Cursor.needs(self, order: Int, part: Int) -> Int {
   @page.needs(@page.links.start_of(@position), @page.links.start_of(@position + 1), order, part)
 }
 
+// Whether one row of that group needs more than the largest number.
+pub spec fn Cursor.needs_too_many(self, order: Int, part: Int) -> Bool {
+  any row in @page.links.start_of(@position)..@page.links.start_of(@position + 1) {
+    @page.component_at(row) == part and order * @page.quantity_at(row) > Int.max_value()
+  }
+}
+
 pub fn Cursor.mistake(self, row: Int, problem: Problem) -> BadLine {
   BadLine { input: @page.input, line: @first_line + @page.rows.lines_before(row), problem }
 }

@@ -13,7 +13,7 @@ import ./mistakes { BadLine, BadTotal, Problem }
 import ./queue { Queue }
 import ./totals { Totals, has_only_added, sum_for }
 import ./usual_parts
-import ./visits { has_visited, lists_collected }
+import ./visits { has_visited, is_too_large, lists_collected }
 import ./workers { Worker }
 
 // The failure of a sweep that has reported components that are ahead of their assemblies.
@@ -68,6 +68,12 @@ fn Sweep.make_list(edit self, take ledger: Ledger, report: concurrent fn(BadLine
     }
   }
 
+  // Nothing is refused as too large unless it is. `visit_part` claims that of the parts it visits.
+  claim if fails BadTotal.too_large(named) {
+    Sweep.visit_parts failed BadTotal.too_large(_)
+      or sum_for(@totals.added, named) > Int.max_value()
+  }
+
   @post_orders()
   var bill = Cursor.new(:bill)
   @visit_parts(edit bill, edit ledger) catch failure {
@@ -114,6 +120,9 @@ fn Sweep.visit_parts(edit self, edit bill: Cursor, edit ledger: Ledger) {
     bill.is_over and every part: Part { bill.waiting(part) == 0 }
   }
 
+  // Only `visit_part` may find a need or an order too large.
+  claim if fails BadTotal.too_large(_) { Sweep.visit_part failed BadTotal.too_large(_) }
+
   var parts = Cursor.new(:parts)
   while parts.has_more(edit @worker, page => Shared.recycle_page(page)) {
     // Between parts, what's waiting in the bill is all for later spans, and the list is up to date.
@@ -155,6 +164,9 @@ fn Sweep.visit_part(edit self, edit parts: Cursor, edit bill: Cursor, edit ledge
       }
   }
 
+  // A need or an order is only refused if it wouldn't fit.
+  claim if fails BadTotal.too_large(named) { is_too_large(named, parts, bill, @totals) }
+
   (row, columns) = (parts.position, parts.page.rows.columns)
   (part, stock, previous) = (columns[0][row], columns[1][row], @totals.last_collected)
   if part <= previous { fail parts.mistake(row, :part_out_of_order(part, previous)) }
@@ -182,6 +194,7 @@ fn Sweep.open_span(edit self, parts: [Int], edit bill: Cursor) {
   claim @totals.last_collected == old @totals.last_collected
     and @totals.collected == old @totals.collected
   claim if succeeds { bill.waits_beyond(@totals.end) }
+  claim if fails BadTotal.too_large(named) { sum_for(@totals.added, named) > Int.max_value() }
   claim every part: Part {
     @queue.posted(part) + bill.waiting(part)
       == (old self).queue.posted(part) + (old bill).waiting(part)
@@ -230,6 +243,10 @@ simd fn Sweep.post_group(edit self, edit bill: Cursor, part: Part, ordered: Quan
   // is posted or left waiting, exactly once.
   claim if succeeds { (old bill).page.is_in_order(old bill.position) }
   claim if fails BadLine(_) { not (old bill).page.is_in_order(old bill.position) }
+  claim if fails BadTotal.too_large(named) {
+    bill.page.links.assemblies.get(bill.position) == part and bill.needs_too_many(ordered, named)
+  }
+
   claim if succeeds {
     every component: Part {
       @posted(component) + bill.waiting(component)
@@ -310,6 +327,7 @@ inline fn component_demand(
   // A component that isn't after its assembly is reported, even if none of it is needed.
   claim (fails Problem(_)) == (component <= assembly)
   claim if fails BadTotal(_) { ordered * per_assembly > Int.max_value() }
+  claim if fails BadTotal.too_large(named) { named == component }
   claim if succeeds { (result?.quantity else 0) == ordered * per_assembly }
   claim if succeeds and result is some(demand) { demand.part == component }
 

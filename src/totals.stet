@@ -43,9 +43,10 @@ pub type Totals {
     if not @collected.has(part) { is_kept(self, part, sum_for(@added, part)) }
   }
 
-  claim if @lowest_overflow is some(part) {
-    @collected.has(part) or sum_for(@added, part) > Int.max_value()
-  }
+  // The table never has more than was added, so an overflow is only noted for a total that's too
+  // large.
+  claim every part: Part { held_for(self, part) <= sum_for(@added, part) }
+  claim if @lowest_overflow is some(part) { sum_for(@added, part) > Int.max_value() }
   claim if @lowest_unknown is some(part) { part <= @end }
 
 // Demand as the claims see it, where its sums have no limit.
@@ -61,6 +62,11 @@ spec fn is_kept(totals: Totals, part: Int, total: Int) -> Bool {
     else return total == 0 or is_within(totals.lowest_unknown, part)
   sum = totals.sums.get(slot) else return false
   sum == total or (sum < total and is_within(totals.lowest_overflow, part))
+}
+
+spec fn held_for(totals: Totals, part: Int) -> Int {
+  slot = place_of(totals.window, totals.listed.parts, part) else return 0
+  totals.sums.get(slot) else 0
 }
 
 spec fn place_of(window: Part?, listed: [Int], part: Int) -> Int? {
@@ -88,6 +94,7 @@ pub fn Totals.new() -> Totals {
 pub fn Totals.open(edit self, parts: [Int]) {
   claim has_same_history(old self, self)
   claim if succeeds { @end >= parts[0] } else { @end == old @end }
+  claim if fails BadTotal.too_large(named) { sum_for(@added, named) > Int.max_value() }
 
   @close()
   first = window_start(parts[0])
@@ -113,6 +120,7 @@ pub fn Totals.open(edit self, parts: [Int]) {
 pub fn Totals.open_rest(edit self) {
   claim has_same_history(old self, self)
   claim @end == if succeeds { Int.max_value() } else { old @end }
+  claim if fails BadTotal.too_large(named) { sum_for(@added, named) > Int.max_value() }
 
   @close()
   @end = Int.max_value()
@@ -121,6 +129,7 @@ pub fn Totals.open_rest(edit self) {
 // Fails if the span has demand that wasn't collected.
 pub fn Totals.close(edit self) {
   claim has_same_history(old self, self) and @end == old @end
+  claim if fails BadTotal.too_large(named) { sum_for(@added, named) > Int.max_value() }
   claim if succeeds {
     every part: Part { @collected.has(part) or sum_for(@added, part) == 0 }
   }
@@ -177,7 +186,7 @@ pub fn Totals.collect(edit self, part: Part) -> Quantity {
 
   // It only fails for a total that wouldn't fit: this part's, or that of one that was passed over.
   claim if fails BadTotal.too_large(named) {
-    named <= part and ((old @collected).has(named) or sum_for(@added, named) > Int.max_value())
+    named <= part and sum_for(@added, named) > Int.max_value()
   }
 
   slot = slot_in(@window, @listed, part) else panic("the part isn't in the span")

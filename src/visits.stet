@@ -2,7 +2,7 @@
 import ./columns { Table }
 import ./cursor { Cursor }
 import ./ledger { Ledger, Requirement }
-import ./lots { is_smallest_order }
+import ./lots { Quantity, is_smallest_order }
 import ./totals { Totals, sum_for }
 
 // Whether the requirement has the part and the stock in a row of the list of parts, all the demand
@@ -19,6 +19,21 @@ pub spec fn is_requirement_at(
     and columns[1].get(row) == requirement.stock
     and requirement.needed == sum_for(totals.added, requirement.part)
     and is_smallest_order(requirement.ordered, requirement.needed, requirement.stock, lot)
+}
+
+// Whether more than the largest number of `named` is called for, with the sweep at these places: by
+// the demand that has been added for it, by its own order, or by a row of the bill for this part.
+pub spec fn is_too_large(named: Int, parts: Cursor, bill: Cursor, totals: Totals) -> Bool {
+  if sum_for(totals.added, named) > Int.max_value() { return true }
+  (row, columns) = (parts.position, parts.page.rows.columns)
+  part = columns[0].get(row) else return false
+  stock = columns[1].get(row) else return false
+  lot = columns[2].get(row) else return false
+  needed = sum_for(totals.added, part)
+  (named == part and lot >= 1 and stock + Int.max_value() / lot * lot < needed)
+    or (bill.page.links.assemblies.get(bill.position) == part and any ordered: Quantity {
+      is_smallest_order(ordered, needed, stock, lot) and bill.needs_too_many(ordered, named)
+    })
 }
 
 // Whether the ledger has been given the requirement of each row from `first` to `end`, in
