@@ -13,7 +13,16 @@ None.
 6. Memory doesn't grow with the bill, and every file is read and written from front to back.
 7. An input that stops partway through a line never gives a list.
 8. A damaged temporary file never gives a wrong line.
-9. A need or an order is refused only if it's above 9223372036854775807.
+9. A need or an order is refused as too large only if it's above 9223372036854775807. In a plan,
+   that goes for each date's, and not for their sum.
+10. Nothing in a plan comes late or early. By every date, a part's stock and the orders that have
+    arrived cover all its needs so far, and no lot arrives before the date that needs it.
+11. Dates never change how much is needed, bought or made. For each part, the plan adds up to the
+    list for the same stock, lots, bill and orders, whenever both succeed.
+12. The plan is the same however little memory there is, and its memory doesn't grow with the bill
+    or the orders.
+
+What these rules and those below say of the list goes for the plan too.
 
 ## Other rules
 - A number is digits only, from 0 to 2^63 - 1, and a lot size is at least 1. A total or an order
@@ -31,6 +40,10 @@ None.
   mistake ends the run at once. Of two, it's the one that the sweep reaches first, whatever the
   memory or the cores. A total that's too large is reached at its part, and a wrong header when its
   file is first needed: the orders, then the parts, and then the bill.
+- In a plan, a part's dates are checked earliest first, and before its rows of the bill. On one
+  date, a need or an order that's too large comes before an `order_by` that's too early.
+- A row of the bill that by itself needs too many of a component, in a plan on any one date, is
+  reached at that row.
 - Every assembly has to be in the list of parts. A component or an ordered part that isn't there is
   reported only if some of it is needed, and without a line number.
 - If the demand that was collected doesn't match what was posted, which takes a bug, the program
