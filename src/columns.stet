@@ -157,7 +157,7 @@ inline fn Table.add<width>(edit self, numbers: [Number; width]) {
   @size += 1
 }
 
-fn parse_numbers<width>(line: [u8]) -> [Number; width]? {
+pub fn parse_numbers<width>(line: [u8]) -> [Number; width]? {
   var numbers: [Number; width] = [0; width], count = 0
   for field in line.split(',') {
     if count == width { return none }

@@ -116,7 +116,7 @@ fn report(exit_code: u8, message: Str) -> u8 {
 }
 
 fn report_line(options: Options, bad: BadLine) -> u8 {
-  report(1, "{options.file(bad.input)}:{bad.line}: {bad.message()}")
+  report(1, "{options.file(bad.input)}:{bad.line}: {bad.message(:list)}")
 }
 
 fn main() -> u8 {

@@ -1,12 +1,23 @@
 // What can be wrong with the input, and how to tell the user.
+import ./days
 
 // A longer line is refused unread, so that a file with no line breaks can't fill the memory.
 pub const max_line_bytes = 1024
 
-pub table Input | header: Str {
-  parts         | "part,stock,lot"
-  bill          | "assembly,component,quantity"
-  orders        | "part,quantity"
+// What a run makes: the purchase list, or the dated plan.
+pub type Mode = list | plan
+
+pub table Input | header: Str                   | plan_header: Str {
+  parts         | "part,stock,lot"              | "part,stock,lot,lead"
+  bill          | "assembly,component,quantity" | "assembly,component,quantity"
+  orders        | "part,quantity"               | "part,quantity,due"
+}
+
+pub fn Input.header_in(self, mode: Mode) -> Str {
+  match mode {
+    :list => @header
+    :plan => @plan_header
+  }
 }
 
 // A mistake in one line of an input file.
@@ -22,10 +33,14 @@ pub type Problem =
   | misplaced_assembly(assembly: Int)
   | component_ahead(component: Int, assembly: Int)
 
-pub fn BadLine.message(self) -> Text {
+pub fn BadLine.message(self, mode: Mode) -> Text {
+  header = @input.header_in(mode)
   match @problem {
-    :no_header => "expected the header {@input.header}"
-    :not_numbers => "expected {@input.header} as whole numbers from 0 to {Int.max_value()}"
+    :no_header => "expected the header {header}"
+    :not_numbers if mode is :plan and @input is :orders =>
+      "expected {header} as whole numbers from 0 to {Int.max_value()}"
+        + " and a date from {days.first_date} to {days.last_date}, written YYYY-MM-DD"
+    :not_numbers => "expected {header} as whole numbers from 0 to {Int.max_value()}"
     :too_long => "the line is longer than {max_line_bytes} bytes"
     :no_line_break =>
       "the last line has no line break, so the file may be cut short; if it's whole, add one"

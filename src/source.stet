@@ -1,6 +1,6 @@
 // Reads a CSV file from front to back, a page of whole lines at a time.
 import io
-import ./mistakes { BadLine, Input, Problem, max_line_bytes }
+import ./mistakes { BadLine, Input, Mode, Problem, max_line_bytes }
 
 const byte_order_mark: [u8] = [0xef, 0xbb, 0xbf]
 
@@ -17,6 +17,7 @@ pub data Lines {
 pub type Source {
   pub readonly input: Input,
   pub readonly is_finished: Bool = false,
+  mode: Mode,
   file: io.File,
   opened: io.Stat,         // the file as it was before anything was read
   reader: io.Reader,       // for the header, and for all of a stream
@@ -25,9 +26,9 @@ pub type Source {
 }
 
 // Reads nothing yet, since a pipe's writer may be waiting for another input to be opened or read.
-pub fn open(input: Input, path: Path) -> Source {
+pub fn open(input: Input, path: Path, mode: Mode = :list) -> Source {
   file = io.open(path)
-  Source { input, opened: file.stat(), reader: file.reader(), file }
+  Source { input, mode, opened: file.stat(), reader: file.reader(), file }
 }
 
 // Whether a read may have to wait for another program.
@@ -68,7 +69,10 @@ fn Source.read_header(edit self) {
   @check_unchanged()
   line = first else []
   header = without_return(line.strip_prefix(byte_order_mark) else line)
-  if header != @input.header.bytes { fail BadLine { input: @input, line: 1, problem: :no_header } }
+  if header != @input.header_in(@mode).bytes {
+    fail BadLine { input: @input, line: 1, problem: :no_header }
+  }
+
   has_break = @reader.position() > line.size
   if not has_break {
     fail BadLine { input: @input, line: 1, problem: :no_line_break }
