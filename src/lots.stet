@@ -14,6 +14,12 @@ pub spec fn is_smallest_order(ordered: Int, needed: Int, stock: Int, lot: Int) -
     and (ordered == 0 or stock + ordered - lot < needed)
 }
 
+// There's only one such order. So orders for several dates that add up to it match the list's.
+pub proof fn smallest_order_is_unique(one: Int, other: Int, needed: Int, stock: Int, lot: Int) {
+  require is_smallest_order(one, needed, stock, lot), is_smallest_order(other, needed, stock, lot)
+  claim one == other
+}
+
 // Returns how many to buy or make, or none if that's more than a Quantity can hold.
 pub fn order_quantity(needed: Quantity, stock: Quantity, lot: LotSize) -> Quantity? {
   // The order is whole lots, it covers the shortage, and no smaller number of lots would.

@@ -58,11 +58,12 @@ pub fn BadLine.message(self, mode: Mode) -> Text {
 }
 
 // A mistake that shows in a part's total demand, and so belongs to no one line.
-pub type BadTotal = too_large(part: Int) | unknown_part(part: Int)
+pub type BadTotal = too_large(part: Int) | too_early(part: Int) | unknown_part(part: Int)
 
 pub fn BadTotal.message(self) -> Text {
   match self {
     :too_large(part) => "more than {Int.max_value()} of part {part} would be needed"
+    :too_early(part) => "part {part} would have to be ordered before {days.first_date}"
     :unknown_part(part) =>
       "part {part} is needed, but is missing from the list of parts, or out of order there"
   }
