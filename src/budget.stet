@@ -1,6 +1,7 @@
 // How the sweep divides the memory and the cores that it's given.
 import ./buckets { BlockSize }
 import ./mistakes { Input }
+import ./spool { PieceSize }
 
 pub const min_memory_bytes = 1 << 20
 
@@ -11,16 +12,18 @@ const usual_spill_bytes = 24 << 20
 pub const max_workers = 4
 const max_heaps = 2
 
+const max_open_runs = 224
+
 pub type RunCount = Int where it >= 2
 pub type WorkerCount = Int where 1 <= it <= max_workers
 
 pub data Budget {
   block_size: BlockSize,
-  full_blocks: Size,         // the queue spills when it has this many in memory,
-  kept_blocks: Size,         // until it has no more than this many,
-  max_blocks: Size,          // and meanwhile it takes more only up to this many
-  max_runs: RunCount = 224,  // runs are merged when this many are open
-  parcel_size: Size = 1,     // of a list of demand
+  full_blocks: Size,                   // the queue spills when it has this many in memory,
+  kept_blocks: Size,                   // until it has no more than this many,
+  max_blocks: Size,                    // and meanwhile it takes more only up to this many
+  max_runs: RunCount = max_open_runs,  // runs are merged when this many are open
+  parcel_size: Size = 1,               // of a list of demand
   bill_page_bytes: Size = 64 << 10,
   other_page_bytes: Size = 64 << 10,  // those lines are shorter, and take more room once parsed
   workers: WorkerCount = 1,
@@ -56,4 +59,21 @@ pub fn Budget.of(memory_bytes: Int, cores: Int) -> Budget {
 
 pub fn Budget.page_bytes(self, input: Input) -> Size {
   if input is :bill { @bill_page_bytes } else { @other_page_bytes }
+}
+
+// A plan's queue spills when it has `max_posts` in memory, or their schedules would take more than
+// `schedule_bytes`. The rest is in the fixed allowance.
+pub data PlanBudget {
+  max_posts: Int,
+  schedule_bytes: Int,
+  max_runs: RunCount = max_open_runs,
+  piece_bytes: PieceSize = 16 << 10,  // of each run
+  page_bytes: Size = 64 << 10,
+}
+
+// A post is four numbers.
+const post_bytes = 32
+
+pub fn PlanBudget.of(memory_bytes: Int) -> PlanBudget {
+  PlanBudget { max_posts: memory_bytes / 2 / post_bytes, schedule_bytes: memory_bytes / 2 }
 }

@@ -28,17 +28,19 @@ pub fn RunSet.add(edit self, take run: Run) {
   @runs.push(TieredRun { run, tier: 0 })
   if @runs.size < @budget.max_runs { return }
 
-  tiers = @runs.map(each => each.tier)
-  tier = tiers.max_by(one => tiers.count(other => other == one)) else panic("there are no runs")
-
-  // If no two share a tier, they're all merged.
-  is_shared = tiers.count(other => other == tier) > 1
+  (tier, is_shared) = largest_tier(@runs.map(each => each.tier))
   var merged = List<Run>()
   while @runs.find_where(each => each.tier == tier or not is_shared) is some(index) {
     merged.push(@runs.swap_remove(index).run)
   }
 
   @runs.push(TieredRun { run: @merge(merged), tier: tier + 1 })
+}
+
+// Returns the tier with the most runs, and whether it has several. If not, all the runs are merged.
+pub fn largest_tier(tiers: [Int]) -> (Int, Bool) {
+  tier = tiers.max_by(one => tiers.count(other => other == one)) else panic("there are no runs")
+  (tier, tiers.count(other => other == tier) > 1)
 }
 
 // Whether every run has been read past `limit`, going by the floor of its next segment.
