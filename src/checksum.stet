@@ -13,6 +13,12 @@ pub inline fn Checksum.add(edit self, part: Part, quantity: Quantity) {
   @sum = @sum +% term(u64(part), u64(quantity))
 }
 
+// Adds `each` of the part for every one in a schedule. `dates` is the schedule's checksum, with
+// days in place of parts.
+pub inline fn Checksum.add_dated(edit self, part: Part, each: Quantity, dates: Checksum) {
+  @sum = @sum +% term(u64(part), u64(each)) *% dates.sum
+}
+
 pub fn Checksum.plus(self, other: Checksum) -> Checksum { Checksum { sum: @sum +% other.sum } }
 
 pub fn of_demands(demands: [Demand]) -> Checksum {

@@ -26,9 +26,9 @@ pub data Requirement {
   is_assembly: Bool,
 }
 
-pub table Contents | header: Str {
-  purchases        | "part,needed,stock,buy\n"
-  every_need       | "part,needed,stock,buy,make\n"
+pub table Contents | header: Str                    | plan_header: Str {
+  purchases        | "part,needed,stock,buy\n"      | "part,due,needed,stock,buy,order_by\n"
+  every_need       | "part,needed,stock,buy,make\n" | "part,due,needed,stock,buy,make,order_by\n"
 }
 
 pub type Ledger {

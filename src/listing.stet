@@ -1,11 +1,18 @@
-// Writes the purchase list as CSV.
+// Writes the purchase list and the plan as CSV.
+import ./days { Day }
+import ./demand { Part }
 import ./digits { eight_digits }
 import ./ledger { Batch, Contents }
 import ./lots { Quantity }
+import ./netting { Step }
+import ./spool { SpoolWriter }
 
 // Five numbers of 19 digits with their separators, and a word that's stored past the last.
 const max_line_bytes = 5 * 20 + 8
 const usual_line_bytes = 32
+
+// A date and its separator.
+const date_bytes = 11
 
 const zeros: u64 = 0x3030_3030_3030_3030
 
@@ -36,6 +43,40 @@ pub simd fn lines(batch: Batch, contents: Contents) -> List<u8> {
 
   text.truncate(size)
   text
+}
+
+// Adds a line for each of a part's steps that the plan is to have.
+pub fn add_steps(
+  edit text: SpoolWriter,
+  part: Part,
+  steps: [Step],
+  is_assembly: Bool,
+  contents: Contents,
+) {
+  var line = [u8(0); max_line_bytes + 2 * date_bytes]
+  start = put_field(edit line, 0, part)
+  for step in steps {
+    bought = if is_assembly { 0 } else { step.ordered }
+    if contents is :purchases and bought == 0 { continue }
+    var at = put_date(edit line, start, step.due)
+    at = put_field(edit line, at, step.needed)
+    at = put_field(edit line, at, step.stock)
+    at = put_field(edit line, at, bought)
+    if contents is :every_need { at = put_field(edit line, at, step.ordered - bought) }
+    at = if step.order_by is some(day) { put_date(edit line, at, day) } else { at + 1 }
+    line[at - 1] = '\n'
+    text.add(line[..at])
+  }
+}
+
+// Stores a date and a comma, and returns where they end.
+inline fn put_date(edit line: [u8], at: Int, day: Day) -> Int {
+  date = days.date_of(day)
+  line.store_le32(at, four_digits[date.year] | u32.wrap(zeros))
+  line.store_le16(at + 5, u16(four_digits[date.month] >> 16) | u16.wrap(zeros))
+  line.store_le16(at + 8, u16(four_digits[date.day] >> 16) | u16.wrap(zeros))
+  (line[at + 4], line[at + 7], line[at + 10]) = ('-', '-', ',')
+  at + date_bytes
 }
 
 // Stores a number and a comma, and returns where they end.

@@ -21,7 +21,7 @@ pub fn plain_outcome(files: Files) -> Outcome {
 }
 
 // After a component that's ahead of its assembly, the rest of the bill is searched for more.
-fn mistakes_after(first: BadLine, files: Files) -> List<BadLine> {
+pub fn mistakes_after(first: BadLine, files: Files) -> List<BadLine> {
   var found = List<BadLine>()
   if first.problem is not :component_ahead(_, _) { return found }
   for row in lines_of(:bill, files.bill).filter(row => row.number > first.line) {
@@ -77,9 +77,9 @@ fn want(edit wanted: Map<Int, i128>, part: Int, quantity: Int) {
   if quantity > 0 { wanted.get_or_insert(part, 0) += quantity }
 }
 
-type Line { input: Input, number: Int, text: Text, has_break: Bool }
+pub data Line { input: Input, number: Int, text: Text, has_break: Bool }
 
-fn lines_of(input: Input, text: Str) -> List<Line> {
+pub fn lines_of(input: Input, text: Str) -> List<Line> {
   var lines = List<Line>()
   pieces = text.split('\n').list()
   for index, line in pieces {
@@ -91,16 +91,23 @@ fn lines_of(input: Input, text: Str) -> List<Line> {
   lines
 }
 
-fn Line.mistake(self, problem: mistakes.Problem) -> BadLine {
+pub fn Line.mistake(self, problem: mistakes.Problem) -> BadLine {
   BadLine { input: @input, line: @number, problem }
 }
 
-fn Line.numbers(self) -> List<Int> {
+pub fn Line.fields(self, count: Int) -> List<Text> {
   if @text.size > 1024 { fail @mistake(:too_long) }
   if not @has_break { fail @mistake(:no_line_break) }
-  numbers = @text.split(',').map(field => field.parse_digits(10) else fail @mistake(:not_numbers))
-  if numbers.size != @input.header.count(",") + 1 { fail @mistake(:not_numbers) }
-  numbers
+  if @text.count(",") + 1 != count { fail @mistake(:not_numbers) }
+  @text.split(',').map(field => "{field}")
+}
+
+pub fn Line.whole(self, field: Str) -> Int {
+  field.parse_digits(10) else fail @mistake(:not_numbers)
+}
+
+pub fn Line.numbers(self) -> List<Int> {
+  @fields(@input.header.count(",") + 1).map(field => @whole(field))
 }
 
 // Returns files for a factory of `size` parts, which vary in all that a fast path could depend on:
@@ -143,7 +150,7 @@ pub fn random_files(seed: u64, size: Int) -> Files {
   }
 }
 
-fn pick(edit rng: random.Rng, choices: [Int]) -> Int { choices[rng.below(choices.size)] }
+pub fn pick(edit rng: random.Rng, choices: [Int]) -> Int { choices[rng.below(choices.size)] }
 
 fn text_of(edit rng: random.Rng, rows: [List<Int>]) -> Text {
   var lines = rows.map(row => row.map(number => "{number}").join(","))

@@ -318,7 +318,7 @@ inline fn Sweep.post(edit self, demand: Demand) {
 }
 
 // Returns the demand that one row of the bill creates, when `ordered` of its assembly are made.
-inline fn component_demand(
+pub inline fn component_demand(
   assembly: Part,
   component: Part,
   per_assembly: Quantity,
