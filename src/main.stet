@@ -5,12 +5,14 @@ import io
 import settings
 import system
 import ./board { Sources }
-import ./budget { Budget, max_workers, min_memory_bytes }
-import ./ledger { Batches, Contents, Ledger }
+import ./budget { Budget, PlanBudget, max_workers, min_memory_bytes }
+import ./ledger { Batches, Contents, Ledger, buffer_bytes }
 import ./listing
-import ./mistakes { BadLine, BadTotal, Input }
+import ./mistakes { BadLine, BadTotal, Input, Mode }
+import ./plan
 import ./seals { Damaged }
 import ./source
+import ./spool { Spool }
 import ./sweep { ComponentsAhead }
 
 // The usual exit code of a command whose reader has gone away.
@@ -25,6 +27,7 @@ data Options {
   bill: cli.File,  // assembly,component,quantity: in order of assembly
   orders: cli.File,  // part,quantity: in any order
   all: Bool,  // list every part that's needed, with those that are made or in stock
+  plan: Bool,  // say when to order, from PARTS with a lead column and ORDERS with a due column
   memory: Memory = Memory { bytes: 256 << 20 },  // for the queue, which spills to disk beyond it
   temp: cli.File?,  // the folder for temporary files, in place of $TMPDIR or /tmp
 }
@@ -58,12 +61,7 @@ Memory is FromText {
 fn make_list(options: Options) -> Batches {
   claim if succeeds { sweep.run returned _ }
 
-  temp = options.temp?.path() else io.temp_folder()
-  sources = Sources {
-    parts: source.open(:parts, options.parts.path()),
-    bill: source.open(:bill, options.bill.path()),
-    orders: source.open(:orders, options.orders.path()),
-  }
+  (temp, sources) = (options.temp_folder(), options.open_sources())
 
   // Starting the other cores would take longer than a small job does. The limit also holds while
   // the list is printed, since each core takes memory and open files.
@@ -88,15 +86,61 @@ fn publish(take batches: Batches, contents: Contents) {
   )
 }
 
+fn make_plan(options: Options) -> Spool {
+  claim if succeeds { plan.run returned _ }
+
+  cores.at_most(1)
+  (temp, sources) = (options.temp_folder(), options.open_sources())
+  budget = PlanBudget.of(options.memory.bytes)
+  plan.run(sources, options.contents(), temp, budget, bad => { _ = report_line(options, bad) })
+}
+
+// A line isn't begun until all of it has been read back, in case the rest is damaged.
+fn publish_plan(take lines: Spool, contents: Contents) {
+  io.write_stdout(contents.plan_header)
+  var text = List<u8>()
+  while lines.unread > 0 {
+    lines.read(min(lines.unread, buffer_bytes), edit text) catch io.Error { reason: :changed, .. } {
+      fail Damaged {}
+    }
+
+    end = 1 + (text.find_last('\n') else panic("a piece of the plan has no line break"))
+    io.write_stdout(text[..end])
+    text.remove_range(0, end)
+  }
+}
+
 // The list is held back until the sweep has succeeded, since a mistake in the last row of the bill
 // can make its first line wrong.
 fn run(options: Options) -> u8 {
   claim before publish(_, _) { make_list returned _ }
-  claim never uses Stdout except [publish]
+  claim before publish_plan(_, _) { make_plan returned _ }
+  claim never uses Stdout except [publish, publish_plan]
 
-  batches = make_list(options) catch ComponentsAhead(_) { return 1 }
-  publish(batches, options.contents()) catch io.Error { reason: :closed, .. } { return broken_pipe }
+  contents = options.contents()
+  if options.plan {
+    lines = make_plan(options) catch ComponentsAhead(_) { return 1 }
+    publish_plan(lines, contents) catch io.Error { reason: :closed, .. } { return broken_pipe }
+  } else {
+    batches = make_list(options) catch ComponentsAhead(_) { return 1 }
+    publish(batches, contents) catch io.Error { reason: :closed, .. } { return broken_pipe }
+  }
+
   0
+}
+
+fn Options.mode(self) -> Mode {
+  if @plan { :plan } else { :list }
+}
+
+fn Options.temp_folder(self) -> Path { @temp?.path() else io.temp_folder() }
+
+fn Options.open_sources(self) -> Sources {
+  Sources {
+    parts: source.open(:parts, @parts.path(), @mode()),
+    bill: source.open(:bill, @bill.path(), @mode()),
+    orders: source.open(:orders, @orders.path(), @mode()),
+  }
 }
 
 fn Options.contents(self) -> Contents {
@@ -116,7 +160,7 @@ fn report(exit_code: u8, message: Str) -> u8 {
 }
 
 fn report_line(options: Options, bad: BadLine) -> u8 {
-  report(1, "{options.file(bad.input)}:{bad.line}: {bad.message(:list)}")
+  report(1, "{options.file(bad.input)}:{bad.line}: {bad.message(options.mode())}")
 }
 
 fn main() -> u8 {

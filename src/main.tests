@@ -215,3 +215,182 @@ test "the memory has to be a size, and not a tiny one" with scenarios {
     expect result.exit_code == 2 and result.stderr.contains("must be a size of at least 1M")
   })
 }
+
+const dated_parts =
+  "part,stock,lot,lead\n1,2,1,3\n2,0,5,2\n10,4,10,5\n11,50,1,7\n20,100,500,21\n21,30,100,10\n"
+
+const dated_orders = "part,quantity,due\n1,8,2027-04-12\n2,3,2027-03-22\n1,4,2027-03-15\n"
+
+fn with_dated_files(scene: fn()) {
+  files = [("parts", dated_parts.bytes), ("bill", bill.bytes), ("orders", dated_orders.bytes)]
+  scenarios.run(main, autostart: false, files: files, scene)
+}
+
+// The rows are separated by spaces.
+fn csv(header: Str, rows: Str) -> Text { "{header} {rows}".words().map(row => "{row}\n").join("") }
+
+fn write_dated_files(part_rows: Str, bill_rows: Str, order_rows: Str) {
+  write_file("parts", csv("part,stock,lot,lead", part_rows))
+  write_file("bill", csv("assembly,component,quantity", bill_rows))
+  write_file("orders", csv("part,quantity,due", order_rows))
+}
+
+test "--plan says when to buy" with scenarios {
+  planned = """
+    part,due,needed,stock,buy,order_by
+    20,2027-03-15,720,100,1000,2027-02-22
+    20,2027-04-04,720,380,500,2027-03-14
+    21,2027-03-15,40,18,100,2027-03-05
+    21,2027-04-04,40,38,100,2027-03-25
+
+    """
+  with_dated_files(() => {
+    expect run_command("parts bill orders --plan") == CommandResult { stdout: planned }
+  })
+}
+
+test "--plan --all has every date on which a part is needed" with scenarios {
+  planned = """
+    part,due,needed,stock,buy,make,order_by
+    1,2027-03-15,4,2,0,2,2027-03-12
+    1,2027-04-12,8,0,0,8,2027-04-09
+    2,2027-03-22,3,0,0,5,2027-03-20
+    10,2027-03-12,4,4,0,0,
+    10,2027-03-20,15,0,0,20,2027-03-15
+    10,2027-04-09,16,5,0,20,2027-04-04
+    11,2027-03-12,2,50,0,0,
+    11,2027-04-09,8,48,0,0,
+    20,2027-03-15,720,100,1000,0,2027-02-22
+    20,2027-04-04,720,380,500,0,2027-03-14
+    21,2027-03-12,12,30,0,0,
+    21,2027-03-15,40,18,100,0,2027-03-05
+    21,2027-03-20,40,78,0,0,
+    21,2027-04-04,40,38,100,0,2027-03-25
+    21,2027-04-09,48,98,0,0,
+
+    """
+  with_dated_files(() => {
+    expect run_command("parts bill orders --plan --all") == CommandResult { stdout: planned }
+  })
+}
+
+test "needs for one date add up, from orders and assemblies, and leap days count" with scenarios {
+  planned = """
+    part,due,needed,stock,buy,make,order_by
+    1,2028-03-02,1,0,0,1,2028-02-29
+    2,2028-02-29,2,0,0,2,2028-02-29
+    5,2028-02-29,10,1,10,0,2027-12-31
+    5,2028-05-01,1,1,0,0,
+    5,2028-06-01,1,0,10,0,2028-04-02
+
+    """
+  with_dated_files(() => {
+    write_dated_files(
+      "1,0,1,2 2,0,1,0 5,1,10,60",
+      "1,5,3 2,5,2",
+      "5,1,2028-06-01 2,2,2028-02-29 5,0,2028-01-10 1,1,2028-03-02 5,3,2028-02-29 5,1,2028-05-01",
+    )
+
+    expect run_command("parts bill orders --plan --all -m 1M") == CommandResult { stdout: planned }
+  })
+}
+
+test "a plan may have the largest numbers, and the first and last dates" with scenarios {
+  most = Int.max_value()
+  planned = csv(
+    "part,due,needed,stock,buy,order_by",
+    "7,2000-01-02,{most},0,{most},2000-01-01 7,2099-12-31,{most},0,{most},2099-12-30",
+  )
+
+  with_dated_files(() => {
+    write_dated_files(
+      "7,0,1,1 8,5,1,{most}",
+      "",
+      "7,{most},2099-12-31 8,5,2027-03-01 7,{most},2000-01-02",
+    )
+    expect run_command("parts bill orders --plan") == CommandResult { stdout: planned }
+  })
+}
+
+test "the longest line of a plan is printed whole" with scenarios {
+  (most, half) = (Int.max_value(), 1 << 62)
+  with_dated_files(() => {
+    write_dated_files("{most},{half},{most},0", "", "{most},{most},2099-12-31")
+    expect run_command("parts bill orders --plan --all").stdout
+      .ends_with("\n{most},2099-12-31,{most},{half},{most},0,2099-12-31\n")
+  })
+}
+
+test "a part that would have to be ordered too early is reported" with scenarios {
+  with_dated_files(() => {
+    write_dated_files("1,0,1,5 20,0,1,5", "1,20,1", "1,1,2000-01-10")
+    expect run_command("parts bill orders --plan")
+      == refusal(1, "part 20 would have to be ordered before 2000-01-01")
+  })
+}
+
+test "a mistake gives no plan, and its message names the plan's headers" with scenarios {
+  most = Int.max_value()
+  numbers = "as whole numbers from 0 to {most}"
+  (file, text, message): (Text, Text, Text) = each(
+    (
+      "orders",
+      "part,quantity,due\n1,4,2027-03-15\n2,0,2027-02-29\n",
+      "orders:3: expected part,quantity,due {numbers} and a date from 2000-01-01 to 2099-12-31, written YYYY-MM-DD",
+    ),
+    ("orders", orders, "orders:1: expected the header part,quantity,due"),
+    ("parts", parts, "parts:1: expected the header part,stock,lot,lead"),
+    ("parts", "{dated_parts}22,0,1\n", "parts:8: expected part,stock,lot,lead {numbers}"),
+    ("bill", "{bill}21,10,1\n", "bill:9: component 10 is listed ahead of its assembly 21"),
+    (
+      "orders",
+      "{dated_orders}21,{most},2027-03-15\n",
+      "more than {most} of part 21 would be needed",
+    ),
+  )
+
+  with_dated_files(() => {
+    write_file(file, text)
+    expect run_command("parts bill orders --plan") == refusal(1, message)
+  })
+}
+
+test "a plan with no orders still reports a component that's ahead" with scenarios {
+  with_dated_files(() => {
+    write_file("bill", "{bill}21,10,1\n")
+    write_file("orders", "part,quantity,due\n")
+    expect run_command("parts bill orders --plan")
+      == refusal(1, "bill:9: component 10 is listed ahead of its assembly 21")
+  })
+}
+
+test "dated files are refused without --plan, and if they're cut short" with scenarios {
+  with_dated_files(() => {
+    expect run_command("parts bill orders")
+      == refusal(1, "orders:1: expected the header part,quantity")
+    write_file("parts", dated_parts.trim_suffix("0\n"))
+    expect run_command("parts bill orders --plan") == cut_short("parts:7")
+  })
+}
+
+test "a plan's reader that goes away ends the tool with 141" with scenarios {
+  with_dated_files(() => {
+    process = start_command("parts bill orders --plan")
+    process.close_output()
+    expect process.wait_for_exit(1m) == 141
+  })
+}
+
+test "more dated demand than fits in memory goes to the temporary folder" with scenarios {
+  with_dated_files(() => {
+    write_dated_files("9,1,1,0", "", "9,1,2027-03-15 ".repeat(20_000))
+    planned = CommandResult {
+      stdout: "part,due,needed,stock,buy,order_by\n9,2027-03-15,20000,1,19999,2027-03-15\n",
+    }
+
+    expect run_command("parts bill orders --plan --memory 1M") == planned
+    expect run_command("parts bill orders --plan --temp x") == planned
+    expect run_command("parts bill orders --plan --temp x --memory 1M")
+      == refusal(2, "x: no such file or folder")
+  })
+}
