@@ -171,3 +171,14 @@ fn text_of(edit rng: random.Rng, rows: [List<Int>]) -> Text {
   ending = if rng.below(4) == 0 { "\r\n" } else { "\n" }
   lines.map(line => line + ending).join("")
 }
+
+// Takes the offset and size of each call. One has to start a file, or go on where another stopped.
+pub fn is_sequential(calls: [(Int, Int)], files: Int) -> Bool {
+  var ends = List.filled(files, 0)
+  for (offset, size) in calls {
+    file = ends.find(offset) else return false
+    ends[file] += size
+  }
+
+  true
+}

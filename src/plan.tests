@@ -1,23 +1,26 @@
 import io
+import sim
 import system { FakeDisk }
-import ./mistakes { Input }
+import tasks
+import ./budget { Budget }
+import ./mistakes { Input, Mode }
 import ./seals { Damaged }
 import ./source { Source }
 import ./plain_plan { PlanOutcome, plain_plan_outcome, with_dates }
-import ./plain_sweep { Files, random_files }
+import ./plain_sweep { Files, is_sequential, lines_of, random_files }
 
 with Fs, Disk, FileInfo, FileControl = FakeDisk.new()
 
-fn open_rows(input: Input, text: Str) -> Source {
-  Fs.files[input.name] = concat([input.plan_header, "\n", text])
-  source.open(input, "./{input.name}", :plan)
+fn open_rows(input: Input, text: Str, mode: Mode) -> Source {
+  Fs.files[input.name] = concat([input.header_in(mode), "\n", text])
+  source.open(input, "./{input.name}", mode)
 }
 
-fn open_files(files: Files) -> Sources {
+fn open_files(files: Files, mode: Mode = :plan) -> Sources {
   Sources {
-    parts: open_rows(:parts, files.parts),
-    bill: open_rows(:bill, files.bill),
-    orders: open_rows(:orders, files.orders),
+    parts: open_rows(:parts, files.parts, mode),
+    bill: open_rows(:bill, files.bill, mode),
+    orders: open_rows(:orders, files.orders, mode),
   }
 }
 
@@ -59,4 +62,158 @@ test "the plan is the plain one's, or has the same mistake, whatever the memory"
   for max_posts in [1, 7, 10_000] {
     expect outcome(open_files(files), small_budget(max_posts)) == expected
   }
+}
+
+test "a plan adds up to the list, and nothing in it is late or early" (
+  seed: u64,
+  size: FactorySize,
+) {
+  files = random_files(seed, size)
+  :planned(text) = outcome(open_files(with_dates(files, seed)), small_budget(7)) else return
+  var batches = sweep.run(
+    open_files(files, :list),
+    :every_need,
+    "/tmp",
+    Budget.of(1 << 20, 1),
+    _ => {},
+  ) catch BadTotal.too_large(_) {
+    return
+  }
+
+  // Each line's fields are part, due, needed, stock, buy, make and order_by.
+  var lines =
+    text.lines().map(line => line.split(',').map(field => field.to_int() else -1)).reversed()
+  lot_sizes = Map.of(lines_of(:parts, files.parts), line => (line.numbers()[0], line.numbers()[2]))
+  while batches.next() is some(batch) {
+    for row in 0..batch.rows {
+      listed = batch.requirement(row)
+      var needed = 0, bought = 0, made = 0
+      while lines.last()?.first() == listed.part and lines.pop() is some(fields) {
+        (needed, bought, made) = (needed + fields[2], bought + fields[4], made + fields[5])
+        spare = bought + made - (needed - listed.stock)
+        expect spare >= 0 and (bought + made == 0 or spare < lot_sizes[listed.part])
+      }
+
+      expect needed == listed.needed
+      expect (bought, made)
+        == if listed.is_assembly { (0, listed.ordered) } else { (listed.ordered, 0) }
+    }
+  }
+
+  expect lines.is_empty()
+}
+
+test "a file that stops partway through a line gives no plan, and the plain one's mistake" (
+  seed: u64,
+  size: FactorySize,
+  input: Input,
+  kept: u16,
+) {
+  var files = with_dates(random_files(seed, size), seed)
+  edit text = match input {
+    :parts => files.parts
+    :bill => files.bill
+    :orders => files.orders
+  }
+
+  text.truncate(kept % (text.size + 1))
+  is_whole = text.is_empty() or text.ends_with("\n")
+  found = outcome(open_files(files), small_budget(7))
+  expect is_whole or found is not :planned(_)
+  expect found == plain_plan_outcome(files)
+}
+
+test "a row of the bill is refused just if it needs too many on one date" {
+  (half, excess) = (1 << 62, each(-1, 0))
+  files = Files {
+    parts: "1,0,1,0\n2,0,1,0\n",
+    bill: "1,2,2\n",
+    orders: "1,{half - 1},2027-01-01\n1,{half + excess},2027-01-02\n1,{half - 1},2027-01-03\n",
+  }
+
+  found = outcome(open_files(files), small_budget(each(1, 100)))
+  expect if excess < 0 { found is :planned(_) } else { found == :bad_total(:too_large(2)) }
+  expect found == plain_plan_outcome(files)
+}
+
+test "a part that's too early is reached at its place among the other mistakes" {
+  (bill, last_part, expected): (Text, Text, PlanOutcome) = each(
+    ("", "3,0,0,0\n", :bad_total(:too_early(2))),
+    ("2,1,1\n", "", :bad_total(:too_early(2))),
+    (
+      "1,1,1\n",
+      "",
+      :bad_lines([BadLine { input: :bill, line: 2, problem: :component_ahead(1, 1) }]),
+    ),
+  )
+
+  files = Files { parts: "1,0,1,0\n2,0,1,1\n{last_part}", bill, orders: "2,1,2000-01-01\n" }
+  expect outcome(open_files(files), small_budget(1)) == expected
+}
+
+// Each part goes into the next two, so that runs are written and merged while others are read.
+fn chain(size: Int) -> Files {
+  var files = Files { parts: "", bill: "", orders: "" }
+  for part in 0..size {
+    files.parts.add("{part},1,2,{part % 3}\n")
+    files.orders.add("{size - 1 - part},3,2027-03-{10 + part % 7}\n")
+    if part + 2 < size { files.bill.add("{part},{part + 1},1\n{part},{part + 2},2\n") }
+  }
+
+  files
+}
+
+test "a disk that fails at any call gives an error, or else the right plan" {
+  expected = plain_plan_outcome(chain(8))
+  expect expected is :planned(_)
+  var failures = 0
+  for call in 0..200 {
+    inputs = open_files(chain(8))
+    Fs.failing_calls = [call]
+    found = outcome(inputs, small_budget(3)) catch io.Error(_) {
+      failures += 1
+      expect Disk.open_count() == 0
+      continue
+    }
+
+    expect found == expected
+    Fs.failing_calls = []
+  }
+
+  expect 20 < failures < 200  // So the faults were met, and went on past the last call.
+}
+
+test "a plan's files are read and written only from front to back" {
+  expect outcome(open_files(chain(20)), small_budget(3)) is :planned(_)
+  writes = Disk.write_at.calls.map(call => (call.args.at, call.args.data.size))
+  reads = Disk.read_at_yielding.calls.map(
+    call => (call.args.at, if call.result is :ok(n) { n } else { 0 })
+  )
+  run_files = writes.count(write => write.0 == 0)
+  expect run_files > 10 and reads.size > 2 * run_files
+  expect is_sequential(writes, run_files) and is_sequential(reads, run_files + 3)
+}
+
+test "there's no plan if the queue gives back another quantity or date than was posted" {
+  posted = Dated { day: 9, quantity: 5 }
+  queued = each(posted, Dated { ..posted, day: 8 }, Dated { ..posted, quantity: 4 })
+  sim.allow_panics(Int(queued != posted))
+  _ = open_files(Files { parts: "", bill: "", orders: "" })
+  is_planned = tasks.isolated(() => {
+    var planner = Planner {
+      queue: PlanQueue.new("/tmp", small_budget(100)),
+      contents: :purchases,
+      text: SpoolWriter.new("/tmp", 1000),
+    }
+
+    planner.posted.add_dated(1, 2, checksum_of([posted]))
+    planner.queue.post(1, 2, schedule.pack([queued]))
+    var bill = Rows.new(source.open(:bill, "bill", :plan), 100, parse_bill)
+    planner.visit(Item { part: 1, stock: 0, lot: 1, lead: 0 }, edit bill)
+    planner.finish().unread > 0
+  }) catch tasks.StopReport(_) {
+    false
+  }
+
+  expect is_planned == (queued == posted)
 }

@@ -7,7 +7,7 @@ import ./intake { Parcel }
 import ./mistakes { Input }
 import ./seals { Damaged }
 import ./source { Source }
-import ./plain_sweep { Files, Outcome, plain_outcome, random_files }
+import ./plain_sweep { Files, Outcome, is_sequential, plain_outcome, random_files }
 
 with Fs, Disk, FileInfo, FileControl = FakeDisk.new()
 
@@ -392,17 +392,6 @@ test "a disk that fails while several workers take turns leaves none waiting, an
   }
 
   expect found == factory.modeled()
-}
-
-// Takes the offset and size of each call. One has to start a file, or go on where another stopped.
-fn is_sequential(calls: [(Int, Int)], files: Int) -> Bool {
-  var ends = List.filled(files, 0)
-  for (offset, size) in calls {
-    file = ends.find(offset) else return false
-    ends[file] += size
-  }
-
-  true
 }
 
 test "files are read and written only from front to back" {
