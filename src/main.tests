@@ -336,7 +336,8 @@ test "a mistake gives no plan, and its message names the plan's headers" with sc
     (
       "orders",
       "part,quantity,due\n1,4,2027-03-15\n2,0,2027-02-29\n",
-      "orders:3: expected part,quantity,due {numbers} and a date from 2000-01-01 to 2099-12-31, written YYYY-MM-DD",
+      "orders:3: expected part,quantity,due {numbers}"
+        + " and a date from 2000-01-01 to 2099-12-31, written YYYY-MM-DD",
     ),
     ("orders", orders, "orders:1: expected the header part,quantity,due"),
     ("parts", parts, "parts:1: expected the header part,stock,lot,lead"),

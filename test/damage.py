@@ -23,7 +23,19 @@ with open("parts", "w") as parts, open("bill", "w") as bill, open("orders", "w")
     bill.write("assembly,component,quantity\n")
     orders.write("part,quantity\n" + "".join(f"{part},5\n" for part in PARTS))
 
-expected = ("part,needed,stock,buy\n" + "".join(f"{part},5,0,5\n" for part in PARTS)).encode()
+with open("dated_parts", "w") as parts, open("dated_orders", "w") as orders:
+    parts.write("part,stock,lot,lead\n" + "".join(f"{part},0,1,1\n" for part in PARTS))
+    orders.write("part,quantity,due\n" + "".join(f"{part},5,2027-03-15\n" for part in PARTS))
+
+ARGUMENTS = {
+    "list": ["parts", "bill", "orders"],
+    "plan": ["dated_parts", "bill", "dated_orders", "--plan"],
+}
+EXPECTED = {
+    "list": "part,needed,stock,buy\n" + "".join(f"{part},5,0,5\n" for part in PARTS),
+    "plan": "part,due,needed,stock,buy,order_by\n"
+    + "".join(f"{part},2027-03-15,5,0,5,2027-03-14\n" for part in PARTS),
+}
 
 
 def start(cores, *arguments):
@@ -76,8 +88,8 @@ def cut_short(data):
 
 # The header is printed once the list is finished, and the rest waits for it to be read. It's read
 # slowly, so that one core is partway through a line when another finds the damage.
-def check_list(change, cores):
-    with start(cores, "parts", "bill", "orders") as program:
+def check_list(mode, change, cores):
+    with start(cores, *ARGUMENTS[mode]) as program:
         assert select.select([program.stdout], [], [], 120)[0], "nothing was printed"
         [path] = temporary_files(program)
         damage(path, change)
@@ -88,31 +100,38 @@ def check_list(change, cores):
 
         errors = program.stderr.read()
 
-    assert expected.startswith(listed), f"the list is wrong, and ends {listed[-30:]}"
+    expected = EXPECTED[mode].encode()
+    assert expected.startswith(listed), f"the {mode} is wrong, and ends {listed[-30:]}"
     assert listed.endswith(b"\n"), f"the last line is cut off: {listed[-30:]}"
     expect_damage_reported(program.returncode, errors)
 
 
 # The runs wait while the parts are held back. The blank lines are more than a pipe holds, so once
 # they're written, one core has finished with the orders.
-def check_run(change):
-    with open("parts", "rb") as file:
+def check_run(mode, change):
+    parts, *others = ARGUMENTS[mode]
+    with open(parts, "rb") as file:
         header, rows = file.readline(), file.read()
 
-    with start(1, "/dev/stdin", "bill", "orders", "--memory", "1M") as program:
+    with start(1, "/dev/stdin", *others, "--memory", "1M") as program:
         program.stdin.write(header + b"\n" * (4 << 20))
         program.stdin.flush()
         damage(rng.choice(temporary_files(program)), change)
         listed, errors = program.communicate(rows, timeout=120)
 
     assert listed == b"", "there's a list"
-    expect_damage_reported(program.returncode, errors)
+    if change is cut_short:
+        assert program.returncode == 2 and b"changed" in errors, errors
+    else:
+        expect_damage_reported(program.returncode, errors)
 
 
-for change, cores in itertools.product([change_last_byte, flip_bit, zero_block, cut_short], [1, 4]):
-    print(f"the list, {change.__name__}, {cores} cores", flush=True)
-    check_list(change, cores)
+for mode in ARGUMENTS:
+    changes = [change_last_byte, flip_bit, zero_block, cut_short]
+    for change, cores in itertools.product(changes, [1, 4] if mode == "list" else [1]):
+        print(f"the {mode}, {change.__name__}, {cores} cores", flush=True)
+        check_list(mode, change, cores)
 
-for change in [change_last_byte, zero_block] + [flip_bit] * 10:
-    print(f"a run, {change.__name__}", flush=True)
-    check_run(change)
+    for change in [change_last_byte, zero_block, cut_short] + [flip_bit] * 10:
+        print(f"a run of the {mode}, {change.__name__}", flush=True)
+        check_run(mode, change)

@@ -34,7 +34,7 @@ def write_in_pieces(pipe, batch):
 # The sweep needs all the orders, and then the parts and the bill in step. It would hang if it
 # waited for anything sooner. The writer first opens the pipes in `opening`, and gives each `lead`
 # lines. It opens any other only when it has to write to it.
-def write_inputs(opening, lead):
+def write_inputs(lines, opening, lead):
     pipes, written = {}, dict.fromkeys(HEADERS, 0)
 
     def write_through(name, end):
@@ -60,12 +60,29 @@ for name in HEADERS:
 openings = [names for count in range(4) for names in itertools.permutations(HEADERS, count)]
 for opening, lead, cores in itertools.product(openings, [0, 1, 201], ["1", "2", "4"]):
     print(f"{lead} lines ahead in {opening}, on {cores} cores", flush=True)
-    writer = threading.Thread(target=write_inputs, args=(opening, lead), daemon=True)
+    writer = threading.Thread(target=write_inputs, args=(lines, opening, lead), daemon=True)
     writer.start()
     command = [os.environ["PROGRAM"], *HEADERS, "--memory", "1M"]
     env = dict(os.environ, STET_CORES=cores)
     listed = subprocess.check_output(command, env=env, text=True, timeout=120)
     assert listed == expected, "the list is wrong"
+    writer.join()
+
+# The plan takes its pipes in the same order.
+dated_lines = {
+    "parts": ["part,stock,lot,lead\n"] + [row.replace("\r", ",1\r") for row in parts],
+    "bill": lines["bill"],
+    "orders": ["part,quantity,due\n"] + [row.replace("\r", ",2027-03-15\r") for row in orders],
+}
+planned = "part,due,needed,stock,buy,order_by\n" + "".join(
+    line.replace(",", ",2027-03-14,", 1) + ",2027-03-13\n" for line in expected.splitlines()[1:]
+)
+for opening, lead in itertools.product(openings, [0, 1, 201]):
+    print(f"{lead} lines ahead in {opening}, for a plan", flush=True)
+    writer = threading.Thread(target=write_inputs, args=(dated_lines, opening, lead), daemon=True)
+    writer.start()
+    command = [os.environ["PROGRAM"], *HEADERS, "--plan", "--memory", "1M"]
+    assert subprocess.check_output(command, text=True, timeout=120) == planned, "the plan is wrong"
     writer.join()
 
 

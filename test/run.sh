@@ -39,6 +39,19 @@ if [ -w /dev/full ]; then
   expect_exit 2 sh -c '"$PROGRAM" parts bill orders > /dev/full'
 fi
 
+# The same goes for a plan.
+printf 'part,stock,lot,lead\n1,2,1,3\n10,4,10,5\n20,100,500,21\n' > dated_parts
+printf 'part,quantity,due\n1,12,2027-03-15\n' > dated_orders
+expect_exit 0 "$PROGRAM" dated_parts bill dated_orders --plan
+expect_text out 20,2027-03-07,720,100,1000,2027-02-14
+printf 'part,quantity,due\n1,12,2027-03-15' |
+  expect_exit 1 "$PROGRAM" dated_parts bill /dev/stdin --plan
+expect_text err 'stdin:2: the last line has no line break'
+test ! -s out
+if [ -w /dev/full ]; then
+  expect_exit 2 sh -c '"$PROGRAM" dated_parts bill dated_orders --plan > /dev/full'
+fi
+
 printf '20,10,1\n' >> bill
 expect_exit 1 "$PROGRAM" parts bill orders
 expect_text err 'bill:4: component 10 is listed ahead of its assembly 20'
