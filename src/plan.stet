@@ -75,9 +75,19 @@ fn Planner.visit_parts(edit self, take parts: Rows<PartRow>, edit bill: Rows<Bil
 }
 
 fn Planner.visit(edit self, item: Item, edit bill: Rows<BillRow>) {
-  // No part is visited twice, and its lines and its components' demand come from the same steps.
+  // No part is visited twice.
   proved require item.part > @last_visited
   claim if succeeds { @last_visited == item.part }
+
+  // Its lines and its components' demand both come from the steps that were worked out for it.
+  claim if succeeds { listing.add_steps returned _ }
+  claim before listing.add_steps(_, part, listed, _, _) {
+    part == item.part and last netting.steps_for(item, _) returned listed
+  }
+
+  claim before Planner.post_components(_, assembly, made, _) {
+    assembly == item.part and last netting.steps_for(item, _) returned made
+  }
 
   if @queue.lowest() is some(lowest) and lowest < item.part { fail BadTotal.unknown_part(lowest) }
   @last_visited = item.part
