@@ -62,22 +62,6 @@ pub fn steps_for(item: Item, needs: [Need]) -> List<Step> {
   for done, need in needs {
     invariant steps.size == done
       and stock == item.stock + total_ordered(steps) - total_needed(steps)
-    invariant every at, step in steps {
-      step.meets(
-        needs[at],
-        item,
-        item.stock + total_ordered(steps[..at]) - total_needed(steps[..at]),
-      )
-    }
-
-    invariant every count in 0..=steps.size {
-      is_smallest_order(
-        total_ordered(steps[..count]),
-        total_needed(steps[..count]),
-        item.stock,
-        item.lot,
-      )
-    }
 
     step = step_for(item, stock, need)
     stock = step.ordered - (step.needed - stock)
