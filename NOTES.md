@@ -21,8 +21,12 @@ None.
     list for the same stock, lots, bill and orders, whenever both succeed.
 12. The plan is the same however little memory there is, and its memory doesn't grow with the bill
     or the orders.
+13. `--by-date` only moves lines. Each line of the plan is there exactly once, unchanged, and there
+    are no others.
+14. With `--by-date`, a buyer who reads from the top never comes to an order that has to be placed
+    sooner than one above it.
 
-What these rules and those below say of the list goes for the plan too.
+What these rules and those below say of the list goes for the plan too, in either order.
 
 ## Other rules
 - A number is digits only, from 0 to 2^63 - 1, and a lot size is at least 1. A total or an order
@@ -54,5 +58,8 @@ What these rules and those below say of the list goes for the plan too.
   was.
 - If printing the list fails partway, the exit code isn't 0. Damage to the waiting list, even a file
   that's cut short, gives 101 once the whole, right lines before it have been printed.
+- `--by-date` sorts the plan after the sweep has succeeded and before anything is printed, so a
+  temporary folder that fills up meanwhile gives 2 and no plan. The sort's files count as the
+  waiting list, so any damage to one gives 101.
 - Temporary files have no names, so a run that's killed leaves no data behind. Up to about 240 files
   may be open at once.
