@@ -94,6 +94,18 @@ fn order_in(line: Line) -> Want {
   Want { part: line.whole(part), due, quantity: line.whole(quantity) }
 }
 
+// Puts a plan's lines in the order of --by-date.
+pub fn plain_by_date(plan: Str) -> Text {
+  lines = plan.lines().sorted_by(line => {
+    fields = line.split(',').map(field => copy field)
+    (part, due, order_by) =
+      (fields[0].to_int() else panic("no part"), fields[1], fields[fields.size - 1])
+    (order_by.is_empty(), copy order_by, part, copy due)
+  })
+
+  lines.map(line => "{line}\n").join("")
+}
+
 // Adds leads and due dates to the files of a list. The dates may be on a few days or spread over
 // many years, and some are too near the first for their leads.
 pub fn with_dates(files: Files, seed: u64) -> Files {

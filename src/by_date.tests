@@ -1,0 +1,99 @@
+import random
+import system { FakeDisk }
+import ./days { Day }
+import ./listing
+import ./netting { Step }
+import ./plain_plan { plain_by_date }
+import ./plain_sweep { is_sequential, pick }
+
+with Fs, Disk, FileInfo, FileControl = FakeDisk.new()
+
+fn text_of(take lines: Spool) -> Text {
+  var text = List<u8>()
+  lines.read(lines.unread, edit text)
+  text.utf8_lossy()
+}
+
+fn spool_of(text: Str) -> Spool {
+  var writer = SpoolWriter.new("/tmp", buffer_bytes)
+  for line in text.lines() { writer.add("{line}\n") }
+  writer.finish()
+}
+
+fn sorted(plan: Str, piece_bytes: PieceSize) -> Text {
+  text_of(sort(spool_of(plan), "/tmp", piece_bytes))
+}
+
+// Each part has one line. Its number and its quantities have any number of digits.
+fn plan_of(dates: [Day?]) -> Text {
+  var writer = SpoolWriter.new("/tmp", buffer_bytes)
+  for part, order_by in dates {
+    needed = Int.max_value() >> (part % 63)
+    step = Step { due: day_count - 1, needed, stock: 0, ordered: needed, order_by }
+    listing.add_steps(edit writer, part, [step], false, :every_need)
+  }
+
+  text_of(writer.finish())
+}
+
+fn random_dates(seed: u64, count: Int) -> List<Day?> {
+  var rng = random.new(seed)
+  spread = pick(edit rng, [1, 3, 400, day_count])
+  first = pick(edit rng, [0, rng.below(day_count - spread + 1), day_count - spread])
+  List.filled_by(count, _ => if rng.below(5) == 0 { none } else { first + rng.below(spread) })
+}
+
+test "the lines are in the plain order, whatever the size of a piece" (seed: u64, count: u8) {
+  plan = plan_of(random_dates(seed, count))
+  for piece_bytes in [7, 100, 16 << 10] { expect sorted(plan, piece_bytes) == plain_by_date(plan) }
+}
+
+test "every date has its place, and a line with none comes after the last" {
+  plan = plan_of([none] + List.filled_by(day_count, at => Day.of(at * 7919 % day_count)) + [none])
+  expect sorted(plan, 1000) == plain_by_date(plan)
+}
+
+test "lines are only moved, even if some are the same, and no order is below a later one" (
+  seed: u64,
+  count: u8,
+) {
+  plan = plan_of(random_dates(seed, count)).repeat(2)
+  found = sorted(plan, 100)
+  expect found.size == plan.size and found.lines().sorted() == plan.lines().sorted()
+  dates = found.lines().map(line => line.cut_last(',').1 else panic("there's one field"))
+  expect dates.filter(date => not date.is_empty()).is_sorted()
+}
+
+test "a line is whole wherever a stretch ends in it" {
+  plan = "1,{"0".repeat(each(1, 2) * stretch_bytes - each(0..24))},\n2,1,2027-03-15\n3,1,\n"
+  expect sorted(plan, 1000) == plain_by_date(plan)
+}
+
+test "a disk that fails at any call gives an error, or else the right order" {
+  plan = plan_of([400, none, 3, 195, 3])
+  var failures = 0
+  for call in 0..100 {
+    Fs.failing_calls = [call]
+    found = sorted(plan, 50) catch io.Error(_) {
+      failures += 1
+      expect Disk.open_count() == 0
+      continue
+    }
+
+    expect found == plain_by_date(plan)
+    Fs.failing_calls = []
+  }
+
+  expect 20 < failures < 100  // So the faults were met, and went on past the last call.
+}
+
+test "the piles are read and written only from front to back" {
+  _ = sorted(plan_of(random_dates(1, 100)), 30)
+  writes = Disk.write_at.calls.map(call => (call.args.at, call.args.data.size))
+  reads = Disk.read_at_yielding.calls.map(
+    call => (call.args.at, if call.result is :ok(n) { n } else { 0 })
+  )
+  files = writes.count(write => write.0 == 0)
+  expect files > 2 and reads.size > 2 * files
+  expect is_sequential(writes, files) and is_sequential(reads, files)
+}
