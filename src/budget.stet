@@ -67,7 +67,7 @@ pub data PlanBudget {
   max_posts: Int,
   schedule_bytes: Int,
   max_runs: RunCount = max_open_runs,
-  piece_bytes: PieceSize = 16 << 10,  // of each run
+  piece_bytes: PieceSize = 16 << 10,  // of each run, and of each pile of --by-date
   page_bytes: Size = 64 << 10,
 }
 

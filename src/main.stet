@@ -6,6 +6,7 @@ import settings
 import system
 import ./board { Sources }
 import ./budget { Budget, PlanBudget, max_workers, min_memory_bytes }
+import ./by_date
 import ./ledger { Batches, Contents, Ledger, buffer_bytes }
 import ./listing
 import ./mistakes { BadLine, BadTotal, Input, Mode }
@@ -28,9 +29,10 @@ data Options {
   orders: cli.File,  // part,quantity: in any order
   all: Bool,  // list every part that's needed, with those that are made or in stock
   plan: Bool,  // say when to order, from PARTS with a lead column and ORDERS with a due column
+  by_date: Bool,  // with --plan, sort the lines by order_by, earliest first
   memory: Memory = Memory { bytes: 256 << 20 },  // for the queue, which spills to disk beyond it
   temp: cli.File?,  // the folder for temporary files, in place of $TMPDIR or /tmp
-}
+} where plan or not by_date, "--by-date needs --plan"
 
 Options is cli.Cli {
   parts as "PARTS",
@@ -92,7 +94,9 @@ fn make_plan(options: Options) -> Spool {
   cores.at_most(1)
   (temp, sources) = (options.temp_folder(), options.open_sources())
   budget = PlanBudget.of(options.memory.bytes)
-  plan.run(sources, options.contents(), temp, budget, bad => { _ = report_line(options, bad) })
+  lines =
+    plan.run(sources, options.contents(), temp, budget, bad => { _ = report_line(options, bad) })
+  if options.by_date { by_date.sort(lines, temp, budget.piece_bytes) } else { lines }
 }
 
 // A line isn't begun until all of it has been read back, in case the rest is damaged.
