@@ -67,7 +67,8 @@ pub data PlanBudget {
   max_posts: Int,
   schedule_bytes: Int,
   max_runs: RunCount = max_open_runs,
-  piece_bytes: PieceSize = 16 << 10,  // of each run, and of each pile of --by-date
+  piece_bytes: PieceSize = 16 << 10,  // of each run
+  pile_bytes: PieceSize = 64 << 10,   // the piece of each pile that --by-date deals
   page_bytes: Size = 64 << 10,
 }
 

@@ -1,14 +1,13 @@
-// Puts the plan's lines in order of `order_by`. They're dealt into piles by the date's low digit
-// and gathered up, and then again by its high digit. That's a radix sort, so it takes the same
-// memory for any plan, and lines of one date stay as they were: by part, and then by due date.
+// Puts the plan's lines in order of `order_by`. They're dealt into piles by one digit of the date
+// at a time, lowest first. That's a radix sort, so it takes the same memory for any plan, and lines
+// of one date stay as they were: by part, and then by due date.
 import io
 import ./days { day_count }
-import ./ledger { buffer_bytes }
 import ./seals { Damaged }
 import ./spool { PieceSize, Spool, SpoolWriter }
 
-// Two digits in this base cover every rank. Each pile may take an open file.
-const pile_count = 192
+// Three digits in this base cover every rank. Two would take too many open files.
+const pile_count = 34
 
 const date_bytes = 10
 const stretch_bytes = 32 << 10
@@ -16,36 +15,27 @@ const stretch_bytes = 32 << 10
 // A line's `order_by` as a day, or one past the last day if that's empty.
 type Rank = Int where 0 <= it <= day_count
 
-type Digit = low | high
+// Returns piles that are to be read one after another. Each keeps `piece_bytes` in memory, and the
+// rest in `folder`.
+pub fn sort(take lines: Spool, folder: Path, piece_bytes: PieceSize) -> List<Spool> {
+  var piles: List<Spool> = [lines]
+  for place in [1, pile_count, pile_count * pile_count] {
+    piles = deal(piles, place, folder, piece_bytes)
+  }
 
-// A pile keeps `piece_bytes` in memory, and the rest in `folder`.
-pub fn sort(take lines: Spool, folder: Path, piece_bytes: PieceSize) -> Spool {
-  by_low = gather(deal(lines, :low, folder, piece_bytes), folder)
-  gather(deal(by_low, :high, folder, piece_bytes), folder)
-}
-
-fn deal(
-  take lines: Spool,
-  digit: Digit,
-  folder: Path,
-  piece_bytes: PieceSize,
-) -> List<SpoolWriter> {
-  var piles = List.filled_by(pile_count, _ => SpoolWriter.new(folder, piece_bytes))
-  for_each_line(lines, line => piles[digit.of(rank_of(line))].add(line))
   piles
 }
 
-fn gather(take piles: List<SpoolWriter>, folder: Path) -> Spool {
-  var lines = SpoolWriter.new(folder, buffer_bytes)
-  for pile in take piles { for_each_line(pile.finish(), line => lines.add(line)) }
-  lines.finish()
-}
-
-fn Digit.of(self, rank: Rank) -> Int {
-  match self {
-    :low => rank % pile_count
-    :high => rank / pile_count
+// `place` is what the digit is worth.
+fn deal(take piles: List<Spool>, place: Int, folder: Path, piece_bytes: PieceSize) -> List<Spool> {
+  var dealt = List.filled_by(pile_count, _ => SpoolWriter.new(folder, piece_bytes))
+  for pile in take piles {
+    for_each_line(pile, line => dealt[rank_of(line) / place % pile_count].add(line))
   }
+
+  var finished = List<Spool>()
+  for pile in take dealt { finished.push(pile.finish()) }
+  finished
 }
 
 // `order_by` is the last field.

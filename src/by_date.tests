@@ -1,6 +1,7 @@
 import random
 import system { FakeDisk }
 import ./days { Day }
+import ./ledger { buffer_bytes }
 import ./listing
 import ./netting { Step }
 import ./plain_plan { plain_by_date }
@@ -8,9 +9,9 @@ import ./plain_sweep { is_sequential, pick }
 
 with Fs, Disk, FileInfo, FileControl = FakeDisk.new()
 
-fn text_of(take lines: Spool) -> Text {
+fn text_of(take spools: List<Spool>) -> Text {
   var text = List<u8>()
-  lines.read(lines.unread, edit text)
+  for edit lines in spools { lines.read(lines.unread, edit text) }
   text.utf8_lossy()
 }
 
@@ -33,7 +34,7 @@ fn plan_of(dates: [Day?]) -> Text {
     listing.add_steps(edit writer, part, [step], false, :every_need)
   }
 
-  text_of(writer.finish())
+  text_of([writer.finish()])
 }
 
 fn random_dates(seed: u64, count: Int) -> List<Day?> {
@@ -70,7 +71,7 @@ test "a line is whole wherever a stretch ends in it" {
 }
 
 test "a disk that fails at any call gives an error, or else the right order" {
-  plan = plan_of([400, none, 3, 195, 3])
+  plan = plan_of([4000, none, 3, 37, 3])
   var failures = 0
   for call in 0..100 {
     Fs.failing_calls = [call]

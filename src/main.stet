@@ -88,7 +88,8 @@ fn publish(take batches: Batches, contents: Contents) {
   )
 }
 
-fn make_plan(options: Options) -> Spool {
+// Returns the plan's lines, in spools that are to be printed one after another.
+fn make_plan(options: Options) -> List<Spool> {
   claim if succeeds { plan.run returned _ }
 
   cores.at_most(1)
@@ -96,12 +97,16 @@ fn make_plan(options: Options) -> Spool {
   budget = PlanBudget.of(options.memory.bytes)
   lines =
     plan.run(sources, options.contents(), temp, budget, bad => { _ = report_line(options, bad) })
-  if options.by_date { by_date.sort(lines, temp, budget.piece_bytes) } else { lines }
+  if options.by_date { by_date.sort(lines, temp, budget.pile_bytes) } else { [lines] }
+}
+
+fn publish_plan(take spools: List<Spool>, contents: Contents) {
+  io.write_stdout(contents.plan_header)
+  for lines in take spools { publish_lines(lines) }
 }
 
 // A line isn't begun until all of it has been read back, in case the rest is damaged.
-fn publish_plan(take lines: Spool, contents: Contents) {
-  io.write_stdout(contents.plan_header)
+fn publish_lines(take lines: Spool) {
   var text = List<u8>()
   while lines.unread > 0 {
     lines.read(min(lines.unread, buffer_bytes), edit text) catch io.Error { reason: :changed, .. } {
@@ -123,8 +128,8 @@ fn run(options: Options) -> u8 {
 
   contents = options.contents()
   if options.plan {
-    lines = make_plan(options) catch ComponentsAhead(_) { return 1 }
-    publish_plan(lines, contents) catch io.Error { reason: :closed, .. } { return broken_pipe }
+    spools = make_plan(options) catch ComponentsAhead(_) { return 1 }
+    publish_plan(spools, contents) catch io.Error { reason: :closed, .. } { return broken_pipe }
   } else {
     batches = make_list(options) catch ComponentsAhead(_) { return 1 }
     publish(batches, contents) catch io.Error { reason: :closed, .. } { return broken_pipe }

@@ -518,7 +518,7 @@ test "--by-date is in the help, and is a wrong option without --plan" with scena
 }
 
 test "a sort that can't use the temporary folder gives no plan" with scenarios {
-  numbers = List.filled_by(1000, part => part)
+  numbers = List.filled_by(3000, part => part)
   with_dated_files(() => {
     write_dated_files(
       numbers.map(part => "{part},0,1,0").join(" "),
