@@ -88,6 +88,11 @@ test "a disk that fails at any call gives an error, or else the right order" {
   expect 20 < failures < 100  // So the faults were met, and went on past the last call.
 }
 
+test "a pile that's cut short counts as damaged" {
+  Disk.read_at_yielding.answer_next(:ok(0))
+  expect sort(spool_of(plan_of([3, 3])), "/tmp", 50) fails Damaged(_)
+}
+
 test "the piles are read and written only from front to back" {
   _ = sorted(plan_of(random_dates(1, 100)), 30)
   writes = Disk.write_at.calls.map(call => (call.args.at, call.args.data.size))

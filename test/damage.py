@@ -30,12 +30,14 @@ with open("dated_parts", "w") as parts, open("dated_orders", "w") as orders:
 ARGUMENTS = {
     "list": ["parts", "bill", "orders"],
     "plan": ["dated_parts", "bill", "dated_orders", "--plan"],
+    "plan by date": ["dated_parts", "bill", "dated_orders", "--plan", "--by-date"],
 }
 EXPECTED = {
     "list": "part,needed,stock,buy\n" + "".join(f"{part},5,0,5\n" for part in PARTS),
     "plan": "part,due,needed,stock,buy,order_by\n"
     + "".join(f"{part},2027-03-15,5,0,5,2027-03-14\n" for part in PARTS),
 }
+EXPECTED["plan by date"] = EXPECTED["plan"]
 
 
 def start(cores, *arguments):
@@ -125,6 +127,24 @@ def check_run(mode, change):
     else:
         expect_damage_reported(program.returncode, errors)
 
+
+# The sort can't begin until the parts have ended, and by then most of the plan is in its file.
+def check_unsorted_plan(change):
+    parts, *others = ARGUMENTS["plan by date"]
+    with open(parts, "rb") as file, start(1, "/dev/stdin", *others) as program:
+        program.stdin.write(file.read() + b"\n" * (4 << 20))
+        program.stdin.flush()
+        [path] = temporary_files(program)
+        damage(path, change)
+        listed, errors = program.communicate(timeout=120)
+
+    assert listed == b"", "there's a plan"
+    expect_damage_reported(program.returncode, errors)
+
+
+for change in [change_last_byte, flip_bit, zero_block, cut_short]:
+    print(f"the plan before it's sorted, {change.__name__}", flush=True)
+    check_unsorted_plan(change)
 
 for mode in ARGUMENTS:
     changes = [change_last_byte, flip_bit, zero_block, cut_short]

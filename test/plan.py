@@ -1,7 +1,7 @@
 #!/usr/bin/env python3
 # Runs the built program, $PROGRAM, with --plan on large inputs. Each plan has to be right, the same
-# in any memory, and within what README.md allows. The argument is the number of rows in the bill
-# that has a year of weekly orders.
+# in any memory, and within what README.md allows, with --by-date too. The argument is the number of
+# rows in the bill that has a year of weekly orders.
 import collections
 import datetime
 import os
@@ -64,12 +64,18 @@ def plain_plan(parts, bill, orders):
             stock += ordered - needed
 
 
+# An empty order_by is just a line break, and has to come last.
+def place_by_date(line):
+    fields = line.split(",")
+    return fields[-1] == "\n", fields[-1], int(fields[0]), fields[1]
+
+
 # Returns a checksum of the plan. The peak is read while the program waits to print more.
-def run(name, memory_mb):
+def run(name, memory_mb, *options):
     command = [os.environ["PROGRAM"], "parts", "bill", "orders", "--plan", f"-m{memory_mb}M"]
     peak, checksum, start = 0, 0, time.monotonic()
     with subprocess.Popen(
-        command + ["--temp", "temp"],
+        command + ["--temp", "temp", *options],
         stdout=subprocess.PIPE,
         env=dict(os.environ, STET_CORES="64", TMPDIR="missing"),
         preexec_fn=lambda: resource.setrlimit(resource.RLIMIT_NOFILE, (256, 256)),
@@ -81,16 +87,21 @@ def run(name, memory_mb):
                     if line.startswith("VmHWM:"):
                         peak = int(line.split()[1]) / 1024
 
-    print(f"{name}, {memory_mb}M: {peak:.1f} MB, {time.monotonic() - start:.1f} s", flush=True)
+    seconds = time.monotonic() - start
+    print(f"{name},", *options, f"{memory_mb}M: {peak:.1f} MB, {seconds:.1f} s", flush=True)
     assert program.returncode == 0 and os.listdir("temp") == []
     assert 0 < peak <= memory_mb + ALLOWANCE, "that's too much memory"
     return checksum
 
 
 def check(name, lines):
-    expected = checksum_of(lines)
+    lines = list(lines)
+    expected, by_date = checksum_of(lines), checksum_of(sorted(lines, key=place_by_date))
     for memory_mb in [1, 16, 66]:
         assert run(name, memory_mb) == expected, "the plan is wrong"
+
+    for memory_mb in [1, 16]:
+        assert run(name, memory_mb, "--by-date") == by_date, "the plan by date is wrong"
 
 
 def check_against_plain(name, parts, bill, orders):
@@ -123,22 +134,42 @@ def check_against_list(name, parts, bill, orders):
     assert bought("parts", "orders", 4, "--plan") == listed, "the plan doesn't add up to the list"
 
 
+def printed_lines(parts, orders, *options):
+    command = [os.environ["PROGRAM"], parts, "bill", orders, "--temp", "temp", *options]
+    with subprocess.Popen(command, stdout=subprocess.PIPE, text=True) as program:
+        program.stdout.readline()
+        yield from program.stdout
+
+    assert program.returncode == 0
+
+
 def bought(parts, orders, column, *options):
     totals = collections.Counter()
-    command = [os.environ["PROGRAM"], parts, "bill", orders, "--temp", "temp", *options]
-    with subprocess.Popen(command, stdout=subprocess.PIPE) as program:
-        program.stdout.readline()
-        for line in program.stdout:
-            fields = line.split(b",")
-            totals[fields[0]] += int(fields[column])
+    for line in printed_lines(parts, orders, *options):
+        fields = line.split(",")
+        totals[fields[0]] += int(fields[column])
 
-    assert program.returncode == 0 and totals
+    assert totals
     return totals
+
+
+# A giant plan can't be sorted here, so its lines are compared by the sum of their hashes.
+def check_by_date(name, *options):
+    run(name, 1, "--by-date", *options)
+    difference, last = sum(map(hash, printed_lines("parts", "orders", "--plan", *options))), ()
+    for line in printed_lines("parts", "orders", "--plan", "--by-date", *options):
+        place = place_by_date(line)
+        assert last < place, f"{line} is out of order"
+        difference, last = difference - hash(line), place
+
+    assert last and difference == 0, "the lines aren't the plan's"
 
 
 factory = weekly_factory()
 check_against_list("weekly orders", *factory)
+check_by_date("weekly orders")
 if ROWS <= 1_000_000:
+    check_by_date("weekly orders", "--all")
     assert run("weekly orders", 1) == checksum_of(plain_plan(*factory)), "the plan is wrong"
 
 # Part 0 is needed on every date, in quantities that make its schedule as large as any can be.
