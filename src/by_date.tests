@@ -22,7 +22,7 @@ fn spool_of(text: Str) -> Spool {
 }
 
 fn sorted(plan: Str, piece_bytes: PieceSize) -> Text {
-  text_of(sort(spool_of(plan), "/tmp", piece_bytes))
+  text_of(sort(spool_of(plan), "/tmp", piece_bytes).spools)
 }
 
 // Each part has one line. Its number and its quantities have any number of digits.

@@ -91,13 +91,15 @@ fn publish(take batches: Batches, contents: Contents) {
 // Returns the plan's lines, in spools that are to be printed one after another.
 fn make_plan(options: Options) -> List<Spool> {
   claim if succeeds { plan.run returned _ }
+  claim if succeeds and options.by_date { by_date.sort returned _ }
+  claim before by_date.sort(unsorted, _, _) { options.by_date and plan.run returned unsorted }
 
   cores.at_most(1)
   (temp, sources) = (options.temp_folder(), options.open_sources())
   budget = PlanBudget.of(options.memory.bytes)
   lines =
     plan.run(sources, options.contents(), temp, budget, bad => { _ = report_line(options, bad) })
-  if options.by_date { by_date.sort(lines, temp, budget.pile_bytes) } else { [lines] }
+  if options.by_date { by_date.sort(lines, temp, budget.pile_bytes).spools } else { [lines] }
 }
 
 fn publish_plan(take spools: List<Spool>, contents: Contents) {

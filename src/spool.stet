@@ -14,15 +14,20 @@ pub type SpoolWriter {
   file: io.File? = none,
   written: Int = 0,  // with the seals
   size: Int = 0,     // without them
+  pub readonly added: ProofOnly<List<List<u8>>> = proof_only([]),
 }
 
 pub fn SpoolWriter.new(folder: Path, piece_bytes: PieceSize) -> SpoolWriter {
+  claim result.added.size == 0
+
   var writer = SpoolWriter { folder, piece_bytes, sealer: Sealer.new() }
   writer.piece.reserve_exact(piece_bytes + seal_bytes)
   writer
 }
 
 pub fn SpoolWriter.add(edit self, bytes: [u8]) {
+  claim @added == if succeeds { old @added + [bytes] } else { old @added }
+
   var at = 0
   while at < bytes.size {
     if @piece.size == @piece_bytes { @write_piece() }
@@ -32,12 +37,16 @@ pub fn SpoolWriter.add(edit self, bytes: [u8]) {
   }
 
   @size += bytes.size
+  @added = proof_only(@added + [bytes])
 }
 
 pub fn SpoolWriter.finish(take self) -> Spool {
+  claim if succeeds { result.added == old @added }
+
   if @file is not none { @write_piece() }
   Spool {
     unread: @size,
+    added: @added,
     piece_bytes: @piece_bytes,
     sealer: @sealer,
     piece: take @piece,
@@ -56,6 +65,7 @@ fn SpoolWriter.write_piece(edit self) {
 
 pub type Spool {
   pub readonly unread: Int,
+  pub readonly added: ProofOnly<List<List<u8>>>,  // what its writer was given, call by call
   piece_bytes: PieceSize,
   sealer: Sealer,
   piece: List<u8>,
