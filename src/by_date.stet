@@ -74,15 +74,7 @@ fn Piles.deal(take self, place: Positive, folder: Path, piece_bytes: PieceSize) 
     piles: List.filled_by(pile_count, _ => SpoolWriter.new(folder, piece_bytes)),
   }
 
-  for spool in take @spools {
-    invariant dealer.place == place
-
-    for_each_line(spool, line => {
-      invariant dealer.place == place
-
-      dealer.add(line)
-    })
-  }
+  for spool in take @spools { for_each_line(spool, line => dealer.add(line)) }
 
   spec has_read_back = (old self).has_read_back and dealer.lines == added
   Piles { spools: dealer.finish(), has_read_back: proof_only(has_read_back) }
@@ -101,12 +93,7 @@ fn Dealer.finish(take self) -> List<Spool> {
   }
 
   var spools = List<Spool>()
-  for done, pile in take @piles {
-    invariant lines_in(spools) == dealt(old @lines, old @place, done)
-
-    spools.push(pile.finish())
-  }
-
+  for pile in take @piles { spools.push(pile.finish()) }
   spools
 }
 
@@ -122,12 +109,8 @@ fn rank_of(line: [u8]) -> Rank {
 inline fn for_each_line(take lines: Spool, visit: fn([u8]) fails io.Error) {
   var text = List<u8>()
   while lines.unread > 0 {
-    lines.read(
-      min(lines.unread, stretch_bytes),
-      edit text,
-    ) catch io.Error { reason: :changed, .. } {
-      fail Damaged {}
-    }
+    count = min(lines.unread, stretch_bytes)
+    lines.read(count, edit text) catch io.Error { reason: :changed, .. } { fail Damaged {} }
 
     var start = 0
     while text[start..].find('\n') is some(size) {
