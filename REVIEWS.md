@@ -44,3 +44,74 @@ In two places the pages promise more than the program does. Neither gives a wron
    that spills. A folder that's sized by README.md would fill up.
 6. **A blank line before the header is refused,** with "expected the header" and exit 1. NOTES.md
    says that blank lines are accepted, which holds only after the header.
+
+## 2027-01-07, at 126bba1
+
+**Two bugs were found.** Both take one writer that feeds PARTS and BILL through pipes, in step, as
+README.md allows, and a component that's ahead of its assembly. No list or plan was wrong.
+
+### Bugs
+Both use this writer, write.sh. It sends a chain of 100,000 parts, each followed by its row of the
+bill. Two of the rows have a component that's ahead.
+
+    exec 3> parts 4> bill
+    echo "part,stock,lot${1:+,lead}" >&3
+    echo assembly,component,quantity >&4
+    for i in $(seq 99999); do
+      case $i in 5 | 99999) component=1 ;; *) component=$((i + 1)) ;; esac
+      echo "$i,0,1${1:+,0}" >&3
+      echo "$i,$component,1" >&4
+    done
+    echo "100000,0,1${1:+,0}" >&3
+
+The right answer to both is exit 1 with these two messages. NOTES.md says that every component
+that's ahead of its assembly is reported, in a plan too. It's what the same bytes give from files,
+or from pipes that have their own writers. With the two rows mended, this writer's runs succeed.
+
+    sweep: bill:6: component 1 is listed ahead of its assembly 5
+    sweep: bill:100000: component 1 is listed ahead of its assembly 99999
+
+1. **The list hangs.**
+
+       mkfifo parts bill
+       printf 'part,quantity\n1,1\n' > orders
+       sh write.sh & tmp/sweep parts bill orders
+
+   It printed the first message, and then neither it nor the writer ended, on one to four cores. It
+   was stopped after three minutes, having used 0.1 s of processor time. So a nightly job would
+   never fail or finish. A chain of 20,000 parts hangs too, and one of 100 doesn't.
+
+2. **The plan leaves out components that are ahead.**
+
+       printf 'part,quantity,due\n1,1,2027-03-15\n' > orders
+       sh write.sh plan & tmp/sweep parts bill orders --plan
+
+   It printed only the first message and exited with 1, and the writer died of a broken pipe.
+   Nothing says that the rest of the bill went unchecked, so a user takes that row for the only one.
+   `--by-date` does the same, and so does a chain of 100 parts.
+
+### For the owner to decide
+The six points of the last review are still open. This one is new.
+
+7. **One writer can hang the list on valid input too.** It sends each part and then its rows of the
+   bill, as above, and 10,000 bought parts come between two assemblies. Both then wait with no
+   message. With 1,000 it works. README.md implies this, since the sweep has to see a later
+   assembly, but the only cure that it gives is to close BILL after its last row. Should it say that
+   "in step" means that BILL has to be one assembly ahead of PARTS?
+
+### What else was tried
+All of it was on the built program, where the last review didn't look, and none of it found a bug.
+
+- One writer with a bad order, a bad row, a lot size of 0 or an unknown part. Each ended with exit 1
+  and the right message.
+- About 560 bills of up to 300,000 parts or so against an independent model, as lists, plans and
+  plans by date. Their parts came in clusters at the edges of windows, regions and numbers of
+  digits. Over half had mistakes, anywhere in the files, and the model said which had to be
+  reported. Each was also run under valgrind, which has no AVX-512.
+- Peak memory at sizes that aren't powers of two, from 9M to 520M. Lists had 20 million orders, or
+  rows of one assembly, with part numbers that were dense, random or prefixed by level. Plans had 20
+  million orders or 12 million rows.
+- A writer or a reader that stalls for over six minutes. SIGINT, SIGTERM, SIGHUP, and stopping and
+  resuming, during the sweep and the printing. One of 72 killed runs left an empty file in `--temp`.
+- Closed and non-blocking standard streams, devices and folders as inputs, names that aren't ASCII
+  or UTF-8, huge values of `--memory`, and odd values of $TMPDIR and `STET_CORES`.
