@@ -148,6 +148,61 @@ test "every component that's ahead of its assembly is reported" with scenarios {
   })
 }
 
+const spokes_from_nothing = refusal(
+  1,
+  "part 20 is short, but all its rows of the bill have a quantity of 0;"
+    + " correct them, or remove them to buy it",
+)
+
+test "a part that's short is refused if all its rows have a quantity of 0" with scenarios {
+  with_tool(() => {
+    write_file("bill", "{bill}20,21,0\n")
+    expect run_command("parts bill orders") == spokes_from_nothing
+
+    write_file("bill", "{bill}20,21,0\n21,10,1\n")
+    expect run_command("parts bill orders --all") == spokes_from_nothing
+  })
+}
+
+test "a mistake in rows of 0, or straight after them, is reached before their part" with scenarios {
+  (row, message): (Text, Text) = each(
+    ("20,10,0", "component 10 is listed ahead of its assembly 20"),
+    ("10,21,1", "assembly 10 is out of order, or missing from the list of parts"),
+    ("21,x,1", "expected assembly,component,quantity as whole numbers from 0 to {Int.max_value()}"),
+  )
+
+  with_tool(() => {
+    write_file("bill", "{bill}20,21,0\n{row}\n")
+    expect run_command("parts bill orders") == refusal(1, "bill:10: {message}")
+
+    write_file("parts", dated_parts)
+    write_file("orders", dated_orders)
+    expect run_command("parts bill orders --plan") == refusal(1, "bill:10: {message}")
+  })
+}
+
+test "rows of 0 are accepted for a part that isn't short, or has another row" with scenarios {
+  everything = """
+    part,needed,stock,buy,make
+    1,12,2,0,10
+    2,3,0,0,5
+    10,35,4,0,40
+    11,10,10,0,0
+    20,1440,100,1500,0
+    21,180,30,200,0
+
+    """
+  with_tool(() => {
+    write_file("bill", bill.replace("10,20,36", "10,20,0") + "10,21,0\n")
+    expect run_command("parts bill orders")
+      == CommandResult { stdout: "part,needed,stock,buy\n21,180,30,200\n" }
+
+    write_file("parts", parts.replace("11,50,1\n", "11,10,1\n15,0,1\n"))
+    write_file("bill", "{bill}11,21,0\n15,21,0\n")
+    expect run_command("parts bill orders --all") == CommandResult { stdout: everything }
+  })
+}
+
 test "the largest need is listed, if its order fits" with scenarios {
   with_tool(() => {
     write_file("parts", "part,stock,lot\n1,7,10\n")
@@ -326,6 +381,16 @@ test "a part that would have to be ordered too early is reported" with scenarios
     write_dated_files("1,0,1,5 20,0,1,5", "1,20,1", "1,1,2000-01-10")
     expect run_command("parts bill orders --plan")
       == refusal(1, "part 20 would have to be ordered before 2000-01-01")
+  })
+}
+
+test "a plan refuses a part with only rows of 0, even if it's short on just its last date"
+    with scenarios {
+  with_dated_files(() => {
+    write_file("parts", dated_parts.replace("20,100,", "20,720,"))
+    write_file("bill", "{bill}20,999,0\n20,21,0\n")
+    expect run_command("parts bill orders --plan") == spokes_from_nothing
+    expect run_command("parts bill orders --plan --by-date") == spokes_from_nothing
   })
 }
 
