@@ -150,6 +150,34 @@ pub fn random_files(seed: u64, size: Int) -> Files {
   }
 }
 
+// Returns files with no bad line, in which few or most of the bill's rows have a quantity of 0, and
+// few or most parts are short. Each level has its own window, so parts can take the fast path.
+pub fn files_with_zero_rows(seed: u64, size: Int) -> Files {
+  var rng = random.new(seed), files = Files { parts: "", bill: "", orders: "" }
+  (zero_in_100, short_in_100) = (pick(edit rng, [3, 20, 80]), pick(edit rng, [3, 20, 100]))
+  (levels, width) = (3, 10 + size / 3)
+  for level in 0..levels {
+    for part in (level << 17)..(level << 17) + width {
+      stock = if rng.below(100) < short_in_100 { rng.below(4) } else { 1 << 40 }
+      files.parts.add("{part},{stock},{1 + rng.below(3)}\n")
+      for _ in 0..rng.below(3) { files.orders.add("{part},{rng.below(4)}\n") }
+      if level + 1 == levels { continue }
+      for _ in 0..rng.below(5) {
+        quantity = if rng.below(100) < zero_in_100 { 0 } else { 1 + rng.below(3) }
+        files.bill.add("{part},{((level + 1) << 17) + rng.below(width)},{quantity}\n")
+      }
+    }
+  }
+
+  files
+}
+
+// The assembly and the component of each row whose quantity isn't 0.
+pub fn Files.made_from(self) -> List<(Int, Int)> {
+  rows = lines_of(:bill, @bill).map(line => line.numbers())
+  rows.filter(row => row[2] > 0).map(row => (row[0], row[1]))
+}
+
 pub fn pick(edit rng: random.Rng, choices: [Int]) -> Int { choices[rng.below(choices.size)] }
 
 fn text_of(edit rng: random.Rng, rows: [List<Int>]) -> Text {

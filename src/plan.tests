@@ -7,7 +7,7 @@ import ./mistakes { Input, Mode }
 import ./seals { Damaged }
 import ./source { Source }
 import ./plain_plan { PlanOutcome, plain_plan_outcome, with_dates }
-import ./plain_sweep { Files, is_sequential, lines_of, random_files }
+import ./plain_sweep { Files, files_with_zero_rows, is_sequential, lines_of, random_files }
 
 with Fs, Disk, FileInfo, FileControl = FakeDisk.new()
 
@@ -102,6 +102,26 @@ test "a plan adds up to the list, and nothing in it is late or early" (
 
   expect lines.is_empty()
 }
+
+test "in a plan, each shortage is bought, or made from a component that's needed in time" (
+  seed: u64,
+  size: FactorySize,
+) {
+  files = with_dates(files_with_zero_rows(seed, size), seed)
+  found = outcome(open_files(files), small_budget(7))
+  expect found == plain_plan_outcome(files)
+  :planned(text) = found else return
+  made_from = files.made_from()
+  for line in text.lines() {
+    [part, _, needed, stock, buy, _, order_by] = line.split(',').list() else panic("not a line")
+    if number(needed) <= number(stock) or number(buy) > 0 { continue }
+    expect made_from.any(((assembly, component)) => {
+      assembly == number(part) and text.contains("\n{component},{order_by},")
+    })
+  }
+}
+
+fn number(field: Str) -> Int { field.to_int() else panic("{field} isn't a number") }
 
 test "a file that stops partway through a line gives no plan, and the plain one's mistake" (
   seed: u64,

@@ -7,7 +7,9 @@ import ./intake { Parcel }
 import ./mistakes { Input }
 import ./seals { Damaged }
 import ./source { Source }
-import ./plain_sweep { Files, Outcome, is_sequential, plain_outcome, random_files }
+import ./plain_sweep {
+  Files, Outcome, files_with_zero_rows, is_sequential, plain_outcome, random_files,
+}
 
 with Fs, Disk, FileInfo, FileControl = FakeDisk.new()
 
@@ -263,6 +265,31 @@ test "the sweep gives the plain one's list, or finds the same mistake" (
     }
 
     expect outcome(open_files(files), budget) == expected
+  }
+}
+
+test "in a list, each part that's short is bought, or made from a component that's needed" (
+  seed: u64,
+  size: FactorySize,
+) {
+  files = files_with_zero_rows(seed, size)
+  (expected, made_from) = (plain_outcome(files), files.made_from())
+  for bill_page_bytes in [30, 300, 10_000] {
+    found = outcome(open_files(files), Budget {
+      ..small_budget(20),
+      bill_page_bytes,
+      other_page_bytes: bill_page_bytes,
+    })
+
+    expect found == expected
+    :listed(listed) = found else continue
+    needs = Map.of(listed, requirement => (requirement.part, requirement.needed))
+    for short in listed.filter(requirement => requirement.needed > requirement.stock) {
+      expect short.ordered > 0
+      expect not short.is_assembly or made_from.any(((assembly, component)) => {
+        assembly == short.part and (needs.get(component) else 0) >= short.ordered
+      })
+    }
   }
 }
 
