@@ -25,6 +25,8 @@ None.
     are no others.
 14. With `--by-date`, a buyer who reads from the top never comes to an order that has to be placed
     sooner than one above it.
+15. When a run succeeds, every part that's short is either bought, or made from at least one
+    component.
 
 What these rules and those below say of the list goes for the plan too, in either order.
 
@@ -39,6 +41,10 @@ What these rules and those below say of the list goes for the plan too, in eithe
   rounded up to lots.
 - Repeated orders and repeated rows of the bill add up. A quantity of 0 needs nothing, though its
   row still makes a part an assembly.
+- A part that's short, in a plan on any date, is a mistake if it has rows of the bill and they all
+  have a quantity of 0. It's reached once the sweep has seen a later assembly or the end of BILL, so
+  a mistake in those rows, or an unreadable line or an earlier assembly straight after them, comes
+  first.
 - A part that's its own component counts as ahead of its assembly, so no cycle gets through.
 - Every component that's ahead of its assembly is reported, even if nothing needs it. Any other
   mistake ends the run at once. Of two, it's the one that the sweep reaches first, whatever the

@@ -23,8 +23,9 @@ const spread_rows = 16
 
 pub type Links {
   pub readonly groups: Size = 0,
-  pub readonly assemblies: List<Int> = [],  // these three have an item for each group
-  pub readonly starts: List<u32> = [],      // its first row, and at the end the number of rows
+  pub readonly assemblies: List<Int> = [],    // these four have an item for each group
+  pub readonly starts: List<u32> = [],        // its first row, and at the end the number of rows
+  pub readonly is_all_zero: List<Bool> = [],  // whether every row was read with a quantity of 0
   pub orders: List<Quantity> = [],
 
   // A page isn't packed if a row doesn't fit in a link, or its component isn't after its assembly.
@@ -98,6 +99,7 @@ pub fn Links.read(edit self, rows: Table) {
   (@groups, @first_unposted, @is_packed) = (0, 0, false)
   if assemblies.is_empty() { return }
   @find_groups(assemblies)
+  @find_zero_groups(rows.columns[2][..rows.size])
   fit(edit @orders, @groups, 0)
   if rows.size < lanes { return }
   @pack(assemblies, rows.columns[1][..rows.size], rows.columns[2][..rows.size])
@@ -153,6 +155,17 @@ inline fn changes_from(numbers: [Number]) -> u64 {
   for k in 0..numbers.size - 1 { changes |= u64(Int(numbers[k + 1] != numbers[k])) << k }
 
   changes
+}
+
+fn Links.find_zero_groups(edit self, quantities: [Number]) {
+  fit(edit @is_all_zero, @groups, false)
+  starts = @starts[..=@groups]
+  edit found = @is_all_zero[..@groups]
+  for group in 0..found.size {
+    // The first row nearly always settles it.
+    found[group] = quantities[starts[group]] == 0
+      and quantities[starts[group]..starts[group + 1]].all(quantity => quantity == 0)
+  }
 }
 
 // What a row that doesn't fit leaves in its link is never used.

@@ -58,7 +58,11 @@ pub fn BadLine.message(self, mode: Mode) -> Text {
 }
 
 // A mistake that shows in a part's total demand, and so belongs to no one line.
-pub type BadTotal = too_large(part: Int) | too_early(part: Int) | unknown_part(part: Int)
+pub type BadTotal =
+  | too_large(part: Int)
+  | too_early(part: Int)
+  | unknown_part(part: Int)
+  | made_from_nothing(part: Int)
 
 pub fn BadTotal.message(self) -> Text {
   match self {
@@ -66,5 +70,8 @@ pub fn BadTotal.message(self) -> Text {
     :too_early(part) => "part {part} would have to be ordered before {days.first_date}"
     :unknown_part(part) =>
       "part {part} is needed, but is missing from the list of parts, or out of order there"
+    :made_from_nothing(part) =>
+      "part {part} is short, but all its rows of the bill have a quantity of 0;"
+        + " correct them, or remove them to buy it"
   }
 }

@@ -59,7 +59,7 @@ fn plain_plan(files: Files) -> Text {
       on_hand += ordered - needed
     }
 
-    var is_assembly = false
+    var quantities = List<Int>()
     while bill.last() is some(row) and row.numbers()[0] <= part {
       [assembly, component, each] = row.numbers() else panic("a row has three numbers")
       if assembly < part { fail row.mistake(:misplaced_assembly(assembly)) }
@@ -69,10 +69,12 @@ fn plain_plan(files: Files) -> Text {
         wanted.push(Want { part: component, due: order.order_by, quantity })
       }
 
-      is_assembly = true
+      quantities.push(each)
       bill.pop()
     }
 
+    is_assembly = not quantities.is_empty()
+    if not orders.is_empty() and quantities.max() == 0 { fail BadTotal.made_from_nothing(part) }
     for (start, ordered, placed) in dates {
       (buy, make) = if is_assembly { (0, ordered) } else { (ordered, 0) }
       text.add("{start},{buy},{make},{placed}\n")

@@ -52,17 +52,19 @@ fn plain_sweep(files: Files) -> List<Requirement> {
     needed = Int.of(wanted.swap_remove(part) else 0) else fail BadTotal.too_large(part)
     lots = (i128(max(needed - stock, 0)) + lot - 1) / lot
     ordered = Int.of(lots * lot) else fail BadTotal.too_large(part)
-    var is_assembly = false
+    var quantities = List<Int>()
     while bill.last() is some(row) and row.numbers()[0] <= part {
       [assembly, component, each] = row.numbers() else panic("a row has three numbers")
       if assembly < part { fail row.mistake(:misplaced_assembly(assembly)) }
       if component <= part { fail row.mistake(:component_ahead(component, part)) }
       quantity = Int.of(i128(ordered) * each) else fail BadTotal.too_large(component)
       want(edit wanted, component, quantity)
-      is_assembly = true
+      quantities.push(each)
       bill.pop()
     }
 
+    is_assembly = not quantities.is_empty()
+    if needed > stock and quantities.max() == 0 { fail BadTotal.made_from_nothing(part) }
     if needed > 0 {
       found.push(Requirement { part, needed, stock, ordered, is_assembly })
     }
@@ -136,10 +138,15 @@ pub fn random_files(seed: u64, size: Int) -> Files {
 
     next_level = (index / level + 1) * level
     if next_level >= size or rng.below(4) == 0 { continue }
-    for _ in 0..rng.below(7) {
+
+    // One row is above 0, or most factories would be refused before their other mistakes.
+    rows = rng.below(7)
+    positive = rng.below(max(rows, 1))
+    for row in 0..rows {
       is_near = rng.below(100) < near_in_100
       component = if is_near { index + 1 } else { next_level + rng.below(size - next_level) }
-      bill.push([part, numbers[component], if is_near { 1 } else { rng.below(most_each) }])
+      quantity = if is_near { 1 } else { max(rng.below(most_each), Int(row == positive)) }
+      bill.push([part, numbers[component], quantity])
     }
   }
 

@@ -111,6 +111,7 @@ fn Planner.post_components(edit self, assembly: Part, steps: [Step], edit bill: 
   starts = steps.filter_map(step => Dated { day: try step.order_by, quantity: step.ordered })
   packed = if starts.is_empty() { [] } else { schedule.pack(starts) }
   (largest, dates) = (starts.max_by(start => start.quantity)?.quantity else 0, checksum_of(starts))
+  var has_component = false
   while bill.peek() is some(row) and row.assembly <= assembly {
     if row.assembly < assembly { fail bill.mistake(:misplaced_assembly(row.assembly)) }
 
@@ -122,10 +123,13 @@ fn Planner.post_components(edit self, assembly: Part, steps: [Step], edit bill: 
     if most is not none {
       @queue.post(row.component, row.quantity, packed)
       @posted.add_dated(row.component, row.quantity, dates)
+      has_component = true
     }
 
     _ = bill.next()
   }
+
+  if not starts.is_empty() and not has_component { fail BadTotal.made_from_nothing(assembly) }
 }
 
 fn Planner.finish(take self) -> Spool {

@@ -175,14 +175,16 @@ fn Sweep.visit_part(edit self, edit parts: Cursor, edit bill: Cursor, edit ledge
 
   needed = @totals.collect(part)
   ordered = order_quantity(needed, stock, lot) else fail BadTotal.too_large(part)
-  var is_assembly = false
+  var is_assembly = false, has_component = false
   while @has_group(edit bill) and bill.assembly() <= part {
     invariant sum_for(@totals.added, part) == needed and is_assembly == (Sweep.post_group called)
 
     if bill.assembly() < part { fail misplaced_assembly(bill) }
-    @post_group(edit bill, part, ordered)
+    if @post_group(edit bill, part, ordered) { has_component = true }
     is_assembly = true
   }
+
+  if is_assembly and ordered > 0 and not has_component { fail BadTotal.made_from_nothing(part) }
 
   _ = ledger.make_room()
   ledger.add(Requirement { part, needed, stock, ordered, is_assembly })
@@ -229,8 +231,8 @@ inline fn Sweep.has_group(edit self, edit bill: Cursor) -> Bool {
 }
 
 // Posts what it takes to make `ordered` of the part, and moves on to the bill's next group. Where
-// it's safe, the demand is left in its links.
-simd fn Sweep.post_group(edit self, edit bill: Cursor, part: Part, ordered: Quantity) {
+// it's safe, the demand is left in its links. Returns whether there was any demand.
+simd fn Sweep.post_group(edit self, edit bill: Cursor, part: Part, ordered: Quantity) -> Bool {
   proved require bill.waits_beyond(@totals.end) and bill.position < bill.page.links.groups
   proved require @totals.last_collected == part and bill.assembly() == part
   claim has_only_added(old @totals, @totals)
@@ -258,6 +260,7 @@ simd fn Sweep.post_group(edit self, edit bill: Cursor, part: Part, ordered: Quan
 
   spec before = bill.page
   (first, end) = bill.page.links.rows_of(bill.position)
+  var has_demand = false
   for row in first..end {
     invariant sum_for(@totals.added, part) == sum_for(old @totals.added, part)
     invariant bill.page.links.agrees_with(before.links, bill.position, row)
@@ -283,6 +286,7 @@ simd fn Sweep.post_group(edit self, edit bill: Cursor, part: Part, ordered: Quan
     }
 
     demand = found else continue
+    has_demand = true
     if not bill.page.links.is_packed {
       @post(demand)
     } else if demand.part <= @totals.end {
@@ -303,6 +307,7 @@ simd fn Sweep.post_group(edit self, edit bill: Cursor, part: Part, ordered: Quan
   proof earlier_groups_are_kept(before.links, bill.page.links, bill.position, end)
   bill.position += 1
   @queue.send_if_full(edit @worker)
+  has_demand
 }
 
 inline fn Sweep.post(edit self, demand: Demand) {

@@ -174,9 +174,12 @@ data Link { assembly: Int, component: Int, quantity: Int }
 fn random_factory(seed: u64, size: Int) -> Factory {
   var rng = random.new(seed), bill = List<Link>()
   for assembly in 0..size / 2 {
-    for _ in 0..rng.below(5) {
+    // One row is above 0, so that the assembly can be made.
+    rows = rng.below(5)
+    positive = rng.below(max(rows, 1))
+    for row in 0..rows {
       component = assembly + 1 + rng.below(size - assembly - 1)
-      bill.push(Link { assembly, component, quantity: rng.below(4) })
+      bill.push(Link { assembly, component, quantity: max(rng.below(4), Int(row == positive)) })
     }
   }
 
@@ -337,8 +340,8 @@ test "workers may take their turns in any order" (
 }
 
 // Part 2's need comes from two orders, and from a row of the bill for each of parts 0 and 1, which
-// are made `made` at a time. It goes on to part 3. Parts that are close together can take the fast
-// path.
+// are made `made` at a time. It goes on to part 3. Where such a row has a quantity of 0, its
+// assembly is made from part 4 or 5. Parts that are close together can take the fast path.
 fn files_with_need(needed: i128, stock: Int, lot: Int, seed: u64) -> Files {
   var rng = random.new(seed), left = needed
   spacing = [1, 1 << 16, 1 << 40][rng.below(3)]
@@ -350,6 +353,7 @@ fn files_with_need(needed: i128, stock: Int, lot: Int, seed: u64) -> Files {
     quantity = [0, most, rng.below(max(most, 1))][rng.below(3)]
     orders.push("{assembly},{made}")
     bill.push("{assembly},{part},{quantity}")
+    if quantity == 0 { bill.push("{assembly},{4 * spacing + assembly},1") }
     left -= made * quantity
   }
 
@@ -357,7 +361,7 @@ fn files_with_need(needed: i128, stock: Int, lot: Int, seed: u64) -> Files {
   orders.append(["{part},{first}", "{part},{left - first}"])
   if rng.below(2) == 0 { bill.push("{part},{component},1") }
   files_of(
-    "0,0,1 {spacing},0,1 {part},{stock},{lot} {component},0,1",
+    "0,0,1 {spacing},0,1 {part},{stock},{lot} {component},0,1 {4 * spacing},0,1 {5 * spacing},0,1",
     bill.join(" "),
     orders.join(" "),
   )

@@ -62,6 +62,7 @@ simd fn visit_with_bill(
   edit links = bill.page.links
   edit orders = links.orders[..links.groups]
   (assemblies, max_order) = (links.assemblies[..links.groups], Int.max_value() / links.most_each)
+  is_all_zero = links.is_all_zero[..links.groups]
 
   // The page's last group is always left, since it may go on in the next page.
   var group: Int = bill.position
@@ -82,6 +83,7 @@ simd fn visit_with_bill(
     }
 
     if assemblies[group] < part or ordered > max_order { return none }
+    if is_all_zero[group] and assemblies[group] == part and ordered > 0 { return none }
 
     // Which parts are assemblies is hard to predict, so the order is stored anyway.
     is_assembly = assemblies[group] == part

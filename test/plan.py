@@ -176,7 +176,7 @@ if ROWS <= 1_000_000:
 check_against_plain(
     "every date",
     [(part, 3, 2, 0) for part in range(12)],
-    [(0, part, 1) for part in range(1, 10)] + [(8, 11, 0), (9, 10, 1)],
+    [(0, part, 1) for part in range(1, 10)] + [(8, 11, 0), (8, 10, 1), (9, 10, 1)],
     [(0, (1 << 61) + rng.randrange(9), day) for day in reversed(range(len(DATES)))],
 )
 
