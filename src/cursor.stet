@@ -56,6 +56,13 @@ pub spec fn Cursor.needs_too_many(self, order: Int, part: Int) -> Bool {
   }
 }
 
+// Whether some row of that group has a quantity above 0.
+pub spec fn Cursor.has_row_above_zero(self) -> Bool {
+  any row in @page.links.start_of(@position)..@page.links.start_of(@position + 1) {
+    @page.quantity_at(row) > 0
+  }
+}
+
 pub fn Cursor.mistake(self, row: Int, problem: Problem) -> BadLine {
   BadLine { input: @page.input, line: @first_line + @page.rows.lines_before(row), problem }
 }

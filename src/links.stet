@@ -83,6 +83,14 @@ pub spec fn Links.has_rows_of(self, components: [Number], quantities: [Number]) 
     }
 }
 
+// Whether the groups that are marked as all zero are just those with no quantity above 0.
+spec fn Links.marks_zero_groups(self, quantities: [Number]) -> Bool {
+  every group in 0..@groups {
+    @is_all_zero.get(group)
+      == every row in @start_of(group)..@start_of(group + 1) { quantities.get(row) == 0 }
+  }
+}
+
 pub fn Links.new() -> Links { Links {} }
 
 // Replaces the links with those of the bill's `rows`.
@@ -93,6 +101,7 @@ pub fn Links.read(edit self, rows: Table) {
       and @has_rows_of(rows.columns[1][..rows.size], rows.columns[2][..rows.size])
   }
 
+  claim @marks_zero_groups(rows.columns[2])
   claim @first_unposted == 0
 
   assemblies = rows.columns[0][..rows.size]
@@ -279,6 +288,7 @@ pub spec fn Links.agrees_with(self, other: Links, group: Int, row: Int) -> Bool 
     and @is_packed == other.is_packed
     and @assemblies == other.assemblies
     and @starts == other.starts
+    and @is_all_zero == other.is_all_zero
     and @base == other.base
     and @distances == other.distances
     and @lowest_component == other.lowest_component

@@ -89,6 +89,11 @@ fn Planner.visit(edit self, item: Item, edit bill: Rows<BillRow>) {
     assembly == item.part and last netting.steps_for(item, _) returned made
   }
 
+  // It only counts as made if its components have been posted.
+  claim before listing.add_steps(_, _, _, is_made, _) {
+    is_made == (Planner.post_components returned _)
+  }
+
   if @queue.lowest() is some(lowest) and lowest < item.part { fail BadTotal.unknown_part(lowest) }
   @last_visited = item.part
   @queue.deliver(item.part, (packed, each) => @calendar.add(packed, each))
@@ -107,6 +112,9 @@ fn Planner.visit(edit self, item: Item, edit bill: Rows<BillRow>) {
 fn Planner.post_components(edit self, assembly: Part, steps: [Step], edit bill: Rows<BillRow>) {
   claim @last_visited == old @last_visited
   claim before PlanQueue.post(_, component, _, _) { component > assembly }
+
+  // If any of it is to be made, some component is needed for it.
+  claim if succeeds and steps.any(step => step.order_by is not none) { PlanQueue.post returned _ }
 
   starts = steps.filter_map(step => Dated { day: try step.order_by, quantity: step.ordered })
   packed = if starts.is_empty() { [] } else { schedule.pack(starts) }

@@ -164,6 +164,11 @@ fn Sweep.visit_part(edit self, edit parts: Cursor, edit bill: Cursor, edit ledge
       }
   }
 
+  // A part that's short is bought, or else some component is needed for it.
+  claim if succeeds and ledger.given.last() is some(listed) and listed.needed > listed.stock {
+    listed.ordered > 0 and (not listed.is_assembly or Sweep.post_group returned true)
+  }
+
   // A need or an order is only refused if it wouldn't fit.
   claim if fails BadTotal.too_large(named) { is_too_large(named, parts, bill, @totals) }
 
@@ -178,6 +183,7 @@ fn Sweep.visit_part(edit self, edit parts: Cursor, edit bill: Cursor, edit ledge
   var is_assembly = false, has_component = false
   while @has_group(edit bill) and bill.assembly() <= part {
     invariant sum_for(@totals.added, part) == needed and is_assembly == (Sweep.post_group called)
+    invariant has_component == (Sweep.post_group returned true)
 
     if bill.assembly() < part { fail misplaced_assembly(bill) }
     if @post_group(edit bill, part, ordered) { has_component = true }
@@ -258,11 +264,15 @@ simd fn Sweep.post_group(edit self, edit bill: Cursor, part: Part, ordered: Quan
     }
   }
 
+  claim if succeeds { result == (ordered > 0 and (old bill).has_row_above_zero()) }
+
   spec before = bill.page
   (first, end) = bill.page.links.rows_of(bill.position)
   var has_demand = false
   for row in first..end {
     invariant sum_for(@totals.added, part) == sum_for(old @totals.added, part)
+    invariant has_demand
+      == (ordered > 0 and any done in first..row { before.quantity_at(done) > 0 })
     invariant bill.page.links.agrees_with(before.links, bill.position, row)
     invariant if before.links.is_packed {
       bill.page.links.rows_wait_beyond(first, row, ordered, @totals.end)

@@ -80,6 +80,7 @@ simd fn visit_with_bill(
     invariant every index, made in new_assemblies(old ledger, ledger) {
       assemblies[old bill.position + index] == made.part
         and orders[old bill.position + index] == made.ordered
+        and (made.ordered == 0 or not is_all_zero[old bill.position + index])
     }
 
     if assemblies[group] < part or ordered > max_order { return none }

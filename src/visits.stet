@@ -61,7 +61,8 @@ pub spec fn new_assemblies(before: Ledger, after: Ledger) -> [Requirement] {
 }
 
 // Whether the bill has moved from `first` past a group for each of these assemblies. None of its
-// components is ahead of it, and their demand is waiting with its order filled in.
+// components is ahead of it, and their demand is waiting with its order filled in. If any of it is
+// ordered, it has a row above 0.
 pub spec fn has_passed_groups(bill: Cursor, first: Int, assemblies: [Requirement]) -> Bool {
   links = bill.page.links
   bill.position == first + assemblies.size and every index, assembly in assemblies {
@@ -69,6 +70,7 @@ pub spec fn has_passed_groups(bill: Cursor, first: Int, assemblies: [Requirement
       and bill.page.is_in_order(first + index)
       and links.assemblies.get(first + index) == assembly.part
       and links.order_of(first + index) == assembly.ordered
+      and (assembly.ordered == 0 or links.is_all_zero.get(first + index) == false)
   }
 }
 
