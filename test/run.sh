@@ -57,6 +57,12 @@ expect_exit 1 "$PROGRAM" parts bill orders
 expect_text err 'bill:4: component 10 is listed ahead of its assembly 20'
 test ! -s out
 
+# Once a component is ahead, a mistake further on in a pipe of parts isn't reached.
+printf 'assembly,component,quantity\n1,1,2\n20,10,1\n' > ahead
+sed 's/^10,4/10,x/' dated_parts | expect_exit 1 "$PROGRAM" /dev/stdin ahead dated_orders --plan
+expect_text err 'ahead:3: component 10 is listed ahead of its assembly 20'
+test ! -s out
+
 expect_exit 2 "$PROGRAM" parts missing orders
 expect_text err 'no such file or folder'
 
