@@ -27,6 +27,8 @@ None.
     sooner than one above it.
 15. When a run succeeds, every part that's short is either bought, or made from at least one
     component.
+16. One writer that follows README.md's order gets the output, messages and exit code that the same
+    bytes give from files, and the run never hangs, whatever mistakes the input has.
 
 What these rules and those below say of the list goes for the plan too, in either order.
 
@@ -50,6 +52,9 @@ What these rules and those below say of the list goes for the plan too, in eithe
   mistake ends the run at once. Of two, it's the one that the sweep reaches first, whatever the
   memory or the cores. A total that's too large is reached at its part, and a wrong header when its
   file is first needed: the orders, then the parts, and then the bill.
+- After a component that's ahead, only the rest of BILL is checked, as far as its first unreadable
+  line. Whatever a pipe sends as PARTS meanwhile is thrown away, and the run doesn't wait for its
+  end.
 - In a plan, a part's dates are checked earliest first, and before its rows of the bill. On one
   date, a need or an order that's too large comes before an `order_by` that's too early.
 - A row of the bill that by itself needs too many of a component, in a plan on any one date, is

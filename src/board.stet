@@ -95,6 +95,12 @@ pub fn Board.return_source(edit self, take source: Source) {
   @announce()
 }
 
+// Takes an input away from the workers. If one is reading it, they're woken when it's back.
+pub fn Board.take_source(edit self, input: Input) -> Source? {
+  @has_sleepers = true
+  @feeds[Int(input)].take_source()
+}
+
 pub fn Board.end_read(edit self, take page: Page) {
   @feeds[Int(page.input)].add(page)
   @announce()

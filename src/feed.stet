@@ -38,6 +38,8 @@ pub fn Feed.start_read(edit self) -> (Source, Page) {
   (@source.take() else panic("the source is in use"), next)
 }
 
+pub fn Feed.take_source(edit self) -> Source? { @source.take() }
+
 pub fn Feed.return_source(edit self, take source: Source) { @source = source }
 
 pub fn Feed.add(edit self, take parsed: Page) { @ready.push(parsed) }

@@ -1,5 +1,6 @@
 // The sweep with dates. Like the list's, it's one pass over the parts and the bill, and it finds
 // mistakes in the same order. It takes one core.
+import tasks
 import ./board { Sources }
 import ./budget { PlanBudget }
 import ./calendar { Calendar }
@@ -42,13 +43,18 @@ pub fn run(
   }
 
   planner.post_orders(Rows.new(take sources.orders, budget.page_bytes, parse_order))
+  var parts = Rows.new(take sources.parts, budget.page_bytes, parse_part)
   var bill = Rows.new(take sources.bill, budget.page_bytes, parse_bill)
-  planner.visit_parts(
-    Rows.new(take sources.parts, budget.page_bytes, parse_part),
-    edit bill,
-  ) catch failure {
+  planner.visit_parts(edit parts, edit bill) catch failure {
     if failure is not BadLine { problem: :component_ahead(_, _), .. } { fail failure }
-    report_components_ahead(edit bill, report)
+
+    // The bill's writer may have more parts to send first.
+    tasks.cancel_when_with(
+      edit parts,
+      () => report_components_ahead(edit bill, report),
+      (edit rest) => rest.drain(),
+    )
+
     fail ComponentsAhead {}
   }
 
@@ -64,7 +70,7 @@ fn Planner.post_orders(edit self, take orders: Rows<OrderRow>) {
   }
 }
 
-fn Planner.visit_parts(edit self, take parts: Rows<PartRow>, edit bill: Rows<BillRow>) {
+fn Planner.visit_parts(edit self, edit parts: Rows<PartRow>, edit bill: Rows<BillRow>) {
   while parts.next() is some(PartRow { part, stock, lot, lead }) {
     if part <= @last_visited { fail parts.mistake(:part_out_of_order(part, @last_visited)) }
     lot_size = LotSize.of(lot) else fail parts.mistake(:empty_lot)

@@ -69,6 +69,9 @@ pub fn Rows.next<Row: Plain>(edit self) -> Row? {
   @ahead.take()
 }
 
+// Throws away the rest of the file, until the task is canceled.
+pub fn Rows.drain(edit self) { @source.drain() }
+
 // A mistake in the last row that was returned.
 pub fn Rows.mistake(self, problem: Problem) -> BadLine {
   BadLine { input: @source.input, line: @line, problem }

@@ -1,5 +1,6 @@
 // Reads a CSV file from front to back, a page of whole lines at a time.
 import io
+import tasks
 import ./mistakes { BadLine, Input, Mode, Problem, max_line_bytes }
 
 const byte_order_mark: [u8] = [0xef, 0xbb, 0xbf]
@@ -58,6 +59,17 @@ pub fn Source.read(edit self, page_bytes: Size, edit lines: Lines) {
     lines.stopped_by = none
     @carried.extend(rest)
   }
+}
+
+// Throws away whatever a stream sends, so that its writer can go on to another input. It only
+// returns once its task is canceled. Nothing more is wanted of this input, so it can't fail.
+pub fn Source.drain(edit self) {
+  while @is_stream() and not @is_finished and tasks.yield_now() {
+    @is_finished = (@reader.fill(1) catch io.Error(_) { 0 }) == 0
+    @reader.skip(@reader.buffered().size)
+  }
+
+  _ = tasks.sleep(forever)
 }
 
 // The header catches files that were named in the wrong order.

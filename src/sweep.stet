@@ -79,7 +79,14 @@ fn Sweep.make_list(edit self, take ledger: Ledger, report: concurrent fn(BadLine
   @visit_parts(edit bill, edit ledger) catch failure {
     @totals.check_passed()
     if failure is not BadLine { problem: :component_ahead(_, _), .. } { fail failure }
-    @report_components_ahead(edit bill, report)
+
+    // The bill's writer may have more parts to send first.
+    changed = @worker.changed
+    tasks.cancel_when(
+      () => @report_components_ahead(edit bill, report),
+      () => workers.drain(:parts, changed),
+    )
+
     fail ComponentsAhead {}
   }
 

@@ -18,7 +18,7 @@ pub type Worker {
   index: Int,
   budget: Budget,
   folder: Path,  // for runs
-  changed: tasks.Notify,
+  pub readonly changed: tasks.Notify,
   lines: Lines = Lines {},
   scratch: Table = Table.new(),
   entries: List<Entry> = [],
@@ -26,6 +26,13 @@ pub type Worker {
 
 pub fn Worker.new(index: Int, budget: Budget, folder: Path, changed: tasks.Notify) -> Worker {
   Worker { index, budget, folder, changed }
+}
+
+// Throws away the rest of an input, once no worker is reading it, until the task is canceled.
+pub fn drain(input: Input, changed: tasks.Notify) {
+  :ok(taken) = changed.wait_for_item(() => Shared.take_source(input)) else return
+  var rest = taken
+  rest.drain()
 }
 
 // Does jobs until the sweep is over.
@@ -101,6 +108,8 @@ fn Worker.read(edit self, take source: Source, take page: Page) {
       io.Error(error) => :unreadable(error)
     }
 
+    // It stays open, or a pipe's writer could die before it has sent a mistake that comes sooner.
+    Shared.return_source(source)
     return Shared.end_read(Page { input: page.input, number: page.number, failure })
   }
 

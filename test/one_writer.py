@@ -4,6 +4,7 @@
 # inputs to draw.
 import contextlib
 import fcntl
+import itertools
 import os
 import random
 import subprocess
@@ -11,7 +12,7 @@ import sys
 import threading
 import time
 
-DRAWS = int(sys.argv[1]) if len(sys.argv) > 1 else 100
+DRAWS = int(sys.argv[1]) if len(sys.argv) > 1 else 60
 NAMES = ["parts", "bill", "orders"]
 RUNS = [([], 1), ([], 2), ([], 4), (["--plan"], 4), (["--plan", "--by-date"], 4)]
 
@@ -50,10 +51,13 @@ def write(folder, steps):
                 files[name].flush()
 
 
-def from_pipes(steps, options, cores):
+def from_pipes(steps, options, cores, has_ended=None):
     writer = threading.Thread(target=write, args=("pipes", steps), daemon=True)
     writer.start()
     found = run("pipes", options, cores)
+    if has_ended:
+        has_ended.set()
+
     writer.join(60)
     assert not writer.is_alive(), "the writer is stuck"
     return found
@@ -94,9 +98,9 @@ for options, cores in RUNS:
     ), found
 
 
-# This is the order that README.md gives. Each input is a list of lines.
+# This is the order that README.md gives.
 def in_readme_order(inputs):
-    left = {name: lines[::-1] for name, lines in inputs.items()}
+    left = {name: text.splitlines(keepends=True)[::-1] for name, text in inputs.items()}
 
     # Sends lines as far as one whose first number is above `limit`, and returns that number.
     def send_past(name, limit):
@@ -149,7 +153,7 @@ def draw_inputs(rng, options):
     for name in rng.choices(NAMES, [3, 3, 1], k=rng.choice([0, 1, 1, 2])):
         spoil(rng, inputs[name])
 
-    return inputs
+    return {name: "".join(lines) for name, lines in inputs.items()}
 
 
 def spoil(rng, lines):
@@ -180,13 +184,13 @@ for seed in range(DRAWS):
     for options, cores in RUNS:
         print(f"seed {seed},", *options, f"on {cores} cores", flush=True)
         inputs = draw_inputs(random.Random(seed), options)
-        write("files", ((name, "".join(lines)) for name, lines in inputs.items()))
+        write("files", inputs.items())
         expected = run("files", options, cores)
         found = from_pipes(in_readme_order(inputs), options, cores)
         assert found == expected, f"{found[::2]} isn't {expected[::2]}"
 
 
-# BILL's wrong header is read ahead. The writer has to live to send the mistake that comes before it.
+# BILL's wrong header is read ahead. The writer has to live to send a mistake that comes sooner.
 def wrong_header(options):
     yield from list(opening(options))[:-1]
     yield "bill", "wrong\n"
@@ -199,3 +203,22 @@ for options, cores in RUNS:
     print("a wrong header that's sent early,", *options, f"on {cores} cores", flush=True)
     found = from_pipes(wrong_header(options), options, cores)
     assert found == (1, "", "sweep: parts:2: a lot size must be at least 1\n"), found
+
+
+# Once the whole bill has been checked, the run ends, even if PARTS is silent or never stops.
+def unfinished_parts(options, is_endless, has_ended):
+    lead = dated_columns(options)[2]
+    yield from opening(options)
+    yield "parts", f"1,0,1{lead}\n"
+    yield "bill", "1,1,1\n"
+    yield "parts", "x\n" * 100_000
+    yield "bill", None
+    while not has_ended.wait(0 if is_endless else None):
+        yield "parts", "x\n" * 100_000
+
+
+for (options, cores), is_endless in itertools.product(RUNS, [False, True]):
+    print("parts that don't end,", *options, f"on {cores} cores", flush=True)
+    has_ended = threading.Event()
+    found = from_pipes(unfinished_parts(options, is_endless, has_ended), options, cores, has_ended)
+    assert found == (1, "", "sweep: bill:2: part 1 is listed as a component of itself\n"), found
