@@ -1,0 +1,80 @@
+#!/usr/bin/env python3
+# Holds the room that a plan takes in --temp, with the built program, $PROGRAM, to README.md's rule.
+# The argument is the number of orders.
+import datetime
+import os
+import subprocess
+import sys
+
+ORDERS = int(sys.argv[1]) if len(sys.argv) > 1 else 4_000_000
+DATES = [str(datetime.date(2000, 1, 1) + datetime.timedelta(day)) for day in range(36_525)]
+
+if not os.path.exists("/proc/self/fd"):
+    with open(os.environ["SKIP_FILE"], "w") as reason:
+        reason.write("files that have no names are measured through /proc")
+    sys.exit(0)
+
+os.mkdir("temp")
+
+
+# README.md's rule. `made_dates` adds up, for each row, the dates on which its assembly is made.
+def allowed(plan_bytes, orders, rows, made_dates, options):
+    swept = plan_bytes + 2 * (40 * rows + 10 * made_dates)
+    return max(swept, 2 * plan_bytes) if "--by-date" in options else swept
+
+
+def write(name, header, rows):
+    with open(name, "w") as file:
+        file.write(header + "\n")
+        file.writelines(",".join(map(str, row)) + "\n" for row in rows)
+
+
+def room_in_use(pid):
+    used, folder = 0, os.path.realpath("temp") + "/"
+    try:
+        for number in os.listdir(f"/proc/{pid}/fd"):
+            path = f"/proc/{pid}/fd/{number}"
+            if os.readlink(path).startswith(folder):
+                used += -(-os.stat(path).st_size // 4096) * 4096
+    except OSError:
+        pass  # A file was closed meanwhile, so this look comes out low.
+
+    return used
+
+
+# Returns the most room that was seen in use, and the size of the plan.
+def measure(options):
+    command = [os.environ["PROGRAM"], "parts", "bill", "orders", "--plan", "--temp", "temp"]
+    peak = 0
+    with open("plan", "w") as plan, subprocess.Popen(command + options, stdout=plan) as program:
+        while program.poll() is None:
+            peak = max(peak, room_in_use(program.pid))
+
+    assert program.returncode == 0
+    return peak, os.path.getsize("plan")
+
+
+# No part has any stock or lead, and each lot is 1.
+def check(name, parts, bill, orders, made_dates, runs):
+    write("parts", "part,stock,lot,lead", ((part, 0, 1, 0) for part in range(parts)))
+    write("bill", "assembly,component,quantity", bill)
+    write("orders", "part,quantity,due", ((part, count, DATES[day]) for part, count, day in orders))
+    with open("orders") as file:
+        order_count = sum(1 for _ in file) - 1
+
+    for options in runs:
+        peak, plan_bytes = measure(options)
+        limit = allowed(plan_bytes, order_count, len(bill), made_dates, options)
+        print(f"{name},", *options, f"took {peak:,} of {limit:,.0f} bytes", flush=True)
+        assert 0 < peak <= limit, "that's too much room"
+
+
+# This is enough orders for runs to be merged in 1M.
+check(
+    "a year of orders for ten parts",
+    10,
+    [(part // 2, 5 + part % 5, 1) for part in range(10)],
+    ((order % 5, 1, 10_000 + order % 364) for order in range(ORDERS)),
+    10 * 364,
+    [["-m1M"], ["-m16M"]],
+)
