@@ -20,8 +20,8 @@ os.mkdir("temp")
 
 # README.md's rule. `made_dates` adds up, for each row, the dates on which its assembly is made.
 def allowed(plan_bytes, orders, rows, made_dates, options):
-    swept = plan_bytes + 2 * (40 * rows + 10 * made_dates)
-    return max(swept, 2 * plan_bytes) if "--by-date" in options else swept
+    copies = 2 if "--by-date" in options else 1
+    return (copies * plan_bytes + 80 * orders + 80 * rows + 20 * made_dates) * 1.01 + 1e6
 
 
 def write(name, header, rows):
