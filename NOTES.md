@@ -35,8 +35,8 @@ What these rules and those below say of the list goes for the plan too, in eithe
 ## Other rules
 - A number is digits only, from 0 to 2^63 - 1, and a lot size is at least 1. A total or an order
   beyond that range is reported, and never wraps around.
-- Blank lines and a byte-order mark are accepted. Quotes, spaces and lines of over 1,024 bytes
-  aren't.
+- The header has to be the first line, and may begin with a byte-order mark. Blank lines are
+  accepted only after it. Quotes, spaces and lines of over 1,024 bytes aren't accepted.
 - A last line with no line break is reported as that, whatever is in it, unless it's too long or is
   a wrong header. It's reached when any other unreadable line in its place would be.
 - A part with no row of its own in the bill is bought, and every other part is made. Both kinds are
