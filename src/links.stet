@@ -440,6 +440,7 @@ fn Links.make_entries(self, edit entries: List<Entry>) -> Checksum? {
   (first, end): (Int, Int) = (@starts[@first_unposted], @starts[@groups])
   made = multiply(@base, @distances[first..end], @quantities[first..end], edit entries[first..end])
 
+  // The largest order times the largest quantity fits, so no product has wrapped.
   prove every group in @first_unposted..@groups {
     every row in @start_of(group)..@start_of(group + 1) {
       @order_of(group) * @quantity_at(row) <= max_entry_quantity

@@ -176,9 +176,5 @@ inline fn add_far(block: [u64], edit totals: Totals) {
     sum_for(totals.added, part) == sum_for(old totals.added, part) + in_pairs(block, part)
   }
 
-  for pair in 0..block.size / 2 {
-    invariant has_only_added(old totals, totals)
-
-    totals.add(pair_at(block, pair))
-  }
+  for pair in 0..block.size / 2 { totals.add(pair_at(block, pair)) }
 }

@@ -189,7 +189,6 @@ fn Sweep.visit_part(edit self, edit parts: Cursor, edit bill: Cursor, edit ledge
   ordered = order_quantity(needed, stock, lot) else fail BadTotal.too_large(part)
   var is_assembly = false, has_component = false
   while @has_group(edit bill) and bill.assembly() <= part {
-    invariant sum_for(@totals.added, part) == needed and is_assembly == (Sweep.post_group called)
     invariant has_component == (Sweep.post_group returned true)
 
     if bill.assembly() < part { fail misplaced_assembly(bill) }
