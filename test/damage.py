@@ -1,55 +1,39 @@
 #!/usr/bin/env python3
-# Damages the temporary files of the built program, $PROGRAM, while it runs. They have no names, so
-# they're reached through /proc.
+# Damages the temporary files of the built program, $PROGRAM, while it runs.
 import itertools
 import os
 import random
 import select
 import subprocess
-import sys
 import time
+
+from harness import BY_DATE, LIST, PLAN, PROGRAM, TEMP
+from harness import on_cores, skip_without_proc, temporary_files, write_lines
 
 PARTS = range(1, 400_001)
 
-if not os.path.exists("/proc/self/fd"):
-    with open(os.environ["SKIP_FILE"], "w") as reason:
-        reason.write("temporary files are reached through /proc")
-    sys.exit(0)
-
 rng = random.Random(1)
-os.mkdir("temp")
-with open("parts", "w") as parts, open("bill", "w") as bill, open("orders", "w") as orders:
-    parts.write("part,stock,lot\n" + "".join(f"{part},0,1\n" for part in PARTS))
-    bill.write("assembly,component,quantity\n")
-    orders.write("part,quantity\n" + "".join(f"{part},5\n" for part in PARTS))
-
-with open("dated_parts", "w") as parts, open("dated_orders", "w") as orders:
-    parts.write("part,stock,lot,lead\n" + "".join(f"{part},0,1,1\n" for part in PARTS))
-    orders.write("part,quantity,due\n" + "".join(f"{part},5,2027-03-15\n" for part in PARTS))
-
-ARGUMENTS = {
-    "list": ["parts", "bill", "orders"],
-    "plan": ["dated_parts", "bill", "dated_orders", "--plan"],
-    "plan by date": ["dated_parts", "bill", "dated_orders", "--plan", "--by-date"],
-}
-EXPECTED = {
-    "list": "part,needed,stock,buy\n" + "".join(f"{part},5,0,5\n" for part in PARTS),
-    "plan": "part,due,needed,stock,buy,order_by\n"
-    + "".join(f"{part},2027-03-15,5,0,5,2027-03-14\n" for part in PARTS),
-}
-EXPECTED["plan by date"] = EXPECTED["plan"]
 
 
-def start(cores, *arguments):
-    command = [os.environ["PROGRAM"], *arguments, "--temp", "temp"]
-    env = dict(os.environ, STET_CORES=str(cores))
+def write_inputs(mode):
+    parts = (mode.unstocked_part(part, lead=1) for part in PARTS)
+    write_lines("parts", mode.header("parts"), parts)
+    write_lines("bill", mode.header("bill"), [])
+    write_lines("orders", mode.header("orders"), (mode.order(part, 5) for part in PARTS))
+
+
+def whole_output(mode):
+    if not mode.is_plan:
+        return "part,needed,stock,buy\n" + "".join(f"{part},5,0,5\n" for part in PARTS)
+
+    lines = (f"{part},2027-03-15,5,0,5,2027-03-14\n" for part in PARTS)
+    return "part,due,needed,stock,buy,order_by\n" + "".join(lines)
+
+
+def start(mode, parts_path, *options, cores=1):
+    command = [PROGRAM, parts_path, "bill", "orders", *mode.options, *options, "--temp", TEMP]
     pipe = subprocess.PIPE
-    return subprocess.Popen(command, stdin=pipe, stdout=pipe, stderr=pipe, env=env)
-
-
-def temporary_files(program):
-    links = [f"/proc/{program.pid}/fd/{fd}" for fd in os.listdir(f"/proc/{program.pid}/fd")]
-    return [link for link in links if os.path.realpath(link).startswith(os.path.realpath("temp"))]
+    return subprocess.Popen(command, stdin=pipe, stdout=pipe, stderr=pipe, env=on_cores(cores))
 
 
 def damage(path, change):
@@ -88,10 +72,13 @@ def cut_short(data):
     del data[late_offset(data) :]
 
 
+CHANGES = [change_last_byte, flip_bit, zero_block, cut_short]
+
+
 # The header is printed once the list is finished, and the rest waits for it to be read. It's read
 # slowly, so that one core is partway through a line when another finds the damage.
-def check_list(mode, change, cores):
-    with start(cores, *ARGUMENTS[mode]) as program:
+def damage_waiting_list(mode, change, cores):
+    with start(mode, "parts", cores=cores) as program:
         assert select.select([program.stdout], [], [], 120)[0], "nothing was printed"
         [path] = temporary_files(program)
         damage(path, change)
@@ -102,20 +89,19 @@ def check_list(mode, change, cores):
 
         errors = program.stderr.read()
 
-    expected = EXPECTED[mode].encode()
-    assert expected.startswith(listed), f"the {mode} is wrong, and ends {listed[-30:]}"
+    expected = whole_output(mode).encode()
+    assert expected.startswith(listed), f"the {mode.name} is wrong, and ends {listed[-30:]}"
     assert listed.endswith(b"\n"), f"the last line is cut off: {listed[-30:]}"
     expect_damage_reported(program.returncode, errors)
 
 
 # The runs wait while the parts are held back. The blank lines are more than a pipe holds, so once
 # they're written, one core has finished with the orders.
-def check_run(mode, change):
-    parts, *others = ARGUMENTS[mode]
-    with open(parts, "rb") as file:
+def damage_run(mode, change):
+    with open("parts", "rb") as file:
         header, rows = file.readline(), file.read()
 
-    with start(1, "/dev/stdin", *others, "--memory", "1M") as program:
+    with start(mode, "/dev/stdin", "--memory", "1M") as program:
         program.stdin.write(header + b"\n" * (4 << 20))
         program.stdin.flush()
         damage(rng.choice(temporary_files(program)), change)
@@ -129,9 +115,8 @@ def check_run(mode, change):
 
 
 # The sort can't begin until the parts have ended, and by then most of the plan is in its file.
-def check_unsorted_plan(change):
-    parts, *others = ARGUMENTS["plan by date"]
-    with open(parts, "rb") as file, start(1, "/dev/stdin", *others) as program:
+def damage_unsorted_plan(change):
+    with open("parts", "rb") as file, start(BY_DATE, "/dev/stdin") as program:
         program.stdin.write(file.read() + b"\n" * (4 << 20))
         program.stdin.flush()
         [path] = temporary_files(program)
@@ -142,16 +127,27 @@ def check_unsorted_plan(change):
     expect_damage_reported(program.returncode, errors)
 
 
-for change in [change_last_byte, flip_bit, zero_block, cut_short]:
-    print(f"the plan before it's sorted, {change.__name__}", flush=True)
-    check_unsorted_plan(change)
+def check_unsorted_plan():
+    write_inputs(BY_DATE)
+    for change in CHANGES:
+        print(f"the plan before it's sorted, {change.__name__}", flush=True)
+        damage_unsorted_plan(change)
 
-for mode in ARGUMENTS:
-    changes = [change_last_byte, flip_bit, zero_block, cut_short]
-    for change, cores in itertools.product(changes, [1, 4] if mode == "list" else [1]):
-        print(f"the {mode}, {change.__name__}, {cores} cores", flush=True)
-        check_list(mode, change, cores)
+
+def check_waiting_list_and_runs(mode):
+    write_inputs(mode)
+    for change, cores in itertools.product(CHANGES, [1] if mode.is_plan else [1, 4]):
+        print(f"the {mode.name}, {change.__name__}, {cores} cores", flush=True)
+        damage_waiting_list(mode, change, cores)
 
     for change in [change_last_byte, zero_block, cut_short] + [flip_bit] * 10:
-        print(f"a run of the {mode}, {change.__name__}", flush=True)
-        check_run(mode, change)
+        print(f"a run of the {mode.name}, {change.__name__}", flush=True)
+        damage_run(mode, change)
+
+
+skip_without_proc("temporary files are reached through /proc")
+os.mkdir(TEMP)
+check_unsorted_plan()
+check_waiting_list_and_runs(LIST)
+check_waiting_list_and_runs(PLAN)
+check_waiting_list_and_runs(BY_DATE)

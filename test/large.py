@@ -5,6 +5,8 @@ import os
 import random
 import subprocess
 
+from harness import INPUTS, LIST, PROGRAM, TEMP, on_cores, write_lines
+
 PARTS = 1_000_000
 LEVEL = PARTS // 5
 REPEATS = 40  # of the orders, to make enough runs
@@ -27,12 +29,11 @@ def write_inputs(first, spacing):
         needed[part] += REPEATS * quantity
         lines.append(f"{numbers[part]},{quantity}\n")
 
-    with open("orders", "w") as orders:
-        orders.write("part,quantity\n" + "".join(lines) * REPEATS)
+    write_lines("orders", LIST.header("orders"), lines * REPEATS)
 
     with open("parts", "w") as parts, open("bill", "w") as bill:
-        parts.write("part,stock,lot\n")
-        bill.write("assembly,component,quantity\n")
+        parts.write(LIST.header("parts"))
+        bill.write(LIST.header("bill"))
         for part, number in enumerate(numbers):
             stock, lot = below(50), 1 + below(12)
             parts.write(f"{number},{stock},{lot}\n")
@@ -49,20 +50,35 @@ def write_inputs(first, spacing):
     return "".join(expected)
 
 
-os.mkdir("temp")
-
-# The first part numbers are sparse and don't fit in 32 bits. The second are close together.
-for first, spacing in [(0, 1_000_003), (9_000_000, 7)]:
-    expected = write_inputs(first, spacing)
+def expect_list_from_files(expected, spacing):
     for memory in ["1M", "8M", "1G"]:
-        command = [os.environ["PROGRAM"], "parts", "bill", "orders", "-m", memory, "--temp", "temp"]
-        listed = subprocess.run(command, stdout=subprocess.PIPE, text=True, check=True).stdout
+        command = [PROGRAM, *INPUTS, "-m", memory, "--temp", TEMP]
+        listed = subprocess.check_output(command, text=True)
         assert listed == expected, f"the list is wrong with a spacing of {spacing}, in {memory}"
-        assert os.listdir("temp") == [], "temporary files were left behind"
+        assert os.listdir(TEMP) == [], "temporary files were left behind"
+
 
 # A pipe is read by whichever core is free, and one core does every job itself.
-piped = 'cat bill | "$PROGRAM" parts /dev/stdin orders -m 8M --temp temp'
-for cores in ["1", "2", "4"]:
-    env = dict(os.environ, STET_CORES=cores)
-    listed = subprocess.check_output(piped, shell=True, env=env, text=True)
-    assert listed == expected, f"the list is wrong from a pipe, on {cores} cores"
+def expect_list_from_pipe(expected):
+    piped = f'cat bill | "$PROGRAM" parts /dev/stdin orders -m 8M --temp {TEMP}'
+    for cores in [1, 2, 4]:
+        listed = subprocess.check_output(piped, shell=True, env=on_cores(cores), text=True)
+        assert listed == expected, f"the list is wrong from a pipe, on {cores} cores"
+
+
+# Their numbers don't fit in 32 bits.
+def check_sparse_parts():
+    spacing = 1_000_003
+    expect_list_from_files(write_inputs(0, spacing), spacing)
+
+
+def check_close_parts():
+    spacing = 7
+    expected = write_inputs(9_000_000, spacing)
+    expect_list_from_files(expected, spacing)
+    expect_list_from_pipe(expected)
+
+
+os.mkdir(TEMP)
+check_sparse_parts()
+check_close_parts()

@@ -1,12 +1,10 @@
 #!/usr/bin/env python3
 # Measures the peak memory of the built program, $PROGRAM, against what README.md allows. The
 # argument is the number of rows in each bill.
-import os
 import random
-import resource
-import subprocess
 import sys
-import zlib
+
+from harness import LIST, measure_memory, on_cores, skip_without_proc, write_lines
 
 ROWS = int(sys.argv[1]) if len(sys.argv) > 1 else 10_000_000
 ASSEMBLIES = ROWS // 10
@@ -15,11 +13,6 @@ ASSEMBLIES = ROWS // 10
 USUAL = {1: 6, 4: 20}
 SHORT_LINES = {1: 8, 4: 56}
 
-if not os.path.exists("/proc/self/status"):
-    with open(os.environ["SKIP_FILE"], "w") as reason:
-        reason.write("memory is measured through /proc")
-    sys.exit(0)
-
 rng = random.Random(1)
 
 
@@ -27,61 +20,36 @@ rng = random.Random(1)
 def write_inputs(spacing):
     assemblies = range(0, ASSEMBLIES * spacing, spacing)
     components = range(ASSEMBLIES * spacing, 2 * ASSEMBLIES * spacing, spacing)
-    with open("parts", "w") as parts:
-        parts.write("part,stock,lot\n")
-        parts.writelines(f"{part},3,2\n" for part in range(0, components.stop, spacing))
+    parts = range(0, components.stop, spacing)
+    write_lines("parts", LIST.header("parts"), (f"{part},3,2\n" for part in parts))
 
-    with open("orders", "w") as orders:
-        orders.write("part,quantity\n")
-        orders.writelines(f"{part},9\n" for part in rng.choices(assemblies, k=ASSEMBLIES))
+    ordered = rng.choices(assemblies, k=ASSEMBLIES)
+    write_lines("orders", LIST.header("orders"), (f"{part},9\n" for part in ordered))
 
     endings = [f",{part},2\n" for part in rng.choices(components, k=500_000)]
     groups = [[""] + endings[at : at + 10] for at in range(0, len(endings), 10)]
-    with open("bill", "w") as bill:
-        bill.write("assembly,component,quantity\n")
-        bill.writelines(str(part).join(rng.choice(groups)) for part in assemblies)
+    rows = (str(part).join(rng.choice(groups)) for part in assemblies)
+    write_lines("bill", LIST.header("bill"), rows)
 
 
 # The pages that are read ahead take the most room when their lines are as short as can be, and one
 # large quantity keeps them from being packed.
 def write_short_lines():
     parts = range(100_000)
-    with open("parts", "w") as file:
-        file.write("part,stock,lot\n" + "".join(f"{part},0,1\n" for part in parts))
+    write_lines("parts", LIST.header("parts"), map(LIST.unstocked_part, parts))
 
-    with open("orders", "w") as file:
-        file.write("part,quantity\n" + "".join(f"{part},1\n" for part in parts))
-        file.write("3,1\n" * ROWS)
+    orders = [LIST.order(part, 1) for part in parts] + ["3,1\n" * ROWS]
+    write_lines("orders", LIST.header("orders"), orders)
 
-    with open("bill", "w") as file:
-        file.write("assembly,component,quantity\n" + "\n" * 20_000_000)
-        file.writelines([("1,2,3\n" * 10_000 + f"1,2,{1 << 32}\n")] * (ROWS // 10_000))
+    rows = ["1,2,3\n" * 10_000 + f"1,2,{1 << 32}\n"] * (ROWS // 10_000)
+    write_lines("bill", LIST.header("bill"), ["\n" * 20_000_000] + rows)
 
 
-# Returns the peak in MB, and a checksum of the list. The peak that `wait4` gives would include this
-# script's own, so it's read from /proc while the program waits to print more.
 def measure(memory_mb, cores, max_files=None):
-    command = [os.environ["PROGRAM"], "parts", "bill", "orders", f"-m{memory_mb}M", "--temp", "."]
-    env = dict(os.environ, STET_CORES=str(cores))
-    peak, checksum = 0, 0
-
-    def limit():
-        if max_files:
-            resource.setrlimit(resource.RLIMIT_NOFILE, (max_files, max_files))
-
-    with subprocess.Popen(command, stdout=subprocess.PIPE, env=env, preexec_fn=limit) as program:
-        while piece := program.stdout.read(1 << 16):
-            checksum = zlib.crc32(piece, checksum)
-            with open(f"/proc/{program.pid}/status") as status:
-                for line in status:
-                    if line.startswith("VmHWM:"):
-                        peak = int(line.split()[1]) / 1024
-
-    assert program.returncode == 0 and peak > 0
-    return peak, checksum
+    return measure_memory([f"-m{memory_mb}M", "--temp", "."], on_cores(cores), max_files)
 
 
-def check(name, allowance):
+def check_allowance(name, allowance):
     checksums = set()
     for memory_mb, cores in [(1, 4), (16, 4), (64, 4), (16, 1), (16, 64)]:
         peak, checksum = measure(memory_mb, cores)
@@ -104,11 +72,19 @@ def check_every_machine():
     assert len(checksums) == 1, "the list depends on the cores"
 
 
-for spacing in [1, 1000, 1_000_003]:
-    write_inputs(spacing)
-    if spacing == 1:
-        check_every_machine()
-    check(f"parts {spacing} apart", USUAL)
+def check_usual_bills():
+    for spacing in [1, 1000, 1_000_003]:
+        write_inputs(spacing)
+        if spacing == 1:
+            check_every_machine()
+        check_allowance(f"parts {spacing} apart", USUAL)
 
-write_short_lines()
-check("short lines", SHORT_LINES)
+
+def check_short_lines():
+    write_short_lines()
+    check_allowance("short lines", SHORT_LINES)
+
+
+skip_without_proc("memory is measured through /proc")
+check_usual_bills()
+check_short_lines()
