@@ -4,8 +4,9 @@ import ./days { Day }
 import ./ledger { buffer_bytes }
 import ./listing
 import ./netting { Step }
+import ./disk_checks { expect_error_or_answer, expect_front_to_back }
 import ./plain_plan { plain_by_date }
-import ./plain_sweep { is_sequential, pick }
+import ./random_inputs { pick }
 
 with Fs, Disk, FileInfo, FileControl = FakeDisk.new()
 
@@ -72,20 +73,12 @@ test "a line is whole wherever a stretch ends in it" {
 
 test "a disk that fails at any call gives an error, or else the right order" {
   plan = plan_of([4000, none, 3, 37, 3])
-  var failures = 0
-  for call in 0..100 {
-    Fs.failing_calls = [call]
-    found = sorted(plan, 50) catch io.Error(_) {
-      failures += 1
-      expect Disk.open_count() == 0
-      continue
-    }
-
-    expect found == plain_by_date(plan)
-    Fs.failing_calls = []
-  }
-
-  expect 20 < failures < 100  // So the faults were met, and went on past the last call.
+  expect_error_or_answer(
+    plain_by_date(plan),
+    calls: 100,
+    prepare: () => spool_of(plan),
+    job: (take lines) => text_of(sort(lines, "/tmp", 50).spools),
+  )
 }
 
 test "a pile that's cut short counts as damaged" {
@@ -95,11 +88,5 @@ test "a pile that's cut short counts as damaged" {
 
 test "the piles are read and written only from front to back" {
   _ = sorted(plan_of(random_dates(1, 100)), 30)
-  writes = Disk.write_at.calls.map(call => (call.args.at, call.args.data.size))
-  reads = Disk.read_at_yielding.calls.map(
-    call => (call.args.at, if call.result is :ok(n) { n } else { 0 })
-  )
-  files = writes.count(write => write.0 == 0)
-  expect files > 2 and reads.size > 2 * files
-  expect is_sequential(writes, files) and is_sequential(reads, files)
+  expect_front_to_back(written_over: 2, input_files: 0)
 }

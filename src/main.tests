@@ -1,5 +1,6 @@
 // These tests run the real main on a simulated machine.
 import server/scenarios { CommandResult, run_command, start_command, write_file }
+import ./test_inputs { as_lines }
 
 // Bicycles (1) and tricycles (2) are made of wheels (10), bells (11) and bolts (21). A wheel takes
 // spokes (20) and more bolts.
@@ -281,13 +282,10 @@ fn with_dated_files(scene: fn()) {
   scenarios.run(main, autostart: false, files: files, scene)
 }
 
-// The rows are separated by spaces.
-fn csv(header: Str, rows: Str) -> Text { "{header} {rows}".words().map(row => "{row}\n").join("") }
-
 fn write_dated_files(part_rows: Str, bill_rows: Str, order_rows: Str) {
-  write_file("parts", csv("part,stock,lot,lead", part_rows))
-  write_file("bill", csv("assembly,component,quantity", bill_rows))
-  write_file("orders", csv("part,quantity,due", order_rows))
+  write_file("parts", as_lines("part,stock,lot,lead {part_rows}"))
+  write_file("bill", as_lines("assembly,component,quantity {bill_rows}"))
+  write_file("orders", as_lines("part,quantity,due {order_rows}"))
 }
 
 test "--plan says when to buy" with scenarios {
@@ -352,11 +350,12 @@ test "needs for one date add up, from orders and assemblies, and leap days count
 
 test "a plan may have the largest numbers, and the first and last dates" with scenarios {
   most = Int.max_value()
-  planned = csv(
-    "part,due,needed,stock,buy,order_by",
-    "7,2000-01-02,{most},0,{most},2000-01-01 7,2099-12-31,{most},0,{most},2099-12-30",
-  )
+  planned = """
+    part,due,needed,stock,buy,order_by
+    7,2000-01-02,{most},0,{most},2000-01-01
+    7,2099-12-31,{most},0,{most},2099-12-30
 
+    """
   with_dated_files(() => {
     write_dated_files(
       "7,0,1,1 8,5,1,{most}",

@@ -1,9 +1,9 @@
-// A slow and obvious plan, with all its input in memory, and a generator of inputs for it. The real
-// one has to give the same lines, or find the same mistake.
-import random
+// A slow and obvious plan, with all its input in memory. The real one has to give the same lines,
+// or find the same mistake.
 import time { Date }
 import ./mistakes { BadLine, BadTotal }
-import ./plain_sweep { Files, Line, lines_of, mistakes_after, pick }
+import ./plain_lines { Line, lines_of, mistakes_after }
+import ./test_inputs { Files }
 
 // The lines are those of --all.
 pub type PlanOutcome = planned(Text) | bad_lines(List<BadLine>) | bad_total(BadTotal)
@@ -106,26 +106,4 @@ pub fn plain_by_date(plan: Str) -> Text {
   })
 
   lines.map(line => "{line}\n").join("")
-}
-
-// Adds leads and due dates to the files of a list. The dates may be on a few days or spread over
-// many years, and some are too near the first for their leads.
-pub fn with_dates(files: Files, seed: u64) -> Files {
-  var rng = random.new(seed)
-  (first, spread) = (pick(edit rng, [3, 60, 9000, 9000, 30_000]), pick(edit rng, [1, 4, 40, 6526]))
-  longest_lead = pick(edit rng, [1, 3, 3, 30, 2000])
-  Files {
-    parts: with_column(files.parts, () => "{rng.below(longest_lead)}"),
-    bill: files.bill,
-    orders: with_column(files.orders, () => {
-      "{earliest.plus_days(first + rng.below(spread)) else panic("there's no such date")}"
-    }),
-  }
-}
-
-fn with_column(text: Str, field: fn() -> Text) -> Text {
-  ending = if text.contains("\r") { "\r\n" } else { "\n" }
-  text.lines()
-    .map(line => if line.is_empty() { "{ending}" } else { "{line},{field()}{ending}" })
-    .join("")
 }

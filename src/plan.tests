@@ -3,26 +3,16 @@ import sim
 import system { FakeDisk }
 import tasks
 import ./budget { Budget }
-import ./mistakes { Input, Mode }
+import ./mistakes { Input }
 import ./seals { Damaged }
-import ./source { Source }
-import ./plain_plan { PlanOutcome, plain_plan_outcome, with_dates }
-import ./plain_sweep { Files, files_with_zero_rows, is_sequential, lines_of, random_files }
+import ./source
+import ./disk_checks { expect_error_or_answer, expect_front_to_back }
+import ./plain_lines { lines_of, rows_above_zero }
+import ./plain_plan { PlanOutcome, plain_plan_outcome }
+import ./random_inputs { files_with_zero_rows, random_files, with_dates }
+import ./test_inputs { Files, open_files }
 
 with Fs, Disk, FileInfo, FileControl = FakeDisk.new()
-
-fn open_rows(input: Input, text: Str, mode: Mode) -> Source {
-  Fs.files[input.name] = concat([input.header_in(mode), "\n", text])
-  source.open(input, "./{input.name}", mode)
-}
-
-fn open_files(files: Files, mode: Mode = :plan) -> Sources {
-  Sources {
-    parts: open_rows(:parts, files.parts, mode),
-    bill: open_rows(:bill, files.bill, mode),
-    orders: open_rows(:orders, files.orders, mode),
-  }
-}
 
 fn small_budget(max_posts: Int) -> PlanBudget {
   PlanBudget {
@@ -60,7 +50,7 @@ test "the plan is the plain one's, or has the same mistake, whatever the memory"
   files = with_dates(random_files(seed, size), seed)
   expected = plain_plan_outcome(files)
   for max_posts in [1, 7, 10_000] {
-    expect outcome(open_files(files), small_budget(max_posts)) == expected
+    expect outcome(open_files(files, :plan), small_budget(max_posts)) == expected
   }
 }
 
@@ -69,7 +59,7 @@ test "a plan adds up to the list, and nothing in it is late or early" (
   size: FactorySize,
 ) {
   files = random_files(seed, size)
-  :planned(text) = outcome(open_files(with_dates(files, seed)), small_budget(7)) else return
+  :planned(text) = outcome(open_files(with_dates(files, seed), :plan), small_budget(7)) else return
   var batches = sweep.run(
     open_files(files, :list),
     :every_need,
@@ -108,10 +98,10 @@ test "in a plan, each shortage is bought, or made from a component that's needed
   size: FactorySize,
 ) {
   files = with_dates(files_with_zero_rows(seed, size), seed)
-  found = outcome(open_files(files), small_budget(7))
+  found = outcome(open_files(files, :plan), small_budget(7))
   expect found == plain_plan_outcome(files)
   :planned(text) = found else return
-  made_from = files.made_from()
+  made_from = rows_above_zero(files)
   for line in text.lines() {
     [part, _, needed, stock, buy, _, order_by] = line.split(',').list() else panic("not a line")
     if number(needed) <= number(stock) or number(buy) > 0 { continue }
@@ -138,7 +128,7 @@ test "a file that stops partway through a line gives no plan, and the plain one'
 
   text.truncate(kept % (text.size + 1))
   is_whole = text.is_empty() or text.ends_with("\n")
-  found = outcome(open_files(files), small_budget(7))
+  found = outcome(open_files(files, :plan), small_budget(7))
   expect is_whole or found is not :planned(_)
   expect found == plain_plan_outcome(files)
 }
@@ -151,7 +141,7 @@ test "a row of the bill is refused just if it needs too many on one date" {
     orders: "1,{half - 1},2027-01-01\n1,{half + excess},2027-01-02\n1,{half - 1},2027-01-03\n",
   }
 
-  found = outcome(open_files(files), small_budget(each(1, 100)))
+  found = outcome(open_files(files, :plan), small_budget(each(1, 100)))
   expect if excess < 0 { found is :planned(_) } else { found == :bad_total(:too_large(2)) }
   expect found == plain_plan_outcome(files)
 }
@@ -168,7 +158,7 @@ test "a part that's too early is reached at its place among the other mistakes" 
   )
 
   files = Files { parts: "1,0,1,0\n2,0,1,1\n{last_part}", bill, orders: "2,1,2000-01-01\n" }
-  expect outcome(open_files(files), small_budget(1)) == expected
+  expect outcome(open_files(files, :plan), small_budget(1)) == expected
 }
 
 // Each part goes into the next two, so that runs are written and merged while others are read.
@@ -186,39 +176,24 @@ fn chain(size: Int) -> Files {
 test "a disk that fails at any call gives an error, or else the right plan" {
   expected = plain_plan_outcome(chain(8))
   expect expected is :planned(_)
-  var failures = 0
-  for call in 0..200 {
-    inputs = open_files(chain(8))
-    Fs.failing_calls = [call]
-    found = outcome(inputs, small_budget(3)) catch io.Error(_) {
-      failures += 1
-      expect Disk.open_count() == 0
-      continue
-    }
-
-    expect found == expected
-    Fs.failing_calls = []
-  }
-
-  expect 20 < failures < 200  // So the faults were met, and went on past the last call.
+  expect_error_or_answer(
+    expected,
+    calls: 200,
+    prepare: () => open_files(chain(8), :plan),
+    job: (take inputs) => outcome(inputs, small_budget(3)),
+  )
 }
 
 test "a plan's files are read and written only from front to back" {
-  expect outcome(open_files(chain(20)), small_budget(3)) is :planned(_)
-  writes = Disk.write_at.calls.map(call => (call.args.at, call.args.data.size))
-  reads = Disk.read_at_yielding.calls.map(
-    call => (call.args.at, if call.result is :ok(n) { n } else { 0 })
-  )
-  run_files = writes.count(write => write.0 == 0)
-  expect run_files > 10 and reads.size > 2 * run_files
-  expect is_sequential(writes, run_files) and is_sequential(reads, run_files + 3)
+  expect outcome(open_files(chain(20), :plan), small_budget(3)) is :planned(_)
+  expect_front_to_back(written_over: 10, input_files: 3)
 }
 
 test "there's no plan if the queue gives back another quantity or date than was posted" {
   posted = Dated { day: 9, quantity: 5 }
   queued = each(posted, Dated { ..posted, day: 8 }, Dated { ..posted, quantity: 4 })
   sim.allow_panics(Int(queued != posted))
-  _ = open_files(Files { parts: "", bill: "", orders: "" })
+  _ = open_files(Files { parts: "", bill: "", orders: "" }, :plan)
   is_planned = tasks.isolated(() => {
     var planner = Planner {
       queue: PlanQueue.new("/tmp", small_budget(100)),

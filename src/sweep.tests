@@ -6,10 +6,12 @@ import ./budget { WorkerCount }
 import ./intake { Parcel }
 import ./mistakes { Input }
 import ./seals { Damaged }
-import ./source { Source }
-import ./plain_sweep {
-  Files, Outcome, files_with_zero_rows, is_sequential, plain_outcome, random_files,
-}
+import ./source
+import ./disk_checks { expect_error_or_answer, expect_front_to_back }
+import ./plain_lines { rows_above_zero }
+import ./plain_sweep { Outcome, plain_outcome }
+import ./random_inputs { files_with_zero_rows, random_files }
+import ./test_inputs { Files, files_of, open_files }
 
 with Fs, Disk, FileInfo, FileControl = FakeDisk.new()
 
@@ -20,26 +22,6 @@ type ReportLog { lines: List<BadLine> = [] }
 fn ReportLog.add(edit self, bad: BadLine) { @lines.push(bad) }
 
 fn ReportLog.all(self) -> List<BadLine> { @lines }
-
-fn open_rows(input: Input, text: Str) -> Source {
-  Fs.files[input.name] = concat([input.header, "\n", text])
-  source.open(input, "./{input.name}")
-}
-
-fn open_files(files: Files) -> Sources {
-  Sources {
-    parts: open_rows(:parts, files.parts),
-    bill: open_rows(:bill, files.bill),
-    orders: open_rows(:orders, files.orders),
-  }
-}
-
-// The rows are separated by spaces.
-fn files_of(parts: Str, bill: Str, orders: Str) -> Files {
-  Files { parts: as_lines(parts), bill: as_lines(bill), orders: as_lines(orders) }
-}
-
-fn as_lines(rows: Str) -> Text { rows.words().map(row => "{row}\n").join("") }
 
 // Pages are tiny, so that spans are short and demand has to wait.
 fn small_budget(full_blocks: Size) -> Budget {
@@ -83,7 +65,7 @@ fn swept(take sources: Sources, budget: Budget) -> List<Requirement> {
 // runs.
 fn expand(parts: Str, bill: Str, orders: Str) -> List<(Int, Int)> {
   requirements = swept(
-    open_files(files_of(parts, bill, orders)),
+    open_files(files_of(parts, bill, orders), :list),
     small_budget(each(1, 100)),
   ) catch Reported { lines: [only] } {
     fail only
@@ -224,7 +206,7 @@ fn Factory.inputs(self) -> Sources {
   parts = List.filled_by(@parts.size, i => "{i * @spacing},{@parts[i].stock},{@parts[i].lot}")
   bill = @bill.map(link => "{link.assembly * @spacing},{link.component * @spacing},{link.quantity}")
   orders = @orders.map(((part, quantity)) => "{part * @spacing},{quantity}")
-  open_files(files_of(parts.join(" "), bill.join(" "), orders.join(" ")))
+  open_files(files_of(parts.join(" "), bill.join(" "), orders.join(" ")), :list)
 }
 
 type FactorySize = Int where 1 <= it <= 40
@@ -267,7 +249,7 @@ test "the sweep gives the plain one's list, or finds the same mistake" (
       heaps: max(workers - 1, 1),
     }
 
-    expect outcome(open_files(files), budget) == expected
+    expect outcome(open_files(files, :list), budget) == expected
   }
 }
 
@@ -276,9 +258,9 @@ test "in a list, each part that's short is bought, or made from a component that
   size: FactorySize,
 ) {
   files = files_with_zero_rows(seed, size)
-  (expected, made_from) = (plain_outcome(files), files.made_from())
+  (expected, made_from) = (plain_outcome(files), rows_above_zero(files))
   for bill_page_bytes in [30, 300, 10_000] {
-    found = outcome(open_files(files), Budget {
+    found = outcome(open_files(files, :list), Budget {
       ..small_budget(20),
       bill_page_bytes,
       other_page_bytes: bill_page_bytes,
@@ -313,7 +295,7 @@ test "a file that stops partway through a line gives no list, and the plain swee
 
   text.truncate(kept % (text.size + 1))
   is_whole = text.is_empty() or text.ends_with("\n")
-  found = outcome(open_files(files), Budget {
+  found = outcome(open_files(files, :list), Budget {
     ..small_budget(20),
     bill_page_bytes: 20 + 4 * Int(page_bytes),
     other_page_bytes: 5 + Int(page_bytes),
@@ -330,7 +312,7 @@ test "workers may take their turns in any order" (
   workers: WorkerCount,
 ) {
   files = random_files(seed, size)
-  found = simulate(only: [], () => outcome(open_files(files), Budget {
+  found = simulate(only: [], () => outcome(open_files(files, :list), Budget {
     ..small_budget(2),
     workers,
     heaps: 2,
@@ -378,7 +360,7 @@ test "a need or an order is refused just if it's beyond the largest number" (
     files = files_with_need(most_covered + excess, stock, lot, seed)
     for bill_page_bytes in [80, 10_000] {
       budget = Budget { ..small_budget(2), bill_page_bytes, other_page_bytes: bill_page_bytes / 4 }
-      found = outcome(open_files(files), budget)
+      found = outcome(open_files(files, :list), budget)
       expect (found is :listed(_)) == (excess <= 0)
       expect found == plain_outcome(files)
     }
@@ -390,21 +372,12 @@ fn spread_factory(size: Int) -> Factory { Factory { ..random_factory(1, size), s
 
 test "a disk that fails at any call gives an error, or else the right answer" {
   factory = spread_factory(32)
-  expected = factory.modeled()
-  var failures = 0
-  for call in 0..200 {
-    inputs = factory.inputs()
-    Fs.failing_calls = [call]
-    found = swept(inputs, small_budget(4)) catch io.Error(_) {
-      failures += 1
-      continue
-    }
-
-    expect found == expected
-    Fs.failing_calls = []
-  }
-
-  expect 20 < failures < 200  // So the faults were met, and went on past the last call.
+  expect_error_or_answer(
+    factory.modeled(),
+    calls: 200,
+    prepare: () => factory.inputs(),
+    job: (take inputs) => swept(inputs, small_budget(4)),
+  )
 }
 
 test "a disk that fails while several workers take turns leaves none waiting, and no wrong list" (
@@ -427,19 +400,13 @@ test "a disk that fails while several workers take turns leaves none waiting, an
 
 test "files are read and written only from front to back" {
   _ = swept(spread_factory(80).inputs(), small_budget(2))
-  writes = Disk.write_at.calls.map(call => (call.args.at, call.args.data.size))
-  reads = Disk.read_at_yielding.calls.map(
-    call => (call.args.at, if call.result is :ok(n) { n } else { 0 })
-  )
-  run_files = writes.count(write => write.0 == 0)
-  expect run_files > 10 and reads.size > 2 * run_files
-  expect is_sequential(writes, run_files) and is_sequential(reads, run_files + 3)
+  expect_front_to_back(written_over: 10, input_files: 3)
 }
 
 test "there's no list if the queue gives back anything but what was posted" {
   strays: List<Demand> = each([], [Demand { part: 2, quantity: 1 }])
   sim.allow_panics(strays.size)
-  _ = open_files(files_of("1,0,1 2,0,1", "1,2,3", "1,5"))
+  _ = open_files(files_of("1,0,1 2,0,1", "1,2,3", "1,5"), :list)
   is_listed = tasks.isolated(() => {
     (budget, changed) = (small_budget(100), tasks.Notify.new())
     sources = Sources {
