@@ -52,6 +52,19 @@ if [ -w /dev/full ]; then
   expect_exit 2 sh -c '"$PROGRAM" dated_parts bill dated_orders --plan > /dev/full'
 fi
 
+# A plan by date can take its bill from a pipe, and adds up repeated rows.
+printf 'part,stock,lot,lead\n1,0,2,4\n2,1,1,3\n3,5,10,7\n' > three_parts
+printf 'part,quantity,due\n1,3,2027-01-12\n' > one_order
+printf 'assembly,component,quantity\n1,2,1\n1,3,1\n1,2,1\n2,3,3\n' |
+  expect_exit 0 "$PROGRAM" three_parts /dev/stdin one_order --plan --by-date --all
+diff - out << END
+part,due,needed,stock,buy,make,order_by
+3,2027-01-05,21,5,20,0,2026-12-29
+2,2027-01-08,8,1,0,7,2027-01-05
+1,2027-01-12,3,0,0,4,2027-01-08
+3,2027-01-08,4,4,0,0,
+END
+
 printf '20,10,1\n' >> bill
 expect_exit 1 "$PROGRAM" parts bill orders
 expect_text err 'bill:4: component 10 is listed ahead of its assembly 20'

@@ -40,6 +40,17 @@ test "a file may end with its header's line break, or with a blank line" with sc
   })
 }
 
+test "byte-order marks, leading zeros, repeated rows and unneeded unknown parts are accepted"
+    with scenarios {
+  with_example(() => {
+    write_file("parts", "\u{feff}part,stock,lot\n001,1,1\n2,9,1\n3,4,6\n")
+    write_file("bill", "\u{feff}assembly,component,quantity\n1,3,2\n1,03,5\n2,99,1\n")
+    write_file("orders", "\u{feff}part,quantity\n1,2\n2,9\n1,002\n98,0\n")
+    expect run_command("parts bill orders --all")
+      == CommandResult { stdout: "part,needed,stock,buy,make\n1,4,1,0,3\n2,9,9,0,0\n3,21,4,18,0\n" }
+  })
+}
+
 test "rows of 0 are accepted for a part that isn't short, or has another row" with scenarios {
   everything = """
     part,needed,stock,buy,make

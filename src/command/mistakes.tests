@@ -62,6 +62,34 @@ test "each other kind of mistake has its message, and gives no list" with scenar
   })
 }
 
+test "a blank line before the header is refused" with scenarios {
+  with_example(() => {
+    write_file("parts", "part,stock,lot\n1,0,1\n")
+    write_file("bill", "assembly,component,quantity\n")
+    write_file("orders", "\npart,quantity\n1,1\n")
+    expect run_command("parts bill orders")
+      == refusal(1, "orders:1: expected the header part,quantity")
+  })
+}
+
+test "a needed component or an assembly that falls between two parts is reported" with scenarios {
+  with_example(() => {
+    write_file("parts", "part,stock,lot\n1,0,1\n3,0,1\n")
+    write_file("bill", "assembly,component,quantity\n1,2,1\n1,3,1\n")
+    write_file("orders", "part,quantity\n1,1\n")
+    expect run_command("parts bill orders") == refusal(
+      1,
+      "part 2 is needed, but is missing from the list of parts, or out of order there",
+    )
+
+    write_file("parts", "part,stock,lot\n1,0,1\n9,0,1\n")
+    write_file("bill", "assembly,component,quantity\n1,9,1\n5,9,1\n")
+    write_file("orders", "part,quantity\n")
+    expect run_command("parts bill orders")
+      == refusal(1, "bill:3: assembly 5 is out of order, or missing from the list of parts")
+  })
+}
+
 test "a mistake gives no plan, and its message names the plan's headers" with scenarios {
   most = Int.max_value()
   numbers = "as whole numbers from 0 to {most}"
@@ -104,6 +132,20 @@ test "--by-date doesn't change how a mistake is reported" with scenarios {
     write_dated_files("1,0,1,3 2,0,1,1 3,0,1,1", bill_rows, order_rows)
     expect run_command("parts bill orders --plan") == refusal(1, message)
     expect run_command("parts bill orders --plan --by-date") == refusal(1, message)
+  })
+}
+
+test "two assemblies that are begun on one date may need too many between them" with scenarios {
+  half = 1 << 62
+  with_dated_example(() => {
+    write_dated_files(
+      "1,0,1,1 2,0,1,0 3,0,1,0",
+      "1,3,{half} 2,3,{half}",
+      "1,1,2027-03-16 2,1,2027-03-15",
+    )
+
+    expect run_command("parts bill orders --plan")
+      == refusal(1, "more than {Int.max_value()} of part 3 would be needed")
   })
 }
 
@@ -156,6 +198,29 @@ test "every component that's ahead of its assembly is reported" with scenarios {
   with_example(() => {
     write_file("bill", "assembly,component,quantity\n1,10,2\n2,1,1\n2,10,3\n10,10,1\n20,11,0\n")
     expect run_command("parts bill orders") == CommandResult { exit_code: 1, stderr: messages }
+  })
+}
+
+test "the search for components that are ahead passes a blank line, and ends at an unreadable one"
+    with scenarios {
+  rows = "assembly,component,quantity\n1,10,2\n2,1,1\n\n2,10,3\n10,10,1\n"
+  ahead = """
+    sweep: bill:3: component 1 is listed ahead of its assembly 2
+    sweep: bill:6: part 10 is listed as a component of itself
+
+    """
+  unreadable = "sweep: bill:7: expected assembly,component,quantity"
+    + " as whole numbers from 0 to {Int.max_value()}\n"
+  with_example(() => {
+    write_file("parts", "part,stock,lot\n1,0,1\n2,0,1\n10,0,1\n")
+    write_file("bill", rows)
+    write_file("orders", "part,quantity\n1,1\n")
+    expect run_command("parts bill orders") == CommandResult { exit_code: 1, stderr: ahead }
+
+    write_dated_files("1,0,1,0 2,0,1,0 10,0,1,0", "", "1,1,2027-03-15")
+    write_file("bill", "{rows}10,x,1\n")
+    expect run_command("parts bill orders --plan")
+      == CommandResult { exit_code: 1, stderr: ahead + unreadable }
   })
 }
 
