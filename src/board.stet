@@ -14,9 +14,7 @@ import ./mistakes { Input }
 import ./page { Page }
 import ./radix_heap { RadixHeap }
 import ./runs { Run }
-import ./source { Source }
-
-pub data Sources { parts: Source, bill: Source, orders: Source }
+import ./source { Source, Sources }
 
 pub type Job = read(Source, Page) | push(Loan, Parcel) | spill(List<RadixHeap>) | close(Run) | stop
 

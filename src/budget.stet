@@ -1,9 +1,7 @@
-// How the sweep divides the memory and the cores that it's given.
+// How the list's sweep divides the memory and the cores that it's given.
 import ./buckets { BlockSize }
 import ./mistakes { Input }
-import ./spool { PieceSize }
-
-pub const min_memory_bytes = 1 << 20
+import ./spilling { RunCount, max_open_runs, min_memory_bytes }
 
 // A longer run would leave memory idle, and a shorter one would mean more runs.
 const usual_spill_bytes = 24 << 20
@@ -12,9 +10,6 @@ const usual_spill_bytes = 24 << 20
 pub const max_workers = 4
 const max_heaps = 2
 
-const max_open_runs = 224
-
-pub type RunCount = Int where it >= 2
 pub type WorkerCount = Int where 1 <= it <= max_workers
 
 pub data Budget {
@@ -59,22 +54,4 @@ pub fn Budget.of(memory_bytes: Int, cores: Int) -> Budget {
 
 pub fn Budget.page_bytes(self, input: Input) -> Size {
   if input is :bill { @bill_page_bytes } else { @other_page_bytes }
-}
-
-// A plan's queue spills when it has `max_posts` in memory, or their schedules would take more than
-// `schedule_bytes`. The rest is in the fixed allowance.
-pub data PlanBudget {
-  max_posts: Int,
-  schedule_bytes: Int,
-  max_runs: RunCount = max_open_runs,
-  piece_bytes: PieceSize = 16 << 10,  // of each run
-  pile_bytes: PieceSize = 64 << 10,   // the piece of each pile that --by-date deals
-  page_bytes: Size = 64 << 10,
-}
-
-// A post is four numbers.
-const post_bytes = 32
-
-pub fn PlanBudget.of(memory_bytes: Int) -> PlanBudget {
-  PlanBudget { max_posts: memory_bytes / 2 / post_bytes, schedule_bytes: memory_bytes / 2 }
 }

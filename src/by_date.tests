@@ -1,11 +1,11 @@
 import random
 import system { FakeDisk }
 import ./days { Day }
-import ./ledger { buffer_bytes }
-import ./listing
-import ./netting { Step }
 import ./disk_checks { expect_error_or_answer, expect_front_to_back }
+import ./netting { Step }
+import ./output { buffer_bytes }
 import ./plain_plan { plain_by_date }
+import ./plan_lines
 import ./random_inputs { pick }
 
 with Fs, Disk, FileInfo, FileControl = FakeDisk.new()
@@ -32,7 +32,7 @@ fn plan_of(dates: [Day?]) -> Text {
   for part, order_by in dates {
     needed = Int.max_value() >> (part % 63)
     step = Step { due: day_count - 1, needed, stock: 0, ordered: needed, order_by }
-    listing.add_steps(edit writer, part, [step], false, :every_need)
+    plan_lines.add_steps(edit writer, part, [step], false, :every_need)
   }
 
   text_of([writer.finish()])

@@ -1,7 +1,8 @@
 // Parses lines of whole numbers into columns.
 import ./buffers { fit }
-import ./digits { Number, lanes }
+import ./digits { lanes }
 import ./even_lines { Layout }
+import ./fields { Number, parse_numbers }
 import ./mistakes { Problem, max_line_bytes }
 import ./short_lines
 import ./source { Lines, margin, without_return }
@@ -155,15 +156,4 @@ inline fn Table.make_room<width>(edit self, rows: Int) {
 inline fn Table.add<width>(edit self, numbers: [Number; width]) {
   for column in 0..width { @columns[column][@size] = numbers[column] }
   @size += 1
-}
-
-pub fn parse_numbers<width>(line: [u8]) -> [Number; width]? {
-  var numbers: [Number; width] = [0; width], count = 0
-  for field in line.split(',') {
-    if count == width { return none }
-    numbers[count] = try field.parse_digits(10)
-    count += 1
-  }
-
-  if count == width { numbers } else { none }
 }

@@ -1,10 +1,10 @@
 import system { FakeDisk }
 import tasks
-import ./board { Board, Shared, Sources }
+import ./board { Board, Shared }
 import ./budget { Budget }
-import ./digits { Number }
+import ./fields { Number }
 import ./mistakes { max_line_bytes }
-import ./source
+import ./source { Sources }
 
 with Fs, Disk, FileInfo, FileControl = FakeDisk.new()
 

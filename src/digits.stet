@@ -1,10 +1,7 @@
 // Converts eight numbers at once, with vectors.
 import ./syntax { has_digits, word_digits }
 
-pub type Number = Int where it >= 0
-
 pub const lanes = 8
-pub const eight_digits = 100_000_000
 
 // Each word has the values of eight digits, with the first in its lowest byte. Neighbors are joined
 // into pairs, fours and then eights. What a pair's multiplication carries out isn't wanted.

@@ -2,7 +2,8 @@
 // at most eight digits. No line has to be searched then. One vector holds two lines, which are
 // checked against their layout, and shuffled so that each number has a word of its own.
 import masks
-import ./digits { Number, lanes }
+import ./digits { lanes }
+import ./fields { Number }
 import ./syntax {
   are_digits, digit_at, digits_end_at, field_start, has_digits, has_field, has_same_rows,
   is_line_break, is_row, value_by_eights, word_digits,

@@ -9,10 +9,10 @@ import io
 import ./checksum { Checksum }
 import ./demand { Part }
 import ./lots { Quantity }
+import ./output { Contents, buffer_bytes }
 import ./packing { Width, reach }
 import ./seals { Damaged, Sealer, seal_bytes }
 
-pub const buffer_bytes = 256 * 1024
 const batch_rows = 4096
 const header_bytes = 16 + seal_bytes
 
@@ -24,11 +24,6 @@ pub data Requirement {
   stock: Quantity,
   ordered: Quantity,
   is_assembly: Bool,
-}
-
-pub table Contents | header: Str                    | plan_header: Str {
-  purchases        | "part,needed,stock,buy\n"      | "part,due,needed,stock,buy,order_by\n"
-  every_need       | "part,needed,stock,buy,make\n" | "part,due,needed,stock,buy,make,order_by\n"
 }
 
 pub type Ledger {

@@ -12,7 +12,7 @@ import ./demand {
   Demand, Entry, Part, entry_quantity, entry_slot, max_entry_quantity, total_for, window_bits,
   window_size, window_start,
 }
-import ./digits { Number }
+import ./fields { Number }
 import ./lots { Quantity }
 import ./radix_heap { RadixHeap, in_entries }
 

@@ -4,17 +4,20 @@ import cores
 import io
 import settings
 import system
-import ./board { Sources }
-import ./budget { Budget, PlanBudget, max_workers, min_memory_bytes }
+import ./budget { Budget, max_workers }
 import ./by_date
-import ./ledger { Batches, Contents, Ledger, buffer_bytes }
+import ./components { ComponentsAhead }
+import ./ledger { Batches }
 import ./listing
 import ./mistakes { BadLine, BadTotal, Input, Mode }
+import ./output { Contents, buffer_bytes }
 import ./plan
+import ./plan_budget { PlanBudget }
 import ./seals { Damaged }
-import ./source
+import ./source { Sources }
+import ./spilling { min_memory_bytes }
 import ./spool { Spool }
-import ./sweep { ComponentsAhead }
+import ./sweep
 
 // The usual exit code of a command whose reader has gone away.
 const broken_pipe = 141

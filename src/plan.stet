@@ -1,21 +1,22 @@
 // The sweep with dates. Like the list's, it's one pass over the parts and the bill, and it finds
 // mistakes in the same order. It takes one core.
 import tasks
-import ./board { Sources }
-import ./budget { PlanBudget }
+import ./budget
 import ./calendar { Calendar }
 import ./checksum { Checksum }
+import ./components { ComponentsAhead, component_demand }
 import ./demand { Part }
-import ./ledger { Contents, buffer_bytes }
-import ./listing
 import ./lots { LotSize }
 import ./mistakes { BadLine, BadTotal, Problem }
 import ./netting { Item, Step }
+import ./output { Contents, buffer_bytes }
+import ./plan_budget { PlanBudget }
+import ./plan_lines
 import ./plan_queue { PlanQueue }
 import ./rows { BillRow, OrderRow, PartRow, Rows, parse_bill, parse_order, parse_part }
 import ./schedule { Dated }
+import ./source { Sources }
 import ./spool { Spool, SpoolWriter }
-import ./sweep { ComponentsAhead, component_demand }
 
 type Planner {
   queue: PlanQueue,
@@ -86,8 +87,8 @@ fn Planner.visit(edit self, item: Item, edit bill: Rows<BillRow>) {
   claim if succeeds { @last_visited == item.part }
 
   // Its lines and its components' demand both come from the steps that were worked out for it.
-  claim if succeeds { listing.add_steps returned _ }
-  claim before listing.add_steps(_, part, listed, _, _) {
+  claim if succeeds { plan_lines.add_steps returned _ }
+  claim before plan_lines.add_steps(_, part, listed, _, _) {
     part == item.part and last netting.steps_for(item, _) returned listed
   }
 
@@ -96,7 +97,7 @@ fn Planner.visit(edit self, item: Item, edit bill: Rows<BillRow>) {
   }
 
   // It only counts as made if its components have been posted.
-  claim before listing.add_steps(_, _, _, is_made, _) {
+  claim before plan_lines.add_steps(_, _, _, is_made, _) {
     is_made == (Planner.post_components returned _)
   }
 
@@ -111,7 +112,7 @@ fn Planner.visit(edit self, item: Item, edit bill: Rows<BillRow>) {
 
   is_assembly = bill.peek() is some(row) and row.assembly <= item.part
   if is_assembly { @post_components(item.part, steps, edit bill) }
-  listing.add_steps(edit @text, item.part, steps, is_assembly, @contents)
+  plan_lines.add_steps(edit @text, item.part, steps, is_assembly, @contents)
 }
 
 // Passes the assembly's rows of the bill. Its components are needed on the dates that it's begun.

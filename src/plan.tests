@@ -3,13 +3,14 @@ import sim
 import system { FakeDisk }
 import tasks
 import ./budget { Budget }
-import ./mistakes { Input }
-import ./seals { Damaged }
-import ./source
 import ./disk_checks { expect_error_or_answer, expect_front_to_back }
+import ./mistakes { Input }
 import ./plain_lines { lines_of, rows_above_zero }
 import ./plain_plan { PlanOutcome, plain_plan_outcome }
 import ./random_inputs { files_with_zero_rows, random_files, with_dates }
+import ./seals { Damaged }
+import ./source
+import ./sweep
 import ./test_inputs { Files, open_files }
 
 with Fs, Disk, FileInfo, FileControl = FakeDisk.new()

@@ -4,9 +4,9 @@
 //
 // Posts wait in a heap until the memory is full, and are then written as a run, in order of part.
 // There each has its own copy of its schedule, so that the run can be read from front to back.
-import ./budget { PlanBudget }
 import ./demand { Part, Positive }
-import ./run_set { largest_tier }
+import ./plan_budget { PlanBudget }
+import ./spilling { largest_tier }
 import ./spool { Spool, SpoolWriter }
 
 // In a run, this comes before the schedule.

@@ -13,7 +13,7 @@ import ./page { Page }
 import ./radix_heap { Bucket, fetch, pair_at }
 import ./run_set { RunSet }
 import ./runs { Run }
-import ./totals { Totals, addition_of, has_only_added, sum_for }
+import ./totals { Totals, has_only_added, sum_for }
 import ./workers { Worker }
 
 // For the claims, it remembers what has been posted, and the last part number that it has delivered

@@ -2,9 +2,9 @@ import io
 import system { FakeDisk }
 import tasks
 import ./board { Board }
-import ./budget { RunCount }
 import ./demand { window_size }
 import ./plain_queue { Distance, PlainQueue }
+import ./spilling { RunCount }
 
 with Fs, Disk, FileInfo, FileControl = FakeDisk.new()
 

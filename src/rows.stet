@@ -1,8 +1,8 @@
 // Reads the plan's input a row at a time. Reading is a small part of a plan's work, so it does
 // without the list's workers and fast parsers.
-import ./columns { parse_numbers }
 import ./days { Day }
 import ./demand { Part }
+import ./fields { parse_numbers }
 import ./lots { Quantity }
 import ./mistakes { BadLine, Problem, max_line_bytes }
 import ./source { Lines, Source, margin, without_return }

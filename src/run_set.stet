@@ -3,12 +3,12 @@ import ./budget { Budget }
 import ./demand { Demand, window_end, window_start }
 import ./radix_heap { RadixHeap }
 import ./runs { Run, RunWriter, max_far_blocks }
+import ./spilling { largest_tier }
 import ./totals { Totals, has_only_added }
 
 // A merge gathers each window's demand from all its runs, unless it takes more blocks than this.
 const merge_blocks = 64
 
-// A run's tier is the number of merges that went into it, one after another.
 type TieredRun { run: Run, tier: Int }
 
 pub type RunSet {
@@ -35,12 +35,6 @@ pub fn RunSet.add(edit self, take run: Run) {
   }
 
   @runs.push(TieredRun { run: @merge(merged), tier: tier + 1 })
-}
-
-// Returns the tier with the most runs, and whether it has several. If not, all the runs are merged.
-pub fn largest_tier(tiers: [Int]) -> (Int, Bool) {
-  tier = tiers.max_by(one => tiers.count(other => other == one)) else panic("there are no runs")
-  (tier, tiers.count(other => other == tier) > 1)
 }
 
 // Whether every run has been read past `limit`, going by the floor of its next segment.

@@ -2,9 +2,9 @@
 // comparison finds where all its numbers end, and each is converted eight digits at a time. Any
 // other line is left to the plain parser.
 import ./bits { clearing_lowest_bit }
-import ./digits { Number }
+import ./fields { Number }
 import ./syntax {
-  are_digits, digit_at, digits_end_at, eight_before, field_start, has_digits, has_field, is_line,
+  are_digits, digit_at, digits_end_at, eight_before, field_start, has_digits, is_line,
   value_by_eights, word_digits,
 }
 

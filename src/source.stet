@@ -26,6 +26,8 @@ pub type Source {
   carried: List<u8> = [],  // what has been read and isn't in a page yet
 }
 
+pub data Sources { parts: Source, bill: Source, orders: Source }
+
 // Reads nothing yet, since a pipe's writer may be waiting for another input to be opened or read.
 pub fn open(input: Input, path: Path, mode: Mode = :list) -> Source {
   file = io.open(path)

@@ -1,23 +1,23 @@
 // The sweep: one pass over the parts and the bill, which are both in order of part number.
 import cores
 import tasks
-import ./board { Board, Shared, Sources }
+import ./board { Board, Shared }
 import ./budget { Budget }
 import ./checksum { Checksum }
+import ./components { ComponentsAhead, component_demand }
 import ./cursor { Cursor }
 import ./demand { Demand, Part }
-import ./ledger { Batches, Contents, Ledger, Requirement }
+import ./ledger { Batches, Ledger, Requirement }
 import ./links { earlier_groups_are_kept }
 import ./lots { LotSize, Quantity, order_quantity }
 import ./mistakes { BadLine, BadTotal, Problem }
+import ./output { Contents }
 import ./queue { Queue }
+import ./source { Sources }
 import ./totals { Totals, has_only_added, sum_for }
 import ./usual_parts
 import ./visits { has_visited, is_too_large, lists_collected }
 import ./workers { Worker }
-
-// The failure of a sweep that has reported components that are ahead of their assemblies.
-pub data ComponentsAhead {}
 
 type Sweep {
   worker: Worker,
@@ -336,25 +336,6 @@ inline fn Sweep.post(edit self, demand: Demand) {
   if demand.part > @totals.end { return @queue.post(demand) }
   @totals.add(demand)
   @unqueued.add(demand.part, demand.quantity)
-}
-
-// Returns the demand that one row of the bill creates, when `ordered` of its assembly are made.
-pub inline fn component_demand(
-  assembly: Part,
-  component: Part,
-  per_assembly: Quantity,
-  ordered: Quantity,
-) -> Demand? {
-  // A component that isn't after its assembly is reported, even if none of it is needed.
-  claim (fails Problem(_)) == (component <= assembly)
-  claim if fails BadTotal(_) { ordered * per_assembly > Int.max_value() }
-  claim if fails BadTotal.too_large(named) { named == component }
-  claim if succeeds { (result?.quantity else 0) == ordered * per_assembly }
-  claim if succeeds and result is some(demand) { demand.part == component }
-
-  if component <= assembly { fail Problem.component_ahead(component, assembly) }
-  quantity = ordered.checked_mul(per_assembly) else fail BadTotal.too_large(component)
-  if quantity > 0 { Demand { part: component, quantity } } else { none }
 }
 
 // Reads on through the bill, and reports each component that's ahead of its assembly. A sweep that

@@ -3,14 +3,14 @@ import random
 import sim
 import system { FakeDisk }
 import ./budget { WorkerCount }
+import ./disk_checks { expect_error_or_answer, expect_front_to_back }
 import ./intake { Parcel }
 import ./mistakes { Input }
-import ./seals { Damaged }
-import ./source
-import ./disk_checks { expect_error_or_answer, expect_front_to_back }
 import ./plain_lines { rows_above_zero }
 import ./plain_sweep { Outcome, plain_outcome }
 import ./random_inputs { files_with_zero_rows, random_files }
+import ./seals { Damaged }
+import ./source
 import ./test_inputs { Files, files_of, open_files }
 
 with Fs, Disk, FileInfo, FileControl = FakeDisk.new()

@@ -1,5 +1,5 @@
 // What a line of numbers means, for the claims of the fast parsers.
-import ./digits { Number }
+import ./fields { Number }
 
 // Where the digits that start at `at` end.
 pub spec fn digits_end(text: [u8], at: Int) -> Int {

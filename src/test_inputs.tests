@@ -1,8 +1,7 @@
 // Puts a test's input files on its fake disk.
 import system { FakeDisk }
-import ./board { Sources }
 import ./mistakes { Input, Mode }
-import ./source { Source }
+import ./source { Source, Sources }
 
 with Fs, Disk, FileInfo, FileControl = FakeDisk.new()
 

@@ -4,10 +4,11 @@ part proofs/uneven_lines
 
 import masks
 import ./bits { below, clearing_lowest_bit, counting_ones, has_listed, is_left }
-import ./digits { Number, eight_digits, lanes }
+import ./digits { lanes }
+import ./fields { Number, eight_digits }
 import ./syntax {
-  are_digits, digit_at, digits_end_at, eight_before, field_start, has_digits, has_field,
-  is_line_break, line_start, value_by_eights, word_digits,
+  are_digits, eight_before, field_start, has_digits, has_field, is_line_break, line_start,
+  value_by_eights, word_digits,
 }
 
 pub const max_bytes = 1024

@@ -1,7 +1,7 @@
 // The purchase list that the command prints.
 import server/scenarios { CommandResult, run_command, write_file }
-import ../ledger
 import ../main { bill, orders, parts, refusal, with_example }
+import ../output
 
 const purchases = "part,needed,stock,buy\n20,1440,100,1500\n21,180,30,200\n"
 
@@ -93,7 +93,7 @@ test "a long list is printed whole, or else not at all" with scenarios {
     expected.add("{part},{part},1,{part - 1}\n")
   }
 
-  expect expected.size > 2 * ledger.buffer_bytes
+  expect expected.size > 2 * output.buffer_bytes
   with_example(() => {
     write_file("bill", "assembly,component,quantity\n")
     write_file("orders", many_orders)
