@@ -4,20 +4,20 @@ import cores
 import io
 import settings
 import system
-import ./budget { Budget, max_workers }
-import ./by_date
-import ./components { ComponentsAhead }
-import ./ledger { Batches }
-import ./listing
-import ./mistakes { BadLine, BadTotal, Input, Mode }
-import ./output { Contents, buffer_bytes }
-import ./plan
-import ./plan_budget { PlanBudget }
-import ./seals { Damaged }
-import ./source { Sources }
-import ./spilling { min_memory_bytes }
-import ./spool { Spool }
-import ./sweep
+import ./common/components { ComponentsAhead }
+import ./common/mistakes { BadLine, BadTotal, Input, Mode }
+import ./common/output { Contents, buffer_bytes }
+import ./common/seals { Damaged }
+import ./common/source { Sources }
+import ./common/spilling { min_memory_bytes }
+import ./list/budget { Budget, max_workers }
+import ./list/ledger { Batches }
+import ./list/listing
+import ./list/sweep
+import ./plan/by_date
+import ./plan/plan
+import ./plan/plan_budget { PlanBudget }
+import ./plan/spool { Spool }
 
 // The usual exit code of a command whose reader has gone away.
 const broken_pipe = 141

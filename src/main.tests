@@ -1,7 +1,7 @@
 // Runs the real main on a simulated machine. This file tests the options, the exit codes and the
 // temporary folder, and the files in command/ test what's printed.
 import server/scenarios { CommandResult, run_command, start_command, write_file }
-import ./test_inputs { as_lines }
+import ./testing/test_inputs { as_lines }
 
 // Bicycles (1) and tricycles (2) are made of wheels (10), bells (11) and bolts (21). A wheel takes
 // spokes (20) and more bolts.

@@ -1,7 +1,7 @@
 // The purchase list that the command prints.
 import server/scenarios { CommandResult, run_command, write_file }
+import ../common/output
 import ../main { bill, orders, parts, refusal, with_example }
-import ../output
 
 const purchases = "part,needed,stock,buy\n20,1440,100,1500\n21,180,30,200\n"
 
