@@ -1,11 +1,12 @@
 // The radix heap's buckets, by index. A near bucket's words are entries, and a far one's are parts
 // and quantities in turn. The claims are about what a bucket has for a key, which is a slot in a
 // near one and a part in a far one.
-import ../common/demand {
-  Demand, Entry, entry_quantity, entry_slot, for_each_entry, total_at, window_bits, window_size,
-}
+import ../common/demand { Demand }
 import ../common/index_set { IndexSet }
 import ./shelves { Shelves }
+import ./windows {
+  Entry, entry_quantity, entry_slot, for_each_entry, total_at, window_bits, window_size,
+}
 
 pub const near_buckets = 2048
 pub const far_buckets = 1280

@@ -1,8 +1,8 @@
 // Adds up the entries for parts that recur often in a window, such as fasteners, so that a run is
 // shorter. Recent entries are held in a small table, and one leaves when another wants its place.
-import ../common/demand { Entry, entry_quantity, entry_slot, total_at, window_size }
 import ./buckets { Block }
 import ./radix_heap { fetch }
+import ./windows { Entry, entry_quantity, entry_slot, total_at, window_size }
 
 const min_entries = 256
 const max_places = 8192

@@ -1,7 +1,8 @@
 import random
-import ../common/demand { Demand, entries_of }
+import ../common/demand { Demand }
 import ./plain_queue { PlainQueue }
 import ./radix_heap { Bucket }
+import ./windows { entries_of }
 
 fn totals_of(blocks: [Block]) -> Map<Int, i128> {
   var plain = PlainQueue {}

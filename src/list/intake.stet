@@ -4,12 +4,13 @@
 // demand that's needed last is split off to be written as a run, while pushing goes on.
 import io
 import ../common/checksum { Checksum }
-import ../common/demand { Demand, Entry, Part, total_for }
+import ../common/demand { Demand, Part, total_for }
 import ./buckets { Block }
 import ./budget { Budget }
 import ./page { Page }
 import ./radix_heap { Bucket, RadixHeap, block_batch, held_by, new_blocks }
 import ./runs { Run }
+import ./windows { Entry }
 
 pub type Parcel { floor: Part, pub readonly load: Load }
   claim every part: Part { part >= @floor or @load.total(part) == 0 }

@@ -1,6 +1,6 @@
 import random
 import system { FakeDisk }
-import ../common/demand { window_size }
+import ./windows { window_size }
 
 with Fs, Disk, FileInfo, FileControl = FakeDisk.new()
 

@@ -4,10 +4,7 @@
 // are ordered. The rows themselves are packed as links of 32-bit numbers, which go on to the heap.
 import masks
 import ../common/checksum { Checksum, term }
-import ../common/demand {
-  Demand, Entry, Part, entry_quantity, entry_slot, max_entry_quantity, total_for, window_bits,
-  window_size, window_start,
-}
+import ../common/demand { Demand, Part, total_for }
 import ../common/fields { Number }
 import ../common/lots { Quantity }
 import ./bits { list_bits }
@@ -15,6 +12,9 @@ import ./buckets { Block }
 import ./buffers { fit }
 import ./columns { Table }
 import ./radix_heap { RadixHeap, in_entries }
+import ./windows {
+  Entry, entry_quantity, entry_slot, max_entry_quantity, window_bits, window_size, window_start,
+}
 
 const lanes = 8
 

@@ -3,7 +3,7 @@
 // New demand is sent in parcels to a heap in memory, which other workers fill and spill (see
 // intake.stet). The sorted runs come back here, where the sweep reads them.
 import ../common/checksum { Checksum }
-import ../common/demand { Demand, Part, total_at, total_for }
+import ../common/demand { Demand, Part, total_for }
 import ./board { Shared }
 import ./buckets { Block, in_blocks, in_pairs }
 import ./budget { Budget }
@@ -14,6 +14,7 @@ import ./radix_heap { Bucket, fetch, pair_at }
 import ./run_set { RunSet }
 import ./runs { Run }
 import ./totals { Totals, has_only_added, sum_for }
+import ./windows { total_at }
 import ./workers { Worker }
 
 // For the claims, it remembers what has been posted, and the last part number that it has delivered

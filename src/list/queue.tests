@@ -1,10 +1,10 @@
 import io
 import system { FakeDisk }
 import tasks
-import ../common/demand { window_size }
 import ../common/spilling { RunCount }
 import ./board { Board }
 import ./plain_queue { Distance, PlainQueue }
+import ./windows { window_size }
 
 with Fs, Disk, FileInfo, FileControl = FakeDisk.new()
 

@@ -6,12 +6,11 @@
 // which its region's number differs from the current one's. When it's needed, the first far bucket
 // is spread over those for lower digits. So demand moves at most once for each digit, and always to
 // the end of a list, where a binary heap of this size would miss the cache on every pop.
-import ../common/demand {
-  Demand, Entry, Part, total_for, unpack, window_bits, window_end, window_size, window_start,
-}
+import ../common/demand { Demand, Part, total_for }
 import ./buckets {
   Block, BlockSize, Buckets, far_buckets, has_pairs, in_block, in_blocks, in_rows, near_buckets,
 }
+import ./windows { Entry, unpack, window_bits, window_end, window_size, window_start }
 
 // These fit the numbers of buckets: one for each window of a region, and for each value of the five
 // digits of a region's number.

@@ -1,6 +1,7 @@
 import random
-import ../common/demand { Positive, window_end, window_size, window_start }
+import ../common/demand { Positive }
 import ./plain_queue { Distance, PlainQueue }
+import ./windows { window_end, window_size, window_start }
 
 type Step = push(Distance, Positive) | pop_through(Distance, Bool) | move_last(u8)
 

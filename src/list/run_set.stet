@@ -1,10 +1,11 @@
 // The runs that still have demand, which are read back side by side as the sweep advances.
-import ../common/demand { Demand, window_end, window_start }
+import ../common/demand { Demand }
 import ../common/spilling { largest_tier }
 import ./budget { Budget }
 import ./radix_heap { RadixHeap }
 import ./runs { Run, RunWriter, max_far_blocks }
 import ./totals { Totals, has_only_added }
+import ./windows { window_end, window_start }
 
 // A merge gathers each window's demand from all its runs, unless it takes more blocks than this.
 const merge_blocks = 64

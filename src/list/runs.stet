@@ -8,12 +8,13 @@
 // use. Those are sealed as one piece.
 import file_changes
 import io
-import ../common/demand { Demand, Entry, Part, unpack, window_start }
+import ../common/demand { Demand, Part }
 import ../common/packing { Width, reach }
 import ../common/seals { Sealer, seal_bytes }
 import ./buckets { Block, BlockSize }
 import ./folding
 import ./radix_heap { Bucket, RadixHeap, block_batch, fetch, for_each_demand }
+import ./windows { Entry, unpack, window_start }
 
 // The system takes whole multiples of this a little faster than other writes.
 const write_bytes = 128 * 1024

@@ -1,10 +1,11 @@
 import clock { FakeRandom }
 import io
 import system { FakeDisk }
-import ../common/demand { Positive, window_size }
+import ../common/demand { Positive }
 import ../common/seals { Damaged }
 import ../testing/damage { Damage, damage }
 import ./plain_queue { Distance, PlainQueue }
+import ./windows { window_size }
 
 // Generated random numbers often repeat, and would give two files the same key.
 with Fs, Disk, FileInfo, FileControl = FakeDisk.new(), Random = FakeRandom.new()

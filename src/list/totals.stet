@@ -7,13 +7,14 @@
 // The totals remember the last part that was collected. Callers have to prove that they only
 // collect beyond that, so no part is processed twice. For the claims, they also remember all the
 // demand that has been added, and every part that has been collected.
-import ../common/demand {
-  Demand, Entry, Part, entry_quantity, entry_slot, is_scaled, quantity_of, slot_of, unpack,
-  window_end, window_size, window_start,
-}
+import ../common/demand { Demand, Part }
 import ../common/lots { Quantity }
 import ../common/mistakes { BadTotal }
 import ./directory { Directory, is_rising }
+import ./windows {
+  Entry, entry_quantity, entry_slot, is_scaled, quantity_of, slot_of, unpack, window_end,
+  window_size, window_start,
+}
 
 // With fewer parts than this, a window isn't worth a span of its own.
 const dense_parts = 512

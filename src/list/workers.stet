@@ -3,7 +3,6 @@
 // to wait.
 import io
 import tasks
-import ../common/demand { Entry }
 import ../common/mistakes { BadLine, Input }
 import ../common/source { Lines, Source }
 import ./board { Job, Shared }
@@ -13,6 +12,7 @@ import ./intake { Loan, Parcel }
 import ./page { Page, ReadFailure }
 import ./radix_heap { RadixHeap }
 import ./runs
+import ./windows { Entry }
 
 pub type Worker {
   index: Int,
