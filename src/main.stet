@@ -4,7 +4,7 @@ import cores
 import io
 import settings
 import system
-import ./common/components { ComponentsAhead }
+import ./common/components { ReportedAhead }
 import ./common/mistakes { BadLine, BadTotal, Input, Mode }
 import ./common/output { Contents, buffer_bytes }
 import ./common/seals { Damaged }
@@ -133,10 +133,10 @@ fn run(options: Options) -> u8 {
 
   contents = options.contents()
   if options.plan {
-    spools = make_plan(options) catch ComponentsAhead(_) { return 1 }
+    spools = make_plan(options)
     publish_plan(spools, contents) catch io.Error { reason: :closed, .. } { return broken_pipe }
   } else {
-    batches = make_list(options) catch ComponentsAhead(_) { return 1 }
+    batches = make_list(options)
     publish(batches, contents) catch io.Error { reason: :closed, .. } { return broken_pipe }
   }
 
@@ -183,6 +183,7 @@ fn main() -> u8 {
     match failure {
       BadLine(bad) => report_line(options, bad)
       BadTotal(bad) => report(1, bad.message())
+      ReportedAhead(_) => 1
       Damaged(_) => report(failed_check, "a temporary file was damaged, so the list can't be used")
       io.Error(e) => report(2, e.unquoted())
     }

@@ -63,15 +63,13 @@ pub fn Source.read(edit self, page_bytes: Size, edit lines: Lines) {
   }
 }
 
-// Throws away whatever a stream sends, so that its writer can go on to another input. It only
-// returns once its task is canceled. Nothing more is wanted of this input, so it can't fail.
-pub fn Source.drain(edit self) {
+// Throws away whatever a stream sends, until it ends or the task is canceled. Nothing more is
+// wanted of this input, so it can't fail.
+pub fn Source.discard(edit self) {
   while @is_stream() and not @is_finished and tasks.yield_now() {
     @is_finished = (@reader.fill(1) catch io.Error(_) { 0 }) == 0
     @reader.skip(@reader.buffered().size)
   }
-
-  _ = tasks.sleep(forever)
 }
 
 // The header catches files that were named in the wrong order.

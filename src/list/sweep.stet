@@ -2,10 +2,10 @@
 import cores
 import tasks
 import ../common/checksum { Checksum }
-import ../common/components { ComponentsAhead, component_demand }
+import ../common/components { FoundAhead, component_demand, is_ahead, report_all_ahead }
 import ../common/demand { Demand, Part }
 import ../common/lots { LotSize, Quantity, order_quantity }
-import ../common/mistakes { BadLine, BadTotal, Problem }
+import ../common/mistakes { BadLine, BadTotal }
 import ../common/output { Contents }
 import ../common/source { Sources }
 import ./board { Board, Shared }
@@ -32,7 +32,7 @@ type Sweep {
 spec fn Sweep.posted(self, part: Int) -> Int { sum_for(@totals.added, part) + @queue.posted(part) }
 
 // Returns the requirements that the list is to have, in order. Every component that's ahead of its
-// assembly is passed to `report`, so that mending a giant bill doesn't take a run for each.
+// assembly is passed to `report`.
 pub fn run(
   take sources: Sources,
   contents: Contents,
@@ -45,8 +45,12 @@ pub fn run(
     cores.each(budget.workers, index => {
       var worker = Worker.new(index, budget, temp, changed)
       if index > 0 { return worker.help() }
-      var sweep = Sweep { worker, queue: Queue.new(temp, budget) }
-      Shared.stop(sweep.make_list(Ledger.new(contents, temp), report))
+      var sweep = Sweep { worker, queue: Queue.new(temp, budget) }, bill = Cursor.new(:bill)
+      list = sweep.make_list(edit bill, Ledger.new(contents, temp)) catch FoundAhead(_) {
+        sweep.report_ahead(edit bill, report)
+      }
+
+      Shared.stop(list)
       sweep.worker.help()
     })
 
@@ -54,8 +58,9 @@ pub fn run(
   }
 }
 
-fn Sweep.make_list(edit self, take ledger: Ledger, report: concurrent fn(BadLine)) -> Batches {
+fn Sweep.make_list(edit self, edit bill: Cursor, take ledger: Ledger) -> Batches {
   proved require @totals.end == -1 and lists_collected(ledger, @totals)
+  proved require bill.waits_beyond(@totals.end)
 
   // The list is made from one requirement for each part that has any demand, in rising order.
   claim if succeeds {
@@ -75,19 +80,9 @@ fn Sweep.make_list(edit self, take ledger: Ledger, report: concurrent fn(BadLine
   }
 
   @post_orders()
-  var bill = Cursor.new(:bill)
   @visit_parts(edit bill, edit ledger) catch failure {
     @totals.check_passed()
-    if failure is not BadLine { problem: :component_ahead(_, _), .. } { fail failure }
-
-    // The bill's writer may have more parts to send first.
-    changed = @worker.changed
-    tasks.cancel_when(
-      () => @report_components_ahead(edit bill, report),
-      () => workers.drain(:parts, changed),
-    )
-
-    fail ComponentsAhead {}
+    fail failure
   }
 
   @totals.open_rest()
@@ -256,7 +251,7 @@ simd fn Sweep.post_group(edit self, edit bill: Cursor, part: Part, ordered: Quan
   // A group only gets past if no component is ahead of its assembly. Then each component's demand
   // is posted or left waiting, exactly once.
   claim if succeeds { (old bill).page.is_in_order(old bill.position) }
-  claim if fails BadLine(_) { not (old bill).page.is_in_order(old bill.position) }
+  claim if fails FoundAhead(_) { not (old bill).page.is_in_order(old bill.position) }
   claim if fails BadTotal.too_large(named) {
     bill.page.links.assemblies.get(bill.position) == part and bill.needs_too_many(ordered, named)
   }
@@ -297,11 +292,7 @@ simd fn Sweep.post_group(edit self, edit bill: Cursor, part: Part, ordered: Quan
     spec links = bill.page.links
     (component, per_assembly) = bill.page.link(row)
     prove component == before.component_at(row) and per_assembly == before.quantity_at(row)
-    found = component_demand(part, component, per_assembly, ordered) catch Problem(problem) {
-      fail bill.mistake(row, problem)
-    }
-
-    demand = found else continue
+    demand = component_demand(part, component, per_assembly, ordered) else continue
     has_demand = true
     if not bill.page.links.is_packed {
       @post(demand)
@@ -338,14 +329,23 @@ inline fn Sweep.post(edit self, demand: Demand) {
   @unqueued.add(demand.part, demand.quantity)
 }
 
-// Reads on through the bill, and reports each component that's ahead of its assembly. A sweep that
-// stops at one leaves its group unread.
-fn Sweep.report_components_ahead(edit self, edit bill: Cursor, report: concurrent fn(BadLine)) {
+fn Sweep.report_ahead(edit self, edit bill: Cursor, report: concurrent fn(BadLine)) -> never {
+  // The parts are on the board, whose signal says when no worker is reading them.
+  var changed = copy @worker.changed
+  report_all_ahead(
+    edit changed,
+    (edit signal) => workers.discard(:parts, signal),
+    () => @search_bill(edit bill, report),
+  )
+}
+
+// Reports each component that's ahead, from the group that stopped the sweep.
+fn Sweep.search_bill(edit self, edit bill: Cursor, report: concurrent fn(BadLine)) {
   while bill.has_more(edit @worker, page => Shared.recycle_page(page)) {
     (first, end) = bill.page.links.rows_of(bill.position)
     for row in first..end {
       (assembly, component) = (bill.assembly(), bill.page.link(row).0)
-      if component <= assembly {
+      if is_ahead(component, assembly) {
         report(bill.mistake(row, :component_ahead(component, assembly)))
       }
     }

@@ -2,6 +2,7 @@ import io
 import random
 import sim
 import system { FakeDisk }
+import ../common/components { ReportedAhead }
 import ../common/mistakes { Input }
 import ../common/seals { Damaged }
 import ../common/source
@@ -44,7 +45,7 @@ fn swept(take sources: Sources, budget: Budget) -> List<Requirement> {
   var batches = with Reports = ReportLog {} {
     run(sources, :every_need, "/tmp", budget, bad => Reports.add(bad)) catch failure {
       match failure {
-        ComponentsAhead(_) => fail Reported { lines: Reports.all() }
+        ReportedAhead(_) => fail Reported { lines: Reports.all() }
         BadLine(bad) if not Reports.all().is_empty() => fail Reported {
           lines: Reports.all() + [bad],
         }
@@ -422,7 +423,8 @@ test "there's no list if the queue gives back anything but what was posted" {
         queue: Queue.new("/tmp", budget),
       }
 
-      sweep.make_list(Ledger.new(:purchases, "/tmp"), _ => {}).size > 0
+      var bill = Cursor.new(:bill)
+      sweep.make_list(edit bill, Ledger.new(:purchases, "/tmp")).size > 0
     }
   }) catch tasks.StopReport(_) {
     false

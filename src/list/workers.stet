@@ -28,11 +28,11 @@ pub fn Worker.new(index: Int, budget: Budget, folder: Path, changed: tasks.Notif
   Worker { index, budget, folder, changed }
 }
 
-// Throws away the rest of an input, once no worker is reading it, until the task is canceled.
-pub fn drain(input: Input, changed: tasks.Notify) {
+// Throws away the rest of an input, once no worker is reading it.
+pub fn discard(input: Input, changed: tasks.Notify) {
   :ok(taken) = changed.wait_for_item(() => Shared.take_source(input)) else return
   var rest = taken
-  rest.drain()
+  rest.discard()
 }
 
 // Does jobs until the sweep is over.

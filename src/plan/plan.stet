@@ -1,11 +1,10 @@
 // The sweep with dates. Like the list's, it's one pass over the parts and the bill, and it finds
 // mistakes in the same order. It takes one core.
-import tasks
 import ../common/checksum { Checksum }
-import ../common/components { ComponentsAhead, component_demand }
+import ../common/components { FoundAhead, component_demand, is_ahead, report_all_ahead }
 import ../common/demand { Part }
 import ../common/lots { LotSize }
-import ../common/mistakes { BadLine, BadTotal, Problem }
+import ../common/mistakes { BadLine, BadTotal }
 import ../common/output { Contents, buffer_bytes }
 import ../common/source { Sources }
 import ./calendar { Calendar }
@@ -45,17 +44,12 @@ pub fn run(
   planner.post_orders(Rows.new(take sources.orders, budget.page_bytes, parse_order))
   var parts = Rows.new(take sources.parts, budget.page_bytes, parse_part)
   var bill = Rows.new(take sources.bill, budget.page_bytes, parse_bill)
-  planner.visit_parts(edit parts, edit bill) catch failure {
-    if failure is not BadLine { problem: :component_ahead(_, _), .. } { fail failure }
-
-    // The bill's writer may have more parts to send first.
-    tasks.cancel_when_with(
+  planner.visit_parts(edit parts, edit bill) catch FoundAhead(_) {
+    report_all_ahead(
       edit parts,
-      () => report_components_ahead(edit bill, report),
-      (edit rest) => rest.drain(),
+      (edit rest) => rest.discard(),
+      () => search_bill(edit bill, report),
     )
-
-    fail ComponentsAhead {}
   }
 
   planner.finish()
@@ -130,11 +124,7 @@ fn Planner.post_components(edit self, assembly: Part, steps: [Step], edit bill: 
     if row.assembly < assembly { fail bill.mistake(:misplaced_assembly(row.assembly)) }
 
     // If the largest order's demand fits, so does every date's.
-    most = component_demand(assembly, row.component, row.quantity, largest) catch Problem(problem) {
-      fail bill.mistake(problem)
-    }
-
-    if most is not none {
+    if component_demand(assembly, row.component, row.quantity, largest) is not none {
       @queue.post(row.component, row.quantity, packed)
       @posted.add_dated(row.component, row.quantity, dates)
       has_component = true
@@ -158,11 +148,9 @@ fn checksum_of(dates: [Dated]) -> Checksum {
   found
 }
 
-// A sweep that stops at such a component leaves its row unpassed, so this reports that one too.
-fn report_components_ahead(edit bill: Rows<BillRow>, report: fn(BadLine)) {
-  while bill.next() is some(row) {
-    if row.component <= row.assembly {
-      report(bill.mistake(:component_ahead(row.component, row.assembly)))
-    }
+// Reports each component that's ahead, from the row that stopped the sweep.
+fn search_bill(edit bill: Rows<BillRow>, report: fn(BadLine)) {
+  while bill.next() is some(BillRow { assembly, component, .. }) {
+    if is_ahead(component, assembly) { report(bill.mistake(:component_ahead(component, assembly))) }
   }
 }

@@ -2,6 +2,7 @@ import io
 import sim
 import system { FakeDisk }
 import tasks
+import ../common/components { ReportedAhead }
 import ../common/mistakes { Input }
 import ../common/seals { Damaged }
 import ../common/source
@@ -30,7 +31,7 @@ fn outcome(take sources: Sources, budget: PlanBudget) -> PlanOutcome {
   var reported = List<BadLine>(), text = List<u8>()
   var lines = run(sources, :every_need, "/tmp", budget, bad => reported.push(bad)) catch failure {
     return match failure {
-      ComponentsAhead(_) => :bad_lines(reported)
+      ReportedAhead(_) => :bad_lines(reported)
       BadLine(bad) => :bad_lines(reported + [bad])
       BadTotal(bad) => :bad_total(bad)
       io.Error(e) => fail e

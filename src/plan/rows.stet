@@ -69,8 +69,8 @@ pub fn Rows.next<Row: Plain>(edit self) -> Row? {
   @ahead.take()
 }
 
-// Throws away the rest of the file, until the task is canceled.
-pub fn Rows.drain(edit self) { @source.drain() }
+// Throws away the rest of the file.
+pub fn Rows.discard(edit self) { @source.discard() }
 
 // A mistake in the last row that was returned.
 pub fn Rows.mistake(self, problem: Problem) -> BadLine {
