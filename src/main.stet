@@ -17,6 +17,7 @@ import ./list/sweep
 import ./plan/by_date
 import ./plan/plan
 import ./plan/plan_budget { PlanBudget }
+import ./plan/plan_lines
 import ./plan/spool { Spool }
 
 // The usual exit code of a command whose reader has gone away.
@@ -107,20 +108,8 @@ fn make_plan(options: Options) -> List<Spool> {
 
 fn publish_plan(take spools: List<Spool>, contents: Contents) {
   io.write_stdout(contents.plan_header)
-  for lines in take spools { publish_lines(lines) }
-}
-
-// A line isn't begun until all of it has been read back, in case the rest is damaged.
-fn publish_lines(take lines: Spool) {
-  var text = List<u8>()
-  while lines.unread > 0 {
-    lines.read(min(lines.unread, buffer_bytes), edit text) catch io.Error { reason: :changed, .. } {
-      fail Damaged {}
-    }
-
-    end = 1 + (text.find_last('\n') else panic("a piece of the plan has no line break"))
-    io.write_stdout(text[..end])
-    text.remove_range(0, end)
+  for lines in take spools {
+    plan_lines.read_back(lines, buffer_bytes, text => io.write_stdout(text))
   }
 }
 

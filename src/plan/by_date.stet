@@ -6,7 +6,7 @@ part proofs/by_date
 import io
 import ../common/days { day_count }
 import ../common/demand { Positive }
-import ../common/seals { Damaged }
+import ./plan_lines
 import ./spool { PieceSize, Spool, SpoolWriter }
 
 // Three digits in this base cover every rank. Two would take too many open files.
@@ -105,21 +105,13 @@ fn rank_of(line: [u8]) -> Rank {
   days.parse(line[line.size - 1 - date_bytes..line.size - 1]) else panic("a line has no order_by")
 }
 
-// Passes on each line with its line break. A waiting plan that's cut short counts as damaged.
+// Passes on each line with its line break.
 inline fn for_each_line(take lines: Spool, visit: fn([u8]) fails io.Error) {
-  var text = List<u8>()
-  while lines.unread > 0 {
-    count = min(lines.unread, stretch_bytes)
-    lines.read(count, edit text) catch io.Error { reason: :changed, .. } { fail Damaged {} }
-
+  plan_lines.read_back(lines, stretch_bytes, text => {
     var start = 0
     while text[start..].find('\n') is some(size) {
       visit(text[start..start + size + 1])
       start += size + 1
     }
-
-    text.remove_range(0, start)
-  }
-
-  if not text.is_empty() { panic("the plan's last line has no line break") }
+  })
 }

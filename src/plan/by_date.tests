@@ -2,11 +2,11 @@ import random
 import system { FakeDisk }
 import ../common/days { Day }
 import ../common/output { buffer_bytes }
+import ../common/seals { Damaged }
 import ../testing/disk_checks { expect_error_or_answer, expect_front_to_back }
 import ../testing/random_inputs { pick }
 import ./netting { Step }
 import ./plain_plan { plain_by_date }
-import ./plan_lines
 
 with Fs, Disk, FileInfo, FileControl = FakeDisk.new()
 

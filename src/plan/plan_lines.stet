@@ -1,9 +1,11 @@
-// Writes the plan's lines as CSV.
+// Writes the plan's lines as CSV to the spool in which they wait, and reads them back.
+import io
 import ../common/demand { Part }
 import ../common/fields { date_bytes, max_line_bytes, put_date, put_field }
 import ../common/output { Contents }
+import ../common/seals { Damaged }
 import ./netting { Step }
-import ./spool { SpoolWriter }
+import ./spool { Spool, SpoolWriter }
 
 // Adds a line for each of a part's steps that the plan is to have.
 pub fn add_steps(
@@ -27,4 +29,21 @@ pub fn add_steps(
     line[at - 1] = '\n'
     text.add(line[..at])
   }
+}
+
+// Reads the spool `stretch_bytes` at a time, and passes on the whole lines that it has so far, each
+// with its line break. No line is passed on until all of it has matched its seals, so damage never
+// gives a wrong line or part of one. A spool that's cut short counts as damaged.
+pub inline fn read_back(take lines: Spool, stretch_bytes: Int, visit: fn([u8]) fails io.Error) {
+  var text = List<u8>()
+  while lines.unread > 0 {
+    count = min(lines.unread, stretch_bytes)
+    lines.read(count, edit text) catch io.Error { reason: :changed, .. } { fail Damaged {} }
+
+    end = 1 + (text.find_last('\n') else continue)
+    visit(text[..end])
+    text.remove_range(0, end)
+  }
+
+  if not text.is_empty() { panic("the plan's last line has no line break") }
 }
