@@ -5,7 +5,7 @@ import io
 import settings
 import system
 import ./common/components { ReportedAhead }
-import ./common/mistakes { BadLine, BadTotal, Input, Mode }
+import ./common/mistakes { BadLine, BadPart, Input, Mode }
 import ./common/output { Contents, buffer_bytes }
 import ./common/seals { Damaged }
 import ./common/source { Sources }
@@ -171,7 +171,7 @@ fn main() -> u8 {
   run(options) catch failure {
     match failure {
       BadLine(bad) => report_line(options, bad)
-      BadTotal(bad) => report(1, bad.message())
+      BadPart(bad) => report(1, bad.message())
       ReportedAhead(_) => 1
       Damaged(_) => report(failed_check, "a temporary file was damaged, so the list can't be used")
       io.Error(e) => report(2, e.unquoted())

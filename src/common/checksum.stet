@@ -5,16 +5,18 @@
 import ./demand { Demand, Part }
 import ./lots { Quantity }
 
+// What a quantity is counted under: a day in the checksum of a schedule, and otherwise a part.
+pub type PartOrDay = Int where it >= 0
+
 pub type Checksum { sum: u64 = 0 }
 
 pub fn Checksum.new() -> Checksum { Checksum {} }
 
-pub inline fn Checksum.add(edit self, part: Part, quantity: Quantity) {
-  @sum = @sum +% term(u64(part), u64(quantity))
+pub inline fn Checksum.add(edit self, key: PartOrDay, quantity: Quantity) {
+  @sum = @sum +% term(u64(key), u64(quantity))
 }
 
-// Adds `each` of the part for every one in a schedule. `dates` is the schedule's checksum, with
-// days in place of parts.
+// Adds `each` of the part for every one in a schedule. `dates` is the schedule's checksum.
 pub inline fn Checksum.add_dated(edit self, part: Part, each: Quantity, dates: Checksum) {
   @sum = @sum +% term(u64(part), u64(each)) *% dates.sum
 }
@@ -35,4 +37,4 @@ pub inline fn of_sums(sums: [u64]) -> Checksum {
 }
 
 // The factor is odd, so that no quantity's product wraps around to 0.
-pub inline fn term(part: u64, quantity: u64) -> u64 { ((part <<% 1) | 1) *% quantity }
+pub inline fn term(key: u64, quantity: u64) -> u64 { ((key <<% 1) | 1) *% quantity }

@@ -3,7 +3,7 @@
 import tasks
 import ./demand { Demand, Part }
 import ./lots { Quantity }
-import ./mistakes { BadTotal }
+import ./mistakes { BadPart }
 
 // Stops a sweep at the first component that's ahead. The sweep leaves that row unpassed, so that
 // `report_all_ahead` begins with it.
@@ -24,13 +24,13 @@ pub inline fn component_demand(
 ) -> Demand? {
   // A component that isn't after its assembly is reported, even if none of it is needed.
   claim (fails FoundAhead(_)) == (component <= assembly)
-  claim if fails BadTotal(_) { ordered * per_assembly > Int.max_value() }
-  claim if fails BadTotal.too_large(named) { named == component }
+  claim if fails BadPart(_) { ordered * per_assembly > Int.max_value() }
+  claim if fails BadPart.too_large(named) { named == component }
   claim if succeeds { (result?.quantity else 0) == ordered * per_assembly }
   claim if succeeds and result is some(demand) { demand.part == component }
 
   if is_ahead(component, assembly) { fail FoundAhead {} }
-  quantity = ordered.checked_mul(per_assembly) else fail BadTotal.too_large(component)
+  quantity = ordered.checked_mul(per_assembly) else fail BadPart.too_large(component)
   if quantity > 0 { Demand { part: component, quantity } } else { none }
 }
 

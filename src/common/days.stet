@@ -5,6 +5,9 @@ pub const first_date = Date { year: 2000, month: 1, day: 1 }
 pub const last_date = Date { year: 2099, month: 12, day: 31 }
 pub const day_count = 36_525
 
+// The size of YYYY-MM-DD.
+pub const date_bytes = 10
+
 // Days since the first date.
 pub type Day = Int where 0 <= it < day_count
 

@@ -1,15 +1,15 @@
 // Reads and writes the fields of a line of CSV.
-import ./days { Day }
+import ./days { Day, date_bytes }
 
 pub type Number = Int where it >= 0
 
 pub const eight_digits = 100_000_000
 
 // Five numbers of 19 digits with their separators, and a word that's stored past the last.
-pub const max_line_bytes = 5 * 20 + 8
+pub const printed_line_room = 5 * 20 + 8
 
 // A date and its separator.
-pub const date_bytes = 11
+pub const date_field_bytes = date_bytes + 1
 
 const zeros: u64 = 0x3030_3030_3030_3030
 
@@ -35,7 +35,7 @@ pub inline fn put_date(edit line: [u8], at: Int, day: Day) -> Int {
   line.store_le16(at + 5, u16(four_digits[date.month] >> 16) | u16.wrap(zeros))
   line.store_le16(at + 8, u16(four_digits[date.day] >> 16) | u16.wrap(zeros))
   (line[at + 4], line[at + 7], line[at + 10]) = ('-', '-', ',')
-  at + date_bytes
+  at + date_field_bytes
 }
 
 // Stores a number and a comma, and returns where they end.

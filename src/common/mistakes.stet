@@ -1,7 +1,8 @@
 // What can be wrong with the input, and how to tell the user.
 import ./days
 
-// A longer line is refused unread, so that a file with no line breaks can't fill the memory.
+// A longer line of input is refused unread, so that a file with no line breaks can't fill the
+// memory.
 pub const max_line_bytes = 1024
 
 // What a run makes: the purchase list, or the dated plan.
@@ -25,7 +26,7 @@ pub data BadLine { input: Input, line: Int, problem: Problem }
 
 pub type Problem =
   | no_header
-  | not_numbers
+  | bad_fields  // too few or too many, or one that isn't a valid number or date
   | too_long
   | no_line_break
   | empty_lot
@@ -37,10 +38,10 @@ pub fn BadLine.message(self, mode: Mode) -> Text {
   header = @input.header_in(mode)
   match @problem {
     :no_header => "expected the header {header}"
-    :not_numbers if mode is :plan and @input is :orders =>
+    :bad_fields if mode is :plan and @input is :orders =>
       "expected {header} as whole numbers from 0 to {Int.max_value()}"
         + " and a date from {days.first_date} to {days.last_date}, written YYYY-MM-DD"
-    :not_numbers => "expected {header} as whole numbers from 0 to {Int.max_value()}"
+    :bad_fields => "expected {header} as whole numbers from 0 to {Int.max_value()}"
     :too_long => "the line is longer than {max_line_bytes} bytes"
     :no_line_break =>
       "the last line has no line break, so the file may be cut short; if it's whole, add one"
@@ -57,14 +58,14 @@ pub fn BadLine.message(self, mode: Mode) -> Text {
   }
 }
 
-// A mistake that shows in a part's total demand, and so belongs to no one line.
-pub type BadTotal =
+// A mistake that's reported by naming a part, and not a line of the input.
+pub type BadPart =
   | too_large(part: Int)
   | too_early(part: Int)
   | unknown_part(part: Int)
   | made_from_nothing(part: Int)
 
-pub fn BadTotal.message(self) -> Text {
+pub fn BadPart.message(self) -> Text {
   match self {
     :too_large(part) => "more than {Int.max_value()} of part {part} would be needed"
     :too_early(part) => "part {part} would have to be ordered before {days.first_date}"

@@ -143,7 +143,7 @@ fn Table.add_any_line<width>(edit self, lines: Lines, at: Int) -> Int {
   } else if parse_numbers<width>(line) is some(numbers) {
     @add(numbers)
   } else {
-    @stopped_by = :not_numbers
+    @stopped_by = :bad_fields
   }
 
   at + size + 1

@@ -27,7 +27,7 @@ fn read_orders(text: [u8]) -> List<(Int, Int, Int)> {
   with Shared = Board.new(sources, budget, changed) {
     while orders.has_more(edit worker, used => Shared.recycle_page(used)) {
       (row, columns) = (orders.position, orders.page.rows.columns)
-      found.push((orders.mistake(row, :not_numbers).line, columns[0][row], columns[1][row]))
+      found.push((orders.mistake(row, :bad_fields).line, columns[0][row], columns[1][row]))
       orders.position += 1
     }
   }
@@ -76,7 +76,7 @@ test "anything but whole numbers is refused" {
     line: 3,
     problem,
     ..,
-  } and problem == if after.is_empty() { :no_line_break } else { :not_numbers }
+  } and problem == if after.is_empty() { :no_line_break } else { :bad_fields }
 }
 
 test "a file that's cut at any byte is refused, unless that's at the end of a line" {

@@ -1,5 +1,5 @@
 // Writes the purchase list as CSV.
-import ../common/fields { max_line_bytes, put_field }
+import ../common/fields { printed_line_room, put_field }
 import ../common/output { Contents }
 import ./ledger { Batch }
 
@@ -8,8 +8,8 @@ const usual_line_bytes = 32
 pub simd fn lines(batch: Batch, contents: Contents) -> List<u8> {
   var text = List.filled(batch.rows * usual_line_bytes, u8(0)), size = 0
   for row in 0..batch.rows {
-    if size + max_line_bytes > text.size { text.grow_by(text.size / 2 + max_line_bytes, 0) }
-    edit line = text[size..size + max_line_bytes]
+    if size + printed_line_room > text.size { text.grow_by(text.size / 2 + printed_line_room, 0) }
+    edit line = text[size..size + printed_line_room]
     requirement = batch.requirement(row)
     var at = put_field(edit line, 0, requirement.part)
     at = put_field(edit line, at, requirement.needed)

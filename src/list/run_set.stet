@@ -81,17 +81,18 @@ fn RunSet.merge(edit self, take runs: List<Run>) -> Run {
     var run = first
     is_full = heap.block_count() > merge_blocks
     limit = if is_full { window_end(run.floor()) } else { window_start(run.floor()) - 1 }
-    drain(edit heap, limit, edit writer)
+    write_through(edit heap, limit, edit writer)
     segment = run.read(edit @buffer)
     for index in 0..segment.count() { heap.push(segment.demand(@buffer, index)) }
     if not run.is_finished() { waiting.push(run, has_lower_floor) }
   }
 
-  drain(edit heap, Int.max_value(), edit writer)
+  write_through(edit heap, Int.max_value(), edit writer)
   writer.finish()
 }
 
-fn drain(edit heap: RadixHeap, limit: Int, edit writer: RunWriter) {
+// Moves the heap's demand into the run, as far as the part `limit`.
+fn write_through(edit heap: RadixHeap, limit: Int, edit writer: RunWriter) {
   while heap.pop_through(limit, max_far_blocks, () => []) is some(bucket) {
     heap.spare_blocks.append(writer.add(bucket, heap.block_size()))
   }

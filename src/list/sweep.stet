@@ -5,7 +5,7 @@ import ../common/checksum { Checksum }
 import ../common/components { FoundAhead, component_demand, is_ahead, report_all_ahead }
 import ../common/demand { Demand, Part }
 import ../common/lots { LotSize, Quantity, order_quantity }
-import ../common/mistakes { BadLine, BadTotal }
+import ../common/mistakes { BadLine, BadPart }
 import ../common/output { Contents }
 import ../common/source { Sources }
 import ./board { Board, Shared }
@@ -74,9 +74,8 @@ fn Sweep.make_list(edit self, edit bill: Cursor, take ledger: Ledger) -> Batches
   }
 
   // Nothing is refused as too large unless it is. `visit_part` claims that of the parts it visits.
-  claim if fails BadTotal.too_large(named) {
-    Sweep.visit_parts failed BadTotal.too_large(_)
-      or sum_for(@totals.added, named) > Int.max_value()
+  claim if fails BadPart.too_large(named) {
+    Sweep.visit_parts failed BadPart.too_large(_) or sum_for(@totals.added, named) > Int.max_value()
   }
 
   @post_orders()
@@ -123,7 +122,7 @@ fn Sweep.visit_parts(edit self, edit bill: Cursor, edit ledger: Ledger) {
   }
 
   // Only `visit_part` may find a need or an order too large.
-  claim if fails BadTotal.too_large(_) { Sweep.visit_part failed BadTotal.too_large(_) }
+  claim if fails BadPart.too_large(_) { Sweep.visit_part failed BadPart.too_large(_) }
 
   var parts = Cursor.new(:parts)
   while parts.has_more(edit @worker, page => Shared.recycle_page(page)) {
@@ -172,7 +171,7 @@ fn Sweep.visit_part(edit self, edit parts: Cursor, edit bill: Cursor, edit ledge
   }
 
   // A need or an order is only refused if it wouldn't fit.
-  claim if fails BadTotal.too_large(named) { is_too_large(named, parts, bill, @totals) }
+  claim if fails BadPart.too_large(named) { is_too_large(named, parts, bill, @totals) }
 
   (row, columns) = (parts.position, parts.page.rows.columns)
   (part, stock, previous) = (columns[0][row], columns[1][row], @totals.last_collected)
@@ -181,7 +180,7 @@ fn Sweep.visit_part(edit self, edit parts: Cursor, edit bill: Cursor, edit ledge
   if part > @totals.end { @open_span(columns[0][row..parts.page.rows.size], edit bill) }
 
   needed = @totals.collect(part)
-  ordered = order_quantity(needed, stock, lot) else fail BadTotal.too_large(part)
+  ordered = order_quantity(needed, stock, lot) else fail BadPart.too_large(part)
   var is_assembly = false, has_component = false
   while @has_group(edit bill) and bill.assembly() <= part {
     invariant has_component == (Sweep.post_group returned true)
@@ -191,7 +190,7 @@ fn Sweep.visit_part(edit self, edit parts: Cursor, edit bill: Cursor, edit ledge
     is_assembly = true
   }
 
-  if is_assembly and ordered > 0 and not has_component { fail BadTotal.made_from_nothing(part) }
+  if is_assembly and ordered > 0 and not has_component { fail BadPart.made_from_nothing(part) }
 
   _ = ledger.make_room()
   ledger.add(Requirement { part, needed, stock, ordered, is_assembly })
@@ -203,7 +202,7 @@ fn Sweep.open_span(edit self, parts: [Int], edit bill: Cursor) {
   claim @totals.last_collected == old @totals.last_collected
     and @totals.collected == old @totals.collected
   claim if succeeds { bill.waits_beyond(@totals.end) }
-  claim if fails BadTotal.too_large(named) { sum_for(@totals.added, named) > Int.max_value() }
+  claim if fails BadPart.too_large(named) { sum_for(@totals.added, named) > Int.max_value() }
   claim every part: Part {
     @queue.posted(part) + bill.waiting(part)
       == (old self).queue.posted(part) + (old bill).waiting(part)
@@ -252,7 +251,7 @@ simd fn Sweep.post_group(edit self, edit bill: Cursor, part: Part, ordered: Quan
   // is posted or left waiting, exactly once.
   claim if succeeds { (old bill).page.is_in_order(old bill.position) }
   claim if fails FoundAhead(_) { not (old bill).page.is_in_order(old bill.position) }
-  claim if fails BadTotal.too_large(named) {
+  claim if fails BadPart.too_large(named) {
     bill.page.links.assemblies.get(bill.position) == part and bill.needs_too_many(ordered, named)
   }
 

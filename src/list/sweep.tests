@@ -130,23 +130,23 @@ test "no row of the bill is passed over" {
 }
 
 test "demand for a part that isn't listed is reported" {
-  expect expand("1,0,1 3,0,1", "", "0,1") fails BadTotal.unknown_part(0)
-  expect expand("1,0,1 3,0,1", "1,2,1", "1,1") fails BadTotal.unknown_part(2)
-  expect expand("1,0,1 3,0,1", "1,4,1", "1,1") fails BadTotal.unknown_part(4)
+  expect expand("1,0,1 3,0,1", "", "0,1") fails BadPart.unknown_part(0)
+  expect expand("1,0,1 3,0,1", "1,2,1", "1,1") fails BadPart.unknown_part(2)
+  expect expand("1,0,1 3,0,1", "1,4,1", "1,1") fails BadPart.unknown_part(4)
 }
 
 test "quantities are exact up to the largest, and refused beyond it" {
   largest = Int.max_value()
   expect expand("{largest},0,1", "", "{largest},{largest}") == [(largest, largest)]
-  expect expand("1,0,1", "", "1,{largest} 1,1") fails BadTotal.too_large(1)
-  expect expand("1,0,2", "", "1,{largest}") fails BadTotal.too_large(1)
-  expect expand("1,0,1 2,0,1", "1,2,2", "1,{largest}") fails BadTotal.too_large(2)
+  expect expand("1,0,1", "", "1,{largest} 1,1") fails BadPart.too_large(1)
+  expect expand("1,0,2", "", "1,{largest}") fails BadPart.too_large(1)
+  expect expand("1,0,1 2,0,1", "1,2,2", "1,{largest}") fails BadPart.too_large(2)
 }
 
 test "of two mistakes, the one that the sweep reaches first is reported" {
   orders = "{1 << 40},{Int.max_value()} {1 << 40},1"
   expect expand("1,0,1 2,0,0 {1 << 40},0,1", "", orders) fails BadLine { problem: :empty_lot, .. }
-  expect expand("1,0,1 3,0,1 4,0,0", "", "2,1") fails BadTotal.unknown_part(2)
+  expect expand("1,0,1 3,0,1 4,0,0", "", "2,1") fails BadPart.unknown_part(2)
 }
 
 // A factory's parts are known by their positions, and `spacing` turns those into part numbers.
@@ -225,7 +225,7 @@ fn outcome(take sources: Sources, budget: Budget) -> Outcome {
     return match failure {
       Reported(reported) => :bad_lines(reported.lines)
       BadLine(bad) => :bad_lines([bad])
-      BadTotal(bad) => :bad_total(bad)
+      BadPart(bad) => :bad_part(bad)
       io.Error(e) => panic("{e}")
       Damaged(_) => panic("a temporary file didn't read back")
     }

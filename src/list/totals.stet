@@ -9,7 +9,7 @@
 // demand that has been added, and every part that has been collected.
 import ../common/demand { Demand, Part }
 import ../common/lots { Quantity }
-import ../common/mistakes { BadTotal }
+import ../common/mistakes { BadPart }
 import ./directory { Directory, is_rising }
 import ./windows {
   Entry, entry_quantity, entry_slot, is_scaled, quantity_of, slot_of, unpack, window_end,
@@ -95,7 +95,7 @@ pub fn Totals.new() -> Totals {
 pub fn Totals.open(edit self, parts: [Int]) {
   claim has_same_history(old self, self)
   claim if succeeds { @end >= parts[0] } else { @end == old @end }
-  claim if fails BadTotal.too_large(named) { sum_for(@added, named) > Int.max_value() }
+  claim if fails BadPart.too_large(named) { sum_for(@added, named) > Int.max_value() }
 
   @close()
   first = window_start(parts[0])
@@ -121,7 +121,7 @@ pub fn Totals.open(edit self, parts: [Int]) {
 pub fn Totals.open_rest(edit self) {
   claim has_same_history(old self, self)
   claim @end == if succeeds { Int.max_value() } else { old @end }
-  claim if fails BadTotal.too_large(named) { sum_for(@added, named) > Int.max_value() }
+  claim if fails BadPart.too_large(named) { sum_for(@added, named) > Int.max_value() }
 
   @close()
   @end = Int.max_value()
@@ -130,7 +130,7 @@ pub fn Totals.open_rest(edit self) {
 // Fails if the span has demand that wasn't collected.
 pub fn Totals.close(edit self) {
   claim has_same_history(old self, self) and @end == old @end
-  claim if fails BadTotal.too_large(named) { sum_for(@added, named) > Int.max_value() }
+  claim if fails BadPart.too_large(named) { sum_for(@added, named) > Int.max_value() }
   claim if succeeds {
     every part: Part { @collected.has(part) or sum_for(@added, part) == 0 }
   }
@@ -143,7 +143,7 @@ pub fn Totals.close(edit self) {
 
   // Demand that came too late would otherwise be left for a part of the next span.
   if first_nonzero(@sums[..@listed.parts.size]) is not none { panic("demand wasn't collected") }
-  if @lowest_overflow is some(part) { fail BadTotal.too_large(part) }
+  if @lowest_overflow is some(part) { fail BadPart.too_large(part) }
   (@window, @position) = (none, 0)
   @listed.fill([])
 }
@@ -158,10 +158,10 @@ fn Totals.check_through(self, limit: Int) {
     every slot in 0..min(limit - start + 1, window_size) { @sums[slot] == 0 }
   }
 
-  if @lowest_unknown is some(part) and part <= limit { fail BadTotal.unknown_part(part) }
+  if @lowest_unknown is some(part) and part <= limit { fail BadPart.unknown_part(part) }
   if @window is some(start) and limit >= start {
     if first_nonzero(@sums[..=limit - start]) is some(slot) {
-      fail BadTotal.unknown_part(start + slot)
+      fail BadPart.unknown_part(start + slot)
     }
   }
 }
@@ -186,7 +186,7 @@ pub fn Totals.collect(edit self, part: Part) -> Quantity {
   claim if succeeds { result == sum_for(@added, part) }
 
   // It only fails for a total that wouldn't fit: this part's, or that of one that was passed over.
-  claim if fails BadTotal.too_large(named) {
+  claim if fails BadPart.too_large(named) {
     named <= part and sum_for(@added, named) > Int.max_value()
   }
 
@@ -194,7 +194,7 @@ pub fn Totals.collect(edit self, part: Part) -> Quantity {
   (@last_collected, @position) = (part, slot + 1)
   @collected = proof_only(@collected + [part])
   needed = replace(edit @sums[slot], 0)
-  if @lowest_overflow is some(lowest) and lowest <= part { fail BadTotal.too_large(lowest) }
+  if @lowest_overflow is some(lowest) and lowest <= part { fail BadPart.too_large(lowest) }
   needed
 }
 

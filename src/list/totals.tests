@@ -27,7 +27,7 @@ test "a part's demand is added up, and an overflow waits until the part is colle
   }
 
   expect totals.collect(window_size + 2) == 6
-  expect totals.collect(window_size + 4) fails BadTotal.too_large(part) and part == window_size + 4
+  expect totals.collect(window_size + 4) fails BadPart.too_large(part) and part == window_size + 4
 }
 
 test "demand for an unknown part is a mistake once the sweep has passed it" {
@@ -40,11 +40,11 @@ test "demand for an unknown part is a mistake once the sweep has passed it" {
     if unknown > part {
       totals.check_passed()
     } else {
-      expect totals.check_passed() fails BadTotal.unknown_part(named) and named == unknown
+      expect totals.check_passed() fails BadPart.unknown_part(named) and named == unknown
     }
   }
 
-  expect totals.close() fails BadTotal.unknown_part(named) and named == unknown
+  expect totals.close() fails BadPart.unknown_part(named) and named == unknown
 }
 
 test "demand that comes after its part was collected is never left for another part" {
@@ -61,6 +61,6 @@ test "an overflow of a part that isn't listed stops the next one from being coll
   var totals = opened([2, 4])
   for _ in 0..2 { totals.add(Demand { part: 3, quantity: Int.max_value() }) }
   expect totals.collect(2) == 0
-  expect totals.collect(4) fails BadTotal.too_large(3)
-  expect totals.check_passed() fails BadTotal.unknown_part(3)
+  expect totals.collect(4) fails BadPart.too_large(3)
+  expect totals.check_passed() fails BadPart.unknown_part(3)
 }

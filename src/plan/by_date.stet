@@ -4,7 +4,7 @@
 part proofs/by_date
 
 import io
-import ../common/days { day_count }
+import ../common/days { date_bytes, day_count }
 import ../common/demand { Positive }
 import ./plan_lines
 import ./spool { PieceSize, Spool, SpoolWriter }
@@ -12,7 +12,6 @@ import ./spool { PieceSize, Spool, SpoolWriter }
 // Three digits in this base cover every rank. Two would take too many open files.
 const pile_count = 34
 
-const date_bytes = 10
 const stretch_bytes = 32 << 10
 
 // A line's `order_by` as a day, or one past the last day if that's empty.

@@ -2,7 +2,7 @@
 import ../common/days { Day }
 import ../common/demand { Part }
 import ../common/lots { LotSize, Quantity, is_smallest_order, order_quantity }
-import ../common/mistakes { BadTotal }
+import ../common/mistakes { BadPart }
 
 // All that's needed of a part on one date, which may be too much.
 pub data Need { due: Day, quantity: i128 } where quantity >= 0
@@ -76,17 +76,17 @@ inline fn step_for(item: Item, stock: Quantity, need: Need) -> Step {
     need.quantity > min(Int.max_value(), stock + Int.max_value() / item.lot * item.lot)
   claim if succeeds { result.meets(need, item, stock) }
   claim if is_too_large {
-    fails BadTotal.too_large(named) and named == item.part
+    fails BadPart.too_large(named) and named == item.part
   } else if need.quantity > stock and item.lead > need.due {
-    fails BadTotal.too_early(named) and named == item.part
+    fails BadPart.too_early(named) and named == item.part
   } else {
     succeeds
   }
 
-  needed = Int.of(need.quantity) else fail BadTotal.too_large(item.part)
-  ordered = order_quantity(needed, stock, item.lot) else fail BadTotal.too_large(item.part)
+  needed = Int.of(need.quantity) else fail BadPart.too_large(item.part)
+  ordered = order_quantity(needed, stock, item.lot) else fail BadPart.too_large(item.part)
   step = Step { due: need.due, needed, stock, ordered, order_by: none }
   if ordered == 0 { return step }
-  order_by = Day.of(need.due - item.lead) else fail BadTotal.too_early(item.part)
+  order_by = Day.of(need.due - item.lead) else fail BadPart.too_early(item.part)
   Step { ..step, order_by }
 }

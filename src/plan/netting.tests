@@ -19,7 +19,7 @@ test "what's left of a lot is on hand for the next date" {
 
 test "an order may be placed on the first date, and no earlier" {
   expect net(0, 1, 5, [(5, 1)]) == [(0, 1, 0)]
-  expect net(0, 1, each(6, largest), [(5, 1)]) fails BadTotal.too_early(7)
+  expect net(0, 1, each(6, largest), [(5, 1)]) fails BadPart.too_early(7)
 }
 
 test "a lead is never too long for a date on which nothing is ordered" {
@@ -31,11 +31,11 @@ test "the limit is on each date's need and order, and not on their sum" {
   expect net(0, 1, 0, [(1, largest), (2, largest)]) == [(0, largest, 1), (0, largest, 2)]
   expect net(largest, largest, 0, [(1, 1), (2, largest), (3, largest)])
     == [(largest, 0, none), (largest - 1, largest, 2), (largest - 1, largest, 3)]
-  expect net(largest, 1, 0, [(1, i128(largest) + 1)]) fails BadTotal.too_large(7)
-  expect net(0, 2, 0, [(1, largest)]) fails BadTotal.too_large(7)
+  expect net(largest, 1, 0, [(1, i128(largest) + 1)]) fails BadPart.too_large(7)
+  expect net(0, 2, 0, [(1, largest)]) fails BadPart.too_large(7)
 }
 
 test "of two mistakes, the earlier date's is reported" {
-  expect net(0, 2, 5, [(1, 1), (9, i128(largest) + 1)]) fails BadTotal.too_early(7)
-  expect net(0, 2, 5, [(1, largest), (2, 1)]) fails BadTotal.too_large(7)
+  expect net(0, 2, 5, [(1, 1), (9, i128(largest) + 1)]) fails BadPart.too_early(7)
+  expect net(0, 2, 5, [(1, largest), (2, 1)]) fails BadPart.too_large(7)
 }

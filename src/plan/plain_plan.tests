@@ -1,12 +1,12 @@
 // A slow and obvious plan, with all its input in memory. The real one has to give the same lines,
 // or find the same mistake.
 import time { Date }
-import ../common/mistakes { BadLine, BadTotal }
+import ../common/mistakes { BadLine, BadPart }
 import ../testing/plain_lines { Line, lines_of, mistakes_after }
 import ../testing/test_inputs { Files }
 
 // The lines are those of --all.
-pub type PlanOutcome = planned(Text) | bad_lines(List<BadLine>) | bad_total(BadTotal)
+pub type PlanOutcome = planned(Text) | bad_lines(List<BadLine>) | bad_part(BadPart)
 
 const earliest = Date { year: 2000, month: 1, day: 1 }
 
@@ -14,7 +14,7 @@ pub fn plain_plan_outcome(files: Files) -> PlanOutcome {
   text = plain_plan(files) catch failure {
     return match failure {
       BadLine(bad) => :bad_lines([bad] + mistakes_after(bad, files))
-      BadTotal(bad) => :bad_total(bad)
+      BadPart(bad) => :bad_part(bad)
     }
   }
 
@@ -33,7 +33,7 @@ fn plain_plan(files: Files) -> Text {
     if lot == 0 { fail line.mistake(:empty_lot) }
     wanted.retain(want => want.quantity > 0)
     if wanted.map(want => want.part).min() is some(lowest) and lowest < part {
-      fail BadTotal.unknown_part(lowest)
+      fail BadPart.unknown_part(lowest)
     }
 
     previous = part
@@ -46,11 +46,11 @@ fn plain_plan(files: Files) -> Text {
     var orders = List<Order>(), dates = List<(Text, Int, Text)>()
     for due, needed in Map.of_pairs(needs.map((due, needed) => (copy due, needed)).sorted()) {
       ordered = (max(needed - on_hand, 0) + lot - 1) / lot * lot
-      if max(needed, ordered) > Int.max_value() { fail BadTotal.too_large(part) }
+      if max(needed, ordered) > Int.max_value() { fail BadPart.too_large(part) }
       var placed = ""
       if ordered > 0 {
-        order_by = Date.parse(due)?.plus_days(-lead) else fail BadTotal.too_early(part)
-        if order_by.is_before(earliest) { fail BadTotal.too_early(part) }
+        order_by = Date.parse(due)?.plus_days(-lead) else fail BadPart.too_early(part)
+        if order_by.is_before(earliest) { fail BadPart.too_early(part) }
         orders.push(Order { order_by, quantity: Int(ordered) })
         placed = "{order_by}"
       }
@@ -65,7 +65,7 @@ fn plain_plan(files: Files) -> Text {
       if assembly < part { fail row.mistake(:misplaced_assembly(assembly)) }
       if component <= part { fail row.mistake(:component_ahead(component, part)) }
       for order in orders {
-        quantity = Int.of(i128(order.quantity) * each) else fail BadTotal.too_large(component)
+        quantity = Int.of(i128(order.quantity) * each) else fail BadPart.too_large(component)
         wanted.push(Want { part: component, due: order.order_by, quantity })
       }
 
@@ -74,7 +74,7 @@ fn plain_plan(files: Files) -> Text {
     }
 
     is_assembly = not quantities.is_empty()
-    if not orders.is_empty() and quantities.max() == 0 { fail BadTotal.made_from_nothing(part) }
+    if not orders.is_empty() and quantities.max() == 0 { fail BadPart.made_from_nothing(part) }
     for (start, ordered, placed) in dates {
       (buy, make) = if is_assembly { (0, ordered) } else { (ordered, 0) }
       text.add("{start},{buy},{make},{placed}\n")
@@ -83,7 +83,7 @@ fn plain_plan(files: Files) -> Text {
 
   if bill.last() is some(row) { fail row.mistake(:misplaced_assembly(row.numbers()[0])) }
   if wanted.filter(want => want.quantity > 0).map(want => want.part).min() is some(lowest) {
-    fail BadTotal.unknown_part(lowest)
+    fail BadPart.unknown_part(lowest)
   }
 
   text
@@ -91,8 +91,8 @@ fn plain_plan(files: Files) -> Text {
 
 fn order_in(line: Line) -> Want {
   [part, quantity, date] = line.fields(3) else panic("an order has three fields")
-  due = Date.parse(date) else fail line.mistake(:not_numbers)
-  if not (2000 <= due.year <= 2099) { fail line.mistake(:not_numbers) }
+  due = Date.parse(date) else fail line.mistake(:bad_fields)
+  if not (2000 <= due.year <= 2099) { fail line.mistake(:bad_fields) }
   Want { part: line.whole(part), due, quantity: line.whole(quantity) }
 }
 

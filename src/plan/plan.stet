@@ -4,7 +4,7 @@ import ../common/checksum { Checksum }
 import ../common/components { FoundAhead, component_demand, is_ahead, report_all_ahead }
 import ../common/demand { Part }
 import ../common/lots { LotSize }
-import ../common/mistakes { BadLine, BadTotal }
+import ../common/mistakes { BadLine, BadPart }
 import ../common/output { Contents, buffer_bytes }
 import ../common/source { Sources }
 import ./calendar { Calendar }
@@ -12,7 +12,7 @@ import ./netting { Item, Step }
 import ./plan_budget { PlanBudget }
 import ./plan_lines
 import ./plan_queue { PlanQueue }
-import ./rows { BillRow, OrderRow, PartRow, Rows, parse_bill, parse_order, parse_part }
+import ./row_reader { BillRow, OrderRow, PartRow, RowReader, parse_bill, parse_order, parse_part }
 import ./schedule { Dated }
 import ./spool { Spool, SpoolWriter }
 
@@ -41,9 +41,9 @@ pub fn run(
     text: SpoolWriter.new(temp, buffer_bytes),
   }
 
-  planner.post_orders(Rows.new(take sources.orders, budget.page_bytes, parse_order))
-  var parts = Rows.new(take sources.parts, budget.page_bytes, parse_part)
-  var bill = Rows.new(take sources.bill, budget.page_bytes, parse_bill)
+  planner.post_orders(RowReader.new(take sources.orders, budget.page_bytes, parse_order))
+  var parts = RowReader.new(take sources.parts, budget.page_bytes, parse_part)
+  var bill = RowReader.new(take sources.bill, budget.page_bytes, parse_bill)
   planner.visit_parts(edit parts, edit bill) catch FoundAhead(_) {
     report_all_ahead(
       edit parts,
@@ -55,7 +55,7 @@ pub fn run(
   planner.finish()
 }
 
-fn Planner.post_orders(edit self, take orders: Rows<OrderRow>) {
+fn Planner.post_orders(edit self, take orders: RowReader<OrderRow>) {
   while orders.next() is some(order) {
     if order.quantity == 0 { continue }
     dates = [Dated { day: order.due, quantity: 1 }]
@@ -64,7 +64,7 @@ fn Planner.post_orders(edit self, take orders: Rows<OrderRow>) {
   }
 }
 
-fn Planner.visit_parts(edit self, edit parts: Rows<PartRow>, edit bill: Rows<BillRow>) {
+fn Planner.visit_parts(edit self, edit parts: RowReader<PartRow>, edit bill: RowReader<BillRow>) {
   while parts.next() is some(PartRow { part, stock, lot, lead }) {
     if part <= @last_visited { fail parts.mistake(:part_out_of_order(part, @last_visited)) }
     lot_size = LotSize.of(lot) else fail parts.mistake(:empty_lot)
@@ -74,7 +74,7 @@ fn Planner.visit_parts(edit self, edit parts: Rows<PartRow>, edit bill: Rows<Bil
   if bill.peek() is some(row) { fail bill.mistake(:misplaced_assembly(row.assembly)) }
 }
 
-fn Planner.visit(edit self, item: Item, edit bill: Rows<BillRow>) {
+fn Planner.visit(edit self, item: Item, edit bill: RowReader<BillRow>) {
   // No part is visited twice.
   proved require item.part > @last_visited
   claim if succeeds { @last_visited == item.part }
@@ -94,7 +94,7 @@ fn Planner.visit(edit self, item: Item, edit bill: Rows<BillRow>) {
     is_made == (Planner.post_components returned _)
   }
 
-  if @queue.lowest() is some(lowest) and lowest < item.part { fail BadTotal.unknown_part(lowest) }
+  if @queue.lowest() is some(lowest) and lowest < item.part { fail BadPart.unknown_part(lowest) }
   @last_visited = item.part
   @queue.deliver(item.part, (packed, each) => @calendar.add(packed, each))
   steps = netting.steps_for(item, @calendar.take_needs())
@@ -109,7 +109,12 @@ fn Planner.visit(edit self, item: Item, edit bill: Rows<BillRow>) {
 }
 
 // Passes the assembly's rows of the bill. Its components are needed on the dates that it's begun.
-fn Planner.post_components(edit self, assembly: Part, steps: [Step], edit bill: Rows<BillRow>) {
+fn Planner.post_components(
+  edit self,
+  assembly: Part,
+  steps: [Step],
+  edit bill: RowReader<BillRow>,
+) {
   claim @last_visited == old @last_visited
   claim before PlanQueue.post(_, component, _, _) { component > assembly }
 
@@ -133,11 +138,11 @@ fn Planner.post_components(edit self, assembly: Part, steps: [Step], edit bill: 
     _ = bill.next()
   }
 
-  if not starts.is_empty() and not has_component { fail BadTotal.made_from_nothing(assembly) }
+  if not starts.is_empty() and not has_component { fail BadPart.made_from_nothing(assembly) }
 }
 
 fn Planner.finish(take self) -> Spool {
-  if @queue.lowest() is some(part) { fail BadTotal.unknown_part(part) }
+  if @queue.lowest() is some(part) { fail BadPart.unknown_part(part) }
   if @collected != @posted { panic("the demand that was collected isn't what was posted") }
   @text.finish()
 }
@@ -149,7 +154,7 @@ fn checksum_of(dates: [Dated]) -> Checksum {
 }
 
 // Reports each component that's ahead, from the row that stopped the sweep.
-fn search_bill(edit bill: Rows<BillRow>, report: fn(BadLine)) {
+fn search_bill(edit bill: RowReader<BillRow>, report: fn(BadLine)) {
   while bill.next() is some(BillRow { assembly, component, .. }) {
     if is_ahead(component, assembly) { report(bill.mistake(:component_ahead(component, assembly))) }
   }

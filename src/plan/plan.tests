@@ -33,7 +33,7 @@ fn outcome(take sources: Sources, budget: PlanBudget) -> PlanOutcome {
     return match failure {
       ReportedAhead(_) => :bad_lines(reported)
       BadLine(bad) => :bad_lines(reported + [bad])
-      BadTotal(bad) => :bad_total(bad)
+      BadPart(bad) => :bad_part(bad)
       io.Error(e) => fail e
       Damaged(_) => panic("a temporary file didn't read back")
     }
@@ -68,7 +68,7 @@ test "a plan adds up to the list, and nothing in it is late or early" (
     "/tmp",
     Budget.of(1 << 20, 1),
     _ => {},
-  ) catch BadTotal.too_large(_) {
+  ) catch BadPart.too_large(_) {
     return
   }
 
@@ -144,14 +144,14 @@ test "a row of the bill is refused just if it needs too many on one date" {
   }
 
   found = outcome(open_files(files, :plan), small_budget(each(1, 100)))
-  expect if excess < 0 { found is :planned(_) } else { found == :bad_total(:too_large(2)) }
+  expect if excess < 0 { found is :planned(_) } else { found == :bad_part(:too_large(2)) }
   expect found == plain_plan_outcome(files)
 }
 
 test "a part that's too early is reached at its place among the other mistakes" {
   (bill, last_part, expected): (Text, Text, PlanOutcome) = each(
-    ("", "3,0,0,0\n", :bad_total(:too_early(2))),
-    ("2,1,1\n", "", :bad_total(:too_early(2))),
+    ("", "3,0,0,0\n", :bad_part(:too_early(2))),
+    ("2,1,1\n", "", :bad_part(:too_early(2))),
     (
       "1,1,1\n",
       "",
@@ -205,7 +205,7 @@ test "there's no plan if the queue gives back another quantity or date than was 
 
     planner.posted.add_dated(1, 2, checksum_of([posted]))
     planner.queue.post(1, 2, schedule.pack([queued]))
-    var bill = Rows.new(source.open(:bill, "bill", :plan), 100, parse_bill)
+    var bill = RowReader.new(source.open(:bill, "bill", :plan), 100, parse_bill)
     planner.visit(Item { part: 1, stock: 0, lot: 1, lead: 0 }, edit bill)
     planner.finish().unread > 0
   }) catch tasks.StopReport(_) {

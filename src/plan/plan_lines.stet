@@ -1,7 +1,7 @@
 // Writes the plan's lines as CSV to the spool in which they wait, and reads them back.
 import io
 import ../common/demand { Part }
-import ../common/fields { date_bytes, max_line_bytes, put_date, put_field }
+import ../common/fields { date_field_bytes, printed_line_room, put_date, put_field }
 import ../common/output { Contents }
 import ../common/seals { Damaged }
 import ./netting { Step }
@@ -15,7 +15,7 @@ pub fn add_steps(
   is_assembly: Bool,
   contents: Contents,
 ) {
-  var line = [u8(0); max_line_bytes + 2 * date_bytes]
+  var line = [u8(0); printed_line_room + 2 * date_field_bytes]
   start = put_field(edit line, 0, part)
   for step in steps {
     bought = if is_assembly { 0 } else { step.ordered }

@@ -23,12 +23,12 @@ pub fn Line.mistake(self, problem: Problem) -> BadLine {
 pub fn Line.fields(self, count: Int) -> List<Text> {
   if @text.size > 1024 { fail @mistake(:too_long) }
   if not @has_break { fail @mistake(:no_line_break) }
-  if @text.count(",") + 1 != count { fail @mistake(:not_numbers) }
+  if @text.count(",") + 1 != count { fail @mistake(:bad_fields) }
   @text.split(',').map(field => "{field}")
 }
 
 pub fn Line.whole(self, field: Str) -> Int {
-  field.parse_digits(10) else fail @mistake(:not_numbers)
+  field.parse_digits(10) else fail @mistake(:bad_fields)
 }
 
 pub fn Line.numbers(self) -> List<Int> {

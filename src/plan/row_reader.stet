@@ -27,7 +27,7 @@ pub fn parse_order(line: [u8]) -> OrderRow? {
   OrderRow { part, quantity, due: try days.parse(try date) }
 }
 
-pub type Rows<Row> {
+pub type RowReader<Row> {
   source: Source,
   page_bytes: Size,
   parse: fn([u8]) -> Row?,
@@ -37,17 +37,17 @@ pub type Rows<Row> {
   ahead: Row? = none,  // what that has, until it's passed
 }
 
-pub fn Rows.new<Row>(
+pub fn RowReader.new<Row>(
   take source: Source,
   page_bytes: Size,
   take parse: fn([u8]) -> Row?,
-) -> Rows<Row> {
-  Rows { source, page_bytes, parse }
+) -> RowReader<Row> {
+  RowReader { source, page_bytes, parse }
 }
 
 // Returns the next row without passing it, or none at the end of the file. Nothing is read before
 // it's needed, so mistakes are found in order, and a pipe's writer isn't waited for too soon.
-pub fn Rows.peek<Row: Plain>(edit self) -> Row? {
+pub fn RowReader.peek<Row: Plain>(edit self) -> Row? {
   while @ahead is none {
     if @at < @lines.end {
       @read_line()
@@ -64,23 +64,23 @@ pub fn Rows.peek<Row: Plain>(edit self) -> Row? {
   @ahead
 }
 
-pub fn Rows.next<Row: Plain>(edit self) -> Row? {
+pub fn RowReader.next<Row: Plain>(edit self) -> Row? {
   _ = @peek()
   @ahead.take()
 }
 
 // Throws away the rest of the file.
-pub fn Rows.discard(edit self) { @source.discard() }
+pub fn RowReader.discard(edit self) { @source.discard() }
 
 // A mistake in the last row that was returned.
-pub fn Rows.mistake(self, problem: Problem) -> BadLine {
+pub fn RowReader.mistake(self, problem: Problem) -> BadLine {
   BadLine { input: @source.input, line: @line, problem }
 }
 
-fn Rows.read_line<Row: Plain>(edit self) {
+fn RowReader.read_line<Row: Plain>(edit self) {
   size = @lines.bytes[@at..@lines.end].find_or_end('\n')
   text = without_return(@lines.bytes[@at..@at + size])
   (@at, @line) = (@at + size + 1, @line + 1)
   if text.size > max_line_bytes { fail @mistake(:too_long) }
-  if not text.is_empty() { @ahead = (@parse)(text) else fail @mistake(:not_numbers) }
+  if not text.is_empty() { @ahead = (@parse)(text) else fail @mistake(:bad_fields) }
 }

@@ -7,11 +7,11 @@ const header = "part,quantity,due\n"
 // Returns each row of a file of orders as its line, part, quantity and day.
 fn read_orders(text: [u8]) -> List<(Int, Int, Int, Int)> {
   Fs.files["orders"] = copy text
-  var orders = Rows.new(source.open(:orders, "orders", :plan), each(7, 4096), parse_order)
+  var orders = RowReader.new(source.open(:orders, "orders", :plan), each(7, 4096), parse_order)
   var found = List<(Int, Int, Int, Int)>()
   while orders.peek() is some(row) {
     expect orders.peek() == row and orders.next() == row
-    found.push((orders.mistake(:not_numbers).line, row.part, row.quantity, row.due))
+    found.push((orders.mistake(:bad_fields).line, row.part, row.quantity, row.due))
   }
 
   found
@@ -36,7 +36,7 @@ test "an order has two whole numbers and a date, even if it needs nothing" {
     "7,2,2027-03-15,",
     "7,0,2027-02-29",
   )
-  expect read_orders("{header}{line}\n") fails BadLine { line: 2, problem: :not_numbers, .. }
+  expect read_orders("{header}{line}\n") fails BadLine { line: 2, problem: :bad_fields, .. }
 }
 
 test "a part has four whole numbers" {
