@@ -5,7 +5,8 @@ pub type Number = Int where it >= 0
 
 pub const eight_digits = 100_000_000
 
-// Five numbers of 19 digits with their separators, and a word that's stored past the last.
+// A printed line has up to five numbers of 19 digits with their separators, and a word is stored
+// past the last. A line of the plan needs room for two dates as well.
 pub const printed_line_room = 5 * 20 + 8
 
 // A date and its separator.

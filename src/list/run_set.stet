@@ -91,7 +91,7 @@ fn RunSet.merge(edit self, take runs: List<Run>) -> Run {
   writer.finish()
 }
 
-// Moves the heap's demand into the run, as far as the part `limit`.
+// Moves the heap's demand into the run, as far as the window that ends at `limit`.
 fn write_through(edit heap: RadixHeap, limit: Int, edit writer: RunWriter) {
   while heap.pop_through(limit, max_far_blocks, () => []) is some(bucket) {
     heap.spare_blocks.append(writer.add(bucket, heap.block_size()))
