@@ -64,7 +64,7 @@ None.
   as it was.
 - If printing the list fails partway, the exit code isn't 0.
 - If the file in which the list waits is cut short, that counts as damage, and gives 101 once the
-  whole lines before it have been printed. The files of `--by-date`'s sort count as the waiting list.
+  whole lines before it have been printed. The same goes for the files of `--by-date`'s sort.
 - A temporary folder that fills up during that sort gives 2 and no plan.
 - Temporary files have no names, so a run that's killed leaves no data behind. Up to about 240 files
   may be open at once.
